@@ -1,0 +1,171 @@
+// The changes that can be made to a lab. One that's refused leaves the lab as it was. A `save`
+// function adds a record if it's given no id, and otherwise replaces that record.
+import json
+import unicode
+import ./formula { Formula }
+import ./lab {
+  Calculation, Comparison, ComparisonId, Lab, Method, MethodId, Molecule, MoleculeId, Percent,
+  Power, Reaction, Run, Timing, TimingId,
+}
+
+pub table Refusal | message: Str {
+  no_name         | "Give it a name."
+  name_taken      | "That name is already in use."
+  name_has_signs  | "A molecule's name can't have an arrow, or a + with a space on each side."
+  no_reactions    | "Write at least one reaction."
+  has_result      | "That calculation already has a result. Edit its timing instead."
+  in_comparison   | "A comparison uses it, so change that first."
+  has_timings     | "It has timings, so delete those first."
+  gone            | "Something that this refers to has been deleted."
+}
+
+pub const arrows: List<Text> = ["<=>", "<->", "->", "=>", "→", "⇌"]
+
+pub fn is_same_name(a: Str, b: Str) -> Bool { unicode.name_key(a) == unicode.name_key(b) }
+
+fn checked_name(typed: Str, others: [Text]) -> Text {
+  name = unicode.trim(typed)
+  if name.is_empty() { fail Refusal.no_name }
+  if others.any(other => is_same_name(other, name)) { fail Refusal.name_taken }
+  name
+}
+
+fn new_id(edit lab: Lab) -> Int {
+  lab.next_id += 1
+  lab.next_id - 1
+}
+
+pub fn save_molecule(edit lab: Lab, id: MoleculeId?, typed: Str, formula: Formula) -> MoleculeId {
+  name = checked_name(typed, lab.molecules.filter(it => it.id != id).map(it => it.name))
+  if " {name} ".contains(" + ") or arrows.any(arrow => name.contains(arrow)) {
+    fail Refusal.name_has_signs
+  }
+
+  if id is some(known) {
+    at = lab.molecules.find_where(it => it.id == known) else fail Refusal.gone
+    lab.molecules[at] = Molecule { id: known, name, formula }
+    return known
+  }
+
+  added = MoleculeId(new_id(edit lab))
+  lab.molecules.push(Molecule { id: added, name, formula })
+  added
+}
+
+pub fn remove_molecule(edit lab: Lab, id: MoleculeId) {
+  if lab.comparisons.any(it => it.molecules().has(id)) { fail Refusal.in_comparison }
+  if lab.timings.any(it => it.run.calculation.molecule == id) { fail Refusal.has_timings }
+  lab.molecules.retain(it => it.id != id)
+}
+
+// A new method is ranked last.
+pub fn save_method(edit lab: Lab, id: MethodId?, typed: Str, power: Power, parallel: Percent) {
+  name = checked_name(typed, lab.methods.filter(it => it.id != id).map(it => it.name))
+  if id is some(known) {
+    at = lab.methods.find_where(it => it.id == known) else fail Refusal.gone
+    lab.methods[at] = Method { id: known, name, power, parallel_percent: parallel }
+  } else {
+    added = MethodId(new_id(edit lab))
+    lab.methods.push(Method { id: added, name, power, parallel_percent: parallel })
+  }
+}
+
+pub fn remove_method(edit lab: Lab, id: MethodId) {
+  if lab.comparisons.any(it => it.pin == id or it.lowest == id) { fail Refusal.in_comparison }
+  if lab.timings.any(it => it.run.calculation.method == id) { fail Refusal.has_timings }
+  lab.methods.retain(it => it.id != id)
+  for edit comparison in lab.comparisons {
+    if comparison.accepted == some(:planned(id)) { comparison.accepted = none }
+  }
+}
+
+// A new comparison goes last. One that's changed keeps its place and its pin.
+pub fn save_comparison(
+  edit lab: Lab,
+  id: ComparisonId?,
+  typed: Str,
+  reactions: List<Reaction>,
+  lowest: MethodId?,
+) {
+  name = checked_name(typed, lab.comparisons.filter(it => it.id != id).map(it => it.name))
+  if reactions.is_empty() { fail Refusal.no_reactions }
+  if not reactions.all(it => knows_reaction(lab, it)) or not knows_method(lab, lowest) {
+    fail Refusal.gone
+  }
+
+  if id is some(known) {
+    at = lab.comparisons.find_where(it => it.id == known) else fail Refusal.gone
+    lab.comparisons[at] = Comparison { ..lab.comparisons[at], name, reactions, lowest }
+  } else {
+    added = ComparisonId(new_id(edit lab))
+    lab.comparisons.push(Comparison { id: added, name, reactions, lowest })
+  }
+}
+
+pub fn set_pin(edit lab: Lab, id: ComparisonId, pin: MethodId?) {
+  at = lab.comparisons.find_where(it => it.id == id) else fail Refusal.gone
+  if not knows_method(lab, pin) { fail Refusal.gone }
+  lab.comparisons[at].pin = pin
+}
+
+// A calculation can fail many times, but has one result, so entering it twice can't charge it
+// twice.
+pub fn save_timing(edit lab: Lab, id: TimingId?, run: Run) {
+  if not knows_calculation(lab, run.calculation) { fail Refusal.gone }
+  if lab.timings.any(it => it.id != id and are_one_result(it.run, run)) { fail Refusal.has_result }
+
+  if id is some(known) {
+    at = lab.timings.find_where(it => it.id == known) else fail Refusal.gone
+    lab.timings[at].run = run
+  } else {
+    added = TimingId(new_id(edit lab))
+    lab.timings.push(Timing { id: added, run })
+  }
+}
+
+fn are_one_result(a: Run, b: Run) -> Bool {
+  a.calculation == b.calculation and a.outcome.has_result and b.outcome.has_result
+}
+
+// Reads a saved lab. It may have been written by hand, so it's refused unless it holds together.
+pub fn read_lab(text: Str) -> Lab? {
+  lab = try json.try_decode<Lab>(text)
+  if has_sound_ids(lab) and has_sound_links(lab) { lab } else { none }
+}
+
+fn has_sound_ids(lab: Lab) -> Bool {
+  ids = lab.molecules.map(it => Int(it.id))
+    + lab.methods.map(it => Int(it.id))
+    + lab.comparisons.map(it => Int(it.id))
+    + lab.timings.map(it => Int(it.id))
+  Set.of(ids).size == ids.size and ids.all(id => id < lab.next_id)
+}
+
+fn has_sound_links(lab: Lab) -> Bool {
+  results = lab.timings.filter(it => it.run.outcome.has_result).map(it => it.run.calculation)
+  Set.of(results).size == results.size
+    and lab.timings.all(it => knows_calculation(lab, it.run.calculation))
+    and lab.comparisons.all(it => knows_comparison(lab, it))
+}
+
+fn knows_comparison(lab: Lab, comparison: Comparison) -> Bool {
+  if comparison.accepted is some(:planned(method)) and not knows_method(lab, method) {
+    return false
+  }
+
+  knows_method(lab, comparison.pin)
+    and knows_method(lab, comparison.lowest)
+    and comparison.reactions.all(it => knows_reaction(lab, it))
+}
+
+fn knows_reaction(lab: Lab, reaction: Reaction) -> Bool {
+  reaction.terms().all(term => lab.molecules.any(it => it.id == term.molecule))
+}
+
+fn knows_method(lab: Lab, id: MethodId?) -> Bool {
+  id is none or lab.methods.any(it => it.id == id)
+}
+
+fn knows_calculation(lab: Lab, calculation: Calculation) -> Bool {
+  lab.molecules.any(it => it.id == calculation.molecule) and knows_method(lab, calculation.method)
+}

@@ -1,0 +1,129 @@
+import time
+import ./lab { Budget, Outcome, Term }
+
+fn water() -> Formula { Formula.read("H2O") else panic("that's a formula") }
+
+// Molecule 1 is water, and method 2 is MP2.
+fn small_lab() -> Lab {
+  last_day = time.Date.of(2027, 2, 28) else panic("that's a date")
+  var lab = Lab {
+    budget: Budget { allowance: 1000, reserve: 100, last_day, max_cores: 8, max_job_hours: 10 },
+  }
+
+  _ = save_molecule(edit lab, none, "Water", water())
+  save_method(edit lab, none, "MP2", 5, 90)
+  lab
+}
+
+fn run_of(outcome: Outcome, molecule: Int = 1, method: Int = 2) -> Run {
+  calculation = Calculation { molecule: MoleculeId(molecule), method: MethodId(method) }
+  Run { calculation, cores: 4, seconds: 3601, outcome }
+}
+
+fn reactions_of(molecule: Int) -> List<Reaction> {
+  terms: List<Term> = [Term { count: 1, molecule: MoleculeId(molecule) }]
+  [Reaction { reactants: terms, products: terms }]
+}
+
+test "finished and failed jobs are charged, rounded up, and older ones aren't" {
+  var lab = small_lab()
+  for outcome in [Outcome.failed, :failed, :benchmark] {
+    save_timing(edit lab, none, run_of(outcome))
+  }
+
+  expect lab.spent() == 10 and not lab.has_result(run_of(:failed).calculation)
+  save_timing(edit lab, none, run_of(:finished))
+  expect lab.spent() == 15 and lab.available() == 885
+  save_timing(edit lab, TimingId(6), run_of(:earlier))
+  expect lab.spent() == 10 and lab.has_result(run_of(:failed).calculation)
+}
+
+test "a result can't be entered twice" {
+  var lab = small_lab()
+  save_timing(edit lab, none, run_of(:finished))
+  expect save_timing(edit lab, none, run_of(:finished)) fails :has_result
+  expect save_timing(edit lab, none, run_of(:earlier)) fails :has_result
+  expect lab.spent() == 5
+}
+
+test "a name has to be new, and fit in an equation" {
+  var lab = small_lab()
+  expect save_molecule(edit lab, none, " WATER ", water()) fails :name_taken
+  expect save_molecule(edit lab, none, "  ", water()) fails :no_name
+  expect save_molecule(edit lab, none, "acid + water", water()) fails :name_has_signs
+  expect save_molecule(edit lab, none, "cis->trans", water()) fails :name_has_signs
+  expect save_molecule(edit lab, MoleculeId(1), "water", water()) == MoleculeId(1)
+  expect lab.molecules.map(it => it.name) == ["water"]
+}
+
+test "what's in use can't be removed, so spent hours never vanish with it" {
+  var lab = small_lab()
+  save_timing(edit lab, none, run_of(:finished))
+  expect remove_molecule(edit lab, MoleculeId(1)) fails :has_timings
+  expect remove_method(edit lab, MethodId(2)) fails :has_timings
+  save_comparison(edit lab, none, "Nothing", reactions_of(1), MethodId(2))
+  expect remove_molecule(edit lab, MoleculeId(1)) fails :in_comparison
+  expect remove_method(edit lab, MethodId(2)) fails :in_comparison
+}
+
+test "a saved lab that doesn't hold together isn't read" {
+  var lab = small_lab()
+  save_timing(edit lab, none, run_of(:finished))
+  expect read_lab(json.encode(lab)) == lab
+  twice = lab.timings + [Timing { id: TimingId(0), run: run_of(:finished) }]
+  for damaged in [
+    Lab { ..lab, molecules: [] },
+    Lab { ..lab, methods: [] },
+    Lab { ..lab, methods: lab.methods + lab.methods },
+    Lab { ..lab, timings: twice },
+    Lab { ..lab, next_id: 3 },
+  ] {
+    expect read_lab(json.encode(damaged)) is none
+  }
+}
+
+// With so few ids, a step often names a record that exists.
+type SomeId = Int where 1 <= it <= 5
+
+type Step =
+  | molecule(SomeId?, Text)
+  | method(SomeId?, Text)
+  | comparison(SomeId?, Text, SomeId, SomeId?)
+  | timing(SomeId?, Outcome, SomeId, SomeId)
+  | pin(SomeId, SomeId?)
+  | remove(SomeId)
+
+fn apply(edit lab: Lab, step: Step) {
+  match step {
+    :molecule(id, name) => _ = save_molecule(edit lab, id.map(n => MoleculeId(n)), name, water())
+    :method(id, name) => save_method(edit lab, id.map(n => MethodId(n)), name, 3, 90)
+    :comparison(id, name, molecule, lowest) => save_comparison(
+      edit lab,
+      id.map(n => ComparisonId(n)),
+      name,
+      reactions_of(molecule),
+      lowest.map(n => MethodId(n)),
+    )
+    :timing(id, outcome, molecule, method) => save_timing(
+      edit lab,
+      id.map(n => TimingId(n)),
+      run_of(outcome, molecule: molecule, method: method),
+    )
+    :pin(id, method) => set_pin(edit lab, ComparisonId(id), method.map(n => MethodId(n)))
+    :remove(id) => {
+      remove_molecule(edit lab, MoleculeId(id))
+      remove_method(edit lab, MethodId(id))
+    }
+  }
+}
+
+test "after any edits a lab can be saved and read, and a refusal changes nothing" (
+  steps: List<Step>,
+) {
+  var lab = small_lab()
+  for step in steps {
+    before = copy lab
+    apply(edit lab, step) catch _ { expect lab == before }
+    expect read_lab(json.encode(lab)) == lab
+  }
+}

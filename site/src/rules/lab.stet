@@ -1,0 +1,126 @@
+// All that the group has told the page. The plan is worked out from this, and is never stored.
+import json { Json }
+import time
+import ./formula { Electrons, Formula }
+
+pub type MoleculeId = distinct Int
+pub type MethodId = distinct Int
+pub type ComparisonId = distinct Int
+pub type TimingId = distinct Int
+
+// These limits are far beyond any real allowance or machine, and keep every sum within an Int.
+pub type CoreHours = Int where 0 <= it <= 1_000_000_000, "Give whole core-hours, up to a billion."
+pub type Cores = Int where 1 <= it <= 100_000, "Give from 1 to 100,000 cores."
+pub type JobHours = Int where 1 <= it <= 8760, "Give from 1 to 8,760 hours."
+pub type Seconds = Int where 1 <= it <= 8760 * 3600
+pub type Power = Int where 1 <= it <= 10, "Give a whole number from 1 to 10."
+pub type Percent = Int where 0 <= it <= 100, "Give a whole number from 0 to 100."
+pub type Coefficient = Int where 1 <= it <= 999
+
+pub data Molecule { key id: MoleculeId, name: Text, formula: Formula }
+
+// By the textbook, a method's cost grows as the molecule's size to this `power`. Only
+// `parallel_percent` of its work gets faster with more cores.
+pub data Method { key id: MethodId, name: Text, power: Power, parallel_percent: Percent }
+
+pub data Term { count: Coefficient, molecule: MoleculeId }
+pub data Reaction { reactants: List<Term>, products: List<Term> }
+
+// What a plan does with a comparison.
+pub type Standing = dropped | planned(MethodId)
+
+// Reactions whose energies are to be compared, and so have to come from one method.
+pub data Comparison {
+  key id: ComparisonId,
+  name: Text,
+  reactions: List<Reaction>,
+  lowest: MethodId? = none,    // Below this method, the comparison isn't worth doing.
+  pin: MethodId? = none,       // It's essential to have it by this method or a better one.
+  accepted: Standing? = none,  // Where it stood in the plan that the group last accepted.
+}
+
+// A job that has run is charged to this allowance or not, left a result that can be used or not,
+// and ran to its end, so that its time says what such a job costs, or not.
+pub table Outcome | label: Str       | is_charged: Bool | has_result: Bool | is_complete: Bool {
+  finished        | "Finished"       | true             | true             | true
+  failed          | "Failed"         | true             | false            | false
+  earlier         | "Earlier result" | false            | true             | true
+  benchmark       | "Timing only"    | false            | false            | true
+}
+
+// One molecule by one method. Every comparison that needs it shares it.
+pub data Calculation { molecule: MoleculeId, method: MethodId }
+
+pub data Run { calculation: Calculation, cores: Cores, seconds: Seconds, outcome: Outcome }
+pub data Timing { key id: TimingId, run: Run }
+
+pub data Budget {
+  allowance: CoreHours,
+  reserve: CoreHours,
+  last_day: time.Date,
+  max_cores: Cores,
+  max_job_hours: JobHours,
+}
+
+// Who gets the hours that are left once every comparison that fits has a place.
+pub type Strategy = evenly | top_first
+
+pub data Lab {
+  budget: Budget,
+  strategy: Strategy = :evenly,
+  molecules: List<Molecule> = [],
+  methods: List<Method> = [],          // The most accurate comes first.
+  comparisons: List<Comparison> = [],  // The most important comes first.
+  timings: List<Timing> = [],
+  next_id: Int = 1,
+}
+
+pub Lab is Json
+
+pub fn Lab.molecule(self, id: MoleculeId) -> read Molecule {
+  @molecules.first_where(molecule => molecule.id == id) else panic("no molecule has this id")
+}
+
+pub fn Lab.electrons(self, id: MoleculeId) -> Electrons { @molecule(id).formula.electrons }
+
+// A method's place in the ranking, where 0 is the most accurate.
+pub fn Lab.rank(self, id: MethodId) -> Size {
+  @methods.find_where(method => method.id == id) else panic("no method has this id")
+}
+
+pub fn Lab.method(self, id: MethodId) -> read Method { @methods[@rank(id)] }
+
+pub fn Lab.has_result(self, calculation: Calculation) -> Bool {
+  @timings.any(timing => timing.run.calculation == calculation and timing.run.outcome.has_result)
+}
+
+// The core-hours that have gone from the allowance already.
+pub fn Lab.spent(self) -> Int { @timings.sum(timing => timing.run.charge()) }
+
+// The core-hours that a plan may use. It's negative once the reserve has been broken into.
+pub fn Lab.available(self) -> Int { @budget.allowance - @budget.reserve - @spent() }
+
+pub fn Run.core_hours(self) -> Int { core_hours(@cores, @seconds) }
+
+pub fn Run.charge(self) -> Int {
+  if @outcome.is_charged { @core_hours() } else { 0 }
+}
+
+// A job is billed for all its cores for all its time, rounded up to a whole hour.
+pub fn core_hours(cores: Cores, seconds: Seconds) -> Int {
+  claim (result - 1) * 3600 < cores * seconds <= result * 3600
+
+  (cores * seconds + 3599) / 3600
+}
+
+pub fn Reaction.terms(self) -> List<Term> { @reactants + @products }
+
+// Each molecule that's in any of its reactions, once.
+pub fn Comparison.molecules(self) -> List<MoleculeId> {
+  var found = List<MoleculeId>()
+  for term in @reactions.flat_map(reaction => reaction.terms()) {
+    if not found.has(term.molecule) { found.push(term.molecule) }
+  }
+
+  found
+}
