@@ -1,0 +1,78 @@
+// What each calculation would cost, and how many cores it should have.
+import ./curve { Curve, samples }
+import ./formula { Electrons }
+import ./lab { Calculation, Cores, Lab, Method, Percent, Seconds, core_hours }
+
+// A job that hits its time limit is lost, so it's planned to take no more than this much of it.
+pub const usable_percent = 80
+
+// The seconds that a job takes on one core. The most is more than any machine could do in time.
+type Work = Int where 1 <= it <= max_work
+const max_work = 10_000_000_000_000
+
+pub data Estimate { cores: Cores, seconds: Seconds, is_uncertain: Bool }
+
+pub fn Estimate.core_hours(self) -> Int { core_hours(@cores, @seconds) }
+
+// A calculation is missing if its method has no timings, or if it couldn't finish in time.
+pub type Estimates = Map<Calculation, Estimate>
+
+// Whether a job by the same method has run to its end on a molecule that's at least as large.
+pub spec fn is_within_timings(lab: Lab, calculation: Calculation) -> Bool {
+  any timing in lab.timings {
+    timing.run.outcome != :failed
+      and timing.run.calculation.method == calculation.method
+      and lab.electrons(timing.run.calculation.molecule) >= lab.electrons(calculation.molecule)
+  }
+}
+
+// `hours_left` is the time until the allowance expires.
+pub fn estimate_all(lab: Lab, hours_left: Int) -> Estimates {
+  claim every calculation, estimate in result {
+    estimate.is_uncertain == not is_within_timings(lab, calculation)
+  }
+
+  limit = longest_job(lab, hours_left)
+  var estimates = Estimates()
+  for method in lab.methods {
+    curve = Curve.fit(samples(lab, method), F64(method.power)) else continue
+    for molecule in lab.molecules {
+      estimate =
+        estimate_one(curve, method, lab.electrons(molecule.id), lab.budget.max_cores, limit)
+      if estimate is some(found) {
+        estimates[Calculation { molecule: molecule.id, method: method.id }] = found
+      }
+    }
+  }
+
+  estimates
+}
+
+// The seconds that a job may be planned to take.
+pub fn longest_job(lab: Lab, hours_left: Int) -> Int {
+  hours_left.clamp(0, lab.budget.max_job_hours) * 3600 * usable_percent / 100
+}
+
+// More cores are always billed for more, so this takes the fewest that finish in time.
+fn estimate_one(
+  curve: Curve,
+  method: Method,
+  electrons: Electrons,
+  max_cores: Cores,
+  limit: Int,
+) -> Estimate? {
+  work = curve.work(electrons).round().to_int_clamped(1, max_work)
+  var cores: Cores = 1
+  while seconds_on(cores, work, method.parallel_percent) > limit {
+    if cores == max_cores { return none }
+    cores = min(cores * 2, max_cores)
+  }
+
+  seconds = seconds_on(cores, work, method.parallel_percent)
+  Estimate { cores, seconds, is_uncertain: electrons > curve.largest }
+}
+
+// This is Amdahl's law, rounded up.
+fn seconds_on(cores: Cores, work: Work, parallel_percent: Percent) -> Int {
+  (work * (100 - parallel_percent) + (work * parallel_percent).ceil_div(cores)).ceil_div(100)
+}

@@ -1,0 +1,56 @@
+import ./edits
+import ./helpers { add_molecule, add_timing, calculation_of, empty_lab }
+
+// By DFT, 20 electrons take 40 hours on one core, and twice the size takes eight times as long.
+fn timed_lab() -> Lab {
+  var lab = empty_lab()
+  for size in [10, 20, 21, 40, 50, 80] { add_molecule(edit lab, "H{size}", "H{size}") }
+  edits.save_method(edit lab, none, "CC", 7, 90)
+  edits.save_method(edit lab, none, "DFT", 3, 90)
+  add_timing(edit lab, "H20", "DFT", 13, cores: 4)  // Four cores take 32.5% of the time of one.
+  lab
+}
+
+fn estimate_of(lab: Lab, molecule: Str, method: Str = "DFT", hours_left: Int = 999) -> Estimate? {
+  estimate_all(lab, hours_left).get(calculation_of(lab, molecule, method))
+}
+
+test "a job gets the fewest cores that finish in four fifths of the time limit" {
+  lab = timed_lab()
+  expect estimate_of(lab, "H10") == Estimate { cores: 1, seconds: 5 * 3600, is_uncertain: false }
+
+  // 320 hours of work take 104 hours on four cores, and 68 on eight.
+  expect estimate_of(lab, "H40") == Estimate { cores: 8, seconds: 68 * 3600, is_uncertain: true }
+  expect estimate_of(lab, "H40")?.core_hours() == 544
+
+  // 625 hours of work take 80.1 hours on 32 cores, so they need all 40.
+  expect estimate_of(lab, "H50")?.cores == 40
+  expect estimate_of(lab, "H80") is none
+}
+
+test "jobs need more cores as the allowance's end comes near, and none can run after it" {
+  lab = timed_lab()
+  expect estimate_of(lab, "H20", hours_left: 50)?.cores == 1
+  expect estimate_of(lab, "H20", hours_left: 49)?.cores == 2
+  expect estimate_all(lab, 0).is_empty() and estimate_all(lab, -500).is_empty()
+}
+
+test "one electron more than the largest timed is uncertain" {
+  lab = timed_lab()
+  expect estimate_of(lab, "H20")?.is_uncertain == false
+  expect estimate_of(lab, "H21")?.is_uncertain == true
+}
+
+test "a failed job, or one by another method, doesn't make an estimate certain" {
+  var lab = timed_lab()
+  before = estimate_of(lab, "H40")
+  add_timing(edit lab, "H50", "DFT", 1, outcome: :failed)
+  add_timing(edit lab, "H50", "CC", 1)
+  expect estimate_of(lab, "H40") == before
+  add_timing(edit lab, "H50", "DFT", 600, outcome: :finished)
+  expect estimate_of(lab, "H40")?.is_uncertain == false
+}
+
+test "a method with no timings has no estimates" {
+  expect estimate_of(timed_lab(), "H10", method: "CC") is none
+}
