@@ -2,7 +2,9 @@
 import time
 import ./edits
 import ./formula { Formula }
-import ./lab { Budget, Calculation, Cores, Lab, MethodId, MoleculeId, Outcome, Run, Seconds }
+import ./lab {
+  Budget, Calculation, Cores, Lab, MethodId, MoleculeId, Outcome, Reaction, Run, Seconds, Term,
+}
 
 // A job may take 80 hours, on up to 40 cores.
 pub fn empty_lab(allowance: Int = 1000, reserve: Int = 0) -> Lab {
@@ -37,4 +39,36 @@ pub fn add_timing(
   seconds: Seconds = hours * 3600
   run = Run { calculation: calculation_of(lab, molecule, method), cores, seconds, outcome }
   edits.save_timing(edit lab, none, run)
+}
+
+// The first molecule turns into the others.
+pub fn add_comparison(edit lab: Lab, name: Str, molecules: [Str], lowest: Str? = none) {
+  terms = molecules.map(it => Term { count: 1, molecule: molecule_named(lab, it) })
+  reaction = Reaction { reactants: terms[..1], products: terms[1..] }
+  edits.save_comparison(edit lab, none, name, [reaction], lowest.map(it => method_named(lab, it)))
+}
+
+// Its jobs all run on one core, and cost these hours. Only the trimer is larger than any timed.
+//
+//             water   ammonia   dimer   trimer
+//     High       10        10      40       90
+//     Low         1         1       2        3
+//
+// "Dimer" needs water and the dimer, "Trimer" needs water and the trimer, and "Swap" needs ammonia
+// and water.
+pub fn water_lab(allowance: Int, reserve: Int = 0) -> Lab {
+  var lab = empty_lab(allowance: allowance, reserve: reserve)
+  lab.budget.max_job_hours = 200
+  add_molecule(edit lab, "water", "H2O")
+  add_molecule(edit lab, "ammonia", "NH3")
+  add_molecule(edit lab, "dimer", "(H2O)2")
+  add_molecule(edit lab, "trimer", "(H2O)3")
+  edits.save_method(edit lab, none, "High", 2, 90)
+  edits.save_method(edit lab, none, "Low", 1, 90)
+  add_timing(edit lab, "dimer", "High", 40)
+  add_timing(edit lab, "dimer", "Low", 2)
+  add_comparison(edit lab, "Dimer", ["dimer", "water", "water"])
+  add_comparison(edit lab, "Trimer", ["trimer", "water", "water", "water"])
+  add_comparison(edit lab, "Swap", ["ammonia", "water"])
+  lab
 }

@@ -90,6 +90,11 @@ pub fn Lab.rank(self, id: MethodId) -> Size {
 
 pub fn Lab.method(self, id: MethodId) -> read Method { @methods[@rank(id)] }
 
+// The rank of the least accurate method that's any use for a comparison.
+pub fn Lab.lowest_rank(self, comparison: Comparison) -> Size {
+  if comparison.lowest is some(id) { @rank(id) } else { max(@methods.size, 1) - 1 }
+}
+
 pub fn Lab.has_result(self, calculation: Calculation) -> Bool {
   @timings.any(timing => timing.run.calculation == calculation and timing.run.outcome.has_result)
 }
@@ -115,11 +120,38 @@ pub fn core_hours(cores: Cores, seconds: Seconds) -> Int {
 
 pub fn Reaction.terms(self) -> List<Term> { @reactants + @products }
 
+spec fn Reaction.involves(self, molecule: MoleculeId) -> Bool {
+  @reactants.any(term => term.molecule == molecule)
+    or @products.any(term => term.molecule == molecule)
+}
+
+pub spec fn Comparison.involves(self, molecule: MoleculeId) -> Bool {
+  any reaction in @reactions { reaction.involves(molecule) }
+}
+
 // Each molecule that's in any of its reactions, once.
 pub fn Comparison.molecules(self) -> List<MoleculeId> {
+  claim every molecule: MoleculeId { result.has(molecule) == @involves(molecule) }
+  claim every later in 0..result.size {
+    every earlier in 0..later { result[earlier] != result[later] }
+  }
+
   var found = List<MoleculeId>()
-  for term in @reactions.flat_map(reaction => reaction.terms()) {
-    if not found.has(term.molecule) { found.push(term.molecule) }
+  for at, reaction in @reactions {
+    invariant every molecule: MoleculeId {
+      found.has(molecule) == any done in @reactions[..at] { done.involves(molecule) }
+    }
+
+    spec before = found
+    terms = reaction.terms()
+    for i, term in terms {
+      invariant every molecule: MoleculeId {
+        found.has(molecule)
+          == (before.has(molecule) or terms[..i].any(it => it.molecule == molecule))
+      }
+
+      if not found.has(term.molecule) { found.push(term.molecule) }
+    }
   }
 
   found
