@@ -11,7 +11,7 @@ import ./lab {
 pub table Refusal | message: Str {
   no_name         | "Give it a name."
   name_taken      | "That name is already in use."
-  name_has_signs  | "A molecule's name can't have an arrow, or a + with a space on each side."
+  name_has_signs  | "That would read as part of an equation. Leave out any arrow, lone + or count."
   no_reactions    | "Write at least one reaction."
   has_result      | "That calculation already has a result. Edit its timing instead."
   in_comparison   | "A comparison uses it, so change that first."
@@ -30,6 +30,11 @@ fn checked_name(typed: Str, others: [Text]) -> Text {
   name
 }
 
+fn has_signs(name: Str) -> Bool {
+  starts_with_count = name.cut(' ').0.parse_digits(10) is not none
+  starts_with_count or " {name} ".contains(" + ") or arrows.any(arrow => name.contains(arrow))
+}
+
 fn new_id(edit lab: Lab) -> Int {
   lab.next_id += 1
   lab.next_id - 1
@@ -37,9 +42,7 @@ fn new_id(edit lab: Lab) -> Int {
 
 pub fn save_molecule(edit lab: Lab, id: MoleculeId?, typed: Str, formula: Formula) -> MoleculeId {
   name = checked_name(typed, lab.molecules.filter(it => it.id != id).map(it => it.name))
-  if " {name} ".contains(" + ") or arrows.any(arrow => name.contains(arrow)) {
-    fail Refusal.name_has_signs
-  }
+  if has_signs(name) { fail Refusal.name_has_signs }
 
   if id is some(known) {
     at = lab.molecules.find_where(it => it.id == known) else fail Refusal.gone

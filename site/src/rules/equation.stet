@@ -1,0 +1,91 @@
+// Reactions as a chemist writes them, such as "sulfuric acid + 2 water -> dihydrate".
+import unicode
+import ./edits
+import ./formula { Atoms, Formula }
+import ./lab { Coefficient, Lab, MoleculeId, Reaction, Term }
+
+pub type Mistake = not_one_arrow | empty_term | bad_count | unknown(Text) | ambiguous(Text)
+
+pub fn Mistake.message(self) -> Text {
+  match self {
+    :not_one_arrow => "Put one arrow, ->, between the reactants and the products."
+    :empty_term => "A molecule is missing beside the arrow or a +."
+    :bad_count => "A molecule's count has to be from 1 to 999."
+    :unknown(word) => "“{word}” is neither one of your molecules nor a formula."
+    :ambiguous(word) => "“{word}” could be more than one molecule, so use its name."
+  }
+}
+
+// Each molecule is a name or a formula. A formula that the lab doesn't have is added to it.
+pub fn read_reaction(edit lab: Lab, typed: Str) -> Reaction {
+  var text = Text(typed)
+  for arrow in edits.arrows { text = text.replace(arrow, "→") }
+  sides = text.split_text("→").list()
+  [left, right] = sides else fail Mistake.not_one_arrow
+  Reaction { reactants: read_side(edit lab, left), products: read_side(edit lab, right) }
+}
+
+// A + only separates molecules if it has a space on each side, since it's also an ion's charge.
+fn read_side(edit lab: Lab, side: Str) -> List<Term> {
+  var terms = List<Term>()
+  padded = " {side} "
+  for part in padded.split_text(" + ") { terms.push(read_term(edit lab, unicode.trim(part))) }
+  terms
+}
+
+fn read_term(edit lab: Lab, text: Str) -> Term {
+  if text.is_empty() { fail Mistake.empty_term }
+
+  // A name may begin with a digit, as 2-butene does.
+  digits = text.bytes.find_where(c => not c.is_digit()) else 0
+  if digits == 0 or lab.molecules.any(it => edits.is_same_name(it.name, text)) {
+    return Term { count: 1, molecule: find_or_add(edit lab, text) }
+  }
+
+  if text[digits] is '-' | ',' { fail Mistake.unknown(text) }
+  count = Coefficient.of(text[..digits].to_int() else 0) else fail Mistake.bad_count
+  Term { count, molecule: find_or_add(edit lab, unicode.trim(text[digits..])) }
+}
+
+// Formulas are matched as they're written, so that CH3OCH3 isn't taken for C2H5OH, nor Co for CO.
+fn find_or_add(edit lab: Lab, word: Str) -> MoleculeId {
+  if lab.molecules.first_where(it => it.name == word) is some(named) { return named.id }
+  formula = Formula.read(word) else {
+    named = lab.molecules.first_where(it => edits.is_same_name(it.name, word))
+    return named?.id else fail Mistake.unknown(word)
+  }
+
+  matches = lab.molecules.filter(it => it.formula.text == formula.text)
+  if matches.size > 1 { fail Mistake.ambiguous(word) }
+  if matches.first() is some(only) { return only.id }
+  edits.save_molecule(edit lab, none, word, formula) catch _ { fail Mistake.ambiguous(word) }
+}
+
+pub fn write_reaction(lab: Lab, reaction: Reaction) -> Text {
+  "{write_side(lab, reaction.reactants)} → {write_side(lab, reaction.products)}"
+}
+
+fn write_side(lab: Lab, terms: [Term]) -> Text {
+  terms
+    .map(term => {
+      name = lab.molecule(term.molecule).name
+      if term.count == 1 { Text(name) } else { "{term.count} {name}" }
+    })
+    .join(" + ")
+}
+
+// The energy of a reaction means nothing unless both sides have the same atoms and charge.
+pub fn is_balanced(lab: Lab, reaction: Reaction) -> Bool {
+  contents(lab, reaction.reactants) == contents(lab, reaction.products)
+}
+
+fn contents(lab: Lab, terms: [Term]) -> (Atoms, Int) {
+  var atoms = Atoms(), charge = 0
+  for term in terms {
+    formula = lab.molecule(term.molecule).formula
+    for symbol, count in formula.atoms { atoms.get_or_insert(symbol, 0) += count * term.count }
+    charge += formula.charge * term.count
+  }
+
+  (atoms, charge)
+}
