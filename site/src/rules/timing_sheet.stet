@@ -1,0 +1,76 @@
+// Timings that are pasted from a spreadsheet or a script, with a row for each job.
+import csv
+import unicode
+import ./edits { is_same_name }
+import ./formula { Formula }
+import ./lab { Calculation, Cores, Lab, MoleculeId, Outcome, Run }
+import ./wall_time
+
+pub data BadRow { row: Int, reason: Text }
+data Unreadable { reason: Text }
+
+// The columns are the molecule, its formula, the method, the cores, the wall time and the outcome,
+// which may be left out. New molecules are added. Rows that the lab had already are passed over, so
+// pasting twice charges nothing twice. Returns how many were added, and adds none if any is bad.
+pub fn add_timings(edit lab: Lab, text: Str) -> Int {
+  var changed = copy lab
+  for index, untrimmed in split_rows(text) {
+    cells = untrimmed.map(cell => Text(unicode.trim(cell)))
+    is_header = index == 0 and cells.any(cell => is_same_name(cell, "cores"))
+    if is_header or cells.all(cell => cell.is_empty()) { continue }
+
+    {
+      run = read_run(edit changed, cells)
+      if not lab.timings.any(it => it.run == run) { edits.save_timing(edit changed, none, run) }
+    } catch e {
+      reason = match e {
+        Unreadable(it) => it.reason
+        edits.Refusal(it) => Text(it.message)
+      }
+
+      fail BadRow { row: index + 1, reason }
+    }
+  }
+
+  added = changed.timings.size - lab.timings.size
+  lab = changed
+  added
+}
+
+fn split_rows(text: Str) -> List<List<Text>> {
+  csv.rows(text, csv.guess_separator(text)) catch e {
+    fail BadRow { row: e.line, reason: "Its quotation marks or its line break can't be read." }
+  }
+}
+
+fn read_run(edit lab: Lab, cells: [Text]) -> Run {
+  if not 5 <= cells.size <= 6 { fail Unreadable { reason: "It needs five or six columns." } }
+  method = lab.methods.first_where(it => is_same_name(it.name, cells[2]))?.id
+    else fail Unreadable { reason: "There's no method called “{cells[2]}”." }
+  cores = Cores.of(cells[3].to_int() else 0)
+    else fail Unreadable { reason: "“{cells[3]}” isn't a number of cores." }
+  seconds = wall_time.read(cells[4]) else fail Unreadable { reason: wall_time.expected }
+  outcome = read_outcome(if cells.size == 6 { cells[5] } else { "" })
+  molecule = find_or_add(edit lab, cells[0], cells[1])
+  Run { calculation: Calculation { molecule, method }, cores, seconds, outcome }
+}
+
+fn read_outcome(cell: Str) -> Outcome {
+  if cell.is_empty() { return :benchmark }
+  Outcome.all.first_where(it => is_same_name(it.label, cell))
+    else fail Unreadable { reason: "“{cell}” isn't an outcome." }
+}
+
+// The formula may be left blank for a molecule that the lab has.
+fn find_or_add(edit lab: Lab, name: Str, typed_formula: Str) -> MoleculeId {
+  formula = Formula.read(typed_formula)
+  if lab.molecules.first_where(it => is_same_name(it.name, name)) is some(known) {
+    is_same = formula?.atoms == known.formula.atoms and formula?.charge == known.formula.charge
+    if is_same or typed_formula.is_empty() { return known.id }
+    fail Unreadable { reason: "{known.name} is {known.formula.text}, and not {typed_formula}." }
+  }
+
+  new_formula = formula
+    else fail Unreadable { reason: "The new molecule “{name}” needs a formula." }
+  edits.save_molecule(edit lab, none, name, new_formula)
+}

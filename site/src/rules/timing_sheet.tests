@@ -1,0 +1,42 @@
+import ./helpers { calculation_of, water_lab }
+
+test "rows are read with any separator, with or without a header" {
+  for text in [
+    "Molecule,Formula,Method,Cores,Time\nozone, O3, high, 4, 2:30, Finished\n",
+    "ozone;O3;High;4;2,5;finished",
+    "ozone\tO3\tHigh\t4\t0-02:30:00\tFinished\r\n\t\t\t\t\t\r\n",
+  ] {
+    var lab = water_lab(100)
+    expect add_timings(edit lab, text) == 1
+    calculation = calculation_of(lab, "ozone", "High")
+    expect lab.timings[2].run == Run { calculation, cores: 4, seconds: 9000, outcome: :finished }
+  }
+}
+
+test "pasting twice charges nothing twice" {
+  var lab = water_lab(100)
+  text = "water,,High,2,5,Failed\nwater,,High,2,5,Failed\nwater,OH2,Low,1,1"
+  expect add_timings(edit lab, text) == 3 and lab.spent() == 20
+  expect add_timings(edit lab, text) == 0 and lab.spent() == 20
+}
+
+test "a bad row is named, and then no row is added" {
+  for (row, reason) in [
+    ("water,,High,2", "It needs five or six columns."),
+    ("water,,HF,2,5", "There's no method called “HF”."),
+    ("water,,High,0,5", "“0” isn't a number of cores."),
+    ("water,,High,2,soon", wall_time.expected),
+    ("water,,High,2,5,maybe", "“maybe” isn't an outcome."),
+    ("water,NH3,High,2,5", "water is H2O, and not NH3."),
+    ("argon,,High,2,5", "The new molecule “argon” needs a formula."),
+    ("ozone,,Low,1,2,Finished", edits.Refusal.has_result.message),
+  ] {
+    var lab = water_lab(100)
+    _ = add_timings(edit lab, "ozone,O3,Low,1,1,Finished\n{row}") catch e {
+      expect e == BadRow { row: 2, reason } and lab == water_lab(100)
+      continue
+    }
+
+    panic("that row should have been refused")
+  }
+}
