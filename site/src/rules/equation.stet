@@ -52,7 +52,8 @@ fn find_or_add(edit lab: Lab, word: Str) -> MoleculeId {
   if lab.molecules.first_where(it => it.name == word) is some(named) { return named.id }
   formula = Formula.read(word) else {
     named = lab.molecules.first_where(it => edits.is_same_name(it.name, word))
-    return named?.id else fail Mistake.unknown(word)
+      else fail Mistake.unknown(word)
+    return named.id
   }
 
   matches = lab.molecules.filter(it => it.formula.text == formula.text)

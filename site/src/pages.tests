@@ -1,0 +1,14 @@
+// Helpers for the page tests.
+import json
+import test_tabs { BrowserTab, css, open_blank_tab }
+import ./rules/lab { Lab }
+
+pub fn open_lab(lab: Lab) -> BrowserTab {
+  tab = open_blank_tab()
+  tab.store(:local, "lab", json.encode(lab))
+  tab.visit("/")
+  tab
+}
+
+// The spent, planned, uncertain, free and reserved hours.
+pub fn shares(tab: BrowserTab) -> List<Text> { tab.texts(css(".shares dd")) }

@@ -1,0 +1,44 @@
+// The lab, which is saved in the browser, and its plan, which follows every change to it.
+import locale
+import storage
+import time
+import ./rules/edits
+import ./rules/example
+import ./rules/lab { Lab }
+import ./rules/plan { Plan }
+import ./rules/tally { Tally }
+
+var now = Clock.now()
+var first_lab = example.example(day_of(Clock.now()))
+
+live store = storage.slot("lab", @first_lab, from_text: edits.read_lab)
+
+pub live lab = @store.value
+pub live today = day_of(@now)
+pub live hours_left = hours_until_end_of(@lab.budget.last_day, @now)
+
+// While the end is far off, the passing hours don't change the plan, so it isn't worked out again.
+live usable_hours = min(@hours_left, @lab.budget.max_job_hours)
+
+pub live plan = Plan(@lab, @usable_hours)
+pub live tally = Tally(@lab, @plan)
+
+task keep_time {
+  loop {
+    await sleep(1m)
+    @now = Clock.now()
+  }
+}
+
+fn day_of(moment: Moment) -> time.Date { locale.local_date(moment) else time.date(moment) }
+
+fn hours_until_end_of(day: time.Date, moment: Moment) -> Int {
+  last_second = time.TimeOfDay.of(23, 59, 59) else panic("that's a time")
+  end = locale.moment_at(day, last_second) else return 0
+  max((end + 1s - moment).ms() / 1h.ms(), 0)
+}
+
+// Changes the newest saved lab. If the change fails, nothing is saved.
+pub fn change<E>(make_change: pure fn(edit Lab) fails E) fails E {
+  @store.change(saved => make_change(edit saved))
+}

@@ -1,0 +1,61 @@
+import test_tabs { css, role, wait }
+import time
+import ../pages { open_lab, shares }
+import ../rules/helpers { add_timing, water_lab }
+
+with test_tabs
+
+test "the bar and its figures show where the allowance goes" {
+  var lab = water_lab(200, reserve: 20)
+  add_timing(edit lab, "water", "High", 7, outcome: :failed)
+  tab = open_lab(lab)
+  expect shares(tab) == ["7 h", "60 h", "90 h", "23 h", "20 h"]
+  expect tab.attribute(css(".bar .unsure"), "style") == "flex-grow: 90;"
+  expect tab.has_text(css(".outlook"), "an overrun of 47% on")
+}
+
+test "a larger reserve makes a cheaper plan, which is there after a reload" {
+  tab = open_lab(water_lab(200, reserve: 20))
+  tab.click("Edit allowance")
+  tab.type("Reserve", "100")
+  tab.click("Save")
+  tab.reload()
+  expect shares(tab) == ["0 h", "61 h", "3 h", "36 h", "100 h"]
+}
+
+test "a form that's half filled, or whose reserve is too large, isn't saved" {
+  tab = open_lab(water_lab(200, reserve: 20))
+  tab.click("Edit allowance")
+  tab.type("Allowance", "")
+  tab.click("Save")
+  expect tab.texts(role(:alert)) == ["Fill in every field."]
+  tab.type("Allowance", "19")
+  tab.click("Save")
+  expect tab.has_text(role(:alert), "can't be larger")
+  tab.click("Cancel")
+  expect tab.texts(css(".budget h2")) == ["200 core-hours"]
+}
+
+test "spending into the reserve or past the allowance stops the plan, and says so" {
+  for (hours, reserve, message) in [
+    (95, "5 h", "15 h of the reserve"),
+    (130, "0 h", "overspent by 30 h"),
+  ] {
+    var lab = water_lab(100, reserve: 20)
+    add_timing(edit lab, "water", "High", hours, outcome: :failed)
+    tab = open_lab(lab)
+    expect shares(tab) == ["{hours} h", "0 h", "0 h", "0 h", reserve]
+    expect tab.has_text(role(:alert), message)
+    tab.close()
+  }
+}
+
+test "a page that's left open stops planning when the allowance expires" {
+  var lab = water_lab(200)
+  lab.budget.last_day = time.date(Clock.now() + 24h)
+  tab = open_lab(lab)
+  expect tab.has_text(css(".expiry"), "in 1 day") and shares(tab)[3] != "200 h"
+  wait(49h)
+  expect tab.has_text(css(".expiry"), "Expired on") and shares(tab)[3] == "200 h"
+  expect tab.has_text(role(:alert), "The time has run out")
+}
