@@ -19,3 +19,18 @@ body { background: var(--sidebar); }
 
 .form-dialog { width: min(36rem, 100vw - 2rem); max-width: none; }
 .fields { display: grid; grid-template-columns: repeat(auto-fit, minmax(13rem, 1fr)); gap: 1rem; align-items: start; }
+
+main { display: grid; gap: 1.25rem; max-width: calc(var(--page-width) + 2rem); margin: 0 auto; padding: 1rem 1rem 4rem; }
+main > * { min-width: 0; }
+
+.panel { display: grid; grid-template-columns: minmax(0, 1fr); gap: 1rem; }
+.panel > header { display: flex; flex-wrap: wrap; gap: 0.75rem 1rem; align-items: center; }
+.panel > header hgroup { flex: 1 1 22rem; }
+.panel h2, .panel hgroup p { margin: 0; }
+.footnote { margin: 0; font-size: 0.85rem; color: var(--muted-foreground); }
+
+ul.cards { gap: 0.6rem; }
+ul.cards > li { align-items: start; padding: 1rem 1rem 1rem 0.5rem; border: 1px solid var(--border); border-radius: 0.75rem; background: var(--card); }
+
+.price { font-variant-numeric: tabular-nums; white-space: nowrap; }
+.uncertain { display: inline-grid; place-items: center; width: 1rem; height: 1rem; margin-inline-start: 0.3em; border-radius: 50%; background: #f5b544; color: #3d2700; font-size: 0.72rem; font-weight: 700; line-height: 1; vertical-align: 0.1em; }

@@ -1,6 +1,9 @@
 // A planner that spends a lab's last computer hours on results that can be compared.
 import icons { Icon }
+import widgets/toasts
+import widgets/tooltips
 import ./views/budget { BudgetPanel }
+import ./views/comparisons { Comparisons }
 
 view Page() {
   <div class="app">
@@ -10,5 +13,8 @@ view Page() {
       </header>
       <BudgetPanel/>
     </div>
+    <main><Comparisons/></main>
+    <toasts.ToastList/>
+    <tooltips.Tooltips/>
   </div>
 }

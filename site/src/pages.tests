@@ -12,3 +12,6 @@ pub fn open_lab(lab: Lab) -> BrowserTab {
 
 // The spent, planned, uncertain, free and reserved hours.
 pub fn shares(tab: BrowserTab) -> List<Text> { tab.texts(css(".shares dd")) }
+
+// The method of each comparison that isn't dropped.
+pub fn chosen(tab: BrowserTab) -> List<Text> { tab.texts(css(".rung.chosen .method-name")) }

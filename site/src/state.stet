@@ -2,6 +2,7 @@
 import locale
 import storage
 import time
+import widgets/toasts
 import ./rules/edits
 import ./rules/example
 import ./rules/lab { Lab }
@@ -41,4 +42,14 @@ fn hours_until_end_of(day: time.Date, moment: Moment) -> Int {
 // Changes the newest saved lab. If the change fails, nothing is saved.
 pub fn change<E>(make_change: pure fn(edit Lab) fails E) fails E {
   @store.change(saved => make_change(edit saved))
+}
+
+// The same for a button that has no form in which to say why it was refused.
+pub fn attempt(make_change: pure fn(edit Lab) fails edits.Refusal) -> ignorable Bool {
+  change(lab => make_change(edit lab)) catch refusal {
+    toasts.show(refusal.message, kind: :warning)
+    return false
+  }
+
+  true
 }

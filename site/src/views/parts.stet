@@ -1,5 +1,6 @@
 // Small pieces that several views share.
 import widgets/dialog
+import ../rules/ladder { Price }
 
 // A dialog that holds one form. A click outside doesn't close it, so what's typed isn't lost.
 pub view FormDialog(
@@ -24,3 +25,28 @@ pub view FormDialog(
 }
 
 pub fn hours_text(core_hours: Int) -> Text { "{core_hours.with_commas()} h" }
+
+pub const uncertain_tip = "Uncertain: it rests on a molecule larger than any timed by its method"
+
+// Every estimate on the page is followed by this, so an uncertain one always has its mark.
+pub view UncertainMark(is_uncertain: Bool) {
+  if is_uncertain {
+    <span class="uncertain" role="img" aria-label="uncertain" data-tip={uncertain_tip}>"?"</span>
+  }
+}
+
+pub view PriceTag(price: Price) {
+  <span class="price">
+    {price_text(price)}
+    <UncertainMark is_uncertain={price is :hours(_, true)}/>
+  </span>
+}
+
+pub fn price_text(price: Price) -> Text {
+  match price {
+    :done => "Done"
+    :hours(hours, _) => hours_text(hours)
+    :untimed => "No timings"
+    :too_slow => "Too slow"
+  }
+}

@@ -1,0 +1,71 @@
+// The plan, as a list of the comparisons in order of importance.
+import extra/sortable { Sortable }
+import ../rules/lab { ComparisonId, Strategy }
+import ../state
+import ./comparison_card { ComparisonCard }
+
+table strategy_label(strategy: Strategy) -> Str {
+  :evenly    => "Evenly"
+  :top_first => "Top first"
+}
+
+table strategy_tip(strategy: Strategy) -> Str {
+  :evenly    => "Each comparison goes up a method before any goes up two"
+  :top_first => "Each comparison gets the best that it can before the next goes up"
+}
+
+pub view Comparisons() {
+  <section class="panel">
+    <header>
+      <hgroup>
+        <h2>"Comparisons"</h2>
+        <p>
+          "Each gets one method for all its molecules. Click a method to pin it, and drag the important ones to the top."
+        </p>
+      </hgroup>
+      <StrategyChoice/>
+    </header>
+    if not state.plan.is_exact {
+      <p class="alert warning">
+        "There are too many combinations to try them all. This plan fits, but a better one may exist."
+      </p>
+    }
+    <Sortable
+      class="cards"
+      items={state.lab.comparisons}
+      id={comparison => comparison.id}
+      name={comparison => comparison.name}
+      label="Comparisons, most important first"
+      by_handle_only={true}
+      on.move={reorder(value)}
+    >
+      view row(comparison) { <ComparisonCard comparison={comparison}/> }
+    </Sortable>
+    <p class="footnote">
+      "A method's hours are what's left to run for that comparison by itself. A job that's shared is only charged once. "
+      <span class="uncertain">"?"</span>
+      " marks an uncertain estimate, for a molecule larger than any timed by that method."
+    </p>
+  </section>
+}
+
+fn reorder(move: sortable.Move<ComparisonId>) {
+  state.change(lab => move.apply(edit lab.comparisons, comparison => comparison.id))
+}
+
+view StrategyChoice() {
+  <div class="row">
+    <span class="muted" id="strategy">"Spend spare hours"</span>
+    <div class="segmented" role="group" aria-labelledby="strategy">
+      for strategy in Strategy.all {
+        <button
+          aria-pressed={state.lab.strategy == strategy}
+          data-tip={strategy_tip(strategy)}
+          on.click={state.change(lab => lab.strategy = strategy)}
+        >
+          {strategy_label(strategy)}
+        </button>
+      }
+    </div>
+  </div>
+}
