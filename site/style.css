@@ -34,3 +34,5 @@ ul.cards > li { align-items: start; padding: 1rem 1rem 1rem 0.5rem; border: 1px 
 
 .price { font-variant-numeric: tabular-nums; white-space: nowrap; }
 .uncertain { display: inline-grid; place-items: center; width: 1rem; height: 1rem; margin-inline-start: 0.3em; border-radius: 50%; background: #f5b544; color: #3d2700; font-size: 0.72rem; font-weight: 700; line-height: 1; vertical-align: 0.1em; }
+
+.preview { min-height: 1.5em; margin: 0; font-weight: 600; }

@@ -15,3 +15,8 @@ pub fn shares(tab: BrowserTab) -> List<Text> { tab.texts(css(".shares dd")) }
 
 // The method of each comparison that isn't dropped.
 pub fn chosen(tab: BrowserTab) -> List<Text> { tab.texts(css(".rung.chosen .method-name")) }
+
+// The text of each cell in a table's column, where the first is number 1.
+pub fn column_of(tab: BrowserTab, number: Int) -> List<Text> {
+  tab.texts(css("tbody tr > :nth-child({number})"))
+}

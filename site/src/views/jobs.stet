@@ -1,0 +1,96 @@
+// The jobs that are left to run.
+import browser
+import icons { Icon }
+import extra/data_table { column }
+import ../rules/job_list { JobRow }
+import ../rules/wall_time
+import ../state
+import ./parts { PriceTag, UncertainMark }
+import ./timing_form { TimingDraft, TimingForm }
+
+pub view Jobs() {
+  var draft: TimingDraft? = none
+
+  live rows = job_list.job_rows(state.lab, state.plan)
+  live columns = [
+    column("molecule", "Molecule"),
+    column("electrons", "Electrons"),
+    column("method", "Method"),
+    column("cores", "Cores"),
+    column("seconds", "Wall time"),
+    column("core_hours", "Core-hours"),
+    column("comparisons", "Needed for", sortable: false, cell_class: "wrap"),
+    data_table.actions_column("Actions", width: 140),
+  ]
+  live table =
+    data_table.table(@rows, row_id, @columns, default_sort: "-core_hours", is_paged: false)
+
+  <section class="panel">
+    <header>
+      <hgroup>
+        <h2>"Jobs to run"</h2>
+        <p><Summary rows={@rows}/></p>
+      </hgroup>
+      <button
+        disabled={@rows.is_empty()}
+        on.click={Files.download(File([job_list.to_csv(@table.matching_rows())], "jobs.csv"))}
+      >
+        <Icon name={icons.download}/>
+        "Download CSV"
+      </button>
+    </header>
+    <data_table.Table table={@table} label="Jobs" empty="There's nothing to run.">
+      view cell(row, field) {
+        if field == "actions" {
+          <button
+            class="small"
+            aria-label="Enter timing for {row.molecule} by {row.method}"
+            on.click={@draft = TimingDraft { calculation: row.calculation, cores: row.cores }}
+          >
+            <Icon name={icons.timer}/>
+            "Enter timing"
+          </button>
+        } else {
+          <JobCell row={row} field={field}/>
+        }
+      }
+    </data_table.Table>
+    <p class="footnote">
+      "More cores are always billed for more, so each job gets the fewest that finish it in time."
+    </p>
+  </section>
+  if @draft is some(draft) { <TimingForm draft={draft} on.close={@draft = none}/> }
+}
+
+fn row_id(row: JobRow) -> Text {
+  "{Int(row.calculation.molecule)}-{Int(row.calculation.method)}"
+}
+
+view Summary(rows: [JobRow]) {
+  "{rows.size.with_noun("job", "jobs")}, "
+  <PriceTag price={job_list.total(rows)}/>
+  " in all."
+  if job_list.saved_by_sharing(rows) is some(saved) {
+    " Sharing jobs between comparisons saves "
+    <PriceTag price={saved}/>
+    "."
+  }
+}
+
+view JobCell(row: JobRow, field: Str) {
+  match field {
+    "molecule" => <span><b>{row.molecule}</b> " " <span class="muted">{row.formula}</span></span>
+    "electrons" => "{row.electrons}"
+    "method" => "{row.method}"
+    "cores" => "{row.cores}"
+    "seconds" => <span>
+      {wall_time.describe(row.seconds)}
+      <UncertainMark is_uncertain={row.is_uncertain}/>
+    </span>
+    "core_hours" => <b><PriceTag price={:hours(row.core_hours, row.is_uncertain)}/></b>
+    else => <span>
+      if row.comparisons.size > 1 { <span class="badge hue-1">"Shared"</span> " " }
+      {row.comparisons.join(" · ")}
+    </span>
+  }
+}

@@ -1,0 +1,87 @@
+import test_tabs { BrowserTab, css, role }
+import ../pages { chosen, column_of, open_lab, shares }
+import ../rules/helpers { water_lab }
+
+with test_tabs
+
+fn open_jobs(allowance: Int) -> BrowserTab {
+  var lab = water_lab(allowance)
+  lab.budget.max_job_hours = 100
+  tab = open_lab(lab)
+  tab.click("Jobs")
+  tab
+}
+
+// With 80 hours for a job, the trimer's 90 need two cores, on which they take 55% of the time.
+test "each job is listed once, with its cores, its time and who needs it" {
+  tab = open_jobs(159)
+  expect column_of(tab, 1) == ["trimer (H₂O)₃", "dimer (H₂O)₂", "water H₂O", "ammonia NH₃"]
+  expect column_of(tab, 2) == ["30", "20", "10", "10"]
+  expect column_of(tab, 3) == ["High"; 4]
+  expect column_of(tab, 4) == ["2", "1", "1", "1"]
+  expect column_of(tab, 5) == ["49 h 30 min?", "40 h", "10 h", "10 h"]
+  expect column_of(tab, 6) == ["99 h?", "40 h", "10 h", "10 h"]
+  expect column_of(tab, 7) == ["Trimer", "Dimer", "Shared Dimer · Trimer · Swap", "Swap"]
+  expect tab.texts(css(".panel hgroup p"))
+    == ["4 jobs, 159 h? in all. Sharing jobs between comparisons saves 20 h."]
+}
+
+test "the spreadsheet has the same jobs, and marks the uncertain one" {
+  tab = open_jobs(159)
+  tab.click("Download CSV")
+  expect tab.downloads()[0].text().lines()[1..4] == [
+    "trimer,High,2,49:30:00,99,yes,Trimer",
+    "dimer,High,1,40:00:00,40,no,Dimer",
+    `"water","High","1","10:00:00","10","no","Dimer; Trimer; Swap"`,
+  ]
+}
+
+test "a finished job moves from planned to spent, and is no longer uncertain" {
+  tab = open_jobs(159)
+  tab.click("Enter timing for trimer by High")
+  tab.type("Wall time", "2-01:30:00")
+  expect tab.texts(css(".preview")) == ["49 h 30 min on 2 cores. The allowance is charged 99 h."]
+  tab.click("Save")
+  expect shares(tab) == ["99 h", "60 h", "0 h", "0 h", "0 h"]
+  expect column_of(tab, 6) == ["40 h", "10 h", "10 h"]
+}
+
+test "a failed job is charged and planned again, at the cost of another comparison" {
+  tab = open_jobs(159)
+  tab.click("Enter timing for dimer by High")
+  tab.type("Wall time", "5")
+  tab.type("Outcome", "Failed")
+  tab.click("Save")
+  expect shares(tab) == ["5 h", "52 h", "99 h", "3 h", "0 h"]
+  tab.click("Plan")
+  expect chosen(tab) == ["High", "High", "Low"]
+}
+
+test "a time that can't be read is explained, and nothing is charged" {
+  tab = open_jobs(159)
+  tab.click("Enter timing for dimer by High")
+  tab.type("Wall time", "two days")
+  tab.click("Save")
+  expect tab.has_text(role(:alert), "Write the time as")
+  tab.press("escape")
+  expect shares(tab)[0] == "0 h" and tab.count(css("dialog")) == 0
+}
+
+test "two tabs that enter the same result charge it once" {
+  first = open_jobs(159)
+  second = test_tabs.open_tab("/")
+  second.click("Jobs")
+  for tab in [first, second] {
+    tab.click("Enter timing for dimer by High")
+    tab.type("Wall time", "40")
+  }
+
+  first.click("Save")
+  second.click("Save")
+  expect second.has_text(role(:alert), "already has a result") and shares(second)[0] == "40 h"
+}
+
+test "with no hours there's nothing to run" {
+  tab = open_jobs(0)
+  expect tab.is_visible("There's nothing to run.") and tab.is_disabled("Download CSV")
+}
