@@ -4,6 +4,8 @@
 
 :root { --radius: 0.5rem; --page-width: 72rem; }
 body { background: var(--sidebar); }
+.app { display: grid; grid-template: auto 1fr auto / minmax(0, 1fr); min-height: 100dvh; }
+.toasts { --toasts-inset: 3.5rem 1rem auto auto; }
 
 /* The top of the page is dark in both themes. */
 .masthead {
@@ -20,7 +22,7 @@ body { background: var(--sidebar); }
 .form-dialog { width: min(36rem, 100vw - 2rem); max-width: none; }
 .fields { display: grid; grid-template-columns: repeat(auto-fit, minmax(13rem, 1fr)); gap: 1rem; align-items: start; }
 
-main { display: grid; gap: 1.25rem; max-width: calc(var(--page-width) + 2rem); margin: 0 auto; padding: 1rem 1rem 4rem; }
+main { display: grid; gap: 1.25rem; align-content: start; width: 100%; max-width: calc(var(--page-width) + 2rem); margin: 0 auto; padding: 1rem 1rem 4rem; }
 main > * { min-width: 0; }
 
 .panel { display: grid; grid-template-columns: minmax(0, 1fr); gap: 1rem; }

@@ -1,11 +1,14 @@
 // A planner that spends a lab's last computer hours on results that can be compared.
-import icons { Icon }
+import widgets/shortcuts
 import widgets/tabs
 import widgets/toasts
 import widgets/tooltips
+import ./state
 import ./views/budget { BudgetPanel }
+import ./views/change_bar { ChangeBar }
 import ./views/comparisons { Comparisons }
 import ./views/jobs { Jobs }
+import ./views/top_bar { TopBar }
 
 table Screen | label: Str {
   plan       | "Plan"
@@ -14,12 +17,26 @@ table Screen | label: Str {
 
 var screen = Screen.plan
 
+type Command = undo | redo
+
+const commands: List<shortcuts.Command<Command>> = [
+  shortcuts.Command { id: Command.undo, label: "Undo", keys: "mod+z" },
+  shortcuts.Command { id: Command.redo, label: "Redo", keys: "mod+shift+z" },
+]
+
+fn run(command: Command) {
+  match command {
+    :undo => state.undo_change()
+    :redo => state.redo_change()
+  }
+}
+
 view Page() {
-  <div class="app">
+  var keys = shortcuts.Listener()
+
+  <div class="app" on.keydown={if @keys.press(event, commands) is some(command) { run(command) }}>
     <div class="masthead dark">
-      <header class="top-bar">
-        <h1><Icon name={icons.atom}/>"Chemistry Computing Budget"</h1>
-      </header>
+      <TopBar/>
       <BudgetPanel/>
     </div>
     <main>
@@ -39,6 +56,7 @@ view Page() {
         }
       </tabs.Panel>
     </main>
+    <ChangeBar/>
     <toasts.ToastList/>
     <tooltips.Tooltips/>
   </div>

@@ -1,11 +1,15 @@
 // Helpers for the page tests.
 import json
 import test_tabs { BrowserTab, css, open_blank_tab }
+import ./rules/changes
 import ./rules/lab { Lab }
 
+// Opens the page on a lab whose plan has just been accepted.
 pub fn open_lab(lab: Lab) -> BrowserTab {
+  var accepted = copy lab
+  changes.accept(edit accepted, 999)
   tab = open_blank_tab()
-  tab.store(:local, "lab", json.encode(lab))
+  tab.store(:local, "lab", json.encode(accepted))
   tab.visit("/")
   tab
 }
@@ -20,3 +24,5 @@ pub fn chosen(tab: BrowserTab) -> List<Text> { tab.texts(css(".rung.chosen .meth
 pub fn column_of(tab: BrowserTab, number: Int) -> List<Text> {
   tab.texts(css("tbody tr > :nth-child({number})"))
 }
+
+pub fn changes_shown(tab: BrowserTab) -> List<Text> { tab.texts(css(".change-bar li")) }

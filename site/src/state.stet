@@ -2,7 +2,9 @@
 import locale
 import storage
 import time
+import extra/undo
 import widgets/toasts
+import ./rules/changes
 import ./rules/edits
 import ./rules/example
 import ./rules/lab { Lab }
@@ -12,7 +14,11 @@ import ./rules/tally { Tally }
 var now = Clock.now()
 var first_lab = example.example(day_of(Clock.now()))
 
-live store = storage.slot("lab", @first_lab, from_text: edits.read_lab)
+pub var history = undo.History<Lab>.new(max_steps: 100)
+
+// Undoing past another tab's change would erase it, so the history starts again there.
+live store =
+  storage.slot("lab", @first_lab, from_text: edits.read_lab, on.outside_change: @history.clear())
 
 pub live lab = @store.value
 pub live today = day_of(@now)
@@ -41,7 +47,15 @@ fn hours_until_end_of(day: time.Date, moment: Moment) -> Int {
 
 // Changes the newest saved lab. If the change fails, nothing is saved.
 pub fn change<E>(make_change: pure fn(edit Lab) fails E) fails E {
-  @store.change(saved => make_change(edit saved))
+  hours = @usable_hours
+  before = @store.change(saved => {
+    unchanged = copy saved
+    make_change(edit saved)
+    changes.accept_newcomers(edit saved, hours)
+    unchanged
+  })
+
+  if before != @lab { @history.record(before) }
 }
 
 // The same for a button that has no form in which to say why it was refused.
@@ -52,4 +66,21 @@ pub fn attempt(make_change: pure fn(edit Lab) fails edits.Refusal) -> ignorable 
   }
 
   true
+}
+
+pub fn accept_plan() {
+  hours = @usable_hours
+  change(lab => changes.accept(edit lab, hours))
+}
+
+pub fn undo_change() {
+  @store.read_again()
+  var restored = copy @lab
+  if @history.undo(edit restored) { @store.set(restored) }
+}
+
+pub fn redo_change() {
+  @store.read_again()
+  var restored = copy @lab
+  if @history.redo(edit restored) { @store.set(restored) }
 }

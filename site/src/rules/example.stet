@@ -1,6 +1,7 @@
 // What a first visit shows: an imagined group in Helsinki that studies how particles form in the
 // air over a boreal forest. The chemistry is real, and the timings are invented.
 import time
+import ./changes
 import ./edits
 import ./equation
 import ./formula { Formula }
@@ -120,6 +121,7 @@ pub fn blank(today: time.Date) -> Lab {
 pub fn example(today: time.Date) -> Lab {
   var lab = blank(today)
   fill(edit lab) catch _ { panic("the example breaks a rule") }
+  changes.accept(edit lab, lab.budget.max_job_hours)
   lab
 }
 

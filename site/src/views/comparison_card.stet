@@ -1,11 +1,13 @@
 // One comparison: its reactions, and a ladder of the methods with what each would cost.
 import icons { Icon }
 import locale
+import ../rules/changes
 import ../rules/edits
 import ../rules/equation
 import ../rules/ladder { Rung }
 import ../rules/lab { Calculation, Comparison, Standing, Term }
 import ../state
+import ./change_bar { ShiftBadge }
 import ./parts { PriceTag, price_text }
 
 pub view ComparisonCard(comparison: Comparison) {
@@ -17,7 +19,11 @@ pub view ComparisonCard(comparison: Comparison) {
     <div class="subject">
       <header>
         <h3>{comparison.name}</h3>
-        if standing == :dropped { <span class="badge danger">"Dropped"</span> }
+        if standing == :dropped {
+          <span class="badge danger">"Dropped"</span>
+        } else if changes.change_of(state.lab, comparison, standing) is some(change) {
+          <ShiftBadge change={change}/>
+        }
         if is_broken {
           <span class="badge danger">"Pin not met"</span>
         } else if comparison.pin is not none {

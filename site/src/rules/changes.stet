@@ -1,0 +1,60 @@
+// How the plan differs from the one that the group last accepted.
+import ./lab { Comparison, ComparisonId, Lab, Standing }
+import ./plan { Plan }
+
+pub table Shift | label: Str   | is_loss: Bool {
+  dropped       | "Dropped"    | true
+  downgraded    | "Downgraded" | true
+  upgraded      | "Upgraded"   | false
+  restored      | "Restored"   | false
+}
+
+pub data Change {
+  key id: ComparisonId,
+  name: Text,
+  shift: Shift,
+  before: Standing,
+  after: Standing,
+}
+
+// The losses come first.
+pub fn changes(lab: Lab, plan: Plan) -> List<Change> {
+  var found = List<Change>()
+  for i, comparison in lab.comparisons {
+    if change_of(lab, comparison, plan.standings[i]) is some(change) { found.push(change) }
+  }
+
+  found.sorted_by(change => Int(change.shift))
+}
+
+pub fn change_of(lab: Lab, comparison: Comparison, after: Standing) -> Change? {
+  claim (result is none) == (comparison.accepted is none or comparison.accepted == after)
+
+  before = try comparison.accepted
+  if before == after { return none }
+  shift: Shift = match (before, after) {
+    (_, :dropped) => :dropped
+    (:dropped, _) => :restored
+    (:planned(was), :planned(now)) => if lab.rank(now) > lab.rank(was) {
+      :downgraded
+    } else {
+      :upgraded
+    }
+  }
+
+  Change { id: comparison.id, name: comparison.name, shift, before, after }
+}
+
+pub fn accept(edit lab: Lab, hours_left: Int) {
+  for i, standing in Plan(lab, hours_left).standings { lab.comparisons[i].accepted = standing }
+}
+
+// A comparison's first method counts as accepted, so that losing it later is reported.
+pub fn accept_newcomers(edit lab: Lab, hours_left: Int) {
+  if lab.comparisons.all(comparison => comparison.accepted is not none) { return }
+  for i, standing in Plan(lab, hours_left).standings {
+    if lab.comparisons[i].accepted is none and standing != :dropped {
+      lab.comparisons[i].accepted = standing
+    }
+  }
+}

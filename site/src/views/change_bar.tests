@@ -1,0 +1,57 @@
+import test_tabs { BrowserTab, css, open_tab }
+import ../pages { changes_shown, chosen, open_lab }
+import ../rules/helpers { water_lab }
+
+with test_tabs
+
+fn set_allowance(tab: BrowserTab, hours: Int) {
+  tab.click("Edit allowance")
+  tab.type("Allowance", "{hours}")
+  tab.click("Save")
+}
+
+test "a replan lists what was dropped and downgraded, until it's accepted" {
+  tab = open_lab(water_lab(150))
+  expect changes_shown(tab).is_empty()
+  set_allowance(tab, 149)
+  expect changes_shown(tab) == ["Downgraded Swap High → Low"]
+  expect tab.texts(css(".comparison header .badge")) == ["Downgraded"]
+
+  set_allowance(tab, 4)
+  tab.reload()
+  expect changes_shown(tab) == [
+    "Dropped Trimer High → nothing",
+    "Downgraded Dimer High → Low",
+    "Downgraded Swap High → Low",
+  ]
+
+  tab.click("Accept plan")
+  expect changes_shown(tab).is_empty()
+  set_allowance(tab, 56)
+  expect changes_shown(tab) == ["Upgraded Dimer Low → High", "Restored Trimer nothing → Low"]
+}
+
+test "a change can be undone and redone, by the buttons or the keys" {
+  tab = open_lab(water_lab(104))
+  expect tab.is_disabled("Undo")
+  tab.click("Pin Trimer at High")
+  tab.click("Undo")
+  expect chosen(tab) == ["High", "Low", "High"] and changes_shown(tab).is_empty()
+  tab.click("Redo")
+  expect chosen(tab) == ["Low", "High", "Low"]
+  tab.press("control+z")
+  expect chosen(tab) == ["High", "Low", "High"]
+}
+
+test "saving a form unchanged leaves nothing to undo" {
+  tab = open_lab(water_lab(104))
+  set_allowance(tab, 104)
+  expect tab.is_disabled("Undo")
+}
+
+test "undo can't erase another tab's change" {
+  first = open_lab(water_lab(104))
+  first.click("Pin Trimer at High")
+  set_allowance(open_tab("/"), 150)
+  expect first.is_disabled("Undo") and chosen(first) == ["High"; 3]
+}

@@ -1,0 +1,27 @@
+// The page's name, and the buttons that act on the whole lab.
+import icons { Icon }
+import ../state
+
+pub view TopBar() {
+  <header class="top-bar">
+    <h1><Icon name={icons.atom}/>"Chemistry Computing Budget"</h1>
+    <button
+      class="ghost icon"
+      aria-label="Undo"
+      data-tip="Undo"
+      disabled={not state.history.can_undo()}
+      on.click={state.undo_change()}
+    >
+      <Icon name={icons.undo_2}/>
+    </button>
+    <button
+      class="ghost icon"
+      aria-label="Redo"
+      data-tip="Redo"
+      disabled={not state.history.can_redo()}
+      on.click={state.redo_change()}
+    >
+      <Icon name={icons.redo_2}/>
+    </button>
+  </header>
+}
