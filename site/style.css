@@ -38,3 +38,7 @@ ul.cards > li { align-items: start; padding: 1rem 1rem 1rem 0.5rem; border: 1px 
 .uncertain { display: inline-grid; place-items: center; width: 1rem; height: 1rem; margin-inline-start: 0.3em; border-radius: 50%; background: #f5b544; color: #3d2700; font-size: 0.72rem; font-weight: 700; line-height: 1; vertical-align: 0.1em; }
 
 .preview { min-height: 1.5em; margin: 0; font-weight: 600; }
+.row-buttons { display: inline-flex; color: var(--muted-foreground); }
+.equation { display: grid; gap: 0.2rem; }
+.equation input { width: 100%; }
+.equation small { min-height: 1.5em; }

@@ -68,6 +68,10 @@ pub fn attempt(make_change: pure fn(edit Lab) fails edits.Refusal) -> ignorable 
   true
 }
 
+pub fn delete(name: Str, remove: pure fn(edit Lab) fails edits.Refusal) {
+  if attempt(lab => remove(edit lab)) { toasts.show("Deleted “{name}”. Undo brings it back.") }
+}
+
 pub fn accept_plan() {
   hours = @usable_hours
   change(lab => changes.accept(edit lab, hours))

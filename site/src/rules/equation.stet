@@ -2,7 +2,7 @@
 import unicode
 import ./edits
 import ./formula { Atoms, Formula }
-import ./lab { Coefficient, Lab, MoleculeId, Reaction, Term }
+import ./lab { Coefficient, Lab, Molecule, MoleculeId, Reaction, Term }
 
 pub type Mistake = not_one_arrow | empty_term | bad_count | unknown(Text) | ambiguous(Text)
 
@@ -63,16 +63,20 @@ fn find_or_add(edit lab: Lab, word: Str) -> MoleculeId {
 }
 
 pub fn write_reaction(lab: Lab, reaction: Reaction) -> Text {
-  "{write_side(lab, reaction.reactants)} → {write_side(lab, reaction.products)}"
+  write_with(lab, reaction, molecule => copy molecule.name)
 }
 
-fn write_side(lab: Lab, terms: [Term]) -> Text {
-  terms
-    .map(term => {
-      name = lab.molecule(term.molecule).name
-      if term.count == 1 { Text(name) } else { "{term.count} {name}" }
-    })
-    .join(" + ")
+fn write_with(lab: Lab, reaction: Reaction, label: fn(Molecule) -> Text) -> Text {
+  "{write_side(lab, reaction.reactants, label)} → {write_side(lab, reaction.products, label)}"
+}
+
+fn write_side(lab: Lab, terms: [Term], label: fn(Molecule) -> Text) -> Text {
+  written = terms.map(term => {
+    name = label(lab.molecule(term.molecule))
+    if term.count == 1 { name } else { "{term.count} {name}" }
+  })
+
+  written.join(" + ")
 }
 
 // The energy of a reaction means nothing unless both sides have the same atoms and charge.
@@ -89,4 +93,33 @@ fn contents(lab: Lab, terms: [Term]) -> (Atoms, Int) {
   }
 
   (atoms, charge)
+}
+
+// What an equation would mean if it were saved.
+pub data Reading { formulas: Text, is_balanced: Bool, new_molecules: List<Text> }
+
+pub fn preview(lab: Lab, typed: Str) -> Reading {
+  var trial = copy lab
+  reaction = read_reaction(edit trial, typed)
+  Reading {
+    formulas: write_with(trial, reaction, molecule => molecule.formula.typeset()),
+    is_balanced: is_balanced(trial, reaction),
+    new_molecules: trial.molecules[lab.molecules.size..].map(it => it.name),
+  }
+}
+
+// A molecule's name, and the equation with that in place of the word that's being typed.
+pub data Completion { name: Text, equation: Text }
+
+pub fn completions(lab: Lab, typed: Str) -> List<Completion> {
+  var word: Str = typed
+  for sign in edits.arrows + [" + "] { word = word.split_text(sign).list().last() else word }
+  word = word.trim_start()
+  if word.cut(' ') is (count, some(rest)) and count.parse_digits(10) is not none { word = rest }
+  if word.is_blank() or lab.molecules.any(it => edits.is_same_name(it.name, word)) { return [] }
+
+  start = typed[..typed.size - word.size]
+  lab.molecules
+    .filter(it => unicode.lower(it.name).contains(unicode.lower(word)))
+    .map(it => Completion { name: it.name, equation: "{start}{it.name}" })
 }

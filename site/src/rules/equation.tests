@@ -59,3 +59,11 @@ test "a name that would read as a count and a molecule is refused" {
   var lab = known_lab()
   expect add_molecule(edit lab, "2 water", "H4O2") fails :name_has_signs
 }
+
+test "the word that's being typed is completed, after any count" {
+  lab = known_lab()
+  expect completions(lab, "water + 2 BUT").map(it => it.equation)
+    == ["water + 2 1-butene", "water + 2 2-butene"]
+  expect completions(lab, "2-butene→eth").map(it => it.equation) == ["2-butene→Ethanol"]
+  expect completions(lab, "water -> ").is_empty() and completions(lab, "water").is_empty()
+}

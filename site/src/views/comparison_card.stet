@@ -8,9 +8,9 @@ import ../rules/ladder { Rung }
 import ../rules/lab { Calculation, Comparison, Standing, Term }
 import ../state
 import ./change_bar { ShiftBadge }
-import ./parts { PriceTag, price_text }
+import ./parts { PriceTag, RowButtons, price_text }
 
-pub view ComparisonCard(comparison: Comparison) {
+pub view ComparisonCard(comparison: Comparison, on.open) {
   index = state.lab.comparisons.find_where(it => it.id == comparison.id) else return
   standing = state.plan.standings[index]
   is_broken = ladder.is_pin_broken(state.lab, comparison, standing)
@@ -29,6 +29,7 @@ pub view ComparisonCard(comparison: Comparison) {
         } else if comparison.pin is not none {
           <span class="badge primary">"Pinned"</span>
         }
+        <RowButtons name={comparison.name} on.open={on.open()} on.delete={delete(comparison)}/>
       </header>
       for i, reaction in comparison.reactions key i {
         <p class="reaction">
@@ -53,6 +54,11 @@ pub view ComparisonCard(comparison: Comparison) {
       }
     </div>
   </article>
+}
+
+fn delete(comparison: Comparison) {
+  id = comparison.id
+  state.delete(comparison.name, lab => lab.comparisons.retain(it => it.id != id))
 }
 
 view Side(terms: [Term], standing: Standing) {

@@ -1,8 +1,11 @@
 // The plan, as a list of the comparisons in order of importance.
+import icons { Icon }
 import extra/sortable { Sortable }
-import ../rules/lab { ComparisonId, Strategy }
+import ../rules/lab { Comparison, ComparisonId, Strategy }
 import ../state
 import ./comparison_card { ComparisonCard }
+import ./comparison_form { ComparisonForm }
+import ./parts { Editing }
 
 table strategy_label(strategy: Strategy) -> Str {
   :evenly    => "Evenly"
@@ -15,6 +18,8 @@ table strategy_tip(strategy: Strategy) -> Str {
 }
 
 pub view Comparisons() {
+  var editing: Editing<Comparison>? = none
+
   <section class="panel">
     <header>
       <hgroup>
@@ -24,10 +29,18 @@ pub view Comparisons() {
         </p>
       </hgroup>
       <StrategyChoice/>
+      <button on.click={@editing = Editing { existing: none }}>
+        <Icon name={icons.plus}/>"Add comparison"
+      </button>
     </header>
     if not state.plan.is_exact {
       <p class="alert warning">
         "There are too many combinations to try them all. This plan fits, but a better one may exist."
+      </p>
+    }
+    if state.lab.comparisons.is_empty() {
+      <p class="empty">
+        "Add the reactions that you want to compare, and they'll be planned here."
       </p>
     }
     <Sortable
@@ -39,7 +52,12 @@ pub view Comparisons() {
       by_handle_only={true}
       on.move={reorder(value)}
     >
-      view row(comparison) { <ComparisonCard comparison={comparison}/> }
+      view row(comparison) {
+        <ComparisonCard
+          comparison={comparison}
+          on.open={@editing = Editing { existing: comparison }}
+        />
+      }
     </Sortable>
     <p class="footnote">
       "A method's hours are what's left to run for that comparison by itself. A job that's shared is only charged once. "
@@ -47,6 +65,9 @@ pub view Comparisons() {
       " marks an uncertain estimate, for a molecule larger than any timed by that method."
     </p>
   </section>
+  if @editing is some(it) {
+    <ComparisonForm key={it.existing?.id} existing={it.existing} on.close={@editing = none}/>
+  }
 }
 
 fn reorder(move: sortable.Move<ComparisonId>) {

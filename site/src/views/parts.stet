@@ -1,6 +1,10 @@
 // Small pieces that several views share.
+import icons { Icon }
 import widgets/dialog
 import ../rules/ladder { Price }
+
+// The record that an open form is changing, or none if it's adding one.
+pub data Editing<T> { existing: T? }
 
 // A dialog that holds one form. A click outside doesn't close it, so what's typed isn't lost.
 pub view FormDialog(
@@ -22,6 +26,22 @@ pub view FormDialog(
       </footer>
     </form>
   </dialog.AlertDialog>
+}
+
+pub view RowButtons(name: Str, on.open, on.delete) {
+  <span class="row-buttons">
+    <button class="ghost icon small" aria-label="Edit {name}" data-tip="Edit" on.click={on.open()}>
+      <Icon name={icons.pencil}/>
+    </button>
+    <button
+      class="ghost icon small"
+      aria-label="Delete {name}"
+      data-tip="Delete"
+      on.click={on.delete()}
+    >
+      <Icon name={icons.trash_2}/>
+    </button>
+  </span>
 }
 
 pub fn hours_text(core_hours: Int) -> Text { "{core_hours.with_commas()} h" }
