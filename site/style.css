@@ -42,3 +42,4 @@ ul.cards > li { align-items: start; padding: 1rem 1rem 1rem 0.5rem; border: 1px 
 .equation { display: grid; gap: 0.2rem; }
 .equation input { width: 100%; }
 .equation small { min-height: 1.5em; }
+textarea.sheet { min-height: 9rem; max-height: 40vh; font-family: ui-monospace, monospace; }

@@ -8,11 +8,13 @@ import ./views/budget { BudgetPanel }
 import ./views/change_bar { ChangeBar }
 import ./views/comparisons { Comparisons }
 import ./views/jobs { Jobs }
+import ./views/timings { Timings }
 import ./views/top_bar { TopBar }
 
 table Screen | label: Str {
   plan       | "Plan"
   jobs       | "Jobs"
+  timings    | "Timings"
 }
 
 var screen = Screen.plan
@@ -53,6 +55,7 @@ view Page() {
         match @screen {
           :plan => <Comparisons/>
           :jobs => <Jobs/>
+          :timings => <Timings/>
         }
       </tabs.Panel>
     </main>

@@ -1,0 +1,158 @@
+// The jobs that have run, from which every estimate is made.
+import fields
+import icons { Icon }
+import extra/data_table { DataTable, column }
+import widgets/toasts
+import ../rules/lab { Lab, Outcome, Timing, TimingId }
+import ../rules/timing_sheet
+import ../rules/wall_time
+import ../state
+import ./parts { FormDialog, RowButtons, hours_text }
+import ./timing_form { TimingDraft, TimingForm }
+
+data TimingRow {
+  id: Int,
+  molecule: Text,
+  electrons: Int,
+  method: Text,
+  cores: Int,
+  seconds: Int,
+  kind: Outcome,
+  outcome: Text,
+  charged: Int,
+}
+
+TimingRow is fields.Fields
+
+fn row_of(lab: Lab, timing: Timing) -> TimingRow {
+  run = timing.run
+  TimingRow {
+    id: Int(timing.id),
+    molecule: lab.molecule(run.calculation.molecule).name,
+    electrons: lab.electrons(run.calculation.molecule),
+    method: lab.method(run.calculation.method).name,
+    cores: run.cores,
+    seconds: run.seconds,
+    kind: run.outcome,
+    outcome: run.outcome.label,
+    charged: run.charge(),
+  }
+}
+
+fn draft_of(id: TimingId) -> TimingDraft? {
+  run = (try state.lab.timings.first_where(it => it.id == id)).run
+  time = wall_time.write(run.seconds)
+  TimingDraft { id, calculation: run.calculation, cores: run.cores, time, outcome: run.outcome }
+}
+
+pub view Timings() {
+  var draft: TimingDraft? = none
+  var is_pasting = false
+
+  live rows = state.lab.timings.reversed().map(timing => row_of(state.lab, timing))
+  live columns = [
+    column("molecule", "Molecule"),
+    column("electrons", "Electrons"),
+    column("method", "Method", filter: true),
+    column("cores", "Cores"),
+    column("seconds", "Wall time", searchable: false),
+    column("outcome", "Outcome", filter: true),
+    column("charged", "Charged"),
+    data_table.actions_column("Actions", width: 96),
+  ]
+  live table = data_table.table(@rows, row => "{row.id}", @columns)
+
+  <section class="panel">
+    <header>
+      <hgroup>
+        <h2>"Timings"</h2>
+        <p>"Every estimate comes from these. One timing of a large molecule helps the most."</p>
+      </hgroup>
+      <button on.click={@is_pasting = true}>
+        <Icon name={icons.clipboard_paste}/>"Paste timings"
+      </button>
+      <button on.click={@draft = TimingDraft {}}><Icon name={icons.plus}/>"Add timing"</button>
+    </header>
+    <DataTable
+      table={@table}
+      label="Timings"
+      empty="Each method needs a timing before it can be planned."
+    >
+      view cell(row, field) {
+        match field {
+          "molecule" => <b>{row.molecule}</b>
+          "seconds" => "{wall_time.describe(row.seconds)}"
+          "outcome" => <span
+            class="badge"
+            class.success={row.kind.has_result}
+            class.danger={not row.kind.is_complete}
+          >
+            {row.outcome}
+          </span>
+          "charged" => <span class.muted={row.charged == 0}>{hours_text(row.charged)}</span>
+          "actions" => <RowButtons
+            name="{row.molecule} by {row.method}"
+            on.open={@draft = draft_of(TimingId(row.id))}
+            on.delete={delete(row)}
+          />
+          else => "{@table.cell_text(row, field)}"
+        }
+      }
+    </DataTable>
+  </section>
+  if @draft is some(draft) {
+    <TimingForm key={draft.id} draft={draft} on.close={@draft = none}/>
+  }
+  if @is_pasting { <PasteForm on.close={@is_pasting = false}/> }
+}
+
+fn delete(row: TimingRow) {
+  id = TimingId(row.id)
+  state.delete("{row.molecule} by {row.method}", lab => lab.timings.retain(it => it.id != id))
+}
+
+view PasteForm(on.close) {
+  var text = ""
+  var problem: Text? = none
+
+  fn save() {
+    (pasted, count_before) = (copy @text, state.lab.timings.size)
+    state.change(lab => _ = timing_sheet.add_timings(edit lab, pasted)) catch bad {
+      @problem = "Row {bad.row}: {bad.reason}"
+      return
+    }
+
+    added = state.lab.timings.size - count_before
+    toasts.show(
+      if added > 0 {
+        "Added {added.with_noun("timing", "timings")}."
+      } else {
+        "There was nothing new to add."
+      }
+    )
+    on.close()
+  }
+
+  <FormDialog
+    title="Paste timings"
+    problem={@problem}
+    save_label="Add them"
+    on.save={save()}
+    on.close={on.close()}
+  >
+    <label>
+      "Molecule, formula, method, cores, wall time, outcome"
+      <textarea
+        class="sheet"
+        aria-label="Rows"
+        placeholder="benzene, C6H6, RI-MP2, 8, 0:14:30"
+        value={edit @text}
+      ></textarea>
+      <small>
+        "Paste a row for each job, from a spreadsheet or a CSV file. Only a new molecule needs its formula. "
+        "The outcome is Finished, Failed, Earlier result or, if you leave it out, Timing only. "
+        "Rows that you have already are skipped."
+      </small>
+    </label>
+  </FormDialog>
+}

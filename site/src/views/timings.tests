@@ -1,0 +1,61 @@
+import test_tabs { BrowserTab, role }
+import ../pages { column_of, open_lab, shares }
+import ../rules/helpers { add_timing, water_lab }
+
+with test_tabs
+
+fn open_timings() -> BrowserTab {
+  var lab = water_lab(1000)
+  add_timing(edit lab, "water", "High", 3, cores: 4, outcome: :failed)
+  tab = open_lab(lab)
+  tab.click("Timings")
+  tab
+}
+
+test "the timings are listed with the newest first, and what each was charged" {
+  tab = open_timings()
+  expect column_of(tab, 1) == ["water", "dimer", "dimer"]
+  expect column_of(tab, 2) == ["10", "20", "20"]
+  expect column_of(tab, 3) == ["High", "Low", "High"]
+  expect column_of(tab, 4) == ["4", "1", "1"]
+  expect column_of(tab, 5) == ["3 h", "2 h", "40 h"]
+  expect column_of(tab, 6) == ["Failed", "Timing only", "Timing only"]
+  expect column_of(tab, 7) == ["12 h", "0 h", "0 h"]
+}
+
+test "correcting a timing changes the estimates, and deleting one gives back its charge" {
+  tab = open_timings()
+  tab.click("Edit dimer by High")
+  expect tab.value("Wall time") == "40:00:00"
+  tab.type("Wall time", "20")
+  tab.click("Save")
+  expect shares(tab)[..3] == ["12 h", "30 h", "45 h"]
+  tab.click("Delete water by High")
+  expect shares(tab)[0] == "0 h"
+}
+
+test "timing the largest molecule leaves nothing uncertain" {
+  tab = open_timings()
+  tab.click("Add timing")
+  tab.click("Save")
+  expect tab.texts(role(:alert)) == ["Fill in every field."]
+  tab.type("Molecule", "trimer")
+  tab.type("Method", "High")
+  tab.type("Cores", "1")
+  tab.type("Wall time", "90")
+  tab.type("Outcome", "Timing only")
+  tab.click("Save")
+  expect shares(tab)[..3] == ["12 h", "150 h", "0 h"]
+}
+
+test "pasted rows are added together, or not at all" {
+  tab = open_timings()
+  tab.click("Paste timings")
+  tab.type("Rows", "ozone,O3,Low,2,1:30,Finished\nwater,,Medium,1,1")
+  tab.click("Add them")
+  expect tab.texts(role(:alert)) == ["Row 2: There's no method called “Medium”."]
+  expect shares(tab)[0] == "12 h"
+  tab.type("Rows", "ozone,O3,Low,2,1:30,Finished\nwater,,Low,1,1")
+  tab.click("Add them")
+  expect tab.is_visible("Added 2 timings.") and shares(tab)[0] == "15 h"
+}
