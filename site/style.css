@@ -43,3 +43,4 @@ ul.cards > li { align-items: start; padding: 1rem 1rem 1rem 0.5rem; border: 1px 
 .equation input { width: 100%; }
 .equation small { min-height: 1.5em; }
 textarea.sheet { min-height: 9rem; max-height: 40vh; font-family: ui-monospace, monospace; }
+mark.planned { margin-inline-end: -0.4rem; padding: 0.2rem 0.4rem; border-radius: 0.35rem; background: var(--primary); color: var(--primary-foreground); font-weight: 600; }

@@ -8,12 +8,14 @@ import ./views/budget { BudgetPanel }
 import ./views/change_bar { ChangeBar }
 import ./views/comparisons { Comparisons }
 import ./views/jobs { Jobs }
+import ./views/molecules { Molecules }
 import ./views/timings { Timings }
 import ./views/top_bar { TopBar }
 
 table Screen | label: Str {
   plan       | "Plan"
   jobs       | "Jobs"
+  molecules  | "Molecules"
   timings    | "Timings"
 }
 
@@ -55,6 +57,7 @@ view Page() {
         match @screen {
           :plan => <Comparisons/>
           :jobs => <Jobs/>
+          :molecules => <Molecules/>
           :timings => <Timings/>
         }
       </tabs.Panel>

@@ -23,8 +23,15 @@ fn price_of(lab: Lab, plan: Plan, comparison: Comparison, method: Method) -> Pri
   if jobs.is_empty() { :done } else { :hours(total_hours(jobs), any_uncertain(jobs)) }
 }
 
+pub fn price_of_one(lab: Lab, plan: Plan, calculation: Calculation) -> Price {
+  if lab.has_result(calculation) { return :done }
+  estimate =
+    plan.estimates.get(calculation) else return obstacle(lab, lab.method(calculation.method))
+  :hours(estimate.core_hours(), estimate.is_uncertain)
+}
+
 // Why a job by this method has no estimate.
-pub fn obstacle(lab: Lab, method: Method) -> Price {
+fn obstacle(lab: Lab, method: Method) -> Price {
   if curve.samples(lab, method).is_empty() { :untimed } else { :too_slow }
 }
 

@@ -1,0 +1,136 @@
+// The molecules, with what each would cost by every method.
+import fields
+import icons { Icon }
+import extra/data_table { column }
+import ../rules/edits
+import ../rules/formula { Formula }
+import ../rules/lab { Calculation, Method, Molecule, MoleculeId }
+import ../rules/ladder
+import ../state
+import ./parts { Editing, FormDialog, PriceTag, RowButtons }
+
+data MoleculeRow { id: MoleculeId, name: Text, formula: Text, electrons: Int }
+
+MoleculeRow is fields.Fields
+
+fn row_of(molecule: Molecule) -> MoleculeRow {
+  MoleculeRow {
+    id: molecule.id,
+    name: molecule.name,
+    formula: molecule.formula.typeset(),
+    electrons: molecule.formula.electrons,
+  }
+}
+
+fn field_of(method: Method) -> Text { "method-{Int(method.id)}" }
+
+pub view Molecules() {
+  var editing: Editing<Molecule>? = none
+
+  live rows = state.lab.molecules.map(row_of)
+  live columns = [
+    column("name", "Molecule"), column("formula", "Formula"), column("electrons", "Electrons"),
+  ]
+    + state.lab.methods.map(it => column(field_of(it), it.name, numeric: true, has_data: false))
+    + [data_table.actions_column("Actions", width: 96)]
+  live table = data_table.table(
+    @rows,
+    row => "{Int(row.id)}",
+    @columns,
+    default_sort: "electrons",
+    is_paged: false,
+  )
+
+  <section class="panel">
+    <header>
+      <hgroup>
+        <h2>"Molecules"</h2>
+        <p>"A molecule's size is its number of electrons. The jobs in the plan are highlighted."</p>
+      </hgroup>
+      <button on.click={@editing = Editing { existing: none }}>
+        <Icon name={icons.plus}/>"Add molecule"
+      </button>
+    </header>
+    <data_table.Table
+      table={@table}
+      label="Molecules"
+      empty="Add a molecule here, or type its formula in a reaction."
+    >
+      view cell(row, field) {
+        if state.lab.methods.first_where(it => field_of(it) == field) is some(method) {
+          <PriceCell calculation={Calculation { molecule: row.id, method: method.id }}/>
+        } else if field == "actions" {
+          <RowButtons
+            name={row.name}
+            on.open={@editing = Editing { existing: state.lab.molecule(row.id) }}
+            on.delete={delete(row)}
+          />
+        } else if field == "name" {
+          <b>{row.name}</b>
+        } else {
+          "{@table.cell_text(row, field)}"
+        }
+      }
+    </data_table.Table>
+  </section>
+  if @editing is some(it) {
+    <MoleculeForm key={it.existing?.id} existing={it.existing} on.close={@editing = none}/>
+  }
+}
+
+fn delete(row: MoleculeRow) {
+  id = row.id
+  state.delete(row.name, lab => edits.remove_molecule(edit lab, id))
+}
+
+view PriceCell(calculation: Calculation) {
+  price = ladder.price_of_one(state.lab, state.plan, calculation)
+
+  if state.plan.jobs.any(job => job.calculation == calculation) {
+    <mark class="planned"><PriceTag price={price}/></mark>
+  } else {
+    <span class={if price == :done { "success" } else { "muted" }}>
+      <PriceTag price={price}/>
+    </span>
+  }
+}
+
+view MoleculeForm(existing: Molecule?, on.close) {
+  var name: Text = existing?.name else ""
+  var typed: Text = existing?.formula.text else ""
+  var problem: Text? = none
+
+  fn save() {
+    formula = Formula.read(@typed) else {
+      @problem = "That formula can't be read. Mind the capitals, as in NaCl."
+      return
+    }
+
+    (id, typed_name) = (existing?.id, copy @name)
+    state.change(lab => _ = edits.save_molecule(edit lab, id, typed_name, formula)) catch refusal {
+      @problem = refusal.message
+      return
+    }
+
+    on.close()
+  }
+
+  <FormDialog
+    title={if existing is none { "Add a molecule" } else { "Edit the molecule" }}
+    problem={@problem}
+    on.save={save()}
+    on.close={on.close()}
+  >
+    <label>"Name" <input value={edit @name}/></label>
+    <label>
+      "Formula"
+      <input aria-label="Formula" spellcheck="false" value={edit @typed}/>
+      <small>"Such as (CH3)2NH, H2SO4.2H2O, NH4+ or SO4^2-."</small>
+    </label>
+    <p class="preview" role="status">
+      if Formula.read(@typed) is some(formula) {
+        "{formula.typeset()} has {formula.electrons.with_noun("electron", "electrons")}."
+      }
+    </p>
+  </FormDialog>
+}
