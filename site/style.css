@@ -44,3 +44,13 @@ ul.cards > li { align-items: start; padding: 1rem 1rem 1rem 0.5rem; border: 1px 
 .equation small { min-height: 1.5em; }
 textarea.sheet { min-height: 9rem; max-height: 40vh; font-family: ui-monospace, monospace; }
 mark.planned { margin-inline-end: -0.4rem; padding: 0.2rem 0.4rem; border-radius: 0.35rem; background: var(--primary); color: var(--primary-foreground); font-weight: 600; }
+
+/* A method has the same color in the list and in the chart. */
+.series-0 { --series: var(--chart-1); }
+.series-1 { --series: var(--chart-2); }
+.series-2 { --series: var(--chart-3); }
+.series-3 { --series: var(--chart-4); }
+.series-4 { --series: var(--chart-5); }
+.series-5 { --series: var(--chart-6); }
+.series-6 { --series: var(--chart-7); }
+.series-7 { --series: var(--chart-8); }

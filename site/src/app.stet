@@ -8,6 +8,7 @@ import ./views/budget { BudgetPanel }
 import ./views/change_bar { ChangeBar }
 import ./views/comparisons { Comparisons }
 import ./views/jobs { Jobs }
+import ./views/methods { Methods }
 import ./views/molecules { Molecules }
 import ./views/timings { Timings }
 import ./views/top_bar { TopBar }
@@ -16,6 +17,7 @@ table Screen | label: Str {
   plan       | "Plan"
   jobs       | "Jobs"
   molecules  | "Molecules"
+  methods    | "Methods"
   timings    | "Timings"
 }
 
@@ -58,6 +60,7 @@ view Page() {
           :plan => <Comparisons/>
           :jobs => <Jobs/>
           :molecules => <Molecules/>
+          :methods => <Methods/>
           :timings => <Timings/>
         }
       </tabs.Panel>
