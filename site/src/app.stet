@@ -1,4 +1,5 @@
 // A planner that spends a lab's last computer hours on results that can be compared.
+import widgets/dialog
 import widgets/shortcuts
 import widgets/tabs
 import widgets/toasts
@@ -8,6 +9,7 @@ import ./views/budget { BudgetPanel }
 import ./views/change_bar { ChangeBar }
 import ./views/comparisons { Comparisons }
 import ./views/jobs { Jobs }
+import ./views/lab_files { LabNotice }
 import ./views/methods { Methods }
 import ./views/molecules { Molecules }
 import ./views/timings { Timings }
@@ -46,6 +48,7 @@ view Page() {
       <BudgetPanel/>
     </div>
     <main>
+      <LabNotice/>
       <tabs.Tabs
         id="screens"
         aria-label="Screens"
@@ -66,6 +69,7 @@ view Page() {
       </tabs.Panel>
     </main>
     <ChangeBar/>
+    <dialog.ConfirmDialog/>
     <toasts.ToastList/>
     <tooltips.Tooltips/>
   </div>

@@ -21,6 +21,7 @@ live store =
   storage.slot("lab", @first_lab, from_text: edits.read_lab, on.outside_change: @history.clear())
 
 pub live lab = @store.value
+pub live is_unreadable = @store.is_unreadable
 pub live today = day_of(@now)
 pub live hours_left = hours_until_end_of(@lab.budget.last_day, @now)
 
@@ -71,6 +72,8 @@ pub fn attempt(make_change: pure fn(edit Lab) fails edits.Refusal) -> ignorable 
 pub fn delete(name: Str, remove: pure fn(edit Lab) fails edits.Refusal) {
   if attempt(lab => remove(edit lab)) { toasts.show("Deleted “{name}”. Undo brings it back.") }
 }
+
+pub fn replace_lab(other: Lab) { change(lab => lab = copy other) }
 
 pub fn accept_plan() {
   hours = @usable_hours

@@ -119,7 +119,7 @@ pub fn blank(today: time.Date) -> Lab {
 }
 
 pub fn example(today: time.Date) -> Lab {
-  var lab = blank(today)
+  var lab = Lab { ..blank(today), is_example: true }
   fill(edit lab) catch _ { panic("the example breaks a rule") }
   changes.accept(edit lab, lab.budget.max_job_hours)
   lab

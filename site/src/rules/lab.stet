@@ -73,6 +73,7 @@ pub data Lab {
   comparisons: List<Comparison> = [],  // The most important comes first.
   timings: List<Timing> = [],
   next_id: Int = 1,
+  is_example: Bool = false,
 }
 
 pub Lab is Json

@@ -1,6 +1,7 @@
 // The page's name, and the buttons that act on the whole lab.
 import icons { Icon }
 import ../state
+import ./lab_files { LabMenu }
 
 pub view TopBar() {
   <header class="top-bar">
@@ -23,5 +24,6 @@ pub view TopBar() {
     >
       <Icon name={icons.redo_2}/>
     </button>
+    <LabMenu/>
   </header>
 }

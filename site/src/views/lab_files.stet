@@ -1,0 +1,105 @@
+// Saving the whole lab to a file, and putting another lab in its place.
+import browser
+import icons { Icon }
+import json
+import uploads
+import widgets/dialog
+import widgets/menus
+import widgets/toasts
+import ../rules/edits
+import ../rules/example
+import ../rules/lab { Lab }
+import ../state
+
+pub view LabMenu() {
+  <uploads.FileButton
+    class="ghost icon"
+    aria-label="Open a file"
+    data-tip="Open a file"
+    accept=".json"
+    multiple={false}
+    on.files={for file in value { open_file(file) }}
+  >
+    <Icon name={icons.folder_open}/>
+  </uploads.FileButton>
+  <menus.Menu class="ghost icon" aria-label="More">
+    view label() { <Icon name={icons.ellipsis}/> }
+    <menus.MenuItem on.click={save_file()}>"Save to a file"</menus.MenuItem>
+    <menus.MenuItem on.click={offer(example.blank(state.today), "an empty one")}>
+      "Start an empty lab"
+    </menus.MenuItem>
+    <menus.MenuItem on.click={offer(example.example(state.today), "the example")}>
+      "Load the example"
+    </menus.MenuItem>
+  </menus.Menu>
+}
+
+fn save_file() {
+  Files.download(File([json.encode(state.lab)], "computing-budget.json"))
+}
+
+action open_file(file: File) {
+  queue if running
+
+  if await Files.read_text(file) is some(text) and edits.read_lab(text) is some(opened) {
+    offer(opened, "the one in the file")
+  } else {
+    toasts.show("That file isn't a lab that this page saved.", kind: :error)
+  }
+}
+
+action offer(other: Lab, description: Text) {
+  skip if running
+
+  is_wanted = await dialog.confirm(
+    "Replace this lab with {description}?",
+    detail: "Undo can bring it back until you reload. To keep it for good, save it to a file first.",
+    accept: "Replace",
+    is_destructive: true,
+  )
+  if is_wanted { state.replace_lab(other) }
+}
+
+pub view LabNotice() {
+  if state.is_unreadable {
+    <p class="alert danger" role="alert">
+      "The lab that was saved in this browser can't be read, so this is the example."
+    </p>
+  } else if state.lab.is_example {
+    <div class="lab-notice">
+      <p>
+        <b>"This is an example"</b>
+        ", with invented timings from a group in Helsinki. Pin a dearer method, or enter a job that overran, and see what gives way."
+      </p>
+      <button class="small" on.click={offer(example.blank(state.today), "an empty one")}>
+        "Start your own"
+      </button>
+      <button
+        class="ghost icon small"
+        aria-label="Hide this note"
+        on.click={state.change(lab => lab.is_example = false)}
+      >
+        <Icon name={icons.x}/>
+      </button>
+    </div>
+  } else if next_step(state.lab) is some(step) {
+    <p class="lab-notice">{step}</p>
+  }
+}
+
+// What a new lab lacks before anything can be planned.
+fn next_step(lab: Lab) -> Text? {
+  if lab.methods.is_empty() {
+    return "To begin, edit your allowance above, and add your methods under Methods."
+  }
+
+  if lab.timings.is_empty() {
+    return "Next, add or paste some past jobs under Timings, with at least one for each method."
+  }
+
+  if lab.comparisons.is_empty() {
+    return "Now add the reactions that you want to compare, under Plan."
+  }
+
+  none
+}

@@ -1,0 +1,67 @@
+import test_tabs { BrowserTab, css, open_blank_tab, open_tab, role }
+import ../pages { chosen, open_lab, shares }
+import ../rules/helpers { water_lab }
+
+with test_tabs
+
+fn choose_file(tab: BrowserTab, text: Str) {
+  tab.add_file("lab.json", "application/json", text.bytes)
+  tab.type(css("input[type=file]"), "lab.json")
+}
+
+test "a lab that's saved to a file can be opened in another browser" {
+  tab = open_lab(water_lab(104))
+  tab.click("Pin Trimer at High")
+  tab.click("More")
+  tab.click("Save to a file")
+
+  colleague = open_tab("/", browser: "colleague")
+  choose_file(colleague, tab.downloads()[0].text())
+  colleague.click("Replace")
+  expect chosen(colleague) == ["Low", "High", "Low"] and colleague.is_visible("Pinned")
+}
+
+test "a file that isn't a lab, or a change of mind, leaves the lab alone" {
+  tab = open_lab(water_lab(104))
+  choose_file(tab, `{"budget": 3}`)
+  expect tab.is_visible("That file isn't a lab that this page saved.")
+  tab.click("More")
+  tab.click("Load the example")
+  tab.click("Cancel")
+  expect chosen(tab) == ["High", "Low", "High"] and tab.is_disabled("Undo")
+}
+
+test "a saved lab that can't be read is reported" {
+  tab = open_blank_tab()
+  tab.store(:local, "lab", "nonsense")
+  tab.visit("/")
+  expect tab.has_text(role(:alert), "can't be read")
+}
+
+test "the page leads from an empty lab to a first plan" {
+  tab = open_tab("/")
+  tab.click("Start your own")
+  tab.click("Replace")
+  expect tab.has_text(css(".lab-notice"), "add your methods")
+  tab.click("Methods")
+  tab.click("Add method")
+  tab.type("Name", "MP2")
+  tab.click("Save")
+
+  expect tab.has_text(css(".lab-notice"), "past jobs")
+  tab.click("Timings")
+  tab.click("Paste timings")
+  tab.type("Rows", "ozone,O3,MP2,1,40")
+  tab.click("Add them")
+
+  expect tab.has_text(css(".lab-notice"), "add the reactions")
+  tab.click("Plan")
+  tab.click("Add comparison")
+  tab.type("Name", "Ozone")
+  tab.type("Reaction 1", "3 O2 -> 2 ozone")
+  tab.click("Save")
+
+  // Oxygen has two thirds of ozone's electrons, and 40 × (2/3)⁴ is 7.9.
+  expect shares(tab) == ["0 h", "48 h", "0 h", "8,952 h", "1,000 h"]
+  expect tab.count(css(".lab-notice")) == 0
+}
