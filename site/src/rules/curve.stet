@@ -40,7 +40,7 @@ pub fn Curve.fit(timed: [Sample], textbook_power: F64) -> Curve? {
 
   smallest = (try timed.min_by(it => it.electrons)).electrons
   largest = (try timed.max_by(it => it.electrons)).electrons
-  points = timed.map(it => (F64(it.electrons).ln(), it.work.ln()))
+  points = timed.map(logarithms)
   (mean_x, mean_y) = center(points)
 
   // Noisy timings could otherwise make a larger molecule cheaper, or absurdly dear.
@@ -51,12 +51,16 @@ pub fn Curve.fit(timed: [Sample], textbook_power: F64) -> Curve? {
     textbook_power
   }
 
+  // Most of the hours go to large molecules, so the line is raised if it passes under the largest.
+  on_line = mean_y + power * (F64(largest).ln() - mean_x)
+  (_, measured) = center(timed.filter(it => it.electrons == largest).map(logarithms))
+
   Curve {
     largest,
     power,
     is_power_fitted,
     power_beyond: power.max_ignoring_nan(textbook_power),
-    work_at_largest: (mean_y + power * (F64(largest).ln() - mean_x)).exp(),
+    work_at_largest: on_line.max_ignoring_nan(measured).exp(),
   }
 }
 
@@ -66,6 +70,8 @@ pub fn Curve.work(self, electrons: Electrons) -> F64 {
   power = if electrons > @largest { @power_beyond } else { @power }
   @work_at_largest * (F64(electrons) / F64(@largest)).pow(power)
 }
+
+fn logarithms(sample: Sample) -> (F64, F64) { (F64(sample.electrons).ln(), sample.work.ln()) }
 
 fn center(points: [(F64, F64)]) -> (F64, F64) {
   count = F64(points.size)

@@ -36,3 +36,8 @@ test "a larger molecule never costs less" (
   curve = fitted(points.map(((electrons, work)) => (electrons, F64(work) + 1.0)), 7.0)
   expect curve.work(min(a, b)) <= curve.work(max(a, b))
 }
+
+test "a molecule is never expected to be quicker than the largest timing, if it's as large" {
+  curve = fitted([(10, 100.0), (20, 200.0), (40, 6400.0)], 3.0)
+  expect curve.work(40).round() == 6400.0 and curve.work(41) > 6400.0
+}
