@@ -1,10 +1,13 @@
 // What each method would cost a comparison, and why the plan didn't give it a better one.
 import ./curve
-import ./lab { Calculation, Comparison, Lab, Method, Standing }
+import ./estimate { is_within_timings }
+import ./lab { Calculation, Comparison, Lab, Method, MoleculeId, Standing }
 import ./plan { Job, Plan, missing_jobs, total_hours }
 
 // A sum of estimates is uncertain if any of them is.
-pub type Price = done | hours(Int, is_uncertain: Bool) | untimed | too_slow
+pub type Price = done | hours(Int, is_uncertain: Bool) | untimed | too_slow(is_uncertain: Bool)
+
+pub fn Price.is_uncertain(self) -> Bool { self is :hours(_, true) | :too_slow(true) }
 
 // `price` is for the comparison by itself, as if it shared no jobs with the others.
 pub data Rung { method: Method, price: Price, is_too_low: Bool }
@@ -12,27 +15,33 @@ pub data Rung { method: Method, price: Price, is_too_low: Bool }
 pub fn rungs(lab: Lab, plan: Plan, comparison: Comparison) -> List<Rung> {
   lab.methods.map(method => Rung {
     method,
-    price: price_of(lab, plan, comparison, method),
+    price: price_of(lab, plan, comparison.molecules(), method),
     is_too_low: lab.rank(method.id) > lab.lowest_rank(comparison),
   })
 }
 
-fn price_of(lab: Lab, plan: Plan, comparison: Comparison, method: Method) -> Price {
-  jobs =
-    missing_jobs(lab, plan.estimates, [], comparison, method.id) else return obstacle(lab, method)
-  if jobs.is_empty() { :done } else { :hours(total_hours(jobs), any_uncertain(jobs)) }
-}
+// What it would take to have all these molecules by one method.
+pub fn price_of(lab: Lab, plan: Plan, molecules: [MoleculeId], method: Method) -> Price {
+  // No figure that includes a molecule larger than any timed goes without its mark.
+  claim result == :untimed or every molecule in molecules {
+    calculation = Calculation { molecule, method: method.id }
+    lab.has_result(calculation) or is_within_timings(lab, calculation) or result.is_uncertain()
+  }
 
-pub fn price_of_one(lab: Lab, plan: Plan, calculation: Calculation) -> Price {
-  if lab.has_result(calculation) { return :done }
-  estimate =
-    plan.estimates.get(calculation) else return obstacle(lab, lab.method(calculation.method))
-  :hours(estimate.core_hours(), estimate.is_uncertain)
-}
+  missing =
+    molecules.filter(molecule => not lab.has_result(Calculation { molecule, method: method.id }))
+  if missing.is_empty() { return :done }
+  largest = curve.samples(lab, method).max_by(it => it.electrons)?.electrons else return :untimed
+  is_uncertain = missing.any(molecule => lab.electrons(molecule) > largest)
 
-// Why a job by this method has no estimate.
-fn obstacle(lab: Lab, method: Method) -> Price {
-  if curve.samples(lab, method).is_empty() { :untimed } else { :too_slow }
+  var hours = 0
+  for molecule in missing {
+    estimate = plan.estimates.get(Calculation { molecule, method: method.id })
+      else return :too_slow(is_uncertain)
+    hours += estimate.core_hours()
+  }
+
+  :hours(hours, is_uncertain)
 }
 
 fn any_uncertain(jobs: [Job]) -> Bool { jobs.any(job => job.estimate.is_uncertain) }

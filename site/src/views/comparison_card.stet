@@ -8,7 +8,7 @@ import ../rules/ladder { Rung }
 import ../rules/lab { Calculation, Comparison, Standing, Term }
 import ../state
 import ./change_bar { ShiftBadge }
-import ./parts { PriceTag, RowButtons, price_text }
+import ./parts { PriceTag, RowButtons, UncertainMark, price_text }
 
 pub view ComparisonCard(comparison: Comparison, on.open) {
   index = state.lab.comparisons.find_where(it => it.id == comparison.id) else return
@@ -116,7 +116,7 @@ view RungButton(rung: Rung, comparison: Comparison, standing: Standing) {
   <button
     class="plain rung"
     class.chosen={@is_chosen}
-    class.blocked={rung.price is :untimed | :too_slow}
+    class.blocked={rung.price is :untimed | :too_slow(_)}
     aria-label="Pin {comparison.name} at {rung.method.name}"
     aria-description={spoken(rung, @is_chosen)}
     aria-pressed={@is_pinned}
@@ -135,7 +135,7 @@ view RungButton(rung: Rung, comparison: Comparison, standing: Standing) {
 
 // A screen reader takes the button's label in place of what's in it, so it's told the rest here.
 fn spoken(rung: Rung, is_chosen: Bool) -> Text {
-  uncertain = if rung.price is :hours(_, true) { ", uncertain" } else { "" }
+  uncertain = if rung.price.is_uncertain() { ", uncertain" } else { "" }
   "{price_text(rung.price)}{uncertain}{if is_chosen { ", in the plan" } else { "" }}"
 }
 
@@ -145,7 +145,10 @@ view Reason(shortfall: ladder.Shortfall) {
   <p class="reason">
     match shortfall.extra {
       :untimed => "{name} needs a timing before it can be planned."
-      :too_slow => "By {name}, a job wouldn't finish in time, even on the most cores."
+      :too_slow(is_uncertain) => {
+        "By {name}, a job wouldn't finish in time, even on the most cores."
+        <UncertainMark is_uncertain={is_uncertain}/>
+      }
       else => {
         "{name} would need "
         <PriceTag price={shortfall.extra}/>

@@ -52,7 +52,7 @@ test "a method that's too rough, too slow or untimed says so" {
   lab.comparisons[1].lowest = method_named(lab, "High")
   tab = open_lab(lab)
   expect tab.texts(css(".rung .price"))[..6]
-    == ["50 h", "3 h", "No timings", "Too slow", "Too rough", "Too rough"]
+    == ["50 h", "3 h", "No timings", "Too slow?", "Too rough", "Too rough"]
   expect tab.is_disabled("Pin Trimer at Low")
   expect tab.has_text(css(".dropped .reason"), "By High, a job wouldn't finish in time")
 }

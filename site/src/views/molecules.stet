@@ -58,7 +58,7 @@ pub view Molecules() {
     >
       view cell(row, field) {
         if state.lab.methods.first_where(it => field_of(it) == field) is some(method) {
-          <PriceCell calculation={Calculation { molecule: row.id, method: method.id }}/>
+          <PriceCell molecule={row.id} method={method}/>
         } else if field == "actions" {
           <RowButtons
             name={row.name}
@@ -83,8 +83,9 @@ fn delete(row: MoleculeRow) {
   state.delete(row.name, lab => edits.remove_molecule(edit lab, id))
 }
 
-view PriceCell(calculation: Calculation) {
-  price = ladder.price_of_one(state.lab, state.plan, calculation)
+view PriceCell(molecule: MoleculeId, method: Method) {
+  calculation = Calculation { molecule, method: method.id }
+  price = ladder.price_of(state.lab, state.plan, [molecule], method)
 
   if state.plan.jobs.any(job => job.calculation == calculation) {
     <mark class="planned"><PriceTag price={price}/></mark>

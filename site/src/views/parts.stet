@@ -58,7 +58,7 @@ pub view UncertainMark(is_uncertain: Bool) {
 pub view PriceTag(price: Price) {
   <span class="price">
     {price_text(price)}
-    <UncertainMark is_uncertain={price is :hours(_, true)}/>
+    <UncertainMark is_uncertain={price.is_uncertain()}/>
   </span>
 }
 
@@ -67,6 +67,6 @@ pub fn price_text(price: Price) -> Text {
     :done => "Done"
     :hours(hours, _) => hours_text(hours)
     :untimed => "No timings"
-    :too_slow => "Too slow"
+    :too_slow(_) => "Too slow"
   }
 }
