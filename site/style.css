@@ -2,18 +2,20 @@
 
 @palette { color: #0b7f78 }
 
-:root { --radius: 0.5rem; --page-width: 72rem; }
-body { background: var(--sidebar); }
+:root { --radius: 0.5rem; --page-width: 76rem; }
 .app { display: grid; grid-template: auto 1fr auto / minmax(0, 1fr); min-height: 100dvh; }
 .toasts { --toasts-inset: 3.5rem 1rem auto auto; }
 
 /* The top of the page is dark in both themes. */
 .masthead {
   display: grid;
-  gap: 1.25rem;
+  grid-template-columns: minmax(0, 1fr);
+  gap: 0.75rem;
   padding: 1rem max(1rem, (100% - var(--page-width)) / 2) 1.5rem;
   background: linear-gradient(150deg, #0c2230, #103a45);
 }
+
+.masthead > .dark { --muted-foreground: #a9c1c9; background: none; }
 
 .top-bar { display: flex; gap: 0.5rem; align-items: center; }
 .top-bar h1 { display: flex; flex: 1; gap: 0.5rem; align-items: center; margin: 0; font-size: 1.05rem; }
@@ -22,7 +24,7 @@ body { background: var(--sidebar); }
 .form-dialog { width: min(36rem, 100vw - 2rem); max-width: none; }
 .fields { display: grid; grid-template-columns: repeat(auto-fit, minmax(13rem, 1fr)); gap: 1rem; align-items: start; }
 
-main { display: grid; gap: 1.25rem; align-content: start; width: 100%; max-width: calc(var(--page-width) + 2rem); margin: 0 auto; padding: 1rem 1rem 4rem; }
+main { display: grid; gap: 1rem; align-content: start; width: 100%; max-width: calc(var(--page-width) + 2rem); margin: 0 auto; padding: 1rem 1rem 4rem; }
 main > * { min-width: 0; }
 
 .panel { display: grid; grid-template-columns: minmax(0, 1fr); gap: 1rem; }
@@ -31,11 +33,15 @@ main > * { min-width: 0; }
 .panel h2, .panel hgroup p { margin: 0; }
 .footnote { margin: 0; font-size: 0.85rem; color: var(--muted-foreground); }
 
+.legend { display: flex; flex-wrap: wrap; gap: 0.25rem 1.25rem; }
+.legend > span { display: inline-flex; gap: 0.3rem; align-items: center; }
+.legend .uncertain { flex: none; margin: 0; }
+
 ul.cards { gap: 0.6rem; }
-ul.cards > li { align-items: start; padding: 1rem 1rem 1rem 0.5rem; border: 1px solid var(--border); border-radius: 0.75rem; background: var(--card); }
+ul.cards > li { align-items: start; padding: 1rem 1rem 1rem 0.5rem; border: 1px solid var(--border); border-radius: 0.75rem; background: var(--card); box-shadow: 0 1px 3px #0c223010; }
 
 .price { font-variant-numeric: tabular-nums; white-space: nowrap; }
-.uncertain { display: inline-grid; place-items: center; width: 1rem; height: 1rem; margin-inline-start: 0.3em; border-radius: 50%; background: #f5b544; color: #3d2700; font-size: 0.72rem; font-weight: 700; line-height: 1; vertical-align: 0.1em; }
+.uncertain { display: inline-grid; place-items: center; width: 1rem; height: 1rem; margin-inline-start: 0.3em; border-radius: 50%; background: #f5b544; color: #3d2700; font-size: 0.76rem; font-weight: 700; line-height: 1; vertical-align: 0.1em; }
 
 .preview { min-height: 1.5em; margin: 0; font-weight: 600; }
 .row-buttons { display: inline-flex; color: var(--muted-foreground); }

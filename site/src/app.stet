@@ -43,7 +43,7 @@ view Page() {
   var keys = shortcuts.Listener()
 
   <div class="app" on.keydown={if @keys.press(event, commands) is some(command) { run(command) }}>
-    <div class="masthead dark">
+    <div class="masthead">
       <TopBar/>
       <BudgetPanel/>
     </div>

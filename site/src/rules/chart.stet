@@ -4,7 +4,7 @@ import ./curve { Curve, Sample }
 import ./formula { Electrons, max_electrons }
 import ./lab { Lab, MethodId }
 
-const most_cost_ticks = 6
+const most_cost_ticks = 9
 
 pub data Point { x: F64, y: F64 }
 pub data Tick { at: F64, label: Text }

@@ -38,65 +38,61 @@ const molecules: [(Str, Str)] = [
   ("iodic–iodous", "HIO3·HIO2"),
 ]
 
-// Each has its name, the lowest method that's of use for it, and its equations.
-const comparisons: [(Str, Str, Str)] = [
-  (
-    "Which base holds the acid best?",
-    "RI-MP2",
-    """
-      sulfuric acid + ammonia -> acid–ammonia
-      sulfuric acid + dimethylamine -> acid–amine
-      """,
-  ),
-  (
-    "Growing past the acid dimer",
-    "",
-    """
-      acid dimer + ammonia -> dimer–ammonia
-      acid dimer + dimethylamine -> dimer–amine
-      """,
-  ),
-  (
-    "Ozone on forest terpenes",
-    "",
-    """
-      α-pinene + ozone -> pinene ozonide
-      isoprene + ozone -> isoprene ozonide
-      """,
-  ),
-  (
-    "First and second water",
-    "",
-    """
-      sulfuric acid + water -> acid hydrate
-      acid hydrate + water -> acid dihydrate
-      """,
-  ),
-  (
-    "Iodine acids on the Baltic coast",
-    "RI-MP2",
-    """
-      2 iodic acid -> iodic dimer
-      iodic acid + iodous acid -> iodic–iodous
-      """,
-  ),
+data Question { name: Text, lowest: Text = "", equations: List<Text> }
+
+const questions: List<Question> = [
+  Question {
+    name: "Which base holds the acid best?",
+    lowest: "RI-MP2",
+    equations: [
+      "sulfuric acid + ammonia -> acid–ammonia",
+      "sulfuric acid + dimethylamine -> acid–amine",
+    ],
+  },
+  Question {
+    name: "First and second water",
+    equations: ["sulfuric acid + water -> acid hydrate", "acid hydrate + water -> acid dihydrate"],
+  },
+  Question {
+    name: "Growing past the acid dimer",
+    equations: [
+      "acid dimer + ammonia -> dimer–ammonia",
+      "acid dimer + dimethylamine -> dimer–amine",
+    ],
+  },
+  Question {
+    name: "Does water help the dimer form?",
+    equations: ["2 sulfuric acid -> acid dimer", "2 acid hydrate -> acid dimer + 2 water"],
+  },
+  Question {
+    name: "Ozone on forest terpenes",
+    equations: ["α-pinene + ozone -> pinene ozonide", "isoprene + ozone -> isoprene ozonide"],
+  },
+  Question {
+    name: "Iodine acids on the Baltic coast",
+    lowest: "RI-MP2",
+    equations: ["2 iodic acid -> iodic dimer", "iodic acid + iodous acid -> iodic–iodous"],
+  },
 ]
 
 const timings = """
   ozone,, CCSD(T), 4, 0:22
   dimethylamine,, CCSD(T), 4, 0:41
   isoprene,, CCSD(T), 8, 2:10
-  sulfuric acid,, CCSD(T), 16, 7:05, Finished
+  sulfuric acid,, CCSD(T), 16, 5:25, Finished
   ammonia,, CCSD(T), 1, 0:02, Finished
   ozone,, DLPNO-CCSD(T), 4, 0:25
   isoprene,, DLPNO-CCSD(T), 8, 1:15
   acid hydrate,, DLPNO-CCSD(T), 16, 3:40
   α-pinene,, DLPNO-CCSD(T), 16, 9:50, Finished
   acid dimer,, DLPNO-CCSD(T), 32, 19:30
+  dimer–ammonia,, DLPNO-CCSD(T), 32, 27:05
   isoprene,, RI-MP2, 4, 0:21
   acid hydrate,, RI-MP2, 8, 1:20
   iodic acid,, RI-MP2, 16, 2:45, Earlier result
   acid dimer,, RI-MP2, 16, 8:10
+  iodic dimer,, RI-MP2, 32, 9:12, Failed
+  iodic dimer,, RI-MP2, 32, 41:30, Finished
   dimethylamine,, ωB97X-D, 4, 0:12
   sulfuric acid,, ωB97X-D, 8, 0:35
   α-pinene,, ωB97X-D, 8, 2:25
@@ -139,10 +135,16 @@ fn fill(edit lab: Lab) {
     )
   }
 
-  for (name, lowest, equations) in comparisons {
+  for question in questions {
     var reactions = List<Reaction>()
-    for line in equations.lines() { reactions.push(equation.read_reaction(edit lab, line)) }
-    edits.save_comparison(edit lab, none, name, reactions, method_named(lab, lowest))
+    for line in question.equations { reactions.push(equation.read_reaction(edit lab, line)) }
+    edits.save_comparison(
+      edit lab,
+      none,
+      question.name,
+      reactions,
+      method_named(lab, question.lowest),
+    )
   }
 
   lab.comparisons[0].pin = method_named(lab, "CCSD(T)")

@@ -1,8 +1,12 @@
-.budget { display: grid; gap: 1rem; }
+.budget { display: flex; flex-wrap: wrap; gap: 0.9rem 2rem; align-items: end; justify-content: space-between; }
+header, .bar { flex-basis: 100%; }
+header button { background: #ffffff1f; }
+header button:hover { background: #ffffff33; }
 header { display: flex; flex-wrap: wrap; gap: 0.75rem; align-items: end; justify-content: space-between; }
 h2 { margin: 0; font-size: clamp(2rem, 6vw, 2.75rem); line-height: 1.1; letter-spacing: -0.02em; }
 h2 span { font-size: 0.45em; font-weight: 400; letter-spacing: 0; color: var(--muted-foreground); }
 .expiry, .outlook { margin: 0; color: var(--muted-foreground); }
+.outlook { max-width: 22rem; }
 .outlook.over { color: var(--destructive); font-weight: 600; }
 
 .bar { display: flex; height: 2.25rem; overflow: hidden; border-radius: var(--radius); background: var(--accent); }

@@ -19,7 +19,7 @@ pub view BudgetPanel() {
     Share { kind: "reserve", label: "Reserve", hours: state.tally.reserve },
   ]
 
-  <section class="budget" aria-label="Budget">
+  <section class="budget dark" aria-label="Budget">
     <header>
       <hgroup>
         <h2>"{state.lab.budget.allowance.with_commas()} " <span>"core-hours"</span></h2>

@@ -1,7 +1,8 @@
 .comparison { display: grid; flex: 1; grid-template-columns: minmax(0, 1fr) minmax(0, 1.1fr); gap: 0.75rem 1.5rem; min-width: 0; }
 .subject, .choice { display: grid; gap: 0.4rem; align-content: start; }
-header { display: flex; flex-wrap: wrap; gap: 0.25rem 0.5rem; align-items: center; }
+header { position: relative; padding-inline-end: 3.75rem; display: flex; flex-wrap: wrap; gap: 0.25rem 0.5rem; align-items: center; }
 h3 { margin: 0; font-size: 1.05rem; overflow-wrap: anywhere; }
+header :global(.row-buttons) { position: absolute; inset-block-start: -0.2rem; inset-inline-end: 0; }
 p { margin: 0; }
 .dropped h3, .dropped .species { color: var(--muted-foreground); }
 

@@ -49,7 +49,9 @@ pub view ComparisonCard(comparison: Comparison, on.open) {
           <RungButton rung={rung} comparison={comparison} standing={standing}/>
         }
       </div>
-      if ladder.shortfall(state.lab, state.plan, index) is some(shortfall) {
+      // The ladder shows that a method can't be run, so that's only spelled out when it does harm.
+      if ladder.shortfall(state.lab, state.plan, index) is some(shortfall)
+          and (shortfall.extra is :hours(_, _) or is_broken or standing == :dropped) {
         <Reason shortfall={shortfall}/>
       }
     </div>

@@ -5,7 +5,7 @@ import ../rules/lab { Comparison, ComparisonId, Strategy }
 import ../state
 import ./comparison_card { ComparisonCard }
 import ./comparison_form { ComparisonForm }
-import ./parts { Editing }
+import ./parts { Editing, UncertainMark }
 
 table strategy_label(strategy: Strategy) -> Str {
   :evenly    => "Evenly"
@@ -59,11 +59,7 @@ pub view Comparisons() {
         />
       }
     </Sortable>
-    <p class="footnote">
-      "A method's hours are what's left to run for that comparison by itself. A job that's shared is only charged once. "
-      <span class="uncertain">"?"</span>
-      " marks an uncertain estimate, for a molecule larger than any timed by that method."
-    </p>
+    if not state.lab.comparisons.is_empty() { <Legend/> }
   </section>
   if @editing is some(it) {
     <ComparisonForm key={it.existing?.id} existing={it.existing} on.close={@editing = none}/>
@@ -88,5 +84,16 @@ view StrategyChoice() {
         </button>
       }
     </div>
+  </div>
+}
+
+view Legend() {
+  <div class="footnote legend">
+    <span>"A method's hours are what that comparison has left to run, counted by itself."</span>
+    <span><Icon name={icons.link}/>"Shared, and charged once"</span>
+    <span><Icon name={icons.check}/>"Done"</span>
+    <span>
+      <UncertainMark is_uncertain={true}/>"Uncertain: larger than any molecule timed by that method"
+    </span>
   </div>
 }

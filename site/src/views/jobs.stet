@@ -1,7 +1,7 @@
 // The jobs that are left to run.
 import browser
 import icons { Icon }
-import extra/data_table { column }
+import extra/data_table { DataTable, column }
 import ../rules/job_list { JobRow }
 import ../rules/wall_time
 import ../state
@@ -15,15 +15,14 @@ pub view Jobs() {
   live columns = [
     column("molecule", "Molecule"),
     column("electrons", "Electrons"),
-    column("method", "Method"),
+    column("method", "Method", filter: true),
     column("cores", "Cores"),
-    column("seconds", "Wall time"),
+    column("seconds", "Wall time", searchable: false),
     column("core_hours", "Core-hours"),
     column("comparisons", "Needed for", sortable: false, cell_class: "wrap"),
     data_table.actions_column("Actions", width: 140),
   ]
-  live table =
-    data_table.table(@rows, row_id, @columns, default_sort: "-core_hours", is_paged: false)
+  live table = data_table.table(@rows, row_id, @columns, default_sort: "-core_hours")
 
   <section class="panel">
     <header>
@@ -33,13 +32,15 @@ pub view Jobs() {
       </hgroup>
       <button
         disabled={@rows.is_empty()}
-        on.click={Files.download(File([job_list.to_csv(@table.matching_rows())], "jobs.csv"))}
+        on.click={Files.download(
+          File([job_list.to_csv(@rows.sorted_by(row => -row.core_hours))], "jobs.csv")
+        )}
       >
         <Icon name={icons.download}/>
         "Download CSV"
       </button>
     </header>
-    <data_table.Table table={@table} label="Jobs" empty="There's nothing to run.">
+    <DataTable table={@table} label="Jobs" empty="There's nothing to run.">
       view cell(row, field) {
         if field == "actions" {
           <button
@@ -54,9 +55,9 @@ pub view Jobs() {
           <JobCell row={row} field={field}/>
         }
       }
-    </data_table.Table>
+    </DataTable>
     <p class="footnote">
-      "More cores are always billed for more, so each job gets the fewest that finish it in time."
+      "More cores cost more core-hours, so each job gets the fewest that finish it in time."
     </p>
   </section>
   if @draft is some(draft) { <TimingForm draft={draft} on.close={@draft = none}/> }

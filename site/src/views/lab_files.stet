@@ -69,7 +69,7 @@ pub view LabNotice() {
     <div class="lab-notice">
       <p>
         <b>"This is an example"</b>
-        ", with invented timings from a group in Helsinki. Pin a dearer method, or enter a job that overran, and see what gives way."
+        ", from an imagined group in Helsinki. Pin a dearer method, or enter a job that overran, and see what gives way."
       </p>
       <button class="small" on.click={offer(example.blank(state.today), "an empty one")}>
         "Start your own"

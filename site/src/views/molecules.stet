@@ -1,7 +1,7 @@
 // The molecules, with what each would cost by every method.
 import fields
 import icons { Icon }
-import extra/data_table { column }
+import extra/data_table { DataTable, column }
 import ../rules/edits
 import ../rules/formula { Formula }
 import ../rules/lab { Calculation, Method, Molecule, MoleculeId }
@@ -33,13 +33,7 @@ pub view Molecules() {
   ]
     + state.lab.methods.map(it => column(field_of(it), it.name, numeric: true, has_data: false))
     + [data_table.actions_column("Actions", width: 96)]
-  live table = data_table.table(
-    @rows,
-    row => "{Int(row.id)}",
-    @columns,
-    default_sort: "electrons",
-    is_paged: false,
-  )
+  live table = data_table.table(@rows, row => "{Int(row.id)}", @columns, default_sort: "electrons")
 
   <section class="panel">
     <header>
@@ -51,7 +45,7 @@ pub view Molecules() {
         <Icon name={icons.plus}/>"Add molecule"
       </button>
     </header>
-    <data_table.Table
+    <DataTable
       table={@table}
       label="Molecules"
       empty="Add a molecule here, or type its formula in a reaction."
@@ -71,7 +65,7 @@ pub view Molecules() {
           "{@table.cell_text(row, field)}"
         }
       }
-    </data_table.Table>
+    </DataTable>
   </section>
   if @editing is some(it) {
     <MoleculeForm key={it.existing?.id} existing={it.existing} on.close={@editing = none}/>

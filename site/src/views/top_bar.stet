@@ -4,7 +4,7 @@ import ../state
 import ./lab_files { LabMenu }
 
 pub view TopBar() {
-  <header class="top-bar">
+  <header class="top-bar dark">
     <h1><Icon name={icons.atom}/>"Chemistry Computing Budget"</h1>
     <button
       class="ghost icon"

@@ -1,0 +1,59 @@
+import random
+import test_tabs { css, open_tab }
+import ./pages { changes_shown, chosen, open_lab }
+import ./rules/edits
+import ./rules/helpers { add_comparison, add_molecule, add_timing, empty_lab }
+import ./rules/lab { Lab }
+
+with test_tabs
+
+test "in the example, pinning a dearer method makes another comparison give way" {
+  tab = open_tab("/")
+  expect chosen(tab).size == 6 and changes_shown(tab).is_empty()
+  tab.click("Pin First and second water at CCSD(T)")
+  expect changes_shown(tab) == [
+    "Downgraded Growing past the acid dimer DLPNO-CCSD(T) → RI-MP2",
+    "Upgraded First and second water DLPNO-CCSD(T) → CCSD(T)",
+  ]
+}
+
+test "every screen fits a phone" {
+  tab = open_tab("/")
+  tab.resize(360, 740)
+  tab.click("Pin First and second water at CCSD(T)")
+  for it in Screen.all {
+    tab.click(it.label)
+    expect not tab.overflows_horizontally(css("html"))
+  }
+}
+
+test "random clicks and typing never break the page" {
+  set_time_limit(3m)
+  open_tab("/").run_random_steps(150)
+}
+
+// It has 120 molecules, 6 methods, 300 timings and 40 comparisons, all tangled together.
+fn large_lab(allowance: Int) -> Lab {
+  var lab = empty_lab(allowance: allowance), rng = random.new(1)
+  for i in 0..120 { add_molecule(edit lab, "m{i}", "H{20 + i}") }
+  for rank in 0..6 {
+    edits.save_method(edit lab, none, "M{rank}", 2, 99)
+    for i in 0..50 {
+      add_timing(edit lab, "m{i * 2}", "M{rank}", (20 + i * 2).pow(2) / (10 << rank) + 1)
+    }
+  }
+
+  for i in 0..40 {
+    names = List.filled_by(6, _ => "m{rng.below(120)}")
+    add_comparison(edit lab, "C{i}", names.map(name => name[..]))
+  }
+
+  lab
+}
+
+test "a large lab is planned and replanned" {
+  set_time_limit(2m)
+  tab = open_lab(large_lab(30_000))
+  tab.click("Pin C39 at M0")
+  expect chosen(tab).size == 40 and chosen(tab)[39] == "M0"
+}
