@@ -33,10 +33,14 @@ pub fn propose(problem: Problem, steps_per_wish: Int = 400) -> Proposal {
 
     var wanted = copy granted
     wanted[wish.need] = wish.rank
+    if moved_alone(problem, proposal.ranks, wish) is some(ranks) {
+      (granted, proposal.ranks) = (wanted, ranks)
+      continue
+    }
+
     var search = Search(problem, wanted, steps_per_wish)
     if search.complete(0) {
-      granted = wanted
-      proposal.ranks = search.ranks
+      (granted, proposal.ranks) = (wanted, search.ranks)
     } else {
       refused[wish.need] = wish.rank
       if search.steps_left < 0 { proposal.is_exact = false }
@@ -44,6 +48,30 @@ pub fn propose(problem: Problem, steps_per_wish: Int = 400) -> Proposal {
   }
 
   proposal
+}
+
+// Most wishes can be granted without moving any other comparison. Trying that first means that a
+// search which gives up never drops something that plainly fits.
+fn moved_alone(problem: Problem, ranks: Ranks, wish: Wish) -> Ranks? {
+  var moved = copy ranks
+  for rank in reverse 0..=wish.rank {
+    moved[wish.need] = rank
+    if total_cost(problem, moved) is some(cost) and cost <= max(problem.available, 0) {
+      return moved
+    }
+  }
+
+  none
+}
+
+fn total_cost(problem: Problem, ranks: Ranks) -> Int? {
+  var unpaid = copy problem.costs, total = 0
+  for i, need in problem.needs {
+    rank = ranks[i] else continue
+    for molecule in need.molecules { total += try replace(edit unpaid[molecule][rank], 0) }
+  }
+
+  total
 }
 
 // Pins come first, and one that can't be kept gets as near as it can. Then every comparison gets a

@@ -33,10 +33,10 @@ test "a comparison that doesn't fit is passed over for one that does" {
   expect propose(problem_of([need([0], lowest: 0), need([1])], 99)).ranks == [none, 1]
 }
 
-test "a search that runs out of steps says so" {
-  problem = problem_of([need([0, 1], lowest: 1), need([1, 2]), need([2, 3])], 31)
-  expect propose(problem).is_exact
-  expect not propose(problem, steps_per_wish: -1).is_exact
+test "a search that runs out of steps says so, and still places what plainly fits" {
+  tight = problem_of([need([0, 1]), need([0, 1])], 21)
+  expect propose(tight) == Proposal { ranks: [1, 1], is_exact: true }
+  expect propose(tight, steps_per_wish: -9) == Proposal { ranks: [2, 2], is_exact: false }
 }
 
 // # A slow model, which tries every plan and keeps the one that scores best
