@@ -27,6 +27,19 @@ test "every screen fits a phone" {
   }
 }
 
+test "each screen follows when the whole lab is replaced, and when that's undone" {
+  tab = open_tab("/")
+  for it in Screen.all {
+    tab.click(it.label)
+    before = tab.texts(css("main"))
+    tab.click("Start your own")
+    tab.click("Replace")
+    expect not tab.has_text(css("main"), "CCSD(T)")
+    tab.click("Undo")
+    expect tab.has_text(css("main"), "CCSD(T)") and tab.texts(css("main")) == before
+  }
+}
+
 test "random clicks and typing never break the page" {
   set_time_limit(3m)
   open_tab("/").run_random_steps(150)

@@ -26,11 +26,19 @@ pub spec fn is_within_timings(lab: Lab, calculation: Calculation) -> Bool {
   }
 }
 
+// The job fits on the machine, and ends before it's killed or the allowance expires.
+pub spec fn can_run(lab: Lab, estimate: Estimate, hours_left: Int) -> Bool {
+  estimate.cores <= lab.budget.max_cores
+    and estimate.seconds < min(lab.budget.max_job_hours, hours_left) * 3600
+}
+
 // `hours_left` is the time until the allowance expires.
 pub fn estimate_all(lab: Lab, hours_left: Int) -> Estimates {
   claim every calculation, estimate in result {
     estimate.is_uncertain == not is_within_timings(lab, calculation)
   }
+
+  claim every _, estimate in result { can_run(lab, estimate, hours_left) }
 
   limit = longest_job(lab, hours_left)
   var estimates = Estimates()
@@ -49,11 +57,11 @@ pub fn estimate_all(lab: Lab, hours_left: Int) -> Estimates {
 }
 
 // The seconds that a job may be planned to take.
-pub fn longest_job(lab: Lab, hours_left: Int) -> Int {
+fn longest_job(lab: Lab, hours_left: Int) -> Int {
   hours_left.clamp(0, lab.budget.max_job_hours) * 3600 * usable_percent / 100
 }
 
-// More cores are always billed for more, so this takes the fewest that finish in time.
+// More cores never cost less, so this takes the fewest that finish in time.
 fn estimate_one(
   curve: Curve,
   method: Method,
@@ -61,6 +69,11 @@ fn estimate_one(
   max_cores: Cores,
   limit: Int,
 ) -> Estimate? {
+  claim if result is some(estimate) {
+    estimate.cores <= max_cores and estimate.seconds <= limit
+      and estimate.is_uncertain == (electrons > curve.largest)
+  }
+
   work = curve.work(electrons).round().to_int_clamped(1, max_work)
   var cores: Cores = 1
   while seconds_on(cores, work, method.parallel_percent) > limit {

@@ -1,7 +1,7 @@
 // The plan: a method for each comparison, and the jobs that they need. Whatever the search
 // proposes, a comparison only gets in by the test in `Plan.new`, so the claims here don't depend on
 // the search.
-import ./estimate { Estimate, Estimates, estimate_all, is_within_timings }
+import ./estimate { Estimate, Estimates, can_run, estimate_all, is_within_timings }
 import ./lab { Calculation, Comparison, Lab, MethodId, MoleculeId, Standing }
 import ./search { Need, Problem, Proposal }
 
@@ -33,6 +33,9 @@ pub fn Plan.new(lab: Lab, hours_left: Int) -> Plan {
   claim every job in result.jobs {
     job.estimate.is_uncertain == not is_within_timings(lab, job.calculation)
   }
+
+  // No job is expected to be cut off by its time limit, or by the end of the allowance.
+  claim every job in result.jobs { can_run(lab, job.estimate, hours_left) }
 
   // No hours go to a job that no planned comparison needs.
   claim are_needed(lab, result.standings, result.jobs)
