@@ -70,7 +70,8 @@ fn estimate_one(
   limit: Int,
 ) -> Estimate? {
   claim if result is some(estimate) {
-    estimate.cores <= max_cores and estimate.seconds <= limit
+    estimate.cores <= max_cores
+      and estimate.seconds <= limit
       and estimate.is_uncertain == (electrons > curve.largest)
   }
 

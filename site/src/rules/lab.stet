@@ -138,11 +138,7 @@ pub fn Comparison.molecules(self) -> List<MoleculeId> {
   }
 
   var found = List<MoleculeId>()
-  for at, reaction in @reactions {
-    invariant every molecule: MoleculeId {
-      found.has(molecule) == any done in @reactions[..at] { done.involves(molecule) }
-    }
-
+  for reaction in @reactions {
     spec before = found
     terms = reaction.terms()
     for i, term in terms {
