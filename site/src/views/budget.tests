@@ -50,6 +50,19 @@ test "spending into the reserve or past the allowance stops the plan, and says s
   }
 }
 
+test "a smaller machine, a shorter time limit or an earlier end rules out the long jobs" {
+  tomorrow = "{time.date(Clock.now() + 24h)}"
+  for (field, entry) in [("Time limit for a job", "48"), ("Last day", tomorrow)] {
+    tab = open_lab(water_lab(1000))
+    tab.click("Edit allowance")
+    tab.type("Most cores for a job", "1")
+    tab.type(field, entry)
+    tab.click("Save")
+    expect tab.texts(css(".rung .price")) == ["Too slow", "3 h", "Too slow?", "4 h?", "20 h", "2 h"]
+    tab.close()
+  }
+}
+
 test "a page that's left open stops planning when the allowance expires" {
   var lab = water_lab(200)
   lab.budget.last_day = time.date(Clock.now() + 24h)

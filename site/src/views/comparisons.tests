@@ -6,7 +6,7 @@ import ../rules/helpers { add_timing, method_named, water_lab }
 with test_tabs
 
 test "each ladder has its comparison's prices, with the trimer's marked as uncertain" {
-  tab = open_lab(water_lab(104))
+  tab = open_lab(water_lab(124, reserve: 20))
   expect tab.texts(css(".rung .price")) == ["50 h", "3 h", "100 h?", "4 h?", "20 h", "2 h"]
   expect chosen(tab) == ["High", "Low", "High"]
   expect tab.texts(css(".reaction"))[2] == "ammonia → water Doesn't balance"
@@ -33,6 +33,12 @@ test "a click on a method pins it, and a second click frees it" {
   expect chosen(tab) == ["Low", "High", "Low"] and tab.is_visible("Pinned")
   tab.click("Pin Trimer at High")
   expect chosen(tab) == ["High", "Low", "High"] and not tab.is_visible("Pinned")
+}
+
+test "a pin is a floor, so a better method still meets it" {
+  tab = open_lab(water_lab(150))
+  tab.click("Pin Trimer at Low")
+  expect chosen(tab) == ["High"; 3] and tab.texts(css(".comparison header .badge")) == ["Pinned"]
 }
 
 test "a pin that the hours can't meet is flagged, and the allowance still holds" {
@@ -66,9 +72,16 @@ test "a comparison that's moved to the top is served first" {
   expect chosen(tab) == ["High", "Low", "Low"]
 }
 
-test "the choice of strategy is kept" {
-  tab = open_lab(water_lab(104))
+// By Rough, the trimer costs 2 hours and the others 1, so Dimer by High leaves just enough for
+// that.
+test "spare hours go round evenly or to the top first, and the choice is kept" {
+  var lab = water_lab(54)
+  edits.save_method(edit lab, none, "Rough", 1, 90)
+  add_timing(edit lab, "dimer", "Rough", 1)
+  tab = open_lab(lab)
+  expect chosen(tab) == ["Low", "Low", "High"]
   tab.click("Top first")
   tab.reload()
+  expect chosen(tab) == ["High", "Rough", "Rough"]
   expect tab.attribute("Top first", "aria-pressed") == "true"
 }

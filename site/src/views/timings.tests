@@ -44,6 +44,7 @@ test "timing the largest molecule leaves nothing uncertain" {
   tab.type("Cores", "1")
   tab.type("Wall time", "90")
   tab.type("Outcome", "Timing only")
+  expect tab.is_visible("90 h on 1 core. The allowance is charged 0 h.")
   tab.click("Save")
   expect shares(tab)[..3] == ["12 h", "150 h", "0 h"]
 }
