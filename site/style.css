@@ -18,13 +18,37 @@
 .masthead > .dark { --muted-foreground: #a9c1c9; background: none; }
 
 .top-bar { display: flex; gap: 0.5rem; align-items: center; }
-.top-bar h1 { display: flex; flex: 1; gap: 0.5rem; align-items: center; margin: 0; font-size: 1.05rem; }
+
+.top-bar h1 {
+  display: flex;
+  flex: 1;
+  gap: 0.5rem;
+  align-items: center;
+  margin: 0;
+  font-size: 1.05rem;
+}
+
 .top-bar h1 svg { flex: none; width: 1.5rem; height: 1.5rem; color: #4fd1c0; }
 
 .form-dialog { width: min(36rem, 100vw - 2rem); max-width: none; }
-.fields { display: grid; grid-template-columns: repeat(auto-fit, minmax(13rem, 1fr)); gap: 1rem; align-items: start; }
 
-main { display: grid; gap: 1rem; align-content: start; width: 100%; max-width: calc(var(--page-width) + 2rem); margin: 0 auto; padding: 1rem 1rem 4rem; }
+.fields {
+  display: grid;
+  grid-template-columns: repeat(auto-fit, minmax(13rem, 1fr));
+  gap: 1rem;
+  align-items: start;
+}
+
+main {
+  display: grid;
+  gap: 1rem;
+  align-content: start;
+  width: 100%;
+  max-width: calc(var(--page-width) + 2rem);
+  margin: 0 auto;
+  padding: 1rem 1rem 4rem;
+}
+
 main > * { min-width: 0; }
 
 .panel { display: grid; grid-template-columns: minmax(0, 1fr); gap: 1rem; }
@@ -38,10 +62,32 @@ main > * { min-width: 0; }
 .legend .uncertain { flex: none; margin: 0; }
 
 ul.cards { gap: 0.6rem; }
-ul.cards > li { align-items: start; padding: 1rem 1rem 1rem 0.5rem; border: 1px solid var(--border); border-radius: 0.75rem; background: var(--card); box-shadow: 0 1px 3px #0c223010; }
+
+ul.cards > li {
+  align-items: start;
+  padding: 1rem 1rem 1rem 0.5rem;
+  border: 1px solid var(--border);
+  border-radius: 0.75rem;
+  background: var(--card);
+  box-shadow: 0 1px 3px #0c223010;
+}
 
 .price { font-variant-numeric: tabular-nums; white-space: nowrap; }
-.uncertain { display: inline-grid; place-items: center; width: 1rem; height: 1rem; margin-inline-start: 0.3em; border-radius: 50%; background: #f5b544; color: #3d2700; font-size: 0.76rem; font-weight: 700; line-height: 1; vertical-align: 0.1em; }
+
+.uncertain {
+  display: inline-grid;
+  place-items: center;
+  width: 1rem;
+  height: 1rem;
+  margin-inline-start: 0.3em;
+  border-radius: 50%;
+  background: #f5b544;
+  color: #3d2700;
+  font-size: 0.76rem;
+  font-weight: 700;
+  line-height: 1;
+  vertical-align: 0.1em;
+}
 
 .preview { min-height: 1.5em; margin: 0; font-weight: 600; }
 .row-buttons { display: inline-flex; color: var(--muted-foreground); }
@@ -49,7 +95,15 @@ ul.cards > li { align-items: start; padding: 1rem 1rem 1rem 0.5rem; border: 1px 
 .equation input { width: 100%; }
 .equation small { min-height: 1.5em; }
 textarea.sheet { min-height: 9rem; max-height: 40vh; font-family: ui-monospace, monospace; }
-mark.planned { margin-inline-end: -0.4rem; padding: 0.2rem 0.4rem; border-radius: 0.35rem; background: var(--primary); color: var(--primary-foreground); font-weight: 600; }
+
+mark.planned {
+  margin-inline-end: -0.4rem;
+  padding: 0.2rem 0.4rem;
+  border-radius: 0.35rem;
+  background: var(--primary);
+  color: var(--primary-foreground);
+  font-weight: 600;
+}
 
 /* A method has the same color in the list and in the chart. */
 .series-0 { --series: var(--chart-1); }

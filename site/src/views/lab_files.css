@@ -1,2 +1,12 @@
-.lab-notice { display: flex; flex-wrap: wrap; gap: 0.5rem; align-items: center; margin: 0; padding: 0.5rem 0.75rem; border-radius: var(--radius); background: var(--selected); }
+.lab-notice {
+  display: flex;
+  flex-wrap: wrap;
+  gap: 0.5rem;
+  align-items: center;
+  margin: 0;
+  padding: 0.5rem 0.75rem;
+  border-radius: var(--radius);
+  background: var(--selected);
+}
+
 .lab-notice p { flex: 1 1 20rem; margin: 0; }

@@ -1,4 +1,13 @@
-.chart { display: grid; gap: 0.75rem; margin: 0; padding: 1rem; border: 1px solid var(--border); border-radius: 0.75rem; background: var(--card); }
+.chart {
+  display: grid;
+  gap: 0.75rem;
+  margin: 0;
+  padding: 1rem;
+  border: 1px solid var(--border);
+  border-radius: 0.75rem;
+  background: var(--card);
+}
+
 figcaption { margin: 0; font-weight: 600; color: var(--foreground); }
 svg { width: calc(100% - 5rem); height: 22rem; margin: 0.5rem 1rem 1.5rem 4rem; overflow: visible; }
 text { fill: var(--muted-foreground); font-size: 0.78rem; }
