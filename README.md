@@ -27,8 +27,8 @@ last chose **Accept plan**. Changes can be undone, and the menu saves the lab to
 ## How it decides
 
 - **Size** is a molecule's number of electrons.
-- **Cost** follows a power law for each method, which is fitted to its timings and never passes
-  under those of its largest molecule. Beyond that molecule, it grows at least by the method's
+- **Cost** follows a power law for each method, which is fitted to its timings and raised if it
+  would pass under its largest molecule's. Beyond that molecule, it grows at least by the method's
   textbook power. Each job is rounded up to a whole core-hour.
 - **Cores** are the fewest, of 1, 2, 4 and so on up to the machine's most, that by Amdahl's law end
   the job within 80% of its time limit, or of the time left if that's less.
@@ -52,7 +52,8 @@ These are **proved** of the plan for every lab, in [plan.stet](site/src/rules/pl
   If what's spent has already broken that, no jobs are planned.
 - **Larger than any timed means uncertain.** A job is marked as uncertain exactly when its molecule
   is larger than any that its own method has completed. That's stricter than going by all methods.
-  The figures on the ladders and in the table of molecules are proved to have the mark too.
+  A comparison's or a molecule's price by any method is flagged too, if it includes such a job
+  ([ladder.stet](site/src/rules/ladder.stet)).
 - **A job can run.** It has no more cores than the machine allows, and is estimated to end before
   its time limit, and within the hours left.
 
