@@ -78,22 +78,24 @@ fn total_cost(problem: Problem, ranks: Ranks) -> Int? {
 // place, and only then does any get a better method than it needs.
 fn wishes(problem: Problem) -> List<Wish> {
   var pins = List<Wish>()
+  var pinned_places = List<Wish>()
   var toward_pins = List<Wish>()
   var places = List<Wish>()
   var upgrades = List<Wish>()
   for need, it in problem.needs {
     if it.pin is some(pin) {
       pins.push(Wish { need, rank: min(pin, it.lowest) })
-      for rank in reverse pin + 1..=it.lowest { toward_pins.push(Wish { need, rank }) }
+      pinned_places.push(Wish { need, rank: it.lowest })
+      for rank in reverse pin + 1..it.lowest { toward_pins.push(Wish { need, rank }) }
     }
 
     places.push(Wish { need, rank: it.lowest })
     for rank in reverse 0..it.lowest { upgrades.push(Wish { need, rank }) }
   }
 
-  toward_pins.sort_by(wish => (wish.rank != problem.needs[wish.need].lowest, -wish.rank))
+  toward_pins.sort_by(wish => -wish.rank)
   if problem.strategy == :evenly { upgrades.sort_by(wish => -wish.rank) }
-  pins + toward_pins + places + upgrades
+  pins + pinned_places + toward_pins + places + upgrades
 }
 
 // A comparison that has to be placed, and the ranks that would do for it.

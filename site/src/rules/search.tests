@@ -29,6 +29,11 @@ test "a pin that can't be kept gets as near as it can, ahead of the rest" {
   expect propose(problem_of([need([0]), need([1], pin: 0)], 10)).ranks == [none, 1]
 }
 
+test "of two pins that can't be kept, the higher gets a place first, though it costs more" {
+  needs: List<Need> = [need([0], lowest: 1, pin: 0), need([1], pin: 0)]
+  expect propose(problem_of(needs, 10)).ranks == [1, none]
+}
+
 test "a comparison that doesn't fit is passed over for one that does" {
   expect propose(problem_of([need([0], lowest: 0), need([1])], 99)).ranks == [none, 1]
 }
