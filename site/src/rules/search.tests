@@ -34,6 +34,17 @@ test "of two pins that can't be kept, the higher gets a place first, though it c
   expect propose(problem_of(needs, 10)).ranks == [1, none]
 }
 
+// The first pin could have the second method, but only by leaving the other at the fourth.
+test "pins that can't be kept go up evenly, however the spare hours are spent" (
+  strategy: Strategy,
+) {
+  row: List<Int?> = [1000, 100, 10, 1]
+  needs: List<Need> = [need([0], lowest: 3, pin: 0), need([1], lowest: 3, pin: 0)]
+  tight = Problem { costs: [row, row], needs, available: 101, strategy }
+  expect propose(tight).ranks == [2, 2]
+  expect propose(Problem { ..tight, available: 110 }).ranks == [1, 2]
+}
+
 test "a comparison that doesn't fit is passed over for one that does" {
   expect propose(problem_of([need([0], lowest: 0), need([1])], 99)).ranks == [none, 1]
 }
@@ -61,50 +72,83 @@ fn cost_of(problem: Problem, ranks: Ranks) -> Int? {
 
 // Scores are compared as words are, so an earlier answer outweighs all the later ones.
 fn score(problem: Problem, ranks: Ranks) -> List<Bool> {
-  got = ranks.map(rank => rank else 3)
+  methods = problem.costs[0].size
+  got = ranks.map(rank => rank else methods)
   needs = problem.needs
   var answers = List<Bool>()
   for i, it in needs { answers.push(it.pin is some(pin) and got[i] <= pin) }
-  for i, it in needs { answers.push(it.pin is not none and got[i] < 3) }
-  for i, it in needs { answers.push(it.pin == 0 and it.lowest == 2 and got[i] <= 1) }
-  for i in 0..needs.size { answers.push(got[i] < 3) }
-  if problem.strategy == :evenly {
-    answers + got.map(rank => rank <= 1) + got.map(rank => rank == 0)
-  } else {
-    answers + got.flat_map(rank => [rank <= 1, rank == 0])
+  for level in reverse 0..methods {
+    for i, it in needs {
+      answers.push(it.pin is some(pin) and got[i] <= max(level, pin))
+    }
   }
+
+  for rank in got { answers.push(rank < methods) }
+  if problem.strategy == :evenly {
+    for level in reverse 0..methods { answers.append(got.map(rank => rank <= level)) }
+  } else {
+    for rank in got {
+      for level in reverse 0..methods { answers.push(rank <= level) }
+    }
+  }
+
+  answers
+}
+
+fn every_plan(needs: [Need]) -> List<Ranks> {
+  last = needs.last() else return [[]]
+  var plans = List<Ranks>()
+  for start in every_plan(needs[..needs.size - 1]) {
+    plans.push(start + [none])
+    for rank in 0..=last.lowest { plans.push(start + [some(rank)]) }
+  }
+
+  plans
 }
 
 fn best_of_all(problem: Problem) -> Ranks {
-  options: Ranks = [0, 1, 2, none]
-  count = problem.needs.size
-  List
-      .filled_by(4.pow(count), n => List.filled_by(count, i => options[n / 4.pow(i) % 4]))
+  every_plan(problem.needs)
       .filter(ranks => cost_of(problem, ranks) is some(cost) and cost <= max(problem.available, 0))
       .max_by(ranks => score(problem, ranks))
     else panic("dropping everything costs nothing")
 }
 
-fn random_problem(seed: u64) -> Problem {
+// A better method usually costs more, but not always.
+fn random_problem(seed: u64, methods: Size) -> Problem {
   var rng = random.new(seed)
-  costs: List<List<Int?>> = List.filled_by(5, _ => List.filled_by(3, rank => match rng.below(10) {
-    0 => none
-    1 => some(0)
-    else => some(1 + rng.below(30 - 10 * rank))
-  }))
+  costs: List<List<Int?>> = List.filled_by(5, _ => {
+    List.filled_by(methods, rank => match rng.below(10) {
+      0 => none
+      1 => some(0)
+      else => some(1 + rng.below(10 * (methods - rank)))
+    })
+  })
 
   needs = List.filled_by(rng.below(5), _ => Need {
     molecules: List.filled_by(5, i => Size(i)).filter(_ => rng.below(2) == 0),
-    lowest: rng.below(3),
-    pin: if rng.below(3) == 0 { rng.below(3) } else { none },
+    lowest: rng.below(methods),
+    pin: if rng.below(3) == 0 { rng.below(methods) } else { none },
   })
 
-  Problem { costs, needs, available: rng.below(130) - 5, strategy: Strategy.all[rng.below(2)] }
+  available = rng.below(40 * methods + 10) - 5
+  Problem { costs, needs, available, strategy: Strategy.all[rng.below(2)] }
 }
 
 test "the search finds the plan that trying every plan would" (seed: u32) {
-  for offset in 0..10 {
-    problem = random_problem(u64(seed) * 10 + u64(offset))
+  for methods in 1..=6 {
+    for offset in 0..10 {
+      problem = random_problem(u64(seed) * 10 + u64(offset), methods)
+      expect propose(problem) == Proposal { ranks: best_of_all(problem), is_exact: true }
+    }
+  }
+}
+
+// Unmet pins seldom compete by chance. Here most pins are at the best method, which can't be run.
+test "so it does when several pins can't be kept" (seed: u32) {
+  for methods in 4..=6 {
+    var problem = random_problem(seed, methods)
+    for edit row in problem.costs { row[0] = none }
+    for i, edit it in problem.needs { (it.lowest, it.pin) = (methods - 1, some(i / 3)) }
     expect propose(problem) == Proposal { ranks: best_of_all(problem), is_exact: true }
   }
 }
