@@ -2,8 +2,10 @@ import random
 import test_tabs { css, open_tab }
 import ./pages { changes_shown, chosen, open_lab }
 import ./rules/edits
-import ./rules/helpers { add_comparison, add_molecule, add_timing, empty_lab }
-import ./rules/lab { Lab }
+import ./rules/helpers {
+  add_comparison, add_molecule, add_timing, empty_lab, method_named, water_lab,
+}
+import ./rules/lab { Lab, Power }
 
 with test_tabs
 
@@ -37,6 +39,45 @@ test "each screen follows when the whole lab is replaced, and when that's undone
     expect not tab.has_text(css("main"), "CCSD(T)")
     tab.click("Undo")
     expect tab.has_text(css("main"), "CCSD(T)") and tab.texts(css("main")) == before
+  }
+}
+
+// The lines on every screen, with each mark written as a "?" straight after its figure. High's
+// power is fitted to its two timings, so the textbook's only moves the estimates that are beyond
+// them.
+fn lines_with_power(power: Power, allowance: Int) -> List<Text> {
+  var lab = water_lab(allowance)
+  lab.budget.max_job_hours = 1000
+  lab.methods[0].power = power
+  lab.comparisons[1].pin = method_named(lab, "High")
+  add_timing(edit lab, "water", "High", 10)
+  add_comparison(edit lab, "Split", ["trimer", "dimer", "water"])
+  tab = open_lab(lab)
+  var lines = List<Text>()
+  for it in [Screen.plan, :jobs, :molecules, :timings] {
+    tab.click(it.label)
+    lines.append(tab.screen().replace(" (uncertain) ?", "?").lines().map(line => Text(line)))
+  }
+
+  tab.close()
+  lines
+}
+
+// This looks at the whole page, so it also covers a figure that's added later.
+test "every figure that moves with an uncertain estimate is marked" {
+  for allowance in [1000, 70] {
+    (mild, steep) = (lines_with_power(2, allowance), lines_with_power(3, allowance))
+    expect mild.size == steep.size and mild != steep
+    for i, line in mild {
+      // These two say in words that they're about the uncertain jobs.
+      if i > 0 and mild[i - 1] == "Planned, uncertain" { continue }
+      if line.ends_with("% on the uncertain jobs.") { continue }
+
+      (words, others) = (line.words().list(), steep[i].words().list())
+      for at, word in words {
+        if word != others[at] { expect words[at + 1].starts_with("h?") }
+      }
+    }
   }
 }
 

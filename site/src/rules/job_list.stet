@@ -25,6 +25,8 @@ pub fn job_rows(lab: Lab, plan: Plan) -> List<JobRow> {
   claim result.size == plan.jobs.size
   claim every i, job in plan.jobs {
     result[i].calculation == job.calculation
+      and result[i].cores == job.estimate.cores
+      and result[i].seconds == job.estimate.seconds
       and result[i].core_hours == job.estimate.core_hours()
       and result[i].is_uncertain == job.estimate.is_uncertain
   }
@@ -47,11 +49,19 @@ pub fn job_rows(lab: Lab, plan: Plan) -> List<JobRow> {
 }
 
 pub fn total(rows: [JobRow]) -> Price {
+  claim result is :hours(hours, _) and hours == rows.sum(row => row.core_hours)
+  claim result.is_uncertain() == any row in rows { row.is_uncertain }
+
   :hours(rows.sum(row => row.core_hours), rows.any(row => row.is_uncertain))
 }
 
 // What it would cost in addition if each comparison ran its own jobs.
 pub fn saved_by_sharing(rows: [JobRow]) -> Price? {
+  claim (result is none) == every row in rows { row.comparisons.size <= 1 }
+  claim if result is some(price) {
+    price.is_uncertain() == any row in rows { row.comparisons.size > 1 and row.is_uncertain }
+  }
+
   shared = rows.filter(row => row.comparisons.size > 1)
   if shared.is_empty() { return none }
   hours = shared.sum(row => row.core_hours * (row.comparisons.size - 1))

@@ -1,7 +1,7 @@
 // What each method would cost a comparison, and why the plan didn't give it a better one.
 import ./curve
 import ./estimate { is_within_timings }
-import ./lab { Calculation, Comparison, Lab, Method, MoleculeId, Standing }
+import ./lab { Calculation, Comparison, Lab, Method, MethodId, MoleculeId, Standing }
 import ./plan { Job, Plan, missing_jobs, total_hours }
 
 // A sum of estimates is uncertain if any of them is.
@@ -12,7 +12,24 @@ pub fn Price.is_uncertain(self) -> Bool { self is :hours(_, true) | :too_slow(tr
 // `price` is for the comparison by itself, as if it shared no jobs with the others.
 pub data Rung { method: Method, price: Price, is_too_low: Bool }
 
+// Each of the comparison's molecules has a result by this method, or is no larger than one timed.
+spec fn rests_on_timings(lab: Lab, comparison: Comparison, method: MethodId) -> Bool {
+  every molecule: MoleculeId {
+    calculation = Calculation { molecule, method }
+    if comparison.involves(molecule) {
+      lab.has_result(calculation) or is_within_timings(lab, calculation)
+    }
+  }
+}
+
+// A method with no timings has no figure to mark.
+spec fn Price.looks_firm(self) -> Bool { self != :untimed and not @is_uncertain() }
+
 pub fn rungs(lab: Lab, plan: Plan, comparison: Comparison) -> List<Rung> {
+  claim every rung in result {
+    if rung.price.looks_firm() { rests_on_timings(lab, comparison, rung.method.id) }
+  }
+
   lab.methods.map(method => Rung {
     method,
     price: price_of(lab, plan, comparison.molecules(), method),
@@ -57,6 +74,19 @@ pub fn is_pin_broken(lab: Lab, comparison: Comparison, standing: Standing) -> Bo
 pub data Shortfall { method: Method, extra: Price }
 
 pub fn shortfall(lab: Lab, plan: Plan, index: Size) -> Shortfall? {
+  // The extra hours include this comparison's jobs, and those of all the others.
+  claim if plan.has_true_marks(lab) and result is some(it) and it.extra.looks_firm() {
+    rests_on_timings(lab, lab.comparisons[index], it.method.id)
+  }
+
+  claim if result is some(it) and it.extra is :hours(_, false) {
+    every job in plan.jobs {
+      if job.estimate.is_uncertain {
+        every user in users(lab, plan, job.calculation) { user.id == lab.comparisons[index].id }
+      }
+    }
+  }
+
   comparison = lab.comparisons[index]
   rung = try rung_to_explain(lab, plan, comparison, plan.standings[index])
   :hours(_, _) = rung.price else return Shortfall { method: rung.method, extra: rung.price }

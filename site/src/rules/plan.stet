@@ -29,10 +29,9 @@ pub fn Plan.new(lab: Lab, hours_left: Int) -> Plan {
   claim result.jobs.is_empty()
     or lab.spent() + total_hours(result.jobs) + lab.budget.reserve <= lab.budget.allowance
 
-  // A job is marked as uncertain just when it's larger than any that its method has been timed on.
-  claim every job in result.jobs {
-    job.estimate.is_uncertain == not is_within_timings(lab, job.calculation)
-  }
+  // An estimate is marked as uncertain just when its molecule is larger than any that its method
+  // has been timed on, whether it's in the plan or not.
+  claim result.has_true_marks(lab)
 
   // No job is expected to be cut off by its time limit, or by the end of the allowance.
   claim every job in result.jobs { can_run(lab, job.estimate, hours_left) }
@@ -63,6 +62,15 @@ pub fn Plan.new(lab: Lab, hours_left: Int) -> Plan {
   }
 
   Plan { standings, jobs, estimates, is_exact: proposal.is_exact }
+}
+
+pub spec fn Plan.has_true_marks(self, lab: Lab) -> Bool {
+  (every job in @jobs {
+    job.estimate.is_uncertain == not is_within_timings(lab, job.calculation)
+  })
+    and every calculation, estimate in @estimates {
+      estimate.is_uncertain == not is_within_timings(lab, calculation)
+    }
 }
 
 spec fn is_covered(lab: Lab, jobs: [Job], calculation: Calculation) -> Bool {

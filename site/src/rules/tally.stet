@@ -8,6 +8,12 @@ pub data Tally { spent: Int, firm: Int, uncertain: Int, free: Int, reserve: Int,
 pub fn Tally.new(lab: Lab, plan: Plan) -> Tally {
   claim result.spent + result.planned() + result.free + result.reserve
     == lab.budget.allowance + result.overdrawn
+  claim result.spent == lab.spent() and result.planned() == total_hours(plan.jobs)
+
+  // No uncertain hour is shown as a firm one.
+  claim result.firm
+    == plan.jobs.filter(job => not job.estimate.is_uncertain).sum(job => job.estimate.core_hours())
+  claim result.is_free_uncertain() == any job in plan.jobs { job.estimate.is_uncertain }
 
   spent = lab.spent()
   planned = plan.core_hours()
@@ -25,6 +31,9 @@ pub fn Tally.new(lab: Lab, plan: Plan) -> Tally {
 }
 
 pub fn Tally.planned(self) -> Int { @firm + @uncertain }
+
+// The free hours are what the estimates leave over, so they're no surer than those.
+pub fn Tally.is_free_uncertain(self) -> Bool { @uncertain > 0 }
 
 // By how many percent the uncertain jobs could overrun before the whole allowance is gone.
 pub fn Tally.cushion_percent(self) -> Int? {

@@ -5,9 +5,9 @@ import time
 import ../rules/estimate
 import ../rules/lab { Budget, CoreHours, Cores, JobHours }
 import ../state
-import ./parts { FormDialog, hours_text }
+import ./parts { FormDialog, UncertainMark, hours_text }
 
-data Share { key kind: Literal, label: Text, hours: Int }
+data Share { key kind: Literal, label: Text, hours: Int, has_mark: Bool = false }
 
 pub view BudgetPanel() {
   var is_editing = false
@@ -15,7 +15,12 @@ pub view BudgetPanel() {
     Share { kind: "spent", label: "Spent", hours: state.tally.spent },
     Share { kind: "firm", label: "Planned", hours: state.tally.firm },
     Share { kind: "unsure", label: "Planned, uncertain", hours: state.tally.uncertain },
-    Share { kind: "free", label: "Free", hours: state.tally.free },
+    Share {
+      kind: "free",
+      label: "Free",
+      hours: state.tally.free,
+      has_mark: state.tally.is_free_uncertain(),
+    },
     Share { kind: "reserve", label: "Reserve", hours: state.tally.reserve },
   ]
 
@@ -36,7 +41,7 @@ pub view BudgetPanel() {
       for share in @shares {
         <div>
           <dt><i class={share.kind}></i>{share.label}</dt>
-          <dd>{hours_text(share.hours)}</dd>
+          <dd>{hours_text(share.hours)}<UncertainMark is_uncertain={share.has_mark}/></dd>
         </div>
       }
     </dl>

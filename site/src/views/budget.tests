@@ -9,7 +9,7 @@ test "the bar and its figures show where the allowance goes" {
   var lab = water_lab(200, reserve: 20)
   add_timing(edit lab, "water", "High", 7, outcome: :failed)
   tab = open_lab(lab)
-  expect shares(tab) == ["7 h", "60 h", "90 h", "23 h", "20 h"]
+  expect shares(tab) == ["7 h", "60 h", "90 h", "23 h?", "20 h"]
   expect tab.attribute(css(".bar .unsure"), "style") == "flex-grow: 90;"
   expect tab.has_text(css(".outlook"), "an overrun of 47% on")
 }
@@ -20,7 +20,7 @@ test "a larger reserve makes a cheaper plan, which is there after a reload" {
   tab.type("Reserve", "100")
   tab.click("Save")
   tab.reload()
-  expect shares(tab) == ["0 h", "61 h", "3 h", "36 h", "100 h"]
+  expect shares(tab) == ["0 h", "61 h", "3 h", "36 h?", "100 h"]
 }
 
 test "a form that's half filled, or whose reserve is too large, isn't saved" {

@@ -16,6 +16,21 @@ test "each ladder has its comparison's prices, with the trimer's marked as uncer
   expect tab.texts(css(".reason")) == ["High would need 46 h? more in the allowance."]
 }
 
+test "a screen reader is told which prices are uncertain" {
+  tab = open_lab(water_lab(104))
+  expect tab.attribute("Pin Trimer at High", "aria-description") == "100 h, uncertain"
+  expect tab.attribute("Pin Dimer at High", "aria-description") == "50 h, in the plan"
+}
+
+test "a shortfall is marked for another comparison's uncertain job, and not once that has gone" {
+  tab = open_lab(water_lab(149))
+  expect tab.texts(css(".reason")) == ["High would need 1 h? more in the allowance."]
+  var lab = water_lab(59)
+  lab.comparisons.remove(1)
+  tab.close()
+  expect open_lab(lab).texts(css(".reason")) == ["High would need 1 h more in the allowance."]
+}
+
 test "a job that's shared or done is marked in each reaction that has it" {
   var lab = water_lab(144)
   add_timing(edit lab, "dimer", "High", 40, outcome: :finished)
@@ -60,7 +75,8 @@ test "a method that's too rough, too slow or untimed says so" {
   expect tab.texts(css(".rung .price"))[..6]
     == ["50 h", "3 h", "No timings", "Too slow?", "Too rough", "Too rough"]
   expect tab.is_disabled("Pin Trimer at Low")
-  expect tab.has_text(css(".dropped .reason"), "By High, a job wouldn't finish in time")
+  expect tab.texts(css(".dropped .reason"))
+    == ["By High, a job wouldn't finish in time, even on the most cores.?"]
 }
 
 test "a comparison that's moved to the top is served first" {

@@ -1,6 +1,6 @@
 import test_tabs { BrowserTab, css, role }
 import ../pages { chosen, column_of, open_lab, shares }
-import ../rules/helpers { water_lab }
+import ../rules/helpers { add_comparison, water_lab }
 
 with test_tabs
 
@@ -52,7 +52,7 @@ test "a failed job is charged and planned again, at the cost of another comparis
   tab.type("Wall time", "5")
   tab.type("Outcome", "Failed")
   tab.click("Save")
-  expect shares(tab) == ["5 h", "52 h", "99 h", "3 h", "0 h"]
+  expect shares(tab) == ["5 h", "52 h", "99 h", "3 h?", "0 h"]
   tab.click("Plan")
   expect chosen(tab) == ["High", "High", "Low"]
 }
@@ -84,4 +84,22 @@ test "two tabs that enter the same result charge it once" {
 test "with no hours there's nothing to run" {
   tab = open_jobs(0)
   expect tab.is_visible("There's nothing to run.") and tab.is_disabled("Download CSV")
+}
+
+// Only the trimer is uncertain, and until it's shared, sharing saves none of its hours.
+test "the hours that sharing saves are marked once they include an uncertain job" {
+  var lab = water_lab(150)
+  add_comparison(edit lab, "Split", ["trimer", "dimer", "water"])
+  tab = open_lab(lab)
+  tab.click("Jobs")
+  expect tab.texts(css(".panel hgroup p"))
+    == ["4 jobs, 150 h? in all. Sharing jobs between comparisons saves 160 h?."]
+}
+
+test "with nothing uncertain or shared, the total has no mark and nothing is saved" {
+  var lab = water_lab(150)
+  lab.comparisons.truncate(1)
+  tab = open_lab(lab)
+  tab.click("Jobs")
+  expect tab.texts(css(".panel hgroup p")) == ["2 jobs, 50 h in all."]
 }
