@@ -5,7 +5,7 @@ import unicode
 import ./formula { Formula }
 import ./lab {
   Calculation, Comparison, ComparisonId, Lab, Method, MethodId, Molecule, MoleculeId, Percent,
-  Power, Reaction, Run, Timing, TimingId,
+  Power, Reaction, Run, TimingId,
 }
 
 pub table Refusal | message: Str {
@@ -35,11 +35,6 @@ fn has_signs(name: Str) -> Bool {
   starts_with_count or " {name} ".contains(" + ") or arrows.any(arrow => name.contains(arrow))
 }
 
-fn new_id(edit lab: Lab) -> Int {
-  lab.next_id += 1
-  lab.next_id - 1
-}
-
 pub fn save_molecule(edit lab: Lab, id: MoleculeId?, typed: Str, formula: Formula) -> MoleculeId {
   name = checked_name(typed, lab.molecules.filter(it => it.id != id).map(it => it.name))
   if has_signs(name) { fail Refusal.name_has_signs }
@@ -50,7 +45,7 @@ pub fn save_molecule(edit lab: Lab, id: MoleculeId?, typed: Str, formula: Formul
     return known
   }
 
-  added = MoleculeId(new_id(edit lab))
+  added = MoleculeId(lab.new_id())
   lab.molecules.push(Molecule { id: added, name, formula })
   added
 }
@@ -68,7 +63,7 @@ pub fn save_method(edit lab: Lab, id: MethodId?, typed: Str, power: Power, paral
     at = lab.methods.find_where(it => it.id == known) else fail Refusal.gone
     lab.methods[at] = Method { id: known, name, power, parallel_percent: parallel }
   } else {
-    added = MethodId(new_id(edit lab))
+    added = MethodId(lab.new_id())
     lab.methods.push(Method { id: added, name, power, parallel_percent: parallel })
   }
 }
@@ -100,7 +95,7 @@ pub fn save_comparison(
     at = lab.comparisons.find_where(it => it.id == known) else fail Refusal.gone
     lab.comparisons[at] = Comparison { ..lab.comparisons[at], name, reactions, lowest }
   } else {
-    added = ComparisonId(new_id(edit lab))
+    added = ComparisonId(lab.new_id())
     lab.comparisons.push(Comparison { id: added, name, reactions, lowest })
   }
 }
@@ -114,20 +109,28 @@ pub fn set_pin(edit lab: Lab, id: ComparisonId, pin: MethodId?) {
 // A calculation can fail many times, but has one result, so entering it twice can't charge it
 // twice.
 pub fn save_timing(edit lab: Lab, id: TimingId?, run: Run) {
+  claim if fails { identical(lab, old lab) }
+
+  // A new timing is charged once, and a corrected one is charged in place of what it was.
+  claim if succeeds and id is none { lab.billed() == old lab.billed() + run.bill() }
+  claim every timing in old lab.timings {
+    if succeeds and timing.id == id {
+      lab.billed() == old lab.billed() - timing.run.bill() + run.bill()
+    }
+  }
+
+  // A calculation's first result is never refused as a second, and nor is a job that left none.
+  claim if fails :has_result { run.left_result() and old lab.has_result(run.calculation) }
+
   if not knows_calculation(lab, run.calculation) { fail Refusal.gone }
-  if lab.timings.any(it => it.id != id and are_one_result(it.run, run)) { fail Refusal.has_result }
+  if lab.would_repeat(run, id) { fail Refusal.has_result }
 
   if id is some(known) {
     at = lab.timings.find_where(it => it.id == known) else fail Refusal.gone
-    lab.timings[at].run = run
+    lab.correct_timing(at, run)
   } else {
-    added = TimingId(new_id(edit lab))
-    lab.timings.push(Timing { id: added, run })
+    lab.add_timing(run)
   }
-}
-
-fn are_one_result(a: Run, b: Run) -> Bool {
-  a.calculation == b.calculation and a.outcome.has_result and b.outcome.has_result
 }
 
 // Reads a saved lab. It may have been written by hand, so it's refused unless it holds together.
@@ -145,9 +148,7 @@ fn has_sound_ids(lab: Lab) -> Bool {
 }
 
 fn has_sound_links(lab: Lab) -> Bool {
-  results = lab.timings.filter(it => it.run.outcome.has_result).map(it => it.run.calculation)
-  Set.of(results).size == results.size
-    and lab.timings.all(it => knows_calculation(lab, it.run.calculation))
+  lab.timings.all(it => knows_calculation(lab, it.run.calculation))
     and lab.comparisons.all(it => knows_comparison(lab, it))
 }
 

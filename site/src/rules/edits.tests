@@ -6,10 +6,7 @@ fn water() -> Formula { Formula.read("H2O") else panic("that's a formula") }
 // Molecule 1 is water, and method 2 is MP2.
 fn small_lab() -> Lab {
   last_day = time.Date.of(2027, 2, 28) else panic("that's a date")
-  var lab = Lab {
-    budget: Budget { allowance: 1000, reserve: 100, last_day, max_cores: 8, max_job_hours: 10 },
-  }
-
+  var lab = Lab(Budget { allowance: 1000, reserve: 100, last_day, max_cores: 8, max_job_hours: 10 })
   _ = save_molecule(edit lab, none, "Water", water())
   save_method(edit lab, none, "MP2", 5, 90)
   lab
@@ -66,20 +63,49 @@ test "what's in use can't be removed, so spent hours never vanish with it" {
   expect remove_method(edit lab, MethodId(2)) fails :in_comparison
 }
 
+// The lab's text after someone has changed it by hand.
+fn rewritten(lab: Lab, was: Str, now: Str) -> Text {
+  text = json.encode(lab)
+  expect text.contains(was)
+  text.replace(was, now)
+}
+
 test "a saved lab that doesn't hold together isn't read" {
   var lab = small_lab()
   save_timing(edit lab, none, run_of(:finished))
+  save_timing(edit lab, none, run_of(:failed))
   expect read_lab(json.encode(lab)) == lab
-  twice = lab.timings + [Timing { id: TimingId(0), run: run_of(:finished) }]
+  var no_molecules = copy lab, no_methods = copy lab, method_twice = copy lab
+  no_molecules.molecules.clear()
+  no_methods.methods.clear()
+  method_twice.methods += lab.methods
   for damaged in [
-    Lab { ..lab, molecules: [] },
-    Lab { ..lab, methods: [] },
-    Lab { ..lab, methods: lab.methods + lab.methods },
-    Lab { ..lab, timings: twice },
-    Lab { ..lab, next_id: 3 },
+    json.encode(no_molecules),
+    json.encode(no_methods),
+    json.encode(method_twice),
+    rewritten(lab, `"failed"`, `"finished"`),
+    rewritten(lab, `"failed"`, `"earlier"`),
+    rewritten(lab, `"id":4`, `"id":3`),
+    rewritten(lab, `"next_id":5`, `"next_id":4`),
   ] {
-    expect read_lab(json.encode(damaged)) is none
+    expect read_lab(damaged) is none
   }
+}
+
+test "a timing can't be corrected into a second result, by its outcome or by its molecule" {
+  var lab = small_lab()
+  ice = Int(save_molecule(edit lab, none, "Ice", water()))
+  for run in [run_of(:finished), run_of(:failed), run_of(:earlier, molecule: ice)] {
+    save_timing(edit lab, none, run)
+  }
+
+  for timing in copy lab.timings[1..] {
+    expect save_timing(edit lab, timing.id, run_of(:earlier)) fails :has_result
+  }
+
+  lab.remove_timing(lab.timings[0].id)
+  save_timing(edit lab, lab.timings[0].id, run_of(:finished))
+  expect lab.spent() == 5
 }
 
 // With so few ids, a step often names a record that exists.

@@ -103,19 +103,12 @@ const timings = """
 // A lab with nothing in it, whose allowance lasts until the end of next month.
 pub fn blank(today: time.Date) -> Lab {
   last_day = today.plus_days(1 - today.day)?.plus_months(2)?.plus_days(-1) else today
-  Lab {
-    budget: Budget {
-      allowance: 10_000,
-      reserve: 1000,
-      last_day,
-      max_cores: 128,
-      max_job_hours: 72,
-    },
-  }
+  Lab(Budget { allowance: 10_000, reserve: 1000, last_day, max_cores: 128, max_job_hours: 72 })
 }
 
 pub fn example(today: time.Date) -> Lab {
-  var lab = Lab { ..blank(today), is_example: true }
+  var lab = blank(today)
+  lab.is_example = true
   fill(edit lab) catch _ { panic("the example breaks a rule") }
   changes.accept(edit lab, lab.budget.max_job_hours)
   lab

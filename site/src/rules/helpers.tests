@@ -9,7 +9,7 @@ import ./lab {
 // A job may take 80 hours, on up to 40 cores.
 pub fn empty_lab(allowance: Int = 1000, reserve: Int = 0) -> Lab {
   last_day = time.Date.of(2099, 12, 31) else panic("that's a date")
-  Lab { budget: Budget { allowance, reserve, last_day, max_cores: 40, max_job_hours: 100 } }
+  Lab(Budget { allowance, reserve, last_day, max_cores: 40, max_job_hours: 100 })
 }
 
 pub fn add_molecule(edit lab: Lab, name: Str, formula: Str) -> ignorable MoleculeId {

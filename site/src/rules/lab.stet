@@ -65,18 +65,87 @@ pub data Budget {
 // Who gets the hours that are left once every comparison that fits has a place.
 pub type Strategy = evenly | top_first
 
-pub data Lab {
-  budget: Budget,
-  strategy: Strategy = :evenly,
-  molecules: List<Molecule> = [],
-  methods: List<Method> = [],          // The most accurate comes first.
-  comparisons: List<Comparison> = [],  // The most important comes first.
-  timings: List<Timing> = [],
-  next_id: Int = 1,
-  is_example: Bool = false,
+// Only this file can change the timings, so its claims hold whatever the page does. Reading a lab
+// from JSON tests them.
+pub type Lab {
+  pub budget: Budget,
+  pub strategy: Strategy = :evenly,
+  pub molecules: List<Molecule> = [],
+  pub methods: List<Method> = [],          // The most accurate comes first.
+  pub comparisons: List<Comparison> = [],  // The most important comes first.
+  pub readonly timings: List<Timing> = [],
+  pub readonly next_id: Int = 1,
+  pub is_example: Bool = false,
 }
+  // A calculation never has two results, so it's never charged for finishing twice.
+  // allow(slow-guard): a lab with 3,000 timings is still read in some 30 ms.
+  claim every later in 0..@timings.size {
+    if @timings[later].run.left_result() {
+      every earlier in 0..later {
+        not @timings[earlier].run.is_result_of(@timings[later].run.calculation)
+      }
+    }
+  }
+
+  // An id names one timing, so correcting or deleting it leaves the other charges alone.
+  // allow(slow-guard): as above.
+  claim every later in 0..@timings.size {
+    every earlier in 0..later { @timings[earlier].id != @timings[later].id }
+  }
+
+  claim every timing in @timings { Int(timing.id) < @next_id }
 
 pub Lab is Json
+
+// The claims go by these, and not by Outcome's columns, so that a slip in the table is caught.
+pub spec fn Run.left_result(self) -> Bool { @outcome is :finished | :earlier }
+
+pub spec fn Run.is_result_of(self, calculation: Calculation) -> Bool {
+  @calculation == calculation and @left_result()
+}
+
+pub spec fn Run.bill(self) -> Int {
+  if @outcome is :finished | :failed { (@cores * @seconds).ceil_div(3600) } else { 0 }
+}
+
+pub spec fn Lab.billed(self) -> Int { @timings.sum(timing => timing.run.bill()) }
+
+pub fn Lab.new(budget: Budget) -> Lab { Lab { budget } }
+
+pub fn Lab.new_id(edit self) -> Int {
+  @next_id += 1
+  @next_id - 1
+}
+
+// Whether a run would give its calculation a second result. It may be replacing one of the timings.
+pub fn Lab.would_repeat(self, run: Run, replaced: TimingId?) -> Bool {
+  run.outcome.has_result
+    and @timings.any(
+      it => it.id != replaced
+        and it.run.calculation == run.calculation
+        and it.run.outcome.has_result
+    )
+}
+
+pub fn Lab.add_timing(edit self, run: Run) {
+  proved require not @would_repeat(run, none)
+
+  id = TimingId(@new_id())
+  @timings.push(Timing { id, run })
+}
+
+pub fn Lab.correct_timing(edit self, at: Size, run: Run) {
+  proved require at < @timings.size and not @would_repeat(run, @timings[at].id)
+
+  @timings[at].run = run
+}
+
+pub fn Lab.remove_timing(edit self, id: TimingId) {
+  // Just that timing's hours are given back.
+  claim @timings == (old @timings).filter(it => it.id != id)
+
+  @timings.retain(it => it.id != id)
+}
 
 pub fn Lab.molecule(self, id: MoleculeId) -> read Molecule {
   @molecules.first_where(molecule => molecule.id == id) else panic("no molecule has this id")
@@ -97,11 +166,17 @@ pub fn Lab.lowest_rank(self, comparison: Comparison) -> Size {
 }
 
 pub fn Lab.has_result(self, calculation: Calculation) -> Bool {
+  claim result == any timing in @timings { timing.run.is_result_of(calculation) }
+
   @timings.any(timing => timing.run.calculation == calculation and timing.run.outcome.has_result)
 }
 
 // The core-hours that have gone from the allowance already.
-pub fn Lab.spent(self) -> Int { @timings.sum(timing => timing.run.charge()) }
+pub fn Lab.spent(self) -> Int {
+  claim result == @billed()
+
+  @timings.sum(timing => timing.run.charge())
+}
 
 // The core-hours that a plan may use. It's negative once the reserve has been broken into.
 pub fn Lab.available(self) -> Int { @budget.allowance - @budget.reserve - @spent() }
@@ -109,6 +184,8 @@ pub fn Lab.available(self) -> Int { @budget.allowance - @budget.reserve - @spent
 pub fn Run.core_hours(self) -> Int { core_hours(@cores, @seconds) }
 
 pub fn Run.charge(self) -> Int {
+  claim result == @bill()
+
   if @outcome.is_charged { @core_hours() } else { 0 }
 }
 

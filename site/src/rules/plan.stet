@@ -27,7 +27,7 @@ pub fn Plan.new(lab: Lab, hours_left: Int) -> Plan {
   // Estimated hours plus the reserve stay within the allowance. If the hours that have been spent
   // already break that, nothing more is planned.
   claim result.jobs.is_empty()
-    or lab.spent() + total_hours(result.jobs) + lab.budget.reserve <= lab.budget.allowance
+    or lab.billed() + total_hours(result.jobs) + lab.budget.reserve <= lab.budget.allowance
 
   // An estimate is marked as uncertain just when its molecule is larger than any that its method
   // has been timed on, whether it's in the plan or not.

@@ -52,7 +52,10 @@ test "results that are in hand stand when the hours are overspent or have expire
 }
 
 test "with no methods, everything is dropped" {
-  expect methods_in(Lab { ..water_lab(150), methods: [], timings: [] }) == ["dropped"; 3]
+  var lab = water_lab(150)
+  for timing in copy lab.timings { lab.remove_timing(timing.id) }
+  lab.methods.clear()
+  expect methods_in(lab) == ["dropped"; 3]
 }
 
 test "whatever the search proposes is admitted" (
@@ -60,7 +63,8 @@ test "whatever the search proposes is admitted" (
   strategy: Strategy,
   runs: List<(Size, Bool, u8, Outcome)>,
 ) {
-  var lab = Lab { ..water_lab(allowance, reserve: 5), strategy }
+  var lab = water_lab(allowance, reserve: 5)
+  lab.strategy = strategy
   for (molecule, is_high, hours, outcome) in runs {
     name = copy lab.molecules[molecule % 4].name
     add_timing(

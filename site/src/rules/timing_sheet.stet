@@ -13,6 +13,12 @@ data Unreadable { reason: Text }
 // which may be left out. New molecules are added. Rows that the lab had already are passed over, so
 // pasting twice charges nothing twice. Returns how many were added, and adds none if any is bad.
 pub fn add_timings(edit lab: Lab, text: Str) -> Int {
+  claim if fails { identical(lab, old lab) }
+  claim (old lab.timings).is_prefix_of(lab.timings)
+  claim every added in lab.timings[old lab.timings.size..] {
+    every timing in old lab.timings { timing.run != added.run }
+  }
+
   var changed = copy lab
   for index, untrimmed in split_rows(text) {
     cells = untrimmed.map(cell => Text(unicode.trim(cell)))

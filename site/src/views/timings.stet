@@ -108,7 +108,7 @@ pub view Timings() {
 
 fn delete(row: TimingRow) {
   id = TimingId(row.id)
-  state.delete("{row.molecule} by {row.method}", lab => lab.timings.retain(it => it.id != id))
+  state.delete("{row.molecule} by {row.method}", lab => lab.remove_timing(id))
 }
 
 view PasteForm(on.close) {
