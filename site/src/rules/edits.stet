@@ -4,19 +4,22 @@ import json
 import unicode
 import ./formula { Formula }
 import ./lab {
-  Calculation, Comparison, ComparisonId, Lab, Method, MethodId, Molecule, MoleculeId, Percent,
-  Power, Reaction, Run, TimingId,
+  Budget, Calculation, Comparison, ComparisonId, Lab, Method, MethodId, Molecule, MoleculeId,
+  Percent, Power, Reaction, Run, TimingId, max_next_id,
 }
 
-pub table Refusal | message: Str {
-  no_name         | "Give it a name."
-  name_taken      | "That name is already in use."
-  name_has_signs  | "That would read as part of an equation. Leave out any arrow, lone + or count."
-  no_reactions    | "Write at least one reaction."
-  has_result      | "That calculation already has a result. Edit its timing instead."
-  in_comparison   | "A comparison uses it, so change that first."
-  has_timings     | "It has timings, so delete those first."
-  gone            | "Something that this refers to has been deleted."
+pub table Refusal   | message: Str {
+  no_name           | "Give it a name."
+  name_taken        | "That name is already in use."
+  name_has_signs    | "That would read as part of an equation. Leave out any arrow, lone + or count."
+  no_reactions      | "Write at least one reaction."
+  empty_side        | "Each reaction needs a molecule on both sides."
+  reserve_too_large | "The reserve is part of the allowance, so it can't be larger."
+  out_of_ids        | "This lab has used up its ids, so nothing more can be added to it."
+  has_result        | "That calculation already has a result. Edit its timing instead."
+  in_comparison     | "A comparison uses it, so change that first."
+  has_timings       | "It has timings, so delete those first."
+  gone              | "Something that this refers to has been deleted."
 }
 
 pub const arrows: List<Text> = ["<=>", "<->", "->", "=>", "→", "⇌"]
@@ -30,9 +33,18 @@ fn checked_name(typed: Str, others: [Text]) -> Text {
   name
 }
 
-fn has_signs(name: Str) -> Bool {
+pub fn has_signs(name: Str) -> Bool {
   starts_with_count = name.cut(' ').0.parse_digits(10) is not none
   starts_with_count or " {name} ".contains(" + ") or arrows.any(arrow => name.contains(arrow))
+}
+
+fn check_ids_left(lab: Lab) {
+  if lab.next_id >= max_next_id { fail Refusal.out_of_ids }
+}
+
+pub fn set_budget(edit lab: Lab, budget: Budget) {
+  if budget.reserve > budget.allowance { fail Refusal.reserve_too_large }
+  lab.budget = budget
 }
 
 pub fn save_molecule(edit lab: Lab, id: MoleculeId?, typed: Str, formula: Formula) -> MoleculeId {
@@ -45,6 +57,7 @@ pub fn save_molecule(edit lab: Lab, id: MoleculeId?, typed: Str, formula: Formul
     return known
   }
 
+  check_ids_left(lab)
   added = MoleculeId(lab.new_id())
   lab.molecules.push(Molecule { id: added, name, formula })
   added
@@ -63,6 +76,7 @@ pub fn save_method(edit lab: Lab, id: MethodId?, typed: Str, power: Power, paral
     at = lab.methods.find_where(it => it.id == known) else fail Refusal.gone
     lab.methods[at] = Method { id: known, name, power, parallel_percent: parallel }
   } else {
+    check_ids_left(lab)
     added = MethodId(lab.new_id())
     lab.methods.push(Method { id: added, name, power, parallel_percent: parallel })
   }
@@ -87,6 +101,10 @@ pub fn save_comparison(
 ) {
   name = checked_name(typed, lab.comparisons.filter(it => it.id != id).map(it => it.name))
   if reactions.is_empty() { fail Refusal.no_reactions }
+  if reactions.any(it => it.reactants.is_empty() or it.products.is_empty()) {
+    fail Refusal.empty_side
+  }
+
   if not reactions.all(it => knows_reaction(lab, it)) or not knows_method(lab, lowest) {
     fail Refusal.gone
   }
@@ -95,6 +113,7 @@ pub fn save_comparison(
     at = lab.comparisons.find_where(it => it.id == known) else fail Refusal.gone
     lab.comparisons[at] = Comparison { ..lab.comparisons[at], name, reactions, lowest }
   } else {
+    check_ids_left(lab)
     added = ComparisonId(lab.new_id())
     lab.comparisons.push(Comparison { id: added, name, reactions, lowest })
   }
@@ -129,12 +148,19 @@ pub fn save_timing(edit lab: Lab, id: TimingId?, run: Run) {
     at = lab.timings.find_where(it => it.id == known) else fail Refusal.gone
     lab.correct_timing(at, run)
   } else {
+    check_ids_left(lab)
     lab.add_timing(run)
   }
 }
 
 // Reads a saved lab. It may have been written by hand, so it's refused unless it holds together.
+// That's all that's asked of the one in the browser's storage, which may have come from a file
+// before lab_file.stet checked those, and would be lost if it were refused.
 pub fn read_lab(text: Str) -> Lab? {
+  claim if result is some(lab) {
+    lab.molecules.all_distinct(it => it.id) and lab.comparisons.all_distinct(it => it.id)
+  }
+
   lab = try json.try_decode<Lab>(text)
   if has_sound_ids(lab) and has_sound_links(lab) { lab } else { none }
 }

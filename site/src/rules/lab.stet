@@ -8,6 +8,9 @@ pub type MethodId = distinct Int
 pub type ComparisonId = distinct Int
 pub type TimingId = distinct Int
 
+// Other programs can't read a larger number from JSON exactly. Only a hand-made file gets near it.
+pub const max_next_id = 1 << 53
+
 // These limits are far beyond any real allowance or machine, and keep every sum within an Int.
 pub type CoreHours = Int where 0 <= it <= 1_000_000_000, "Give whole core-hours, up to a billion."
 pub type Cores = Int where 1 <= it <= 100_000, "Give from 1 to 100,000 cores."
@@ -113,6 +116,9 @@ pub spec fn Lab.billed(self) -> Int { @timings.sum(timing => timing.run.bill()) 
 pub fn Lab.new(budget: Budget) -> Lab { Lab { budget } }
 
 pub fn Lab.new_id(edit self) -> Int {
+  proved require @next_id < max_next_id
+  claim never panics
+
   @next_id += 1
   @next_id - 1
 }
@@ -128,7 +134,7 @@ pub fn Lab.would_repeat(self, run: Run, replaced: TimingId?) -> Bool {
 }
 
 pub fn Lab.add_timing(edit self, run: Run) {
-  proved require not @would_repeat(run, none)
+  proved require @next_id < max_next_id and not @would_repeat(run, none)
 
   id = TimingId(@new_id())
   @timings.push(Timing { id, run })

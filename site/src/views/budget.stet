@@ -2,6 +2,7 @@
 import icons { Icon }
 import locale
 import time
+import ../rules/edits
 import ../rules/estimate
 import ../rules/lab { Budget, CoreHours, Cores, JobHours }
 import ../state
@@ -103,12 +104,11 @@ view BudgetForm(budget: Budget, on.close) {
       return
     }
 
-    if changed.reserve > changed.allowance {
-      @problem = "The reserve is part of the allowance, so it can't be larger."
+    state.change(lab => edits.set_budget(edit lab, changed)) catch refusal {
+      @problem = refusal.message
       return
     }
 
-    state.change(lab => lab.budget = copy changed)
     on.close()
   }
 

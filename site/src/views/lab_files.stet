@@ -6,9 +6,9 @@ import uploads
 import widgets/dialog
 import widgets/menus
 import widgets/toasts
-import ../rules/edits
 import ../rules/example
 import ../rules/lab { Lab }
+import ../rules/lab_file
 import ../state
 
 pub view LabMenu() {
@@ -41,11 +41,13 @@ fn save_file() {
 action open_file(file: File) {
   queue if running
 
-  if await Files.read_text(file) is some(text) and edits.read_lab(text) is some(opened) {
-    offer(opened, "the one in the file")
-  } else {
-    toasts.show("That file isn't a lab that this page saved.", kind: :error)
+  text = await Files.read_text(file)
+  opened = lab_file.read(text else "") catch flaw {
+    toasts.show(flaw.message(), kind: :error)
+    return
   }
+
+  offer(opened, "the one in the file")
 }
 
 action offer(other: Lab, description: Text) {

@@ -1,3 +1,4 @@
+import json
 import test_tabs { BrowserTab, css, open_blank_tab, open_tab, role }
 import ../pages { chosen, open_lab, shares }
 import ../rules/helpers { water_lab }
@@ -29,6 +30,36 @@ test "a file that isn't a lab, or a change of mind, leaves the lab alone" {
   tab.click("Load the example")
   tab.click("Cancel")
   expect chosen(tab) == ["High", "Low", "High"] and tab.is_disabled("Undo")
+}
+
+test "a file that a form would refuse isn't opened, and the page says what's wrong" {
+  var lab = water_lab(150)
+  lab.molecules[1].name = "Water"
+  tab = open_lab(water_lab(104))
+  choose_file(tab, json.encode(lab))
+  expect tab.is_visible(
+    "That file wasn't opened, because of the molecule “water”. That name is already in use."
+  )
+  expect not tab.is_visible("Replace") and chosen(tab) == ["High", "Low", "High"]
+}
+
+test "such a lab that's in the browser already is kept, and adding to it doesn't panic" {
+  var lab = water_lab(104)
+  lab.molecules[1].name = "Water"
+  tab = open_blank_tab()
+  tab.store(
+    :local,
+    "lab",
+    json.encode(lab).replace(`"next_id":` + "{lab.next_id}", `"next_id":9223372036854775807`),
+  )
+  tab.visit("/")
+  expect chosen(tab) == ["High", "Low", "High"]
+  tab.click("Molecules")
+  tab.click("Add molecule")
+  tab.type("Name", "ozone")
+  tab.type(css("input[aria-label=Formula]"), "O3")
+  tab.click("Save")
+  expect tab.has_text(role(:alert), "has used up its ids")
 }
 
 test "a saved lab that can't be read is reported" {

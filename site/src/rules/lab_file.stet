@@ -1,0 +1,89 @@
+// A lab that's opened from a file. That may have been written by hand, so each of its records goes
+// through the same function as it would from a form.
+import ./edits { Refusal, has_signs, is_same_name }
+import ./lab { Lab, Molecule, Reaction, max_next_id }
+
+pub type Flaw = not_a_lab | refused(part: Text, Refusal)
+
+pub fn Flaw.message(self) -> Text {
+  match self {
+    :not_a_lab => "That file isn't a lab that this page saved."
+    :refused(part, refusal) => "That file wasn't opened, because of {part}. {refusal.message}"
+  }
+}
+
+pub fn read(text: Str) -> Lab {
+  claim if succeeds {
+    result.budget.reserve <= result.budget.allowance
+      and result.next_id <= max_next_id
+      and have_usable_names(result.molecules)
+      and every it in result.comparisons { is_written_out(it.reactions) }
+  }
+
+  var lab = edits.read_lab(text) else fail Flaw.not_a_lab
+  if lab.next_id > max_next_id { fail Flaw.not_a_lab }
+
+  edits.set_budget(edit lab, copy lab.budget) catch refusal {
+    fail Flaw.refused("its reserve", refusal)
+  }
+
+  resave_molecules(edit lab)
+  resave_methods(edit lab)
+  resave_comparisons(edit lab)
+  lab
+}
+
+// An equation can name each one, and can't mean another by it.
+spec fn have_usable_names(molecules: [Molecule]) -> Bool {
+  every later, it in molecules {
+    not it.name.is_empty()
+      and not has_signs(it.name)
+      and every earlier in 0..later { not is_same_name(molecules[earlier].name, it.name) }
+  }
+}
+
+spec fn is_written_out(reactions: [Reaction]) -> Bool {
+  reactions.size > 0 and every it in reactions { it.reactants.size > 0 and it.products.size > 0 }
+}
+
+fn resave_molecules(edit lab: Lab) {
+  proved require lab.molecules.all_distinct(it => it.id)
+  claim if succeeds { have_usable_names(lab.molecules) }
+
+  found = copy lab.molecules
+  for i, it in found {
+    invariant lab.molecules.size == found.size
+    invariant every at in 0..found.size { lab.molecules[at].id == found[at].id }
+    invariant have_usable_names(lab.molecules[..i])
+
+    _ = edits.save_molecule(edit lab, it.id, it.name, it.formula) catch refusal {
+      fail Flaw.refused("the molecule “{it.name}”", refusal)
+    }
+  }
+}
+
+fn resave_methods(edit lab: Lab) {
+  for it in copy lab.methods {
+    edits.save_method(edit lab, it.id, it.name, it.power, it.parallel_percent) catch refusal {
+      fail Flaw.refused("the method “{it.name}”", refusal)
+    }
+  }
+}
+
+fn resave_comparisons(edit lab: Lab) {
+  proved require lab.comparisons.all_distinct(it => it.id)
+  claim if succeeds {
+    every it in lab.comparisons { is_written_out(it.reactions) }
+  }
+
+  found = copy lab.comparisons
+  for i, it in found {
+    invariant lab.comparisons.size == found.size
+    invariant every at in 0..found.size { lab.comparisons[at].id == found[at].id }
+    invariant every at in 0..i { is_written_out(lab.comparisons[at].reactions) }
+
+    edits.save_comparison(edit lab, it.id, it.name, it.reactions, it.lowest) catch refusal {
+      fail Flaw.refused("the comparison “{it.name}”", refusal)
+    }
+  }
+}
