@@ -1,5 +1,9 @@
 import json
+import ./changes
+import ./equation
 import ./helpers { add_molecule, add_timing, water_lab }
+import ./lab { Budget, Calculation, Outcome, Run }
+import ./timing_sheet
 
 // Why a file isn't opened, once this change has been made to it by hand.
 fn refusal_after(change: fn(edit Lab)) -> Flaw? {
@@ -61,4 +65,129 @@ test "a lab that takes its last id refuses new records, and can still be edited 
   expect add_timing(edit lab, "ozone", "Low", 1) fails :out_of_ids
   _ = edits.save_molecule(edit lab, ozone, "otsoni", copy lab.molecule(ozone).formula)
   expect read(json.encode(lab)) == lab
+}
+
+// # Every kind of change, against a plain ledger
+
+// With so few names and rows, steps often clash. Some names are taken, and some can't be used.
+table Word  | text: Str {
+  water     | "water"
+  ice       | "Ice"
+  ice_again | " ICE "
+  oxygen    | "O2"
+  sum       | "a + b"
+  low       | "Low"
+}
+
+type Row = Int where 0 <= it <= 2
+data Entry { molecule: Row, method: Row, hours: Row, outcome: Outcome }
+
+type Step =
+  | molecule(Row?, Word)
+  | method(Row?, Word)
+  | comparison(Row?, Word, Word, lowest: Row?)
+  | pin(Row, Row)
+  | reserve(u8)
+  | accept
+  | remove_molecule(Row)
+  | remove_method(Row)
+  | remove_comparison(Row)
+  | enter(Entry)
+  | correct(Row, Entry)
+  | paste(Entry, Entry)
+  | remove_timing(Row)
+
+data NoSuchRow {}
+
+// Rows are counted from the end, where the newest are.
+fn pick<T: Copy>(rows: [T], row: Row) -> T {
+  copy (rows.get(rows.size - 1 - row) else fail NoSuchRow {})
+}
+
+// It runs on three cores, for a second more than its hours.
+fn run_of(lab: Lab, entry: Entry) -> Run {
+  calculation = Calculation {
+    molecule: pick(lab.molecules, entry.molecule).id,
+    method: pick(lab.methods, entry.method).id,
+  }
+
+  Run { calculation, cores: 3, seconds: entry.hours * 3600 + 1, outcome: entry.outcome }
+}
+
+fn line_of(lab: Lab, run: Run) -> Text {
+  (molecule, method) = (lab.molecule(run.calculation.molecule), lab.method(run.calculation.method))
+  "{molecule.name},,{method.name},3,{run.seconds / 3600}:00:01,{run.outcome.label}\n"
+}
+
+fn apply(edit lab: Lab, step: Step) {
+  match step {
+    :molecule(row, name) => {
+      id = if row is some(it) { some(pick(lab.molecules, it).id) } else { none }
+      _ = edits.save_molecule(edit lab, id, name.text, pick(lab.molecules, 0).formula)
+    }
+    :method(row, name) => {
+      id = if row is some(it) { some(pick(lab.methods, it).id) } else { none }
+      edits.save_method(edit lab, id, name.text, 3, 90)
+    }
+    :comparison(row, name, product, floor) => {
+      id = if row is some(it) { some(pick(lab.comparisons, it).id) } else { none }
+      lowest = if floor is some(it) { some(pick(lab.methods, it).id) } else { none }
+      reaction = equation.read_reaction(edit lab, "2 water -> {product.text}")
+      edits.save_comparison(edit lab, id, name.text, [reaction], lowest)
+    }
+    :pin(row, method) =>
+      edits.set_pin(edit lab, pick(lab.comparisons, row).id, pick(lab.methods, method).id)
+    :reserve(reserve) => edits.set_budget(edit lab, Budget { ..lab.budget, reserve })
+    :accept => changes.accept(edit lab, 999)
+    :remove_molecule(row) => edits.remove_molecule(edit lab, pick(lab.molecules, row).id)
+    :remove_method(row) => edits.remove_method(edit lab, pick(lab.methods, row).id)
+    :remove_comparison(row) => {
+      id = pick(lab.comparisons, row).id
+      lab.comparisons.retain(it => it.id != id)
+    }
+    :enter(entry) => edits.save_timing(edit lab, none, run_of(lab, entry))
+    :correct(row, entry) =>
+      edits.save_timing(edit lab, pick(lab.timings, row).id, run_of(lab, entry))
+    :paste(first, second) => {
+      text = line_of(lab, run_of(lab, first)) + line_of(lab, run_of(lab, second))
+      _ = timing_sheet.add_timings(edit lab, text)
+    }
+    :remove_timing(row) => lab.remove_timing(pick(lab.timings, row).id)
+  }
+}
+
+// What the ledger holds after a step. One that would give a calculation two results does nothing.
+fn ledger_after(lab: Lab, ledger: [Run], step: Step) -> List<Run> {
+  var after: List<Run> = copy ledger
+  match step {
+    :enter(entry) => after.push(run_of(lab, entry))
+    :correct(row, entry) if row < ledger.size => after[ledger.size - 1 - row] = run_of(lab, entry)
+    :paste(first, second) =>
+      after += [run_of(lab, first), run_of(lab, second)].filter(it => not ledger.has(it))
+    :remove_timing(row) if row < ledger.size => after.remove(ledger.size - 1 - row)
+    else => {}
+  }
+
+  results = after.filter(it => it.outcome is :finished | :earlier).map(it => it.calculation)
+  if Set.of(results).size == results.size { after } else { copy ledger }
+}
+
+test "after any changes the hours spent match a ledger, and the saved file can be opened" (
+  steps: List<Step>,
+) {
+  var lab = water_lab(100)
+  var ledger = lab.timings.map(it => it.run)
+  for step in steps {
+    ledger = ledger_after(lab, ledger, step) catch _ { continue }
+
+    // As on the page, a change that's refused is thrown away.
+    var changed = copy lab
+    apply(edit changed, step) catch _ { changed = copy lab }
+    lab = changed
+
+    expect lab.timings.map(it => it.run) == ledger
+    expect lab.spent()
+      == ledger.filter(it => it.outcome is :finished | :failed).sum(it => it.seconds / 3600 * 3 + 1)
+    expect read(json.encode(lab)) == lab
+  }
 }
