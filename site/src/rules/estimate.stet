@@ -12,7 +12,11 @@ const max_work = 10_000_000_000_000
 
 pub data Estimate { cores: Cores, seconds: Seconds, is_uncertain: Bool }
 
-pub fn Estimate.core_hours(self) -> Int { core_hours(@cores, @seconds) }
+pub fn Estimate.core_hours(self) -> Int {
+  claim result == (@cores * @seconds).ceil_div(3600) and result >= 1
+
+  core_hours(@cores, @seconds)
+}
 
 // A calculation is missing if its method has no timings, or if it couldn't finish in time.
 pub type Estimates = Map<Calculation, Estimate>

@@ -1,6 +1,6 @@
 // The plan: a method for each comparison, and the jobs that they need. Whatever the search
-// proposes, a comparison only gets in by the test in `Plan.new`, so the claims here don't depend on
-// the search.
+// proposes, a comparison only gets in if it fits, and only stays out if it doesn't. So the claims
+// here don't depend on the search.
 import ./estimate { Estimate, Estimates, can_run, estimate_all, is_within_timings }
 import ./lab { Calculation, Comparison, Lab, MethodId, MoleculeId, Standing }
 import ./search { Need, Problem, Proposal }
@@ -15,7 +15,7 @@ pub type Plan {
 }
 
 // `hours_left` is the time until the allowance expires.
-pub fn Plan.new(lab: Lab, hours_left: Int) -> Plan {
+pub fn Plan.new(lab: Lab, hours_left: Int, steps_per_wish: Int = search.usual_steps) -> Plan {
   claim result.standings.size == lab.comparisons.size
 
   // All the molecules in one comparison are computed by the same method.
@@ -27,7 +27,7 @@ pub fn Plan.new(lab: Lab, hours_left: Int) -> Plan {
   // Estimated hours plus the reserve stay within the allowance. If the hours that have been spent
   // already break that, nothing more is planned.
   claim result.jobs.is_empty()
-    or lab.billed() + total_hours(result.jobs) + lab.budget.reserve <= lab.budget.allowance
+    or lab.billed() + hours_in(result.jobs) + lab.budget.reserve <= lab.budget.allowance
 
   // An estimate is marked as uncertain just when its molecule is larger than any that its method
   // has been timed on, whether it's in the plan or not.
@@ -39,26 +39,44 @@ pub fn Plan.new(lab: Lab, hours_left: Int) -> Plan {
   // No hours go to a job that no planned comparison needs.
   claim are_needed(lab, result.standings, result.jobs)
 
+  // No comparison is planned below its roughest useful method.
+  claim are_useful(lab, result.standings)
+
+  // A comparison is only dropped if there's no room beside the plan for any method that would do.
+  claim none_left_out(lab, result.estimates, result.standings, result.jobs)
+
   estimates = estimate_all(lab, hours_left)
-  proposal = propose(lab, estimates)
+  proposal = propose(lab, estimates, steps_per_wish: steps_per_wish)
   var standings = List<Standing>(), jobs = List<Job>()
-  for i, comparison in lab.comparisons {
+  for i in 0..lab.comparisons.size {
     invariant standings.size == i
     invariant are_served(lab, standings, jobs)
     invariant are_new(lab, jobs)
     invariant are_needed(lab, standings, jobs)
-    invariant jobs.is_empty() or total_hours(jobs) <= lab.available()
+    invariant are_useful(lab, standings)
+    invariant jobs.is_empty() or hours_in(jobs) <= lab.available()
     invariant every job in jobs { estimates.get(job.calculation) == job.estimate }
 
-    // A comparison goes in whole or not at all, since half of one can't be compared with anything.
-    if proposal.ranks[i].map(rank => lab.methods[rank].id) is some(method)
-        and missing_jobs(lab, estimates, jobs, comparison, method) is some(added)
-        and (added.is_empty() or total_hours(jobs) + total_hours(added) <= lab.available()) {
-      jobs.append(added)
-      standings.push(:planned(method))
+    if proposal.ranks[i] is some(rank) and place(lab, estimates, jobs, i, rank) is some(found) {
+      jobs.append(found.added)
+      standings.push(:planned(found.method))
     } else {
       standings.push(:dropped)
     }
+  }
+
+  // A search that gave up may have dropped a comparison whose jobs it later planned for another.
+  while overlooked(lab, estimates, standings, jobs) is some(found) {
+    invariant standings.size == lab.comparisons.size
+    invariant are_served(lab, standings, jobs)
+    invariant are_new(lab, jobs)
+    invariant are_needed(lab, standings, jobs)
+    invariant are_useful(lab, standings)
+    invariant jobs.is_empty() or hours_in(jobs) <= lab.available()
+    invariant every job in jobs { estimates.get(job.calculation) == job.estimate }
+
+    jobs.append(found.added)
+    standings[found.index] = :planned(found.method)
   }
 
   Plan { standings, jobs, estimates, is_exact: proposal.is_exact }
@@ -89,6 +107,76 @@ spec fn are_served(lab: Lab, standings: [Standing], jobs: [Job]) -> Bool {
   }
 }
 
+// The methods are listed with the most accurate first.
+spec fn is_useful(lab: Lab, comparison: Comparison, method: MethodId) -> Bool {
+  any rank, it in lab.methods {
+    it.id == method and every better in lab.methods[..rank] { better.id != comparison.lowest }
+  }
+}
+
+spec fn are_useful(lab: Lab, standings: [Standing]) -> Bool {
+  every i, standing in standings {
+    if standing is :planned(method) { is_useful(lab, lab.comparisons[i], method) }
+  }
+}
+
+// What a comparison would add to the hours of `jobs`.
+spec fn added_hours(
+  lab: Lab,
+  estimates: Estimates,
+  jobs: [Job],
+  molecules: [MoleculeId],
+  method: MethodId,
+) -> Int {
+  molecules.sum(molecule => {
+    calculation = Calculation { molecule, method }
+    if is_covered(lab, jobs, calculation) {
+      0
+    } else {
+      estimates.get(calculation)?.core_hours() else 0
+    }
+  })
+}
+
+// Each of the comparison's calculations is done, is among `jobs`, or can be run.
+spec fn can_supply(
+  lab: Lab,
+  estimates: Estimates,
+  jobs: [Job],
+  comparison: Comparison,
+  method: MethodId,
+) -> Bool {
+  every molecule: MoleculeId {
+    calculation = Calculation { molecule, method }
+    if comparison.involves(molecule) {
+      is_covered(lab, jobs, calculation) or estimates.has(calculation)
+    }
+  }
+}
+
+// A comparison that adds no hours fits even when the allowance is overspent.
+spec fn has_room(
+  lab: Lab,
+  estimates: Estimates,
+  jobs: [Job],
+  comparison: Comparison,
+  method: MethodId,
+) -> Bool {
+  added = added_hours(lab, estimates, jobs, comparison.molecules(), method)
+  left = lab.budget.allowance - lab.budget.reserve - lab.billed() - hours_in(jobs)
+  can_supply(lab, estimates, jobs, comparison, method) and added <= max(left, 0)
+}
+
+spec fn none_left_out(lab: Lab, estimates: Estimates, standings: [Standing], jobs: [Job]) -> Bool {
+  every i, standing in standings {
+    every method in lab.methods {
+      if standing == :dropped and is_useful(lab, lab.comparisons[i], method.id) {
+        not has_room(lab, estimates, jobs, lab.comparisons[i], method.id)
+      }
+    }
+  }
+}
+
 spec fn are_new(lab: Lab, jobs: [Job]) -> Bool {
   every later, job in jobs {
     not lab.has_result(job.calculation)
@@ -105,9 +193,62 @@ spec fn are_needed(lab: Lab, standings: [Standing], jobs: [Job]) -> Bool {
   }
 }
 
+pub spec fn hours_in(jobs: [Job]) -> Int { jobs.sum(job => job.estimate.core_hours()) }
+
 pub fn Plan.core_hours(self) -> Int { total_hours(@jobs) }
 
-pub fn total_hours(jobs: [Job]) -> Int { jobs.sum(job => job.estimate.core_hours()) }
+pub fn total_hours(jobs: [Job]) -> Int {
+  claim result == hours_in(jobs)
+
+  jobs.sum(job => job.estimate.core_hours())
+}
+
+// A method for one of the comparisons, and the jobs that it adds to the plan.
+data Place { index: Size, method: MethodId, added: List<Job> }
+
+// A comparison goes in whole or not at all, since half of one can't be compared with anything.
+fn place(lab: Lab, estimates: Estimates, jobs: [Job], index: Size, rank: Size) -> Place? {
+  claim if result is none and rank <= lab.lowest_rank(lab.comparisons[index]) {
+    not has_room(lab, estimates, jobs, lab.comparisons[index], lab.methods[rank].id)
+  }
+
+  comparison = lab.comparisons[index]
+  if rank > lab.lowest_rank(comparison) { return none }
+  method = lab.methods[rank].id
+  added = try missing_jobs(lab, estimates, jobs, comparison, method)
+  if not added.is_empty() and total_hours(jobs) + total_hours(added) > lab.available() {
+    return none
+  }
+
+  Place { index, method, added }
+}
+
+// The first dropped comparison that fits after all, by the method that adds the fewest hours.
+fn overlooked(lab: Lab, estimates: Estimates, standings: [Standing], jobs: [Job]) -> Place? {
+  proved require standings.size == lab.comparisons.size
+  claim if result is none { none_left_out(lab, estimates, standings, jobs) }
+
+  for index, standing in standings {
+    invariant none_left_out(lab, estimates, standings[..index], jobs)
+
+    if standing != :dropped { continue }
+    places = List.filled_by(lab.methods.size, rank => place(lab, estimates, jobs, index, rank))
+    if places.filter_map(it => it).min_by(it => total_hours(it.added)) is some(found) {
+      return found
+    }
+
+    prove every rank in 0..lab.methods.size { places[rank] is none }
+    prove every method in lab.methods {
+      if is_useful(lab, lab.comparisons[index], method.id) {
+        any rank in 0..=lab.lowest_rank(lab.comparisons[index]) {
+          lab.methods[rank].id == method.id
+        }
+      }
+    }
+  }
+
+  none
+}
 
 // The jobs that a comparison needs beyond `planned` and the results, or none if one can't be run.
 pub fn missing_jobs(
@@ -117,6 +258,7 @@ pub fn missing_jobs(
   comparison: Comparison,
   method: MethodId,
 ) -> List<Job>? {
+  claim if result is none { not can_supply(lab, estimates, planned, comparison, method) }
   claim if result is some(jobs) {
     every molecule: MoleculeId {
       if comparison.involves(molecule) {
@@ -124,6 +266,10 @@ pub fn missing_jobs(
           or jobs.any(job => job.calculation == Calculation { molecule, method })
       }
     }
+  }
+
+  claim if result is some(jobs) {
+    hours_in(jobs) == added_hours(lab, estimates, planned, comparison.molecules(), method)
   }
 
   claim if result is some(jobs) { are_new(lab, jobs) }
@@ -136,8 +282,13 @@ pub fn missing_jobs(
     }
   }
 
+  molecules = comparison.molecules()
   var missing = List<Job>()
-  for molecule in comparison.molecules() {
+  for i, molecule in molecules {
+    invariant hours_in(missing) == added_hours(lab, estimates, planned, molecules[..i], method)
+    invariant are_new(lab, missing)
+    invariant every job in missing { molecules[..i].has(job.calculation.molecule) }
+
     calculation = Calculation { molecule, method }
     if lab.has_result(calculation) or planned.any(job => job.calculation == calculation) {
       continue
@@ -149,7 +300,7 @@ pub fn missing_jobs(
   missing
 }
 
-fn propose(lab: Lab, estimates: Estimates) -> Proposal {
+fn propose(lab: Lab, estimates: Estimates, steps_per_wish: Int = search.usual_steps) -> Proposal {
   if lab.methods.is_empty() {
     return Proposal { ranks: lab.comparisons.map(_ => none), is_exact: true }
   }
@@ -166,5 +317,6 @@ fn propose(lab: Lab, estimates: Estimates) -> Proposal {
     pin: comparison.pin.map(id => lab.rank(id)),
   })
 
-  search.propose(Problem { costs, needs, available: lab.available(), strategy: lab.strategy })
+  problem = Problem { costs, needs, available: lab.available(), strategy: lab.strategy }
+  search.propose(problem, steps_per_wish: steps_per_wish)
 }

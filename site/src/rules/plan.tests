@@ -1,4 +1,4 @@
-import ./helpers { add_timing, method_named, water_lab }
+import ./helpers { add_comparison, add_timing, method_named, water_lab }
 import ./lab { Outcome, Strategy }
 
 fn plan_for(lab: Lab, hours_left: Int = 999) -> Plan { Plan(lab, hours_left) }
@@ -56,6 +56,16 @@ test "with no methods, everything is dropped" {
   for timing in copy lab.timings { lab.remove_timing(timing.id) }
   lab.methods.clear()
   expect methods_in(lab) == ["dropped"; 3]
+}
+
+// Without searching, Twin can't have High while Dimer has Low. Then Dimer goes up by itself.
+test "a search that gives up doesn't drop a comparison whose jobs are in the plan anyway" {
+  var lab = water_lab(50)
+  lab.comparisons.truncate(1)
+  add_comparison(edit lab, "Twin", ["dimer", "water"], lowest: "High")
+  plan = Plan(lab, 999, steps_per_wish: -9)
+  expect not plan.is_exact and plan.core_hours() == 50
+  expect plan.standings == [Standing.planned(method_named(lab, "High")); 2]
 }
 
 test "whatever the search proposes is admitted" (

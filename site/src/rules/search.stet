@@ -23,7 +23,9 @@ pub data Proposal { ranks: Ranks, is_exact: Bool }
 data Wish { need: Size, rank: Rank }
 
 // The problem is NP-hard, so each wish gets a limited number of steps, and the page stays quick.
-pub fn propose(problem: Problem, steps_per_wish: Int = 400) -> Proposal {
+pub const usual_steps = 400
+
+pub fn propose(problem: Problem, steps_per_wish: Int = usual_steps) -> Proposal {
   var granted: Ranks = problem.needs.map(_ => none)
   var proposal = Proposal { ranks: copy granted, is_exact: true }
   var refused: Ranks = copy granted

@@ -1,6 +1,6 @@
 // Where the allowance goes, as the page shows it.
 import ./lab { Lab }
-import ./plan { Plan, total_hours }
+import ./plan { Plan, hours_in, total_hours }
 
 // `reserve` is what's left of it. `overdrawn` is what has been spent beyond the whole allowance.
 pub data Tally { spent: Int, firm: Int, uncertain: Int, free: Int, reserve: Int, overdrawn: Int }
@@ -8,11 +8,10 @@ pub data Tally { spent: Int, firm: Int, uncertain: Int, free: Int, reserve: Int,
 pub fn Tally.new(lab: Lab, plan: Plan) -> Tally {
   claim result.spent + result.planned() + result.free + result.reserve
     == lab.budget.allowance + result.overdrawn
-  claim result.spent == lab.spent() and result.planned() == total_hours(plan.jobs)
+  claim result.spent == lab.billed() and result.planned() == hours_in(plan.jobs)
 
   // No uncertain hour is shown as a firm one.
-  claim result.firm
-    == plan.jobs.filter(job => not job.estimate.is_uncertain).sum(job => job.estimate.core_hours())
+  claim result.firm == hours_in(plan.jobs.filter(job => not job.estimate.is_uncertain))
   claim result.is_free_uncertain() == any job in plan.jobs { job.estimate.is_uncertain }
 
   spent = lab.spent()
