@@ -19,6 +19,13 @@ pub data Change {
 
 // The losses come first.
 pub fn changes(lab: Lab, plan: Plan) -> List<Change> {
+  require plan.standings.size == lab.comparisons.size
+
+  // Nothing that was accepted is dropped or downgraded without being listed.
+  claim every i, comparison in lab.comparisons {
+    if change_of(lab, comparison, plan.standings[i]) is some(change) { result.has(change) }
+  }
+
   var found = List<Change>()
   for i, comparison in lab.comparisons {
     if change_of(lab, comparison, plan.standings[i]) is some(change) { found.push(change) }
@@ -29,6 +36,16 @@ pub fn changes(lab: Lab, plan: Plan) -> List<Change> {
 
 pub fn change_of(lab: Lab, comparison: Comparison, after: Standing) -> Change? {
   claim (result is none) == (comparison.accepted is none or comparison.accepted == after)
+  claim if result is some(change) {
+    change.id == comparison.id
+      and change.before == comparison.accepted
+      and change.after == after
+      and (change.shift == :dropped) == (after == :dropped)
+      and (change.shift == :downgraded)
+        == (change.before is :planned(was)
+          and after is :planned(now)
+          and lab.rank(was) < lab.rank(now))
+  }
 
   before = try comparison.accepted
   if before == after { return none }

@@ -1,7 +1,7 @@
 // What each calculation would cost, and how many cores it should have.
 import ./curve { Curve, samples }
 import ./formula { Electrons }
-import ./lab { Calculation, Cores, Lab, Method, Percent, Seconds, core_hours }
+import ./lab { Calculation, Cores, Lab, Method, MoleculeId, Percent, Seconds, core_hours }
 
 // A job that hits its time limit is lost, so it's planned to take no more than this much of it.
 pub const usable_percent = 80
@@ -36,6 +36,27 @@ pub spec fn can_run(lab: Lab, estimate: Estimate, hours_left: Int) -> Bool {
     and estimate.seconds < min(lab.budget.max_job_hours, hours_left) * 3600
 }
 
+// Its method has been timed, and on all the cores it would end in four fifths of the time there is.
+pub spec fn could_finish(lab: Lab, molecule: MoleculeId, method: Method, hours_left: Int) -> Bool {
+  Curve.fit(samples(lab, method), F64(method.power)) is some(curve)
+    and seconds_on(
+      lab.budget.max_cores,
+      work_of(curve, lab.electrons(molecule)),
+      method.parallel_percent,
+    ) * 5 <= min(lab.budget.max_job_hours, hours_left) * 3600 * 4
+}
+
+// No calculation that could finish goes without an estimate, and so is kept out of the plan.
+pub spec fn are_complete(lab: Lab, estimates: Estimates, hours_left: Int) -> Bool {
+  every method in lab.methods {
+    every molecule in lab.molecules {
+      if could_finish(lab, molecule.id, method, hours_left) {
+        estimates.has(Calculation { molecule: molecule.id, method: method.id })
+      }
+    }
+  }
+}
+
 // `hours_left` is the time until the allowance expires.
 pub fn estimate_all(lab: Lab, hours_left: Int) -> Estimates {
   claim every calculation, estimate in result {
@@ -43,6 +64,7 @@ pub fn estimate_all(lab: Lab, hours_left: Int) -> Estimates {
   }
 
   claim every _, estimate in result { can_run(lab, estimate, hours_left) }
+  claim are_complete(lab, result, hours_left)
 
   limit = longest_job(lab, hours_left)
   var estimates = Estimates()
@@ -79,7 +101,11 @@ fn estimate_one(
       and estimate.is_uncertain == (electrons > curve.largest)
   }
 
-  work = curve.work(electrons).round().to_int_clamped(1, max_work)
+  claim if result is none {
+    seconds_on(max_cores, work_of(curve, electrons), method.parallel_percent) > limit
+  }
+
+  work = work_of(curve, electrons)
   var cores: Cores = 1
   while seconds_on(cores, work, method.parallel_percent) > limit {
     if cores == max_cores { return none }
@@ -88,6 +114,10 @@ fn estimate_one(
 
   seconds = seconds_on(cores, work, method.parallel_percent)
   Estimate { cores, seconds, is_uncertain: electrons > curve.largest }
+}
+
+fn work_of(curve: Curve, electrons: Electrons) -> Work {
+  curve.work(electrons).round().to_int_clamped(1, max_work)
 }
 
 // This is Amdahl's law, rounded up.

@@ -1,7 +1,7 @@
 // The plan: a method for each comparison, and the jobs that they need. Whatever the search
 // proposes, a comparison only gets in if it fits, and only stays out if it doesn't. So the claims
 // here don't depend on the search.
-import ./estimate { Estimate, Estimates, can_run, estimate_all, is_within_timings }
+import ./estimate { Estimate, Estimates, are_complete, can_run, estimate_all, is_within_timings }
 import ./lab { Calculation, Comparison, Lab, MethodId, MoleculeId, Standing }
 import ./search { Need, Problem, Proposal }
 
@@ -44,6 +44,8 @@ pub fn Plan.new(lab: Lab, hours_left: Int, steps_per_wish: Int = search.usual_st
 
   // A comparison is only dropped if there's no room beside the plan for any method that would do.
   claim none_left_out(lab, result.estimates, result.standings, result.jobs)
+  claim are_complete(lab, result.estimates, hours_left)
+  claim every job in result.jobs { result.estimates.get(job.calculation) == job.estimate }
 
   estimates = estimate_all(lab, hours_left)
   proposal = propose(lab, estimates, steps_per_wish: steps_per_wish)
