@@ -108,6 +108,12 @@ fn large_lab(allowance: Int) -> Lab {
 test "a large lab is planned and replanned" {
   set_time_limit(2m)
   tab = open_lab(large_lab(30_000))
+  expect tab.count(css(".panel .alert")) == 0
   tab.click("Pin C39 at M0")
   expect chosen(tab).size == 40 and chosen(tab)[39] == "M0"
+}
+
+test "the page says so when the search has given up" {
+  set_time_limit(2m)
+  expect open_lab(large_lab(5000)).has_text(css(".panel .alert"), "a better one may exist")
 }

@@ -35,6 +35,12 @@ test "a pin is paid for by the comparisons above it" {
   expect methods_in(lab) == ["Low", "High", "Low"]
 }
 
+test "a pin at a rough method doesn't put a comparison first for the better ones" {
+  var lab = water_lab(104)
+  lab.comparisons[1].pin = method_named(lab, "Low")
+  expect methods_in(lab) == ["High", "Low", "High"]
+}
+
 test "a finished job is charged as spent, and isn't planned again" {
   var lab = water_lab(150)
   add_timing(edit lab, "dimer", "High", 40, outcome: :finished)
@@ -49,6 +55,13 @@ test "results that are in hand stand when the hours are overspent or have expire
   expect methods_in(lab) == ["Low", "dropped", "dropped"] and plan_for(lab).jobs.is_empty()
   lab.budget.allowance = 1000
   expect methods_in(lab, hours_left: 0) == ["Low", "dropped", "dropped"]
+}
+
+test "the best results in hand are used, though there's no time left to run them again" {
+  var lab = water_lab(100)
+  add_timing(edit lab, "dimer", "High", 40, outcome: :earlier)
+  add_timing(edit lab, "water", "High", 10, outcome: :earlier)
+  expect methods_in(lab, hours_left: 5) == ["High", "Low", "High"]
 }
 
 test "with no methods, everything is dropped" {
@@ -66,6 +79,17 @@ test "a search that gives up doesn't drop a comparison whose jobs are in the pla
   plan = Plan(lab, 999, steps_per_wish: -9)
   expect not plan.is_exact and plan.core_hours() == 50
   expect plan.standings == [Standing.planned(method_named(lab, "High")); 2]
+}
+
+// There's room for Twin's 3 hours by Low, but by High it shares all of Dimer's jobs.
+test "such a comparison takes the method that adds the fewest hours" {
+  var lab = water_lab(53)
+  lab.comparisons.truncate(1)
+  jobs = plan_for(lab).jobs
+  add_comparison(edit lab, "Twin", ["dimer", "water"])
+  standings: List<Standing> = [:planned(method_named(lab, "High")), :dropped]
+  found = overlooked(lab, estimate_all(lab, 999), standings, jobs)
+  expect found == Place { index: 1, method: method_named(lab, "High"), added: [] }
 }
 
 test "whatever the search proposes is admitted" (
@@ -91,4 +115,62 @@ test "whatever the search proposes is admitted" (
   proposed = propose(lab, estimate_all(lab, 999)).ranks
   expect methods_in(lab)
     == proposed.map(rank => rank.map(it => lab.methods[it].name) else "dropped")
+}
+
+// # The plan against the costs in `water_lab`'s table, with none of the planner's arithmetic
+
+type Level = high | low
+data Wanted { pin: Level?, lowest: Level? }
+
+// What it costs to give each comparison its level. A result in hand is a molecule's row and a
+// level.
+fn cost_of(levels: [Level?], in_hand: Set<(Int, Level)>) -> Int {
+  hours = [[10, 1], [10, 1], [40, 2], [90, 3]]
+  var jobs = Set<(Int, Level)>()
+  for i, own_molecule in [2, 3, 1] {
+    level = levels[i] else continue
+    jobs.add((0, level))
+    jobs.add((own_molecule, level))
+  }
+
+  var total = 0
+  for (molecule, level) in jobs {
+    if not in_hand.has((molecule, level)) { total += hours[molecule][Int(level)] }
+  }
+
+  total
+}
+
+test "the first pin is kept if it can be, and no comparison could go up by itself" (
+  allowance: u8,
+  strategy: Strategy,
+  wanted: [Wanted; 3],
+  dimer_done: Level?,
+) {
+  var lab = water_lab(allowance), in_hand = Set<(Int, Level)>()
+  lab.strategy = strategy
+  for i, it in wanted {
+    lab.comparisons[i].pin = it.pin.map(level => lab.methods[Int(level)].id)
+    lab.comparisons[i].lowest = it.lowest.map(level => lab.methods[Int(level)].id)
+  }
+
+  if dimer_done is some(level) {
+    (method, hours) = if level == :high { ("High", 40) } else { ("Low", 2) }
+    add_timing(edit lab, "dimer", method, hours, outcome: :earlier)
+    in_hand.add((2, level))
+  }
+
+  levels = methods_in(lab).map(name => Level.from_name(name.lower_ascii()))
+  expect plan_for(lab).core_hours() == cost_of(levels, in_hand)
+  for i, level in levels {
+    var raised = copy levels
+    raised[i] = :high
+    expect level == :high or cost_of(raised, in_hand) > allowance
+  }
+
+  first = wanted.find_where(it => it.pin is not none) else return
+  var alone: List<Level?> = [none, none, none]
+  alone[first] = if wanted[first].lowest == :high { Level.high } else { wanted[first].pin }
+  is_kept = levels[first] == :high or levels[first] == alone[first]
+  expect is_kept == (cost_of(alone, in_hand) <= allowance)
 }

@@ -94,6 +94,9 @@ test "the hours that sharing saves are marked once they include an uncertain job
   tab.click("Jobs")
   expect tab.texts(css(".panel hgroup p"))
     == ["4 jobs, 150 h? in all. Sharing jobs between comparisons saves 160 h?."]
+  tab.click("Download CSV")
+  expect tab.downloads()[0].text().lines()[1]
+    == `"trimer","High","1","90:00:00","90","yes","Trimer; Split"`
 }
 
 test "with nothing uncertain or shared, the total has no mark and nothing is saved" {

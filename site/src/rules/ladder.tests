@@ -1,0 +1,35 @@
+import ./edits
+import ./helpers { add_timing, method_named, water_lab }
+
+// Best comes above High and Low, and by it the dimer takes 400 hours.
+fn three_method_lab(allowance: Int) -> Lab {
+  var lab = water_lab(allowance)
+  lab.comparisons.truncate(1)
+  lab.budget.max_job_hours = 1000
+  edits.save_method(edit lab, none, "Best", 2, 90)
+  add_timing(edit lab, "dimer", "Best", 400)
+  lab.methods = lab.methods[2..] + lab.methods[..2]
+  lab
+}
+
+fn explained(lab: Lab, plan: Plan) -> (Text, Price)? {
+  shortfall(lab, plan, 0).map(it => (it.method.name, it.extra))
+}
+
+test "a broken pin is explained by what it would take to keep it" {
+  var lab = three_method_lab(2)
+  lab.comparisons[0].pin = method_named(lab, "High")
+  expect explained(lab, Plan(lab, 999)) == some(("High", :hours(48, false)))
+}
+
+test "a method that can't be run is passed over for a better one that could" {
+  var lab = three_method_lab(3)
+  lab.remove_timing(lab.timings[0].id)
+  expect explained(lab, Plan(lab, 999)) == some(("Best", :hours(497, false)))
+}
+
+test "hours aren't blamed for an upgrade that a search missed by giving up" {
+  plan = Plan(three_method_lab(49), 999)
+  expect explained(three_method_lab(49), plan) == some(("High", :hours(1, false)))
+  expect explained(three_method_lab(50), plan) is none
+}
