@@ -5,10 +5,11 @@ import ./rules/changes
 import ./rules/lab { Lab }
 
 // Opens the page on a lab whose plan has just been accepted.
-pub fn open_lab(lab: Lab) -> BrowserTab {
+pub fn open_lab(lab: Lab, time_zone: Str = "UTC") -> BrowserTab {
   var accepted = copy lab
   changes.accept(edit accepted, 999)
   tab = open_blank_tab()
+  tab.set_time_zone(time_zone)
   tab.store(:local, "lab", json.encode(accepted))
   tab.visit("/")
   tab

@@ -1,7 +1,8 @@
 import test_tabs { css, role, wait }
 import time
-import ../pages { open_lab, shares }
+import ../pages { changes_shown, chosen, open_lab, shares }
 import ../rules/helpers { add_timing, water_lab }
+import ../rules/lab { Lab }
 
 with test_tabs
 
@@ -71,4 +72,49 @@ test "a page that's left open stops planning when the allowance expires" {
   wait(49h)
   expect tab.has_text(css(".expiry"), "Expired on") and shares(tab)[3] == "200 h"
   expect tab.has_text(role(:alert), "The time has run out")
+}
+
+// A test starts just after 09:00 UTC. Swap's jobs by High take 10 hours, so they need 12.5 left.
+fn last_day_lab() -> Lab {
+  var lab = water_lab(200)
+  lab.budget.last_day = time.date(Clock.now())
+  lab.budget.max_cores = 1
+  lab
+}
+
+test "the time left is the whole hours until midnight, where the group is" {
+  for (time_zone, method) in [("Europe/Stockholm", "High"), ("Europe/Helsinki", "Low")] {
+    tab = open_lab(last_day_lab(), time_zone: time_zone)
+    expect chosen(tab) == ["Low", "Low", method]
+    tab.close()
+  }
+}
+
+test "the last day ends at midnight in Helsinki, while it's still that day by UTC" {
+  tab = open_lab(last_day_lab(), time_zone: "Europe/Helsinki")
+  wait(12h + 50m)
+  expect tab.texts(css(".expiry")) == ["Expires tonight"]
+  wait(20m)
+  expect tab.has_text(css(".expiry"), "Expired on")
+}
+
+test "a plan that's cut short by the last day can be accepted, and added to" {
+  tab = open_lab(last_day_lab())
+  expect changes_shown(tab).size == 2
+  tab.click("Accept plan")
+  tab.click("Add comparison")
+  tab.type("Name", "Split")
+  tab.type("Reaction 1", "trimer -> dimer + water")
+  tab.click("Save")
+  expect chosen(tab) == ["Low", "Low", "High", "Low"] and changes_shown(tab).is_empty()
+}
+
+test "the last day can be as far off as a date can, either way" {
+  for (day, methods) in [("9999-12-31", 3), ("0001-01-01", 0)] {
+    var lab = water_lab(200)
+    lab.budget.last_day = time.Date.parse(day) else panic("that's a date")
+    tab = open_lab(lab, time_zone: "America/Los_Angeles")
+    expect chosen(tab).size == methods
+    tab.close()
+  }
 }
