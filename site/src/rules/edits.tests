@@ -92,6 +92,23 @@ test "a saved lab that doesn't hold together isn't read" {
   }
 }
 
+test "nor is one whose comparison names something that isn't there, or has an id that's yet to come" {
+  var lab = small_lab()
+  save_comparison(edit lab, none, "Nothing", reactions_of(1), none)
+  expect read_lab(json.encode(lab)) == lab
+  sound = copy lab.comparisons[0]
+  for damaged in [
+    Comparison { ..sound, pin: MethodId(9) },
+    Comparison { ..sound, lowest: MethodId(9) },
+    Comparison { ..sound, accepted: some(:planned(MethodId(9))) },
+    Comparison { ..sound, reactions: reactions_of(1) + reactions_of(9) },
+    Comparison { ..sound, id: ComparisonId(lab.next_id) },
+  ] {
+    lab.comparisons[0] = damaged
+    expect read_lab(json.encode(lab)) is none
+  }
+}
+
 test "a timing can't be corrected into a second result, by its outcome or by its molecule" {
   var lab = small_lab()
   ice = Int(save_molecule(edit lab, none, "Ice", water()))

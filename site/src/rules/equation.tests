@@ -52,6 +52,7 @@ test "a reaction balances if its atoms and its charge do" {
   expect balances("CH4 + 2 O2 -> 2 H2O + CO2")
   expect not balances("CH4 + O2 -> CO2 + 2 H2O")
   expect not balances("OH- -> OH")
+  expect balances("2 OH- -> H2O + O^2-")
   expect not balances("N2 -> CO")
 }
 

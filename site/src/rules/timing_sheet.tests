@@ -28,6 +28,8 @@ test "a bad row is named, and then no row is added" {
     ("water,,High,2,soon", wall_time.expected),
     ("water,,High,2,5,maybe", "“maybe” isn't an outcome."),
     ("water,NH3,High,2,5", "water is H2O, and not NH3."),
+    ("water,H2O+,High,2,5", "water is H2O, and not H2O+."),
+    ("water,,High,cores,5", "“cores” isn't a number of cores."),
     ("argon,,High,2,5", "The new molecule “argon” needs a formula."),
     ("ozone,,Low,1,2,Finished", edits.Refusal.has_result.message),
   ] {

@@ -62,11 +62,16 @@ test "such a lab that's in the browser already is kept, and adding to it doesn't
   expect tab.has_text(role(:alert), "has used up its ids")
 }
 
-test "a saved lab that can't be read is reported" {
-  tab = open_blank_tab()
-  tab.store(:local, "lab", "nonsense")
-  tab.visit("/")
-  expect tab.has_text(role(:alert), "can't be read")
+test "a saved lab that can't be read, or doesn't hold together, is reported" {
+  var lab = water_lab(104)
+  lab.molecules.clear()
+  for text in [Text("nonsense"), json.encode(lab)] {
+    tab = open_blank_tab()
+    tab.store(:local, "lab", text)
+    tab.visit("/")
+    expect tab.has_text(role(:alert), "can't be read")
+    tab.close()
+  }
 }
 
 test "the page leads from an empty lab to a first plan" {
