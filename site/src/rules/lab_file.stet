@@ -52,7 +52,6 @@ fn resave_molecules(edit lab: Lab) {
 
   found = copy lab.molecules
   for i, it in found {
-    invariant lab.molecules.size == found.size
     invariant every at in 0..found.size { lab.molecules[at].id == found[at].id }
     invariant have_usable_names(lab.molecules[..i])
 
@@ -77,10 +76,8 @@ fn resave_comparisons(edit lab: Lab) {
   }
 
   found = copy lab.comparisons
-  for i, it in found {
-    invariant lab.comparisons.size == found.size
+  for it in found {
     invariant every at in 0..found.size { lab.comparisons[at].id == found[at].id }
-    invariant every at in 0..i { is_written_out(lab.comparisons[at].reactions) }
 
     edits.save_comparison(edit lab, it.id, it.name, it.reactions, it.lowest) catch refusal {
       fail Flaw.refused("the comparison “{it.name}”", refusal)

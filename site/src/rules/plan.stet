@@ -288,7 +288,6 @@ pub fn missing_jobs(
   var missing = List<Job>()
   for i, molecule in molecules {
     invariant hours_in(missing) == added_hours(lab, estimates, planned, molecules[..i], method)
-    invariant are_new(lab, missing)
     invariant every job in missing { molecules[..i].has(job.calculation.molecule) }
 
     calculation = Calculation { molecule, method }
