@@ -26,6 +26,7 @@ spec fn rests_on_timings(lab: Lab, comparison: Comparison, method: MethodId) -> 
 spec fn Price.looks_firm(self) -> Bool { self != :untimed and not @is_uncertain() }
 
 pub fn rungs(lab: Lab, plan: Plan, comparison: Comparison) -> List<Rung> {
+  claim result.map(rung => rung.method) == lab.methods
   claim every rung in result {
     if rung.price.looks_firm() { rests_on_timings(lab, comparison, rung.method.id) }
   }
@@ -43,6 +44,15 @@ pub fn price_of(lab: Lab, plan: Plan, molecules: [MoleculeId], method: Method) -
   claim result == :untimed or every molecule in molecules {
     calculation = Calculation { molecule, method: method.id }
     lab.has_result(calculation) or is_within_timings(lab, calculation) or result.is_uncertain()
+  }
+
+  // A price is only left out when there's nothing to run, or no timing to go by.
+  claim (result == :done)
+    == every molecule in molecules { lab.has_result(Calculation { molecule, method: method.id }) }
+  claim if result == :untimed {
+    every timing in lab.timings {
+      timing.run.calculation.method != method.id or timing.run.outcome == :failed
+    }
   }
 
   missing =
@@ -115,6 +125,14 @@ fn rung_to_explain(lab: Lab, plan: Plan, comparison: Comparison, standing: Stand
 
 // The planned comparisons that rely on this calculation.
 pub fn users(lab: Lab, plan: Plan, calculation: Calculation) -> List<Comparison> {
+  claim every i, standing in plan.standings {
+    if i < lab.comparisons.size
+        and standing == :planned(calculation.method)
+        and lab.comparisons[i].involves(calculation.molecule) {
+      result.has(lab.comparisons[i])
+    }
+  }
+
   var found = List<Comparison>()
   for i, comparison in lab.comparisons {
     if plan.standings[i] == :planned(calculation.method)

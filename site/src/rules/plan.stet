@@ -78,6 +78,9 @@ pub fn Plan.new(lab: Lab, hours_left: Int, steps_per_wish: Int = search.usual_st
     invariant every job in jobs { estimates.get(job.calculation) == job.estimate }
 
     jobs.append(found.added)
+
+    // This step keeps the proof quick.
+    prove are_served(lab, standings, jobs)
     standings[found.index] = :planned(found.method)
   }
 
@@ -85,11 +88,9 @@ pub fn Plan.new(lab: Lab, hours_left: Int, steps_per_wish: Int = search.usual_st
 }
 
 pub spec fn Plan.has_true_marks(self, lab: Lab) -> Bool {
-  (every job in @jobs {
-    job.estimate.is_uncertain == not is_within_timings(lab, job.calculation)
-  })
+  @jobs.all(job => job.estimate.is_uncertain != is_within_timings(lab, job.calculation))
     and every calculation, estimate in @estimates {
-      estimate.is_uncertain == not is_within_timings(lab, calculation)
+      estimate.is_uncertain != is_within_timings(lab, calculation)
     }
 }
 
@@ -229,6 +230,11 @@ fn place(lab: Lab, estimates: Estimates, jobs: [Job], index: Size, rank: Size) -
 fn overlooked(lab: Lab, estimates: Estimates, standings: [Standing], jobs: [Job]) -> Place? {
   proved require standings.size == lab.comparisons.size
   claim if result is none { none_left_out(lab, estimates, standings, jobs) }
+  claim if result is some(found) {
+    standings[found.index] == :dropped
+      and missing_jobs(lab, estimates, jobs, lab.comparisons[found.index], found.method)
+        == found.added
+  }
 
   for index, standing in standings {
     invariant none_left_out(lab, estimates, standings[..index], jobs)
