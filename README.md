@@ -24,6 +24,10 @@ The first visit shows an example, whose timings are invented. Choose **Start you
 Every change replans at once. A bar lists what has been dropped, downgraded or upgraded since you
 last chose **Accept plan**. Changes can be undone, and the menu saves the lab to a file.
 
+A file isn't opened if it has anything that a form would refuse, and the page says what that is. A
+lab that's already in the browser only has to hold together, so one that came from such a file
+earlier is kept, and can be mended in the forms. No record can be added once the ids reach 2⁵³.
+
 ## How it decides
 
 - **Size** is a molecule's number of electrons.
@@ -35,6 +39,7 @@ last chose **Accept plan**. Changes can be undone, and the menu saves the lab to
 - **Methods** go to the pins first. Then each comparison that fits gets a place, from the top of the
   list, and then the spare hours buy better methods, evenly or from the top.
 - **The allowance outranks a pin.** One that can't be met is flagged, and gets as near as it can.
+  If there are several, they go up evenly, however the spare hours are spent.
 - **A failed job** is charged and planned again, and isn't used for estimates.
 
 It assumes that jobs start at once and run side by side. It knows nothing of queues, memory or jobs
@@ -46,28 +51,57 @@ These are **proved** of the plan for every lab, in [plan.stet](site/src/rules/pl
 
 - **One method for a comparison.** Every molecule of a planned comparison has a job or a result by
   that comparison's method, and there's no job that a planned comparison doesn't need.
-- **A shared calculation is charged once.** No calculation is in the plan twice, and none that
+- **Never too rough.** No comparison is planned below its roughest useful method.
+- **A shared calculation is planned once.** No calculation is in the plan twice, and none that
   already has a result is in it at all.
 - **The plan fits.** The hours spent, the estimated hours and the reserve stay within the allowance.
   If what's spent has already broken that, no jobs are planned.
+- **Nothing that fits is dropped.** A comparison is only dropped if, by each useful method, the jobs
+  that it lacks would cost more than the plan leaves, or one of them can't be run. That means that
+  its method has no timing, or that it's estimated to be too slow even on the most cores.
 - **Larger than any timed means uncertain.** A job is marked as uncertain exactly when its molecule
   is larger than any that its own method has completed. That's stricter than going by all methods.
-  A comparison's or a molecule's price by any method is flagged too, if it includes such a job
-  ([ladder.stet](site/src/rules/ladder.stet)).
 - **A job can run.** It has no more cores than the machine allows, and is estimated to end before
   its time limit, and within the hours left.
 
-The search for methods isn't proved. Its answer is checked on every call, and a comparison that
-didn't fit would be dropped. So the proofs would also hold for a plan that dropped everything.
+The search for methods isn't proved. Its answer is checked on every call: a comparison that doesn't
+fit is dropped, and one that was left out though it fits is put in. So the proofs would also hold
+for a plan that ignored the pins or the order, or never bought a better method than it had to.
 
-These are only **tested**:
+These are **proved** of the rest:
+
+- **A calculation never has two results,** whatever is added, edited, pasted or opened
+  ([lab.stet](site/src/rules/lab.stet)). For a file or the browser's storage, that's checked each
+  time it's read.
+- **The hours spent** are those of the finished and failed jobs, each counted once and rounded up.
+  A new timing adds its own charge, a corrected one replaces its old charge, and deleting one
+  removes no other. A paste keeps the timings that were there, and adds none of them again.
+- **A figure that includes an uncertain estimate is flagged.** That covers a molecule's or a
+  comparison's price and the extra hours that a method would need
+  ([ladder.stet](site/src/rules/ladder.stet)), each job's row, their total and the hours that
+  sharing saves ([job_list.stet](site/src/rules/job_list.stet)), and the free hours. The bar's firm
+  hours include none ([tally.stet](site/src/rules/tally.stet)).
+- **A lab that's opened from a file** has its reserve within its allowance, and reactions with two
+  sides in every comparison. Its molecules' names aren't empty, and pass the form's tests for a name
+  that's taken or reads as an equation ([lab_file.stet](site/src/rules/lab_file.stet)). This too is
+  checked as the file is read. Taking a new id never overflows.
+- **Losses are listed.** Each comparison that has been dropped or downgraded since it was accepted
+  is among the changes, as that ([changes.stet](site/src/rules/changes.stet)).
+
+The proofs are about calls that return, and don't rule out a panic or a hang. They stop at the
+values that the views are given. These are only **tested**:
 
 - The search keeps the pins and finds the best plan in the order above. It's compared with trying
-  every plan, on small random problems. On a large one it may give up, and the page then says so.
-- Reading formulas, equations and timings, fitting the curves, and choosing the fewest cores.
-- Adding up the hours spent, finding the results that are in hand and working out the hours left,
-  all of which the proofs rely on. So is refusing a second result for one calculation.
-- What the page draws, including its totals, its marks and its chart, and saving, files and undo.
+  every plan, on random problems of up to four comparisons and six methods. On a large one it may
+  give up, and the page then says so.
+- Reading formulas, equations and timings, fitting the curves, working out a job's time from them,
+  and choosing the fewest cores. The proofs take the hours left as given, so those are only tested.
+- The amounts of the prices, of the extra hours and of the hours saved, and which jobs are shared.
+- That a good timing, paste or file is accepted, and that no edit leaves a reference to something
+  that's gone. Random edits are compared with a plain ledger, and the file is opened after each.
+- Which names count as the same or as an equation, and the names of a file's methods and comparisons.
+- What the page draws and exports, and saving and undo. For the marks, one test moves the uncertain
+  estimates, and expects a mark on every figure that follows, on each screen but Methods.
 
 Nothing can show that an estimate is right. That's what the marks and the reserve are for.
 
