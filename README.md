@@ -65,8 +65,8 @@ These are **proved** of the plan for every lab, in [plan.stet](site/src/rules/pl
   its time limit, and within the hours left.
 
 The search for methods isn't proved. Its answer is checked on every call: a comparison that doesn't
-fit is dropped, and one that was left out though it fits is put in. So the proofs would also hold
-for a plan that ignored the pins or the order, or never bought a better method than it had to.
+fit or is too rough is dropped, and one that was left out though it fits is put in. So the proofs
+would also hold for a plan that ignored the pins or the order, or never bought a better method.
 
 These are **proved** of the rest:
 

@@ -215,6 +215,8 @@ fn place(lab: Lab, estimates: Estimates, jobs: [Job], index: Size, rank: Size) -
     not has_room(lab, estimates, jobs, lab.comparisons[index], lab.methods[rank].id)
   }
 
+  claim if result is some(found) { is_useful(lab, lab.comparisons[index], found.method) }
+
   comparison = lab.comparisons[index]
   if rank > lab.lowest_rank(comparison) { return none }
   method = lab.methods[rank].id
@@ -232,6 +234,7 @@ fn overlooked(lab: Lab, estimates: Estimates, standings: [Standing], jobs: [Job]
   claim if result is none { none_left_out(lab, estimates, standings, jobs) }
   claim if result is some(found) {
     standings[found.index] == :dropped
+      and is_useful(lab, lab.comparisons[found.index], found.method)
       and missing_jobs(lab, estimates, jobs, lab.comparisons[found.index], found.method)
         == found.added
   }
