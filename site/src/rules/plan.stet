@@ -235,6 +235,7 @@ fn overlooked(lab: Lab, estimates: Estimates, standings: [Standing], jobs: [Job]
   claim if result is some(found) {
     standings[found.index] == :dropped
       and is_useful(lab, lab.comparisons[found.index], found.method)
+      and (found.added.is_empty() or hours_in(jobs) + hours_in(found.added) <= lab.available())
       and missing_jobs(lab, estimates, jobs, lab.comparisons[found.index], found.method)
         == found.added
   }
