@@ -20,6 +20,13 @@ test "pasting twice charges nothing twice" {
   expect add_timings(edit lab, text) == 0 and lab.spent() == 20
 }
 
+test "a job that's cut off at its time limit again is charged again" {
+  var lab = water_lab(1000)
+  row = "water,,High,2,72:00:00,Failed\n"
+  expect add_timings(edit lab, row) == 1
+  expect add_timings(edit lab, row + row) == 1 and lab.spent() == 288
+}
+
 test "a bad row is named, and then no row is added" {
   for (row, reason) in [
     ("water,,High,2", "It needs five or six columns."),
