@@ -49,3 +49,19 @@ test "a bad row is named, and then no row is added" {
     panic("that row should have been refused")
   }
 }
+
+// With so few jobs to choose from, a log often has the same one twice.
+data Logged { is_high: Bool, is_long: Bool, has_failed: Bool, is_pasted_after: Bool }
+
+test "however often a growing log is pasted, each job in it is charged once" (log: List<Logged>) {
+  var lab = water_lab(1000), sheet = "", burned = 0
+  for i, job in log {
+    (method, hours) = (if job.is_high { "High" } else { "Low" }, if job.is_long { 72 } else { 5 })
+    sheet.add("water,,{method},2,{hours},{if job.has_failed { "Failed" } else { "" }}\n")
+    if job.has_failed { burned += 2 * hours }
+    if job.is_pasted_after {
+      _ = add_timings(edit lab, sheet)
+      expect lab.spent() == burned and lab.timings[2..].size == i + 1
+    }
+  }
+}
