@@ -75,7 +75,9 @@ These are **proved** of the rest:
   time it's read.
 - **The hours spent** are those of the finished and failed jobs, each counted once and rounded up.
   A new timing adds its own charge, a corrected one replaces its old charge, and deleting one
-  removes no other. A paste keeps the timings that were there, and adds none of them again.
+  removes no other. A paste keeps the timings that were there. Afterward the lab has each job as
+  many times as the sheet lists it, or as it had it before if that's more
+  ([timing_sheet.stet](site/src/rules/timing_sheet.stet)). Reading the rows is only tested.
 - **A figure that includes an uncertain estimate is flagged.** That covers a molecule's or a
   comparison's price and the extra hours that a method would need
   ([ladder.stet](site/src/rules/ladder.stet)), each job's row, their total and the hours that

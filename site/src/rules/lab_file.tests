@@ -162,8 +162,12 @@ fn ledger_after(lab: Lab, ledger: [Run], step: Step) -> List<Run> {
   match step {
     :enter(entry) => after.push(run_of(lab, entry))
     :correct(row, entry) if row < ledger.size => after[ledger.size - 1 - row] = run_of(lab, entry)
-    :paste(first, second) =>
-      after += [run_of(lab, first), run_of(lab, second)].filter(it => not ledger.has(it))
+    :paste(first, second) => {
+      var unmatched: List<Run> = copy ledger
+      for run in [run_of(lab, first), run_of(lab, second)] {
+        if unmatched.find(run) is some(at) { unmatched.remove(at) } else { after.push(run) }
+      }
+    }
     :remove_timing(row) if row < ledger.size => after.remove(ledger.size - 1 - row)
     else => {}
   }

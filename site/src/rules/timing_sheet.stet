@@ -8,27 +8,54 @@ import ./wall_time
 
 pub data BadRow { row: Int, reason: Text }
 data Unreadable { reason: Text }
+data Pasted { row: Int, run: Run }
 
 // The columns are the molecule, its formula, the method, the cores, the wall time and the outcome,
-// which may be left out. New molecules are added. Rows that the lab had already are passed over, so
-// pasting twice charges nothing twice. Returns how many were added, and adds none if any is bad.
+// which may be left out. New molecules are added. Returns how many timings were added, and adds
+// none if any row is bad.
 pub fn add_timings(edit lab: Lab, text: Str) -> Int {
   claim if fails { identical(lab, old lab) }
   claim (old lab.timings).is_prefix_of(lab.timings)
-  claim every added in lab.timings[old lab.timings.size..] {
-    every timing in old lab.timings { timing.run != added.run }
-  }
 
   var changed = copy lab
+  rows = read_rows(edit changed, text)
+  add_new(edit changed, rows)
+  added = changed.timings.size - lab.timings.size
+  lab = changed
+  added
+}
+
+// Each timing that the lab has stands for one row, since a job can fail twice in just the same way.
+fn add_new(edit lab: Lab, rows: [Pasted]) {
+  claim (old lab.timings).is_prefix_of(lab.timings)
+
+  // Pasting twice charges nothing twice, and no job in the sheet goes uncharged.
+  claim every run: Run {
+    if succeeds {
+      lab.timings.count(it => it.run == run)
+        == max((old lab.timings).count(it => it.run == run), rows.count(it => it.run == run))
+    }
+  }
+
+  for i, pasted in rows {
+    times_listed = rows[..=i].count(it => it.run == pasted.run)
+    if lab.timings.count(it => it.run == pasted.run) >= times_listed { continue }
+    edits.save_timing(edit lab, none, pasted.run) catch refusal {
+      fail BadRow { row: pasted.row, reason: refusal.message }
+    }
+  }
+}
+
+fn read_rows(edit lab: Lab, text: Str) -> List<Pasted> {
+  claim lab.timings == old lab.timings
+
+  var rows = List<Pasted>()
   for index, untrimmed in split_rows(text) {
     cells = untrimmed.map(cell => Text(unicode.trim(cell)))
     is_header = index == 0 and cells.any(cell => is_same_name(cell, "cores"))
     if is_header or cells.all(cell => cell.is_empty()) { continue }
 
-    {
-      run = read_run(edit changed, cells)
-      if not lab.timings.any(it => it.run == run) { edits.save_timing(edit changed, none, run) }
-    } catch e {
+    run = read_run(edit lab, cells) catch e {
       reason = match e {
         Unreadable(it) => it.reason
         edits.Refusal(it) => Text(it.message)
@@ -36,11 +63,11 @@ pub fn add_timings(edit lab: Lab, text: Str) -> Int {
 
       fail BadRow { row: index + 1, reason }
     }
+
+    rows.push(Pasted { row: index + 1, run })
   }
 
-  added = changed.timings.size - lab.timings.size
-  lab = changed
-  added
+  rows
 }
 
 fn split_rows(text: Str) -> List<List<Text>> {
