@@ -1,4 +1,4 @@
-import ./helpers { calculation_of, water_lab }
+import ./helpers { add_molecule, calculation_of, water_lab }
 
 test "rows are read with any separator, with or without a header" {
   for text in [
@@ -64,4 +64,18 @@ test "however often a growing log is pasted, each job in it is charged once" (lo
       expect lab.spent() == burned and lab.timings[2..].size == i + 1
     }
   }
+}
+
+test "a row that calls water H2O gives water its result" {
+  var lab = water_lab(100)
+  _ = add_timings(edit lab, "H2O,H2O,High,2,5,Finished")
+  expect lab.has_result(calculation_of(lab, "water", "High")) and lab.molecules.size == 4
+}
+
+test "cobalt's result isn't given to carbon monoxide" {
+  var lab = water_lab(100)
+  add_molecule(edit lab, "CO", "CO")
+  add_molecule(edit lab, "cobalt", "Co")
+  _ = add_timings(edit lab, "Co,,High,2,5,Finished")
+  expect lab.timings[2].run.calculation == calculation_of(lab, "cobalt", "High")
 }
