@@ -1,3 +1,4 @@
+import ./equation
 import ./helpers { add_molecule, calculation_of, water_lab }
 
 test "rows are read with any separator, with or without a header" {
@@ -78,4 +79,36 @@ test "cobalt's result isn't given to carbon monoxide" {
   add_molecule(edit lab, "cobalt", "Co")
   _ = add_timings(edit lab, "Co,,High,2,5,Finished")
   expect lab.timings[2].run.calculation == calculation_of(lab, "cobalt", "High")
+}
+
+// Some are names and some are formulas, and some differ only in their capitals.
+const words: [Str] = ["CO", "Co", "co", "HF", "Hf", "H2O", "h2o", "Water", "NH3", "Ice"]
+const formulas: [Str] = ["CO", "Co", "HF", "Hf", "H2O"]
+
+test "a word means the same molecule in a pasted row as in an equation" (known: List<(u8, u8)>) {
+  var lab = water_lab(100)
+  for (name, formula) in known {
+    add_molecule(
+      edit lab,
+      words[Int(name) % words.size],
+      formulas[Int(formula) % formulas.size],
+    ) catch :name_taken {
+      continue
+    }
+  }
+
+  for word in words {
+    var typed = copy lab, pasted = copy lab
+    named = some(
+      equation.read_reaction(edit typed, "{word} -> dimer").reactants[0].molecule
+    ) catch _ {
+      none
+    }
+
+    _ = add_timings(edit pasted, "{word},,High,2,5") catch _ { 0 }
+
+    // With no formula, a row can't add a molecule as an equation can.
+    expect pasted.timings.get(2)?.run.calculation.molecule
+      == if typed == lab { named } else { none }
+  }
 }
