@@ -47,19 +47,22 @@ fn read_term(edit lab: Lab, text: Str) -> Term {
   Term { count, molecule: find_or_add(edit lab, unicode.trim(text[digits..])) }
 }
 
-// Formulas are matched as they're written, so that CH3OCH3 isn't taken for C2H5OH, nor Co for CO.
 fn find_or_add(edit lab: Lab, word: Str) -> MoleculeId {
+  if find_molecule(lab, word) is some(known) { return known }
+  formula = Formula.read(word) else fail Mistake.unknown(word)
+  edits.save_molecule(edit lab, none, word, formula) catch _ { fail Mistake.ambiguous(word) }
+}
+
+// The molecule that a name or a formula stands for, wherever it's typed. Formulas are matched as
+// they're written, so that CH3OCH3 isn't taken for C2H5OH, nor Co for CO.
+pub fn find_molecule(lab: Lab, word: Str) -> MoleculeId? {
   if lab.molecules.first_where(it => it.name == word) is some(named) { return named.id }
-  formula = Formula.read(word) else {
-    named = lab.molecules.first_where(it => edits.is_same_name(it.name, word))
-      else fail Mistake.unknown(word)
-    return named.id
-  }
+  formula = Formula.read(word)
+    else return lab.molecules.first_where(it => edits.is_same_name(it.name, word))?.id
 
   matches = lab.molecules.filter(it => it.formula.text == formula.text)
   if matches.size > 1 { fail Mistake.ambiguous(word) }
-  if matches.first() is some(only) { return only.id }
-  edits.save_molecule(edit lab, none, word, formula) catch _ { fail Mistake.ambiguous(word) }
+  matches.first()?.id
 }
 
 pub fn write_reaction(lab: Lab, reaction: Reaction) -> Text {

@@ -2,6 +2,7 @@
 import csv
 import unicode
 import ./edits { is_same_name }
+import ./equation
 import ./formula { Formula }
 import ./lab { Calculation, Cores, Lab, MoleculeId, Outcome, Run }
 import ./wall_time
@@ -59,6 +60,7 @@ fn read_rows(edit lab: Lab, text: Str) -> List<Pasted> {
       reason = match e {
         Unreadable(it) => it.reason
         edits.Refusal(it) => Text(it.message)
+        equation.Mistake(it) => it.message()
       }
 
       fail BadRow { row: index + 1, reason }
@@ -97,7 +99,8 @@ fn read_outcome(cell: Str) -> Outcome {
 // The formula may be left blank for a molecule that the lab has.
 fn find_or_add(edit lab: Lab, name: Str, typed_formula: Str) -> MoleculeId {
   formula = Formula.read(typed_formula)
-  if lab.molecules.first_where(it => is_same_name(it.name, name)) is some(known) {
+  if equation.find_molecule(lab, name) is some(id) {
+    known = lab.molecule(id)
     is_same = formula?.atoms == known.formula.atoms and formula?.charge == known.formula.charge
     if is_same or typed_formula.is_empty() { return known.id }
     fail Unreadable { reason: "{known.name} is {known.formula.text}, and not {typed_formula}." }

@@ -1,4 +1,3 @@
-import ./equation
 import ./helpers { add_molecule, calculation_of, water_lab }
 
 test "rows are read with any separator, with or without a header" {
@@ -79,6 +78,16 @@ test "cobalt's result isn't given to carbon monoxide" {
   add_molecule(edit lab, "cobalt", "Co")
   _ = add_timings(edit lab, "Co,,High,2,5,Finished")
   expect lab.timings[2].run.calculation == calculation_of(lab, "cobalt", "High")
+}
+
+test "a row whose formula could be either of two isomers is refused" {
+  var lab = water_lab(100)
+  add_molecule(edit lab, "1-butene", "C4H8")
+  add_molecule(edit lab, "2-butene", "C4H8")
+  expect add_timings(edit lab, "C4H8,C4H8,High,2,5") fails BadRow {
+    row: 1,
+    reason: "“C4H8” could be more than one molecule, so use its name.",
+  }
 }
 
 // Some are names and some are formulas, and some differ only in their capitals.
