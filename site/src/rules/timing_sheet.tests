@@ -13,6 +13,12 @@ test "rows are read with any separator, with or without a header" {
   }
 }
 
+test "a Finnish sheet is read when only its later rows have an outcome" {
+  var lab = water_lab(100)
+  expect add_timings(edit lab, "water;;High;2;2,5\nozone;O3;High;2;2,5;Finished") == 2
+  expect lab.spent() == 5
+}
+
 test "pasting twice charges nothing twice" {
   var lab = water_lab(100)
   text = "water,,High,2,5,Failed\nwater,,High,2,5,Failed\nwater,OH2,Low,1,1"
