@@ -19,6 +19,30 @@ test "a Finnish sheet is read when only its later rows have an outcome" {
   expect lab.spent() == 5
 }
 
+data Line { has_comma_in_name: Bool, has_decimal_comma: Bool, has_outcome: Bool }
+
+test "a sheet is read whatever its separator, and wherever else it has commas" (lines: List<Line>) {
+  for separator in [",", ";", "\t", "|"] {
+    var lab = water_lab(100), sheet = "", expected = List<Run>()
+    edits.save_method(edit lab, none, "HF/6-31G(d,p)", 4, 90)
+    for line in lines {
+      method = if line.has_comma_in_name { "HF/6-31G(d,p)" } else { "High" }
+      var cells: List<Text> = ["water", "", method, "2"]
+      cells.push(if line.has_decimal_comma { "2,5" } else { "2:30" })
+      if line.has_outcome { cells.push("Failed") }
+      quoted = cells.map(cell => if cell.contains(separator) { "\"{cell}\"" } else { cell })
+      sheet.add("{quoted.join(separator)}\n")
+
+      outcome: Outcome = if line.has_outcome { :failed } else { :benchmark }
+      calculation = calculation_of(lab, "water", method)
+      expected.push(Run { calculation, cores: 2, seconds: 9000, outcome })
+    }
+
+    _ = add_timings(edit lab, sheet)
+    expect lab.timings[2..].map(it => it.run) == expected
+  }
+}
+
 test "pasting twice charges nothing twice" {
   var lab = water_lab(100)
   text = "water,,High,2,5,Failed\nwater,,High,2,5,Failed\nwater,OH2,Low,1,1"
