@@ -73,9 +73,18 @@ fn read_rows(edit lab: Lab, text: Str) -> List<Pasted> {
 }
 
 fn split_rows(text: Str) -> List<List<Text>> {
-  csv.rows(text, csv.guess_separator(text)) catch e {
+  csv.rows(text, separator_of(text)) catch e {
     fail BadRow { row: e.line, reason: "Its quotation marks or its line break can't be read." }
   }
+}
+
+// A row has five columns or more. csv's guess expects a header, so by itself it can take decimal
+// commas for separators when the first row is shorter than the others.
+fn separator_of(text: Str) -> csv.Separator {
+  first_row = text.lines().first_where(line => not line.is_blank()) else ""
+  usual: List<csv.Separator> = ['\t', ';', '|', ',']
+  usual.first_where(it => first_row.bytes.count(byte => byte == it) >= 4)
+    else csv.guess_separator(text)
 }
 
 fn read_run(edit lab: Lab, cells: [Text]) -> Run {
