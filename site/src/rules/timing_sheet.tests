@@ -151,3 +151,11 @@ test "a word means the same molecule in a pasted row as in an equation" (known: 
       == if typed == lab { named } else { none }
   }
 }
+
+test "a bad row's number counts the blank rows above it" {
+  var lab = water_lab(100)
+  expect add_timings(
+    edit lab,
+    "\nMolecule,Formula,Method,Cores,Time\n\nwater,,High,2",
+  ) fails BadRow { row: 4, reason: "It needs five or six columns." }
+}
