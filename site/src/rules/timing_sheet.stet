@@ -51,7 +51,7 @@ fn read_rows(edit lab: Lab, text: Str) -> List<Pasted> {
   claim lab.timings == old lab.timings
 
   var rows = List<Pasted>()
-  for index, untrimmed in split_rows(text) {
+  for index, (row, untrimmed) in split_rows(text) {
     cells = untrimmed.map(cell => Text(unicode.trim(cell)))
     is_header = index == 0 and cells.any(cell => is_same_name(cell, "cores"))
     if is_header or cells.all(cell => cell.is_empty()) { continue }
@@ -63,19 +63,25 @@ fn read_rows(edit lab: Lab, text: Str) -> List<Pasted> {
         equation.Mistake(it) => it.message()
       }
 
-      fail BadRow { row: index + 1, reason }
+      fail BadRow { row, reason }
     }
 
-    rows.push(Pasted { row: index + 1, run })
+    rows.push(Pasted { row, run })
   }
 
   rows
 }
 
-fn split_rows(text: Str) -> List<List<Text>> {
-  csv.rows(text, separator_of(text)) catch e {
+// Each row comes with the number that a spreadsheet shows beside it.
+fn split_rows(text: Str) -> List<(Int, List<Text>)> {
+  var reader = csv.reader(text, separator_of(text)), rows = List<(Int, List<Text>)>()
+  {
+    while reader.next() { rows.push((reader.row_number, reader.row)) }
+  } catch e {
     fail BadRow { row: e.line, reason: "Its quotation marks or its line break can't be read." }
   }
+
+  rows
 }
 
 // A row has five columns or more. csv's guess expects a header, so by itself it can take decimal
