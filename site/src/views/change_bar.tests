@@ -1,4 +1,5 @@
 import test_tabs { BrowserTab, css, open_tab }
+import time
 import ../pages { changes_shown, chosen, open_lab }
 import ../rules/helpers { water_lab }
 
@@ -29,6 +30,23 @@ test "a replan lists what was dropped and downgraded, until it's accepted" {
   expect changes_shown(tab).is_empty()
   set_allowance(tab, 56)
   expect changes_shown(tab) == ["Upgraded Dimer Low → High", "Restored Trimer nothing → Low"]
+}
+
+test "a comparison that's first planned when the last day is put off is listed once it's lost" {
+  var lab = water_lab(200)
+  lab.comparisons.clear()
+  lab.budget.last_day = time.date(Clock.now() - 48h)
+  tab = open_lab(lab)
+  tab.click("Add comparison")
+  tab.type("Name", "Split")
+  tab.type("Reaction 1", "trimer -> dimer + water")
+  tab.click("Save")
+  tab.click("Edit allowance")
+  tab.type("Last day", "2099-01-01")
+  tab.click("Save")
+  expect chosen(tab) == ["High"]
+  set_allowance(tab, 1)
+  expect changes_shown(tab) == ["Dropped Split High → nothing"]
 }
 
 test "a change can be undone and redone, by the buttons or the keys" {
