@@ -15,6 +15,11 @@ pub fn open_lab(lab: Lab, time_zone: Str = "UTC") -> BrowserTab {
   tab
 }
 
+pub fn choose_file(tab: BrowserTab, text: Str) {
+  tab.add_file("lab.json", "application/json", text.bytes)
+  tab.type(css("input[type=file]"), "lab.json")
+}
+
 // The spent, planned, uncertain, free and reserved hours.
 pub fn shares(tab: BrowserTab) -> List<Text> { tab.texts(css(".shares dd")) }
 

@@ -1,7 +1,9 @@
-import test_tabs { BrowserTab, css, open_tab }
+import json
+import test_tabs { BrowserTab, css, open_blank_tab, open_tab }
 import time
-import ../pages { changes_shown, chosen, open_lab }
+import ../pages { changes_shown, choose_file, chosen, open_lab }
 import ../rules/helpers { water_lab }
+import ../rules/lab { Lab }
 
 with test_tabs
 
@@ -47,6 +49,40 @@ test "a comparison that's first planned when the last day is put off is listed o
   expect chosen(tab) == ["High"]
   set_allowance(tab, 1)
   expect changes_shown(tab) == ["Dropped Split High → nothing"]
+}
+
+// Nothing in it has been accepted. On one core, its jobs by High take from 10 to 90 hours.
+fn lab_with(allowance: Int, days_left: Int, max_job_hours: Int) -> Lab {
+  var lab = water_lab(allowance)
+  lab.budget.last_day = time.date(Clock.now() + 24h * days_left)
+  (lab.budget.max_cores, lab.budget.max_job_hours) = (1, max_job_hours)
+  lab
+}
+
+test "changes are measured from the first method that was shown, whatever brought it" {
+  before = each((-2, 200), (30, 5), (30, 200))
+  after = each((1, 200), (30, 5), (30, 200))
+  is_from_file = each(false, true)
+
+  tab = open_blank_tab()
+  tab.store(:local, "lab", json.encode(lab_with(0, before.0, before.1)))
+  tab.visit("/")
+  roomy = lab_with(200, after.0, after.1)
+  if is_from_file {
+    choose_file(tab, json.encode(roomy))
+    tab.click("Replace")
+  } else {
+    tab.click("Edit allowance")
+    tab.type("Allowance", "200")
+    tab.type("Last day", "{roomy.budget.last_day}")
+    tab.type("Time limit for a job", "{roomy.budget.max_job_hours}")
+    tab.click("Save")
+  }
+
+  shown = chosen(tab)
+  expect shown.size == 3 and changes_shown(tab).is_empty()
+  set_allowance(tab, 0)
+  expect tab.texts(css(".change-bar li .muted")) == shown.map(method => "{method} → nothing")
 }
 
 test "a change can be undone and redone, by the buttons or the keys" {

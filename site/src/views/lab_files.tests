@@ -1,14 +1,9 @@
 import json
-import test_tabs { BrowserTab, css, open_blank_tab, open_tab, role }
-import ../pages { chosen, open_lab, shares }
+import test_tabs { css, open_blank_tab, open_tab, role }
+import ../pages { choose_file, chosen, open_lab, shares }
 import ../rules/helpers { water_lab }
 
 with test_tabs
-
-fn choose_file(tab: BrowserTab, text: Str) {
-  tab.add_file("lab.json", "application/json", text.bytes)
-  tab.type(css("input[type=file]"), "lab.json")
-}
 
 test "a lab that's saved to a file can be opened in another browser" {
   tab = open_lab(water_lab(104))
