@@ -7,7 +7,7 @@ import widgets/toasts
 import ./rules/changes
 import ./rules/edits
 import ./rules/example
-import ./rules/lab { Lab }
+import ./rules/lab { Budget, Lab }
 import ./rules/plan { Plan }
 import ./rules/tally { Tally }
 
@@ -26,7 +26,7 @@ pub live today = day_of(@now)
 pub live hours_left = hours_until_end_of(@lab.budget.last_day, @now)
 
 // While the end is far off, the passing hours don't change the plan, so it isn't worked out again.
-live usable_hours = min(@hours_left, @lab.budget.max_job_hours)
+live usable_hours = usable_hours_in(@lab.budget, @now)
 
 pub live plan = Plan(@lab, @usable_hours)
 pub live tally = Tally(@lab, @plan)
@@ -46,13 +46,17 @@ fn hours_until_end_of(day: time.Date, moment: Moment) -> Int {
   max((end + 1s - moment).ms() / 1h.ms(), 0)
 }
 
+fn usable_hours_in(budget: Budget, moment: Moment) -> Int {
+  min(hours_until_end_of(budget.last_day, moment), budget.max_job_hours)
+}
+
 // Changes the newest saved lab. If the change fails, nothing is saved.
 pub fn change<E>(make_change: pure fn(edit Lab) fails E) fails E {
-  hours = @usable_hours
+  moment = @now
   before = @store.change(saved => {
     unchanged = copy saved
     make_change(edit saved)
-    changes.accept_newcomers(edit saved, hours)
+    changes.accept_newcomers(edit saved, usable_hours_in(saved.budget, moment))
     unchanged
   })
 
