@@ -1,4 +1,4 @@
-import test_tabs { css, role, wait }
+import test_tabs { css, open_tab, role, wait }
 import time
 import ../pages { changes_shown, chosen, open_lab, shares }
 import ../rules/helpers { add_timing, water_lab }
@@ -22,6 +22,17 @@ test "a larger reserve makes a cheaper plan, which is there after a reload" {
   tab.click("Save")
   tab.reload()
   expect shares(tab) == ["0 h", "61 h", "3 h", "36 h?", "100 h"]
+}
+
+test "a form that was left open doesn't take back the reserve that another tab set" {
+  (first, second) = (open_lab(water_lab(200)), open_tab("/"))
+  first.click("Edit allowance")
+  second.click("Edit allowance")
+  second.type("Reserve", "100")
+  second.click("Save")
+  first.type("Most cores for a job", "8")
+  first.click("Save")
+  expect shares(second)[4] == "100 h"
 }
 
 test "a form that's half filled, or whose reserve is too large, isn't saved" {
