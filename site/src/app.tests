@@ -1,5 +1,5 @@
 import random
-import test_tabs { css, open_tab }
+import test_tabs { BrowserTab, css, open_tab, role }
 import ./pages { changes_shown, chosen, open_lab }
 import ./rules/edits
 import ./rules/helpers {
@@ -39,6 +39,36 @@ test "each screen follows when the whole lab is replaced, and when that's undone
     expect not tab.has_text(css("main"), "CCSD(T)")
     tab.click("Undo")
     expect tab.has_text(css("main"), "CCSD(T)") and tab.texts(css("main")) == before
+  }
+}
+
+// Each form that changes a record, with two of its fields and something new to put in each.
+table Form   | screen: Str | button: Str         | one: (Str, Str)      | other: (Str, Str) {
+  budget     | "Plan"      | "Edit allowance"    | ("Reserve", "100")   | ("Most cores for a job", "8")
+  comparison | "Plan"      | "Edit Swap"         | ("Name", "Trade")    | ("Roughest useful method", "High")
+  molecule   | "Molecules" | "Edit ammonia"      | ("Name", "ammonium") | ("Formula", "NH4+")
+  method     | "Methods"   | "Edit Low"          | ("Name", "Rough")    | ("Textbook power", "2")
+  timing     | "Timings"   | "Edit dimer by Low" | ("Cores", "4")       | ("Wall time", "7")
+}
+
+fn fill_in(tab: BrowserTab, form: Form, entry: (Str, Str)) {
+  tab.click(form.screen)
+  tab.click(form.button)
+  tab.type(role(:field, entry.0), entry.1)
+}
+
+test "of two tabs with forms open, the later is refused just when it would undo the earlier" {
+  (early, late) = (each(Form.all), each(Form.all))
+  (first, second) = (open_lab(water_lab(200)), open_tab("/"))
+  fill_in(first, early, early.one)
+  fill_in(second, late, late.other)
+  first.click("Save")
+  saved = first.stored(:local, "lab")
+  second.click("Save")
+  if early == late {
+    expect second.stored(:local, "lab") == saved and second.has_text(role(:alert), "another tab")
+  } else {
+    expect second.stored(:local, "lab") != saved and second.count(css("dialog")) == 0
   }
 }
 
