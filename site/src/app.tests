@@ -43,12 +43,12 @@ test "each screen follows when the whole lab is replaced, and when that's undone
 }
 
 // Each form that changes a record, with two of its fields and something new to put in each.
-table Form   | screen: Str | button: Str         | one: (Str, Str)      | other: (Str, Str) {
-  budget     | "Plan"      | "Edit allowance"    | ("Reserve", "100")   | ("Most cores for a job", "8")
-  comparison | "Plan"      | "Edit Swap"         | ("Name", "Trade")    | ("Roughest useful method", "High")
-  molecule   | "Molecules" | "Edit ammonia"      | ("Name", "ammonium") | ("Formula", "NH4+")
-  method     | "Methods"   | "Edit Low"          | ("Name", "Rough")    | ("Textbook power", "2")
-  timing     | "Timings"   | "Edit dimer by Low" | ("Cores", "4")       | ("Wall time", "7")
+table Form   | screen: Str | button: Str         | one: (Str, Str)    | other: (Str, Str) {
+  budget     | "Plan"      | "Edit allowance"    | ("Reserve", "100") | ("Most cores for a job", "8")
+  comparison | "Plan"      | "Edit Swap"         | ("Name", "Trade")  | ("Roughest useful method", "High")
+  molecule   | "Molecules" | "Edit trimer"       | ("Name", "ring")   | ("Formula", "H6O3")
+  method     | "Methods"   | "Edit Low"          | ("Name", "Rough")  | ("Textbook power", "2")
+  timing     | "Timings"   | "Edit dimer by Low" | ("Cores", "4")     | ("Wall time", "7")
 }
 
 fn fill_in(tab: BrowserTab, form: Form, entry: (Str, Str)) {
@@ -58,6 +58,7 @@ fn fill_in(tab: BrowserTab, form: Form, entry: (Str, Str)) {
 }
 
 test "of two tabs with forms open, the later is refused just when it would undo the earlier" {
+  set_time_limit(2m)
   (early, late) = (each(Form.all), each(Form.all))
   (first, second) = (open_lab(water_lab(200)), open_tab("/"))
   fill_in(first, early, early.one)

@@ -20,6 +20,7 @@ pub table Refusal   | message: Str {
   in_comparison     | "A comparison uses it, so change that first."
   has_timings       | "It has timings, so delete those first."
   gone              | "Something that this refers to has been deleted."
+  changed_elsewhere | "This has been changed in another tab. Cancel, and open it again."
 }
 
 pub const arrows: List<Text> = ["<=>", "<->", "->", "=>", "→", "⇌"]
@@ -40,6 +41,12 @@ pub fn has_signs(name: Str) -> Bool {
 
 fn check_ids_left(lab: Lab) {
   if lab.next_id >= max_next_id { fail Refusal.out_of_ids }
+}
+
+// A form saves all its fields, so it would put back whatever another tab has changed since it
+// opened.
+pub fn check_unchanged<T: Equal>(opened: T, newest: T) {
+  if opened != newest { fail Refusal.changed_elsewhere }
 }
 
 pub fn set_budget(edit lab: Lab, budget: Budget) {

@@ -81,6 +81,7 @@ view Outlook() {
 }
 
 view BudgetForm(budget: Budget, on.close) {
+  var first_shown = copy budget
   var allowance: CoreHours? = budget.allowance
   var reserve: CoreHours? = budget.reserve
   var last_day: time.Date? = budget.last_day
@@ -104,7 +105,11 @@ view BudgetForm(budget: Budget, on.close) {
       return
     }
 
-    state.change(lab => edits.set_budget(edit lab, changed)) catch refusal {
+    opened = copy @first_shown
+    state.change(lab => {
+      edits.check_unchanged(opened, lab.budget)
+      edits.set_budget(edit lab, changed)
+    }) catch refusal {
       @problem = refusal.message
       return
     }

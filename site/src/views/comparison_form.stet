@@ -4,7 +4,7 @@ import locale
 import widgets/combobox
 import ../rules/edits
 import ../rules/equation
-import ../rules/lab { Comparison, ComparisonId, Lab, MethodId, Reaction }
+import ../rules/lab { Comparison, Lab, MethodId, Reaction }
 import ../state
 import ./parts { FormDialog }
 
@@ -15,8 +15,8 @@ pub view ComparisonForm(existing: Comparison?, on.close) {
   var problem: Text? = none
 
   fn save() {
-    (id, typed_name, equations, floor) = (existing?.id, copy @name, copy @lines, @lowest)
-    state.change(lab => save_typed(edit lab, id, typed_name, equations, floor)) catch e {
+    (opened, typed_name, equations, floor) = (copy existing, copy @name, copy @lines, @lowest)
+    state.change(lab => save_typed(edit lab, opened, typed_name, equations, floor)) catch e {
       @problem = match e {
         edits.Refusal(refusal) => Text(refusal.message)
         equation.Mistake(mistake) => mistake.message()
@@ -64,13 +64,21 @@ fn first_lines(existing: Comparison?) -> List<Text> {
   comparison.reactions.map(reaction => equation.write_reaction(state.lab, reaction))
 }
 
-fn save_typed(edit lab: Lab, id: ComparisonId?, name: Str, lines: [Text], lowest: MethodId?) {
+// The form leaves a comparison's pin and its accepted method alone, so those may have changed.
+fn form_fields(comparison: Comparison) -> (Text, List<Reaction>, MethodId?) {
+  (comparison.name, comparison.reactions, comparison.lowest)
+}
+
+fn save_typed(edit lab: Lab, opened: Comparison?, name: Str, lines: [Text], lowest: MethodId?) {
+  newest = lab.comparisons.first_where(it => it.id == opened?.id).map(form_fields)
+  edits.check_unchanged(opened.map(form_fields), newest)
+
   var reactions = List<Reaction>()
   for line in lines {
     if not line.is_blank() { reactions.push(equation.read_reaction(edit lab, line)) }
   }
 
-  edits.save_comparison(edit lab, id, name, reactions, lowest)
+  edits.save_comparison(edit lab, opened?.id, name, reactions, lowest)
 }
 
 view EquationField(number: Int, edit text: Text) {

@@ -1,4 +1,4 @@
-import test_tabs { css, role }
+import test_tabs { css, open_tab, role }
 import ../pages { changes_shown, chosen, open_lab, shares }
 import ../rules/helpers { water_lab }
 
@@ -58,6 +58,15 @@ test "an edited comparison keeps its pin, and is dropped below its roughest meth
   tab.type("Roughest useful method", "High")
   tab.click("Save")
   expect tab.texts(css(".dropped header .badge")) == ["Dropped", "Pin not met"]
+}
+
+test "a pin from another tab doesn't stop an open form from saving, and is kept" {
+  (first, second) = (open_lab(water_lab(104)), open_tab("/"))
+  first.click("Edit Trimer")
+  second.click("Pin Trimer at High")
+  first.type("Name", "Ring")
+  first.click("Save")
+  expect second.attribute("Pin Ring at High", "aria-pressed") == "true"
 }
 
 test "deleting a comparison frees its hours" {

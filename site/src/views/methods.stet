@@ -91,10 +91,11 @@ view MethodForm(existing: Method?, on.close) {
       return
     }
 
-    (id, typed_name) = (existing?.id, copy @name)
-    state.change(
-      lab => edits.save_method(edit lab, id, typed_name, exponent, percent)
-    ) catch refusal {
+    (opened, typed_name) = (copy existing, copy @name)
+    state.change(lab => {
+      edits.check_unchanged(opened, lab.methods.first_where(it => it.id == opened?.id))
+      edits.save_method(edit lab, opened?.id, typed_name, exponent, percent)
+    }) catch refusal {
       @problem = refusal.message
       return
     }

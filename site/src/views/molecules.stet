@@ -101,8 +101,11 @@ view MoleculeForm(existing: Molecule?, on.close) {
       return
     }
 
-    (id, typed_name) = (existing?.id, copy @name)
-    state.change(lab => _ = edits.save_molecule(edit lab, id, typed_name, formula)) catch refusal {
+    (opened, typed_name) = (copy existing, copy @name)
+    state.change(lab => {
+      edits.check_unchanged(opened, lab.molecules.first_where(it => it.id == opened?.id))
+      _ = edits.save_molecule(edit lab, opened?.id, typed_name, formula)
+    }) catch refusal {
       @problem = refusal.message
       return
     }

@@ -1,13 +1,13 @@
 // The form for a job that has run, whether it was in the plan or not.
 import ../rules/edits
-import ../rules/lab { Calculation, Cores, MethodId, MoleculeId, Outcome, Run, TimingId }
+import ../rules/lab { Calculation, Cores, MethodId, MoleculeId, Outcome, Run, Timing }
 import ../rules/wall_time
 import ../state
 import ./parts { FormDialog, hours_text }
 
-// What the form starts with. It has an id if it's to change a timing, and not to add one.
+// What the form starts with. It has a timing if it's to change that, and not to add one.
 pub data TimingDraft {
-  id: TimingId? = none,
+  existing: Timing? = none,
   calculation: Calculation? = none,
   cores: Cores? = none,
   time: Text = "",
@@ -38,8 +38,11 @@ pub view TimingForm(draft: TimingDraft, on.close) {
       return
     })
 
-    id = draft.id
-    state.change(lab => edits.save_timing(edit lab, id, run)) catch refusal {
+    opened = copy draft.existing
+    state.change(lab => {
+      edits.check_unchanged(opened, lab.timings.first_where(it => it.id == opened?.id))
+      edits.save_timing(edit lab, opened?.id, run)
+    }) catch refusal {
       @problem = refusal.message
       return
     }
@@ -48,7 +51,7 @@ pub view TimingForm(draft: TimingDraft, on.close) {
   }
 
   <FormDialog
-    title={if draft.id is none { "Enter a timing" } else { "Edit the timing" }}
+    title={if draft.existing is none { "Enter a timing" } else { "Edit the timing" }}
     problem={@problem}
     on.save={save()}
     on.close={on.close()}

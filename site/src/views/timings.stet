@@ -40,9 +40,16 @@ fn row_of(lab: Lab, timing: Timing) -> TimingRow {
 }
 
 fn draft_of(id: TimingId) -> TimingDraft? {
-  run = (try state.lab.timings.first_where(it => it.id == id)).run
+  existing = try state.lab.timings.first_where(it => it.id == id)
+  run = existing.run
   time = wall_time.write(run.seconds)
-  TimingDraft { id, calculation: run.calculation, cores: run.cores, time, outcome: run.outcome }
+  TimingDraft {
+    existing,
+    calculation: run.calculation,
+    cores: run.cores,
+    time,
+    outcome: run.outcome,
+  }
 }
 
 pub view Timings() {
@@ -101,7 +108,7 @@ pub view Timings() {
     </DataTable>
   </section>
   if @draft is some(draft) {
-    <TimingForm key={draft.id} draft={draft} on.close={@draft = none}/>
+    <TimingForm key={draft.existing?.id} draft={draft} on.close={@draft = none}/>
   }
   if @is_pasting { <PasteForm on.close={@is_pasting = false}/> }
 }
