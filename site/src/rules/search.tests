@@ -152,3 +152,40 @@ test "so it does when several pins can't be kept" (seed: u32) {
     expect propose(problem) == Proposal { ranks: best_of_all(problem), is_exact: true }
   }
 }
+
+// # When the search gives up
+
+// Thirty pinned comparisons share thirty molecules, which is too many for the search to be sure of.
+fn tangled_problem(seed: u64, available: Int) -> Problem {
+  var rng = random.new(seed)
+  costs: List<List<Int?>> = List.filled_by(30, _ => {
+    size = 1 + rng.below(100)
+    List.filled_by(5, rank => some(size * (5 - rank).pow(2)))
+  })
+
+  needs = List.filled_by(30, _ => Need {
+    molecules: Set.of(List.filled_by(4, _ => Size(rng.below(30)))).keys(),
+    lowest: 2 + rng.below(3),
+    pin: rng.below(4),
+  })
+
+  Problem { costs, needs, available, strategy: :evenly }
+}
+
+// Whether one comparison could have this rank while the others keep theirs.
+fn fits_beside(problem: Problem, ranks: Ranks, need: Size, rank: Rank) -> Bool {
+  var moved = copy ranks
+  moved[need] = rank
+  cost_of(problem, moved) is some(cost) and cost <= max(problem.available, 0)
+}
+
+test "a pin isn't left unmet when it fits beside the plan" {
+  problem = tangled_problem(101, 36_000)
+  proposal = propose(problem)
+  expect not proposal.is_exact
+  for i, it in problem.needs {
+    if it.pin is some(pin) and not (proposal.ranks[i] is some(rank) and rank <= pin) {
+      expect not fits_beside(problem, proposal.ranks, i, pin)
+    }
+  }
+}
