@@ -189,3 +189,22 @@ test "a pin isn't left unmet when it fits beside the plan" {
     }
   }
 }
+
+test "however soon it gives up, the plan fits, and no comparison could go up by itself" (
+  seed: u32,
+  strategy: Strategy,
+) {
+  var tangled = tangled_problem(seed, Int(seed % 40) * 1000)
+  tangled.strategy = strategy
+  for problem in [random_problem(seed, 4), tangled] {
+    for steps in [-99, 5] {
+      ranks = propose(problem, steps_per_wish: steps).ranks
+      expect cost_of(problem, ranks) is some(cost) and cost <= max(problem.available, 0)
+      for i, it in problem.needs {
+        for better in 0..(ranks[i] else it.lowest + 1) {
+          expect not fits_beside(problem, ranks, i, better)
+        }
+      }
+    }
+  }
+}
