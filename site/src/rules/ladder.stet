@@ -106,7 +106,7 @@ pub fn shortfall(lab: Lab, plan: Plan, index: Size) -> Shortfall? {
   added = try missing_jobs(lab, plan.estimates, others, comparison, rung.method.id)
   extra = total_hours(others) + total_hours(added) - lab.available()
 
-  // Only a search that gave up can leave out something that fits.
+  // If the search left out something that fits, the hours aren't to blame.
   if extra <= 0 { return none }
   Shortfall { method: rung.method, extra: :hours(extra, any_uncertain(others + added)) }
 }

@@ -67,7 +67,7 @@ pub fn Plan.new(lab: Lab, hours_left: Int, steps_per_wish: Int = search.usual_st
     }
   }
 
-  // A search that gave up may have dropped a comparison whose jobs it later planned for another.
+  // No proof says that the search takes everything that fits, so anything it left out is put in.
   while overlooked(lab, estimates, standings, jobs) is some(found) {
     invariant standings.size == lab.comparisons.size
     invariant are_served(lab, standings, jobs)

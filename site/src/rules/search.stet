@@ -29,27 +29,49 @@ pub fn propose(problem: Problem, steps_per_wish: Int = usual_steps) -> Proposal 
   var granted: Ranks = problem.needs.map(_ => none)
   var proposal = Proposal { ranks: copy granted, is_exact: true }
   var refused: Ranks = copy granted
+  var given_up = List<Wish>()
   for wish in wishes(problem) {
     if granted[wish.need] is some(rank) and rank <= wish.rank { continue }
     if refused[wish.need] is some(rank) and rank >= wish.rank { continue }
+    if given_up.any(it => it.need == wish.need and it.rank >= wish.rank) {
+      given_up.push(wish)
+      continue
+    }
 
     var wanted = copy granted
     wanted[wish.need] = wish.rank
     if moved_alone(problem, proposal.ranks, wish) is some(ranks) {
       (granted, proposal.ranks) = (wanted, ranks)
-      continue
+    } else {
+      var search = Search(problem, wanted, steps_per_wish)
+      if search.complete(0) {
+        (granted, proposal.ranks) = (wanted, search.ranks)
+      } else if search.steps_left < 0 {
+        proposal.is_exact = false
+        given_up.push(wish)
+        continue
+      } else {
+        refused[wish.need] = wish.rank
+        continue
+      }
     }
 
-    var search = Search(problem, wanted, steps_per_wish)
-    if search.complete(0) {
-      (granted, proposal.ranks) = (wanted, search.ranks)
-    } else {
-      refused[wish.need] = wish.rank
-      if search.steps_left < 0 { proposal.is_exact = false }
+    // The plan has changed, and may now have the jobs for a wish that was given up on.
+    while first_that_fits(problem, proposal.ranks, given_up) is some((late, ranks)) {
+      (granted[late.need], proposal.ranks) = (late.rank, ranks)
+      given_up.retain(it => it.need != late.need or it.rank < late.rank)
     }
   }
 
   proposal
+}
+
+fn first_that_fits(problem: Problem, ranks: Ranks, waiting: [Wish]) -> (Wish, Ranks)? {
+  for wish in waiting {
+    if moved_alone(problem, ranks, wish) is some(moved) { return (wish, moved) }
+  }
+
+  none
 }
 
 // Most wishes can be granted without moving any other comparison. Trying that first means that a

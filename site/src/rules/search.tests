@@ -184,9 +184,7 @@ test "a pin isn't left unmet when it fits beside the plan" {
   proposal = propose(problem)
   expect not proposal.is_exact
   for i, it in problem.needs {
-    if it.pin is some(pin) and not (proposal.ranks[i] is some(rank) and rank <= pin) {
-      expect not fits_beside(problem, proposal.ranks, i, pin)
-    }
+    expect it.pin is some(pin) and proposal.ranks[i] is some(rank) and rank <= pin
   }
 }
 
