@@ -57,6 +57,18 @@ test "such a lab that's in the browser already is kept, and adding to it doesn't
   expect tab.has_text(role(:alert), "has used up its ids")
 }
 
+test "saving such a lab to a file warns that the file won't open" {
+  var lab = water_lab(104)
+  lab.molecules[1].name = "Water"
+  tab = open_lab(lab)
+  tab.click("More")
+  tab.click("Save to a file")
+  expect tab.downloads().size == 1
+  expect tab.is_visible(
+    "The file was saved, but it won't open, because of the molecule “water”. That name is already in use."
+  )
+}
+
 test "a saved lab that can't be read, or doesn't hold together, is reported" {
   var lab = water_lab(104)
   lab.molecules.clear()
