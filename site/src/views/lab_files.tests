@@ -69,6 +69,27 @@ test "saving such a lab to a file warns that the file won't open" {
   )
 }
 
+test "a saved file comes with a warning just when it can't be opened" {
+  sound = json.encode(water_lab(104))
+  (was, now) = each(
+    (`"ammonia"`, `"azane"`),
+    (`"ammonia"`, `"a + b"`),
+    (`"Low"`, `"HIGH"`),
+    (`"Swap"`, `""`),
+    (`"reserve":0`, `"reserve":105`),
+    (`"next_id":`, `"next_id":9007199254740992`),
+  )
+
+  tab = open_blank_tab()
+  tab.store(:local, "lab", sound.replace(was, now))
+  tab.visit("/")
+  tab.click("More")
+  tab.click("Save to a file")
+  is_warned = tab.screen().contains("won't open")
+  choose_file(tab, tab.downloads()[0].text())
+  expect tab.is_visible("Replace") == not is_warned
+}
+
 test "a saved lab that can't be read, or doesn't hold together, is reported" {
   var lab = water_lab(104)
   lab.molecules.clear()
