@@ -12,6 +12,14 @@ pub fn Flaw.message(self) -> Text {
   }
 }
 
+// The same, for someone who has just saved the file and may be about to rely on it.
+pub fn Flaw.warning(self) -> Text {
+  match self {
+    :not_a_lab => "The file was saved, but it won't open."
+    :refused(part, refusal) => "The file was saved, but it won't open, because of {part}. {refusal.message}"
+  }
+}
+
 pub fn read(text: Str) -> Lab {
   claim if succeeds {
     result.budget.reserve <= result.budget.allowance

@@ -34,8 +34,11 @@ pub view LabMenu() {
   </menus.Menu>
 }
 
+// The lab in the browser is held to less than a file is, so its file may not open.
 fn save_file() {
-  Files.download(File([json.encode(state.lab)], "computing-budget.json"))
+  text = json.encode(state.lab)
+  Files.download(File([text], "computing-budget.json"))
+  _ = lab_file.read(text) catch flaw { toasts.show(flaw.warning(), kind: :error) }
 }
 
 action open_file(file: File) {
