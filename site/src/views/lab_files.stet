@@ -58,7 +58,7 @@ action offer(other: Lab, description: Text) {
 
   is_wanted = await dialog.confirm(
     "Replace this lab with {description}?",
-    detail: "Undo can bring it back until you reload. To keep it for good, save it to a file first.",
+    detail: "Undo can bring it back until you reload, or change anything in another tab. To keep it for good, save it to a file first.",
     accept: "Replace",
     is_destructive: true,
   )
