@@ -1,5 +1,11 @@
-import ./helpers { add_comparison, add_timing, method_named, water_lab }
-import ./lab { Outcome, Strategy }
+import ./chart { Chart }
+import ./edits
+import ./formula { Electrons }
+import ./helpers { add_comparison, add_molecule, add_timing, empty_lab, method_named, water_lab }
+import ./job_list
+import ./lab { Budget, Cores, Outcome, Percent, Power, Run, Seconds, Strategy }
+import ./ladder
+import ./tally { Tally }
 
 fn plan_for(lab: Lab, hours_left: Int = 999) -> Plan { Plan(lab, hours_left) }
 
@@ -115,6 +121,46 @@ test "whatever the search proposes is admitted" (
   proposed = propose(lab, estimate_all(lab, 999)).ranks
   expect methods_in(lab)
     == proposed.map(rank => rank.map(it => lab.methods[it].name) else "dropped")
+}
+
+type Third = Int where 0 <= it <= 2
+
+test "a lab at the limits of what the forms take is planned, explained and charted" (
+  budget: Budget,
+  sizes: [Electrons; 3],
+  methods: [(Power, Percent); 3],
+  runs: List<(Third, Third, Cores, Seconds, Outcome)>,
+  wanted: [(Third?, Third?); 3],
+  hours_left: u16,
+) {
+  var lab = Lab(Budget { ..budget, reserve: min(budget.reserve, budget.allowance) })
+  for i, size in sizes { add_molecule(edit lab, "m{i}", "H{size}") }
+  for i, (power, parallel) in methods { edits.save_method(edit lab, none, "M{i}", power, parallel) }
+  for (row, rank, cores, seconds, outcome) in runs {
+    calculation = Calculation { molecule: lab.molecules[row].id, method: lab.methods[rank].id }
+    run = Run { calculation, cores, seconds, outcome }
+    edits.save_timing(edit lab, none, run) catch :has_result { continue }
+  }
+
+  for i, (pin, lowest) in wanted {
+    add_comparison(edit lab, "C{i}", ["m{i}", "m{(i + 1) % 3}"])
+    lab.comparisons[i].pin = pin.map(rank => lab.methods[rank].id)
+    lab.comparisons[i].lowest = lowest.map(rank => lab.methods[rank].id)
+  }
+
+  plan = Plan(lab, hours_left)
+  expect job_list.job_rows(lab, plan).all(row => not row.comparisons.is_empty())
+  expect (Tally(lab, plan).cushion_percent() else 0) >= 0
+  for i, standing in plan.standings {
+    if standing == :dropped or ladder.is_pin_broken(lab, lab.comparisons[i], standing) {
+      expect ladder.shortfall(lab, plan, i) is not none
+    }
+  }
+
+  for series in Chart.of(lab)?.series else [] {
+    points = series.dots.map(it => it.point) + [series.start, series.last_timed, series.end]
+    expect points.all(it => 0.0 <= it.x <= 100.0 and 0.0 <= it.y <= 100.0)
+  }
 }
 
 // # The plan against the costs in `water_lab`'s table, with none of the planner's arithmetic
