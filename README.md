@@ -11,6 +11,30 @@ It's written in Stet, whose pages are experimental, and has only been tried in C
     stet prove          # proves the claims
     stet release        # writes the site to site/dist
 
+## Questions for the owner
+
+The spec doesn't settle these. Each can do harm as it's built, so please decide before a release.
+
+1. **Should a job be marked as running?** The page knows nothing of a job until its timing is in. A
+   pin is only a floor, so a replan can move a comparison to a better method while its jobs run.
+   Their hours are then in no figure, and the group can overspend.
+2. **Should a job that was cut off raise its estimate?** One that failed after 200 hours is planned
+   again at 40, with no mark. Its time could be a least estimate, but a job can also hang.
+3. **Should a molecule's own timing outrank the curve?** One that took 70 hours as Timing only can be
+   estimated at 23, with no mark, if the other timings pull the curve down.
+4. **May a molecule's formula change once it has timings?** It may, so that a slip can be mended.
+   But its results and timings follow it. Changing NH3 to C60 shows C60 as done, lowers the other
+   estimates and takes their marks away. The form could refuse, or ask.
+5. **Is a new name with a known formula a new molecule?** It's taken for an isomer. So a pasted row
+   for "vesi, H2O" leaves water still to be run, and an old sheet that's pasted after a renaming is
+   charged again. The paste could ask.
+6. **Is a pasted row that the lab already has the same job?** It's taken to be. So a second, identical
+   failure is only charged if it's pasted with the first, or entered in the form. A column for the
+   job's number would settle it.
+7. **Is the browser's storage safe enough?** A browser that's killed can lose the last minute's
+   changes. A lab that can't be read is copied to the key `lab.unread` at the next change, and the
+   page can't get it back. It could keep a second copy, and offer that text as a file.
+
 ## Using it
 
 The first visit shows an example, whose timings are invented. Choose **Start your own**, and then:
@@ -26,7 +50,11 @@ last chose **Accept plan**. Changes can be undone, and the menu saves the lab to
 
 A file isn't opened if it has anything that a form would refuse, and the page says what that is. A
 lab that's already in the browser only has to hold together, so one that came from such a file
-earlier is kept, and can be mended in the forms. No record can be added once the ids reach 2⁵³.
+earlier is kept, and can be mended in the forms. Until then, saving it to a file gives a warning. No
+record can be added once the ids reach 2⁵³.
+
+A pasted row names its molecule as an equation does, by name or by formula. A form isn't saved if
+another tab has changed its record since it opened.
 
 ## How it decides
 
@@ -43,7 +71,8 @@ earlier is kept, and can be mended in the forms. No record can be added once the
 - **A failed job** is charged and planned again, and isn't used for estimates.
 
 It assumes that jobs start at once and run side by side. It knows nothing of queues, memory or jobs
-that are still running, so pin a comparison once you've submitted its jobs.
+that are still running. So pin a comparison once you've submitted its jobs, and if the bar then lists
+it as upgraded, add those jobs' hours to the reserve until their timings are in.
 
 ## The rules
 
@@ -88,22 +117,27 @@ These are **proved** of the rest:
   that's taken or reads as an equation ([lab_file.stet](site/src/rules/lab_file.stet)). This too is
   checked as the file is read. Taking a new id never overflows.
 - **Losses are listed.** Each comparison that has been dropped or downgraded since it was accepted
-  is among the changes, as that ([changes.stet](site/src/rules/changes.stet)).
+  is among the changes, as that ([changes.stet](site/src/rules/changes.stet)). Recording what was
+  accepted is only tested. A new comparison's first method counts, and deleting a method forgets
+  that it was accepted.
 
 The proofs are about calls that return, and don't rule out a panic or a hang. They stop at the
 values that the views are given. These are only **tested**:
 
 - The search keeps the pins and finds the best plan in the order above. It's compared with trying
   every plan, on random problems of up to four comparisons and six methods. On a large one it may
-  give up, and the page then says so.
+  give up, and the page then says so. Even then no comparison could go up by itself, but hours that
+  a pin needed may have gone to others.
 - Reading formulas, equations and timings, fitting the curves, working out a job's time from them,
   and choosing the fewest cores. The proofs take the hours left as given, so those are only tested.
 - The amounts of the prices, of the extra hours and of the hours saved, and which jobs are shared.
 - That a good timing, paste or file is accepted, and that no edit leaves a reference to something
   that's gone. Random edits are compared with a plain ledger, and the file is opened after each.
 - Which names count as the same or as an equation, and the names of a file's methods and comparisons.
+- That planning doesn't panic, on small labs with any numbers that the forms take.
 - What the page draws and exports, and saving and undo. For the marks, one test moves the uncertain
   estimates, and expects a mark on every figure that follows, on each screen but Methods.
+- That a form in one tab doesn't undo what another has saved.
 
 Nothing can show that an estimate is right. That's what the marks and the reserve are for.
 
