@@ -16,7 +16,8 @@ pub fn Flaw.message(self) -> Text {
 pub fn Flaw.warning(self) -> Text {
   match self {
     :not_a_lab => "The file was saved, but it won't open."
-    :refused(part, refusal) => "The file was saved, but it won't open, because of {part}. {refusal.message}"
+    :refused(part, refusal) =>
+      "The file was saved, but it won't open, because of {part}. {refusal.message}"
   }
 }
 
