@@ -67,6 +67,31 @@ test "a lab that takes its last id refuses new records, and can still be edited 
   expect read(json.encode(lab)) == lab
 }
 
+// The page wrote this in January 2027. It has each outcome that there was then.
+const early_file = """
+  \{"budget":\{"allowance":100,"reserve":0,"last_day":"2099-12-31","max_cores":40,
+  "max_job_hours":200},"strategy":"evenly","molecules":[\{"id":1,"name":"water","formula":"H2O"},
+  \{"id":2,"name":"ammonia","formula":"NH3"},\{"id":3,"name":"dimer","formula":"(H2O)2"},
+  \{"id":4,"name":"trimer","formula":"(H2O)3"}],"methods":[
+  \{"id":5,"name":"High","power":2,"parallel_percent":90},
+  \{"id":6,"name":"Low","power":1,"parallel_percent":90}],"comparisons":[\{"id":9,"name":"Dimer",
+  "reactions":[\{"reactants":[\{"count":1,"molecule":3}],"products":[\{"count":1,"molecule":1},
+  \{"count":1,"molecule":1}]}]}],"timings":[\{"id":7,"run":\{"calculation":
+  \{"molecule":3,"method":5},"cores":1,"seconds":144000,"outcome":"benchmark"}},\{"id":8,"run":
+  \{"calculation":\{"molecule":3,"method":6},"cores":1,"seconds":7200,"outcome":"benchmark"}},
+  \{"id":12,"run":\{"calculation":\{"molecule":1,"method":5},"cores":4,"seconds":10800,
+  "outcome":"failed"}},\{"id":13,"run":\{"calculation":\{"molecule":1,"method":5},"cores":1,
+  "seconds":39600,"outcome":"finished"}},\{"id":14,"run":\{"calculation":\{"molecule":1,"method":6},
+  "cores":1,"seconds":3600,"outcome":"earlier"}}],"next_id":15,"is_example":false}
+  """
+
+test "a file from an earlier version still opens, with the same hours spent" {
+  lab = read(early_file)
+  expect lab.timings.map(it => it.run.outcome)
+    == [Outcome.benchmark, :benchmark, :failed, :finished, :earlier]
+  expect lab.spent() == 23 and edits.read_lab(early_file) == lab
+}
+
 // # Every kind of change, against a plain ledger
 
 // With so few names and rows, steps often clash. Some names are taken, and some can't be used.
