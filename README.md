@@ -69,6 +69,7 @@ another tab has changed its record since it opened.
 - **The allowance outranks a pin.** One that can't be met is flagged, and gets as near as it can.
   If there are several, they go up evenly, however the spare hours are spent.
 - **A failed job** is charged and planned again, and isn't used for estimates.
+- **A job that hung** is charged and planned again too, and has no effect on any estimate.
 
 It assumes that jobs start at once and run side by side. It knows nothing of queues, memory or jobs
 that are still running. So pin a comparison once you've submitted its jobs, and if the bar then lists
@@ -102,8 +103,8 @@ These are **proved** of the rest:
 - **A calculation never has two results,** whatever is added, edited, pasted or opened
   ([lab.stet](site/src/rules/lab.stet)). For a file or the browser's storage, that's checked each
   time it's read.
-- **The hours spent** are those of the finished and failed jobs, each counted once and rounded up.
-  A new timing adds its own charge, a corrected one replaces its old charge, and deleting one
+- **The hours spent** are those of the finished, failed and hung jobs, each counted once and rounded
+  up. A new timing adds its own charge, a corrected one replaces its old charge, and deleting one
   removes no other. A paste keeps the timings that were there. Afterward the lab has each job as
   many times as the sheet lists it, or as it had it before if that's more
   ([timing_sheet.stet](site/src/rules/timing_sheet.stet)). Reading the rows is only tested.

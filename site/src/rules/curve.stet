@@ -17,7 +17,7 @@ pub type Curve {
   work_at_largest: F64,
 }
 
-// A failed job is left out, since nobody knows how long it would have taken.
+// A job that failed or hung is left out, since nobody knows how long it would have taken.
 pub fn samples(lab: Lab, method: Method) -> List<Sample> {
   lab.timings
     .filter(timing => timing.run.calculation.method == method.id and timing.run.outcome.is_complete)

@@ -24,7 +24,7 @@ pub type Estimates = Map<Calculation, Estimate>
 // Whether a job by the same method has run to its end on a molecule that's at least as large.
 pub spec fn is_within_timings(lab: Lab, calculation: Calculation) -> Bool {
   any timing in lab.timings {
-    timing.run.outcome != :failed
+    timing.run.ran_to_end()
       and timing.run.calculation.method == calculation.method
       and lab.electrons(timing.run.calculation.molecule) >= lab.electrons(calculation.molecule)
   }

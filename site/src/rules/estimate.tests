@@ -54,3 +54,19 @@ test "a failed job, or one by another method, doesn't make an estimate certain" 
 test "a method with no timings has no estimates" {
   expect estimate_of(timed_lab(), "H10", method: "CC") is none
 }
+
+test "a job that hung changes no estimate, nor lets its method be planned" (
+  cores: Cores,
+  hours: u8,
+) {
+  var lab = timed_lab()
+  add_timing(
+    edit lab,
+    each("H10", "H20", "H40"),
+    each("CC", "DFT"),
+    Int(hours) + 1,
+    cores: cores,
+    outcome: :hung,
+  )
+  expect estimate_all(lab, 999) == estimate_all(timed_lab(), 999)
+}

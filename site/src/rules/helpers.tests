@@ -1,6 +1,7 @@
 // Builds labs for tests, by names in place of ids.
 import time
 import ./edits
+import ./equation
 import ./formula { Formula }
 import ./lab {
   Budget, Calculation, Cores, Lab, MethodId, MoleculeId, Outcome, Reaction, Run, Seconds, Term,
@@ -46,6 +47,23 @@ pub fn add_comparison(edit lab: Lab, name: Str, molecules: [Str], lowest: Str? =
   terms = molecules.map(it => Term { count: 1, molecule: molecule_named(lab, it) })
   reaction = Reaction { reactants: terms[..1], products: terms[1..] }
   edits.save_comparison(edit lab, none, name, [reaction], lowest.map(it => method_named(lab, it)))
+}
+
+// A job may take 57.6 hours, on up to 8 cores. The curve gives H10 1.2 hours, H30 35.2 and H40
+// 86.2, so it passes under H30's own timing.
+pub fn hydrogen_lab() -> Lab {
+  var lab = empty_lab()
+  lab.budget.max_cores = 8
+  lab.budget.max_job_hours = 72
+  edits.save_method(edit lab, none, "M", 3, 100)
+  for (name, hours) in [("H10", 1), ("H30", 70), ("H40", 50)] {
+    add_molecule(edit lab, name, name)
+    add_timing(edit lab, name, "M", hours)
+  }
+
+  reaction = equation.read_reaction(edit lab, "H10 + H30 -> H40")
+  edits.save_comparison(edit lab, none, "Join", [reaction], none)
+  lab
 }
 
 // Its jobs all run on one core, and cost these hours. Only the trimer is larger than any timed.

@@ -47,6 +47,7 @@ pub data Comparison {
 pub table Outcome | label: Str       | is_charged: Bool | has_result: Bool | is_complete: Bool {
   finished        | "Finished"       | true             | true             | true
   failed          | "Failed"         | true             | false            | false
+  hung            | "Hung"           | true             | false            | false
   earlier         | "Earlier result" | false            | true             | true
   benchmark       | "Timing only"    | false            | false            | true
 }
@@ -103,12 +104,14 @@ pub Lab is Json
 // The claims go by these, and not by Outcome's columns, so that a slip in the table is caught.
 pub spec fn Run.left_result(self) -> Bool { @outcome is :finished | :earlier }
 
+pub spec fn Run.ran_to_end(self) -> Bool { @outcome is :finished | :earlier | :benchmark }
+
 pub spec fn Run.is_result_of(self, calculation: Calculation) -> Bool {
   @calculation == calculation and @left_result()
 }
 
 pub spec fn Run.bill(self) -> Int {
-  if @outcome is :finished | :failed { (@cores * @seconds).ceil_div(3600) } else { 0 }
+  if @outcome is :finished | :failed | :hung { (@cores * @seconds).ceil_div(3600) } else { 0 }
 }
 
 pub spec fn Lab.billed(self) -> Int { @timings.sum(timing => timing.run.bill()) }

@@ -215,8 +215,9 @@ test "after any changes the hours spent match a ledger, and the saved file can b
     lab = changed
 
     expect lab.timings.map(it => it.run) == ledger
-    expect lab.spent()
-      == ledger.filter(it => it.outcome is :finished | :failed).sum(it => it.seconds / 3600 * 3 + 1)
+    expect lab.spent() == ledger
+      .filter(it => it.outcome is :finished | :failed | :hung)
+      .sum(it => it.seconds / 3600 * 3 + 1)
     expect read(json.encode(lab)) == lab
   }
 }

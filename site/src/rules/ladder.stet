@@ -51,7 +51,7 @@ pub fn price_of(lab: Lab, plan: Plan, molecules: [MoleculeId], method: Method) -
     == every molecule in molecules { lab.has_result(Calculation { molecule, method: method.id }) }
   claim if result == :untimed {
     every timing in lab.timings {
-      timing.run.calculation.method != method.id or timing.run.outcome == :failed
+      timing.run.calculation.method != method.id or not timing.run.ran_to_end()
     }
   }
 

@@ -127,7 +127,7 @@ view BudgetForm(budget: Budget, on.close) {
       <label>
         "Allowance"
         <input aria-label="Allowance" inputmode="numeric" value={edit @allowance}/>
-        <small>"Core-hours, before the finished and failed jobs that you enter here."</small>
+        <small>"Core-hours, before the finished, failed and hung jobs that you enter here."</small>
       </label>
       <label>
         "Reserve"

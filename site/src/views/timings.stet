@@ -157,7 +157,7 @@ view PasteForm(on.close) {
       ></textarea>
       <small>
         "Paste a row for each job, from a spreadsheet or a CSV file. Only a new molecule needs its formula. "
-        "The outcome is Finished, Failed, Earlier result or, if you leave it out, Timing only. "
+        "The outcome is Finished, Failed, Hung, Earlier result or, if you leave it out, Timing only. "
         "Rows that you have already are skipped."
       </small>
     </label>

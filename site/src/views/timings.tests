@@ -1,6 +1,6 @@
-import test_tabs { BrowserTab, role }
+import test_tabs { BrowserTab, css, role }
 import ../pages { column_of, open_lab, shares }
-import ../rules/helpers { add_timing, water_lab }
+import ../rules/helpers { add_timing, hydrogen_lab, water_lab }
 
 with test_tabs
 
@@ -59,4 +59,27 @@ test "pasted rows are added together, or not at all" {
   tab.type("Rows", "ozone,O3,Low,2,1:30,Finished\nwater,,Low,1,1")
   tab.click("Add them")
   expect tab.is_visible("Added 2 timings.") and shares(tab)[0] == "15 h"
+}
+
+test "a job that hung is charged and planned again, whether it's entered or pasted" {
+  tab = open_lab(hydrogen_lab())
+  tab.click("Jobs")
+  jobs = tab.texts(css("tbody tr"))
+  if each(true, false) {
+    tab.click("Enter timing for H40 by M")
+    tab.type("Wall time", "72")
+    tab.type("Outcome", "Hung")
+    tab.click("Save")
+  } else {
+    tab.click("Timings")
+    tab.click("Paste timings")
+    tab.type("Rows", "H40,,M,2,72,Hung")
+    tab.click("Add them")
+  }
+
+  tab.reload()
+  tab.click("Jobs")
+  expect shares(tab)[0] == "144 h" and jobs.size == 3 and tab.texts(css("tbody tr")) == jobs
+  tab.click("Timings")
+  expect column_of(tab, 6)[0] == "Hung" and column_of(tab, 7)[0] == "144 h"
 }
