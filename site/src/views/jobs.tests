@@ -1,6 +1,6 @@
-import test_tabs { BrowserTab, css, role }
-import ../pages { chosen, column_of, open_lab, shares }
-import ../rules/helpers { add_comparison, water_lab }
+import test_tabs { BrowserTab, css, open_tab, role }
+import ../pages { changes_shown, chosen, column_of, open_lab, shares }
+import ../rules/helpers { add_comparison, add_timing, hydrogen_lab, water_lab }
 
 with test_tabs
 
@@ -69,7 +69,7 @@ test "a time that can't be read is explained, and nothing is charged" {
 
 test "two tabs that enter the same result charge it once" {
   first = open_jobs(159)
-  second = test_tabs.open_tab("/")
+  second = open_tab("/")
   second.click("Jobs")
   for tab in [first, second] {
     tab.click("Enter timing for dimer by High")
@@ -105,4 +105,81 @@ test "with nothing uncertain or shared, the total has no mark and nothing is sav
   tab = open_lab(lab)
   tab.click("Jobs")
   expect tab.texts(css(".panel hgroup p")) == ["2 jobs, 50 h in all."]
+}
+
+// # A calculation's own timings
+
+// Each job's molecule, method, cores, wall time and core-hours.
+fn jobs_shown(tab: BrowserTab) -> List<Text> {
+  tab.click("Jobs")
+  columns = [1, 3, 4, 5, 6].map(number => column_of(tab, number))
+  List.filled_by(columns[0].size, row => columns.map(cells => cells[row]).join(", "))
+}
+
+const hydrogen_jobs: List<Text> = [
+  "H40 H₄₀, M, 2, 43 h 6 min, 87 h",
+  "H30 H₃₀, M, 2, 35 h, 70 h",
+  "H10 H₁₀, M, 1, 1 h 10 min, 2 h",
+]
+
+// The hydrogen lab, after H40 has failed on two cores.
+fn open_after_failure(hours: Int) -> BrowserTab {
+  var lab = hydrogen_lab()
+  add_timing(edit lab, "H40", "M", hours, cores: 2, outcome: :failed)
+  open_lab(lab)
+}
+
+fn correct_failure(tab: BrowserTab, entries: [(Str, Str)]) {
+  tab.click("Timings")
+  tab.click(css("tbody tr:first-child [data-tip=Edit]"))
+  for (field, entry) in entries { tab.type(role(:field, field), entry) }
+  tab.click("Save")
+}
+
+test "a molecule that took 70 hours is planned at 70, though the curve says 35" {
+  tab = open_lab(hydrogen_lab())
+  expect jobs_shown(tab) == hydrogen_jobs
+  expect shares(tab) == ["0 h", "159 h", "0 h", "841 h", "0 h"]
+}
+
+test "a job that failed after its estimate gets more cores and a mark, unless it hung" {
+  tab = open_after_failure(72)
+  expect jobs_shown(tab) == [Text("H40 H₄₀, M, 4, 36 h?, 144 h?")] + hydrogen_jobs[1..]
+  expect shares(tab) == ["144 h", "72 h", "144 h", "640 h?", "0 h"]
+  tab.click("Download CSV")
+  expect tab.downloads()[0].text().lines()[1] == "H40,M,4,36:00:00,144,yes,Join"
+
+  correct_failure(tab, [("Outcome", "Hung")])
+  expect jobs_shown(tab) == hydrogen_jobs
+  expect shares(tab) == ["144 h", "159 h", "0 h", "697 h", "0 h"]
+}
+
+test "an early failure changes no job, and a late one can make it too slow" {
+  tab = open_after_failure(5)
+  expect jobs_shown(tab) == hydrogen_jobs
+  expect shares(tab) == ["10 h", "159 h", "0 h", "831 h", "0 h"]
+
+  correct_failure(tab, [("Cores", "8"), ("Wall time", "60")])
+  expect shares(tab)[0] == "480 h" and changes_shown(tab) == ["Dropped Join M → nothing"]
+  tab.click("Molecules")
+  expect column_of(tab, 4) == ["2 h", "70 h", "Too slow?"]
+  tab.click("Plan")
+  expect tab.texts(css(".rung .price")) == ["Too slow?"]
+}
+
+test "in the example, a job that was cut off at its time limit isn't planned the same way again" {
+  tab = open_tab("/")
+  expect chosen(tab)
+    == ["CCSD(T)", "DLPNO-CCSD(T)", "DLPNO-CCSD(T)", "DLPNO-CCSD(T)", "DLPNO-CCSD(T)", "RI-MP2"]
+  expect shares(tab)[1] == "2,344 h" and shares(tab)[3] == "197 h?"
+  expect jobs_shown(tab)
+    .any(it => it.starts_with("acid dimer (H₂SO₄)₂, DLPNO") and it.ends_with(", 357 h"))
+
+  tab.click("Enter timing for acid dihydrate by DLPNO-CCSD(T)")
+  tab.type("Cores", "2")
+  tab.type("Wall time", "72")
+  tab.type("Outcome", "Failed")
+  tab.click("Save")
+  expect jobs_shown(tab).has("acid dihydrate H₂SO₄·2H₂O, DLPNO-CCSD(T), 4, 38 h 47 min?, 156 h?")
+  expect changes_shown(tab).has("Downgraded Ozone on forest terpenes DLPNO-CCSD(T) → RI-MP2")
 }
