@@ -1,7 +1,7 @@
 // What each calculation would cost, and how many cores it should have.
 import ./curve { Curve, samples }
 import ./formula { Electrons }
-import ./lab { Calculation, Cores, Lab, Method, MoleculeId, Percent, Seconds, core_hours }
+import ./lab { Calculation, Cores, Lab, Method, MoleculeId, Percent, Run, Seconds, core_hours }
 
 // A job that hits its time limit is lost, so it's planned to take no more than this much of it.
 pub const usable_percent = 80
@@ -27,6 +27,22 @@ pub spec fn is_within_timings(lab: Lab, calculation: Calculation) -> Bool {
     timing.run.ran_to_end()
       and timing.run.calculation.method == calculation.method
       and lab.electrons(timing.run.calculation.molecule) >= lab.electrons(calculation.molecule)
+  }
+}
+
+// By Amdahl's law, a job on c cores takes (100 - p + p / c)% of its time on one. This compares two
+// jobs by that time, with the fractions multiplied out.
+spec fn is_more_work(run: Run, seconds: Int, cores: Int, p: Percent) -> Bool {
+  run.seconds * run.cores * ((100 - p) * cores + p) > seconds * cores * ((100 - p) * run.cores + p)
+}
+
+// The calculation has never taken more work than this, unless it hung.
+pub spec fn covers_timings(lab: Lab, calculation: Calculation, estimate: Estimate) -> Bool {
+  parallel = lab.method(calculation.method).parallel_percent
+  every timing in lab.timings {
+    if timing.run.calculation == calculation and timing.run.outcome != :hung {
+      not is_more_work(timing.run, estimate.seconds, estimate.cores, parallel)
+    }
   }
 }
 
@@ -63,6 +79,7 @@ pub fn estimate_all(lab: Lab, hours_left: Int) -> Estimates {
     estimate.is_uncertain == not is_within_timings(lab, calculation)
   }
 
+  claim every calculation, estimate in result { covers_timings(lab, calculation, estimate) }
   claim every _, estimate in result { can_run(lab, estimate, hours_left) }
   claim are_complete(lab, result, hours_left)
 

@@ -1,5 +1,6 @@
 import ./edits
 import ./helpers { add_molecule, add_timing, calculation_of, empty_lab }
+import ./lab { Outcome }
 
 // By DFT, 20 electrons take 40 hours on one core, and twice the size takes eight times as long.
 fn timed_lab() -> Lab {
@@ -69,4 +70,75 @@ test "a job that hung changes no estimate, nor lets its method be planned" (
     outcome: :hung,
   )
   expect estimate_all(lab, 999) == estimate_all(timed_lab(), 999)
+}
+
+// # The estimates against a plain model
+
+// With so few choices, a calculation often has several timings, and they often tie.
+type Few = Int where 1 <= it <= 4
+data Entry { size: Few, cores: Few, days: Few, outcome: Outcome }
+
+// The seconds on one core, as a fraction.
+data Fraction { over: Int, under: Int }
+
+fn Fraction.value(self) -> F64 { F64(@over) / F64(@under) }
+
+fn on_one_core(run: Run, parallel: Percent) -> Fraction {
+  Fraction { over: run.seconds * run.cores * 100, under: (100 - parallel) * run.cores + parallel }
+}
+
+// The lab has one method, and a job may take 80 hours on up to 40 cores.
+fn modeled(lab: Lab, molecule: MoleculeId) -> Estimate? {
+  method = lab.methods[0]
+  curve = try Curve.fit(samples(lab, method), F64(method.power))
+  var work = Fraction { over: try curve.work(lab.electrons(molecule)).round().to_int(), under: 1 }
+  var is_uncertain = lab.electrons(molecule) > curve.largest
+
+  // The failures come last, so that one only counts if it's more than all the rest.
+  for outcome in [Outcome.finished, :earlier, :benchmark, :failed] {
+    for timing in lab.timings {
+      if timing.run.calculation.molecule != molecule or timing.run.outcome != outcome { continue }
+      taken = on_one_core(timing.run, method.parallel_percent)
+      if taken.value() > work.value() {
+        work = taken
+        if outcome == :failed { is_uncertain = true }
+      }
+    }
+  }
+
+  choices: List<Cores> = [1, 2, 4, 8, 16, 32, 40]
+  for cores in choices {
+    share = (100 - method.parallel_percent) * cores + method.parallel_percent
+    seconds = (work.over * share).ceil_div(work.under * cores * 100)
+    if seconds <= 80 * 3600 {
+      return Estimate { cores, seconds: try Seconds.of(seconds), is_uncertain }
+    }
+  }
+
+  none
+}
+
+test "an estimate is the most of the curve and its own timings, and is marked if a failure was" (
+  parallel: Percent,
+  entries: List<Entry>,
+) {
+  var lab = empty_lab()
+  for size in 1..=4 { add_molecule(edit lab, "m{size}", "H{size * 10}") }
+  edits.save_method(edit lab, none, "M", 3, parallel)
+  for it in entries {
+    add_timing(
+      edit lab,
+      "m{it.size}",
+      "M",
+      it.days * 24,
+      cores: it.cores,
+      outcome: it.outcome,
+    ) catch :has_result {
+      continue
+    }
+  }
+
+  for it in lab.molecules {
+    expect estimate_of(lab, it.name, method: "M") == modeled(lab, it.id)
+  }
 }

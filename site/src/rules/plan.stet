@@ -1,7 +1,7 @@
 // The plan: a method for each comparison, and the jobs that they need. Whatever the search
 // proposes, a comparison only gets in if it fits, and only stays out if it doesn't. So the claims
 // here don't depend on the search.
-import ./estimate { Estimate, Estimates, are_complete, can_run, estimate_all, is_within_timings }
+import ./estimate { Estimate, Estimates, are_complete, can_run, covers_timings, estimate_all, is_within_timings }
 import ./lab { Calculation, Comparison, Lab, MethodId, MoleculeId, Standing }
 import ./search { Need, Problem, Proposal }
 
@@ -32,6 +32,9 @@ pub fn Plan.new(lab: Lab, hours_left: Int, steps_per_wish: Int = search.usual_st
   // An estimate is marked as uncertain just when its molecule is larger than any that its method
   // has been timed on, whether it's in the plan or not.
   claim result.has_true_marks(lab)
+
+  // No job is planned at less work than that same calculation has already taken, unless it hung.
+  claim every job in result.jobs { covers_timings(lab, job.calculation, job.estimate) }
 
   // No job is expected to be cut off by its time limit, or by the end of the allowance.
   claim every job in result.jobs { can_run(lab, job.estimate, hours_left) }
