@@ -40,7 +40,7 @@ The spec doesn't settle these. Each can do harm as it's built, so please decide 
 The first visit shows an example, whose timings are invented. Choose **Start your own**, and then:
 
 1. Set the allowance, the reserve, the last day and the machine's limits with **Edit allowance**.
-2. Rank your **Methods**, and add or paste **Timings** of past jobs. A method needs at least one.
+2. Rank your **Methods**, and add or paste **Timings** of past jobs. A method needs a completed one.
 3. Under **Plan**, add comparisons by typing reactions, such as `CH4 + 2 O2 -> CO2 + 2 H2O`. Drag
    the important ones to the top, and click a method to pin a comparison at that method or better.
 4. Run what's under **Jobs**, and enter each timing as it comes in.
@@ -62,13 +62,16 @@ another tab has changed its record since it opened.
 - **Cost** follows a power law for each method, which is fitted to its timings and raised if it
   would pass under its largest molecule's. Beyond that molecule, it grows at least by the method's
   textbook power. Each job is rounded up to a whole core-hour.
+- **A calculation's own timings** outrank the curve if they're more work, which is time on one core
+  by Amdahl's law. Failed ones count, and those that hung don't.
 - **Cores** are the fewest, of 1, 2, 4 and so on up to the machine's most, that by Amdahl's law end
   the job within 80% of its time limit, or of the time left if that's less.
 - **Methods** go to the pins first. Then each comparison that fits gets a place, from the top of the
   list, and then the spare hours buy better methods, evenly or from the top.
 - **The allowance outranks a pin.** One that can't be met is flagged, and gets as near as it can.
   If there are several, they go up evenly, however the spare hours are spent.
-- **A failed job** is charged and planned again, and isn't used for estimates.
+- **A failed job** is charged and planned again. It moves no curve, and so no other molecule's
+  estimate, and a method still needs a completed timing before it can be planned.
 - **A job that hung** is charged and planned again too, and has no effect on any estimate.
 
 It assumes that jobs start at once and run side by side. It knows nothing of queues, memory or jobs
@@ -89,8 +92,11 @@ These are **proved** of the plan for every lab, in [plan.stet](site/src/rules/pl
 - **Nothing that fits is dropped.** A comparison is only dropped if, by each useful method, the jobs
   that it lacks would cost more than the plan leaves, or one of them can't be run. That means that
   its method has no timing, or that it's estimated to be too slow even on the most cores.
-- **Larger than any timed means uncertain.** A job is marked as uncertain exactly when its molecule
-  is larger than any that its own method has completed. That's stricter than going by all methods.
+- **A job's own timings are believed.** No job is planned at less work than that same calculation
+  has already taken, unless it hung.
+- **Uncertain has two reasons.** An estimate is marked exactly when its molecule is larger than any
+  that its own method has completed, or a failed job has raised it. That means that the failure was
+  more work than both the curve's figure, to the second, and the calculation's completed timings.
 - **A job can run.** It has no more cores than the machine allows, and is estimated to end before
   its time limit, and within the hours left.
 
@@ -129,8 +135,10 @@ values that the views are given. These are only **tested**:
   every plan, on random problems of up to four comparisons and six methods. On a large one it may
   give up, and the page then says so. Even then no comparison could go up by itself, but hours that
   a pin needed may have gone to others.
-- Reading formulas, equations and timings, fitting the curves, working out a job's time from them,
-  and choosing the fewest cores. The proofs take the hours left as given, so those are only tested.
+- Reading formulas, equations and timings, and fitting the curves. The proofs take the hours left as
+  given, so those are only tested.
+- That an estimate is just the most of its curve and its own timings, on the fewest cores, and that
+  a job that hung moves none. Estimates are compared with a plain model, on random labs.
 - The amounts of the prices, of the extra hours and of the hours saved, and which jobs are shared.
 - That a good timing, paste or file is accepted, and that no edit leaves a reference to something
   that's gone. Random edits are compared with a plain ledger, and the file is opened after each.

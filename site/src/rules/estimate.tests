@@ -1,6 +1,6 @@
 import ./edits
 import ./helpers { add_molecule, add_timing, calculation_of, empty_lab }
-import ./lab { Outcome }
+import ./lab { MoleculeId, Outcome }
 
 // By DFT, 20 electrons take 40 hours on one core, and twice the size takes eight times as long.
 fn timed_lab() -> Lab {
@@ -70,6 +70,34 @@ test "a job that hung changes no estimate, nor lets its method be planned" (
     outcome: :hung,
   )
   expect estimate_all(lab, 999) == estimate_all(timed_lab(), 999)
+}
+
+test "a job that's run again on the same cores is planned at its own time, to the second" {
+  var lab = timed_lab()
+  add_timing(edit lab, "H10", "DFT", 80, cores: 4, outcome: :failed)
+  expect estimate_of(lab, "H10") == Estimate { cores: 4, seconds: 80 * 3600, is_uncertain: true }
+}
+
+test "a failure that only equals the curve, or a completed timing, leaves no mark" {
+  var lab = timed_lab()
+  add_timing(edit lab, "H10", "DFT", 5, outcome: :failed)
+  expect estimate_of(lab, "H10") == Estimate { cores: 1, seconds: 5 * 3600, is_uncertain: false }
+  add_timing(edit lab, "H10", "DFT", 80, cores: 4, outcome: :failed)
+  add_timing(edit lab, "H10", "DFT", 80, cores: 4)
+  expect estimate_of(lab, "H10") == Estimate { cores: 4, seconds: 80 * 3600, is_uncertain: false }
+}
+
+test "a failed job moves no other estimate, and doesn't let its method be planned" {
+  var lab = timed_lab()
+  for method in ["CC", "DFT"] { add_timing(edit lab, "H10", method, 70, outcome: :failed) }
+  var expected = estimate_all(timed_lab(), 999)
+  expected[calculation_of(lab, "H10", "DFT")] = Estimate {
+    cores: 1,
+    seconds: 70 * 3600,
+    is_uncertain: true,
+  }
+
+  expect estimate_all(lab, 999) == expected
 }
 
 // # The estimates against a plain model

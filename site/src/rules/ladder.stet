@@ -1,6 +1,5 @@
 // What each method would cost a comparison, and why the plan didn't give it a better one.
-import ./curve
-import ./estimate { is_within_timings }
+import ./estimate { Basis, is_firm }
 import ./lab { Calculation, Comparison, Lab, Method, MethodId, MoleculeId, Standing }
 import ./plan { Job, Plan, missing_jobs, total_hours }
 
@@ -12,13 +11,12 @@ pub fn Price.is_uncertain(self) -> Bool { self is :hours(_, true) | :too_slow(tr
 // `price` is for the comparison by itself, as if it shared no jobs with the others.
 pub data Rung { method: Method, price: Price, is_too_low: Bool }
 
-// Each of the comparison's molecules has a result by this method, or is no larger than one timed.
+// Each of the comparison's molecules has a result by this method, or an estimate that needs no
+// mark.
 spec fn rests_on_timings(lab: Lab, comparison: Comparison, method: MethodId) -> Bool {
   every molecule: MoleculeId {
     calculation = Calculation { molecule, method }
-    if comparison.involves(molecule) {
-      lab.has_result(calculation) or is_within_timings(lab, calculation)
-    }
+    if comparison.involves(molecule) { lab.has_result(calculation) or is_firm(lab, calculation) }
   }
 }
 
@@ -40,11 +38,12 @@ pub fn rungs(lab: Lab, plan: Plan, comparison: Comparison) -> List<Rung> {
 
 // What it would take to have all these molecules by one method.
 pub fn price_of(lab: Lab, plan: Plan, molecules: [MoleculeId], method: Method) -> Price {
-  // No figure that includes a molecule larger than any timed goes without its mark.
-  claim result == :untimed or every molecule in molecules {
-    calculation = Calculation { molecule, method: method.id }
-    lab.has_result(calculation) or is_within_timings(lab, calculation) or result.is_uncertain()
-  }
+  // A figure is marked just when it includes an uncertain estimate.
+  claim result == :untimed
+    or result.is_uncertain() == any molecule in molecules {
+      calculation = Calculation { molecule, method: method.id }
+      not lab.has_result(calculation) and not is_firm(lab, calculation)
+    }
 
   // A price is only left out when there's nothing to run, or no timing to go by.
   claim (result == :done)
@@ -58,8 +57,9 @@ pub fn price_of(lab: Lab, plan: Plan, molecules: [MoleculeId], method: Method) -
   missing =
     molecules.filter(molecule => not lab.has_result(Calculation { molecule, method: method.id }))
   if missing.is_empty() { return :done }
-  largest = curve.samples(lab, method).max_by(it => it.electrons)?.electrons else return :untimed
-  is_uncertain = missing.any(molecule => lab.electrons(molecule) > largest)
+  basis = Basis.of(lab, method.id) else return :untimed
+  is_uncertain =
+    missing.any(molecule => basis.is_uncertain(lab, Calculation { molecule, method: method.id }))
 
   var hours = 0
   for molecule in missing {

@@ -1,7 +1,9 @@
 // The plan: a method for each comparison, and the jobs that they need. Whatever the search
 // proposes, a comparison only gets in if it fits, and only stays out if it doesn't. So the claims
 // here don't depend on the search.
-import ./estimate { Estimate, Estimates, are_complete, can_run, covers_timings, estimate_all, is_within_timings }
+import ./estimate {
+  Estimate, Estimates, are_complete, can_run, covers_timings, estimate_all, is_firm,
+}
 import ./lab { Calculation, Comparison, Lab, MethodId, MoleculeId, Standing }
 import ./search { Need, Problem, Proposal }
 
@@ -30,7 +32,7 @@ pub fn Plan.new(lab: Lab, hours_left: Int, steps_per_wish: Int = search.usual_st
     or lab.billed() + hours_in(result.jobs) + lab.budget.reserve <= lab.budget.allowance
 
   // An estimate is marked as uncertain just when its molecule is larger than any that its method
-  // has been timed on, whether it's in the plan or not.
+  // has been timed on, or a failed job has raised it, whether it's in the plan or not.
   claim result.has_true_marks(lab)
 
   // No job is planned at less work than that same calculation has already taken, unless it hung.
@@ -91,9 +93,9 @@ pub fn Plan.new(lab: Lab, hours_left: Int, steps_per_wish: Int = search.usual_st
 }
 
 pub spec fn Plan.has_true_marks(self, lab: Lab) -> Bool {
-  @jobs.all(job => job.estimate.is_uncertain != is_within_timings(lab, job.calculation))
+  @jobs.all(job => job.estimate.is_uncertain != is_firm(lab, job.calculation))
     and every calculation, estimate in @estimates {
-      estimate.is_uncertain != is_within_timings(lab, calculation)
+      estimate.is_uncertain != is_firm(lab, calculation)
     }
 }
 

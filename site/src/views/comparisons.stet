@@ -94,7 +94,8 @@ view Legend() {
     <span><Icon name={icons.link}/>"Shared, and charged once"</span>
     <span><Icon name={icons.check}/>"Done"</span>
     <span>
-      <UncertainMark is_uncertain={true}/>"Uncertain: larger than any molecule timed by that method"
+      <UncertainMark is_uncertain={true}/>
+      "Uncertain: larger than any molecule timed by that method, or raised by a failed job"
     </span>
   </div>
 }

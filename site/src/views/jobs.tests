@@ -183,3 +183,11 @@ test "in the example, a job that was cut off at its time limit isn't planned the
   expect jobs_shown(tab).has("acid dihydrate H₂SO₄·2H₂O, DLPNO-CCSD(T), 4, 38 h 47 min?, 156 h?")
   expect changes_shown(tab).has("Downgraded Ozone on forest terpenes DLPNO-CCSD(T) → RI-MP2")
 }
+
+test "the explanations of the mark give both reasons" {
+  tab = open_after_failure(72)
+  tip = tab.attribute(css(".rung .uncertain"), "data-tip") else ""
+  for text in [tip] + tab.texts(css(".legend")) {
+    expect text.contains("larger than any") and text.contains("a failed job")
+  }
+}

@@ -46,7 +46,7 @@ pub view RowButtons(name: Str, on.open, on.delete) {
 
 pub fn hours_text(core_hours: Int) -> Text { "{core_hours.with_commas()} h" }
 
-pub const uncertain_tip = "Uncertain: it rests on a molecule larger than any timed by its method"
+pub const uncertain_tip = "Uncertain: it rests on a molecule larger than any timed by its method, or a failed job has raised it"
 
 // Every estimate on the page is followed by this, so an uncertain one always has its mark.
 pub view UncertainMark(is_uncertain: Bool) {

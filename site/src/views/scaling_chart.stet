@@ -19,7 +19,8 @@ pub view ScalingChart(chart: Chart) {
       for series in chart.series { <MethodLine series={series}/> }
     </svg>
     <p class="footnote">
-      "Each dot is a timing. A line is dashed beyond its method's largest, where estimates are uncertain."
+      "Each dot is a timing. A line is dashed beyond its method's largest, where estimates are uncertain. "
+      "So is an estimate that a failed job has raised."
     </p>
   </figure>
 }

@@ -16,7 +16,7 @@ pub data TimingDraft {
 
 table outcome_hint(outcome: Outcome) -> Str {
   :finished  => "It's charged to this allowance, and its result is used."
-  :failed    => "It's charged, and has to be run again. Its time isn't used for estimates."
+  :failed    => "It's charged, and has to be run again. It's never planned at less work than this."
   :hung      => "It's charged, and has to be run again. Its time has no effect on any estimate."
   :earlier   => "It was paid for before this allowance, and its result is used."
   :benchmark => "It isn't charged and left no result. It only improves the estimates."

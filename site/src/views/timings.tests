@@ -29,9 +29,11 @@ test "correcting a timing changes the estimates, and deleting one gives back its
   expect tab.value("Wall time") == "40:00:00"
   tab.type("Wall time", "20")
   tab.click("Save")
-  expect shares(tab)[..3] == ["12 h", "30 h", "45 h"]
+
+  // The curve now gives water 5 hours, but it failed after 9.2 hours of work.
+  expect shares(tab)[..3] == ["12 h", "25 h", "55 h"]
   tab.click("Delete water by High")
-  expect shares(tab)[0] == "0 h"
+  expect shares(tab)[..3] == ["0 h", "30 h", "45 h"]
 }
 
 test "timing the largest molecule leaves nothing uncertain" {
