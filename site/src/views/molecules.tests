@@ -1,5 +1,5 @@
-import test_tabs { BrowserTab, css, role }
-import ../pages { column_of, open_lab }
+import test_tabs { BrowserTab, css, open_tab, role }
+import ../pages { column_of, open_lab, shares }
 import ../rules/helpers { add_timing, water_lab }
 
 with test_tabs
@@ -48,4 +48,36 @@ test "a renamed molecule is renamed in its reactions, and can't be deleted from 
   expect tab.is_visible("A comparison uses it, so change that first.")
   tab.click("Plan")
   expect tab.texts(css(".reaction"))[0] == "dimer → vesi + vesi"
+}
+
+fn save_formula(tab: BrowserTab, molecule: Str, formula: Str) {
+  tab.click("Molecules")
+  tab.click("Edit {molecule}")
+  tab.type(role(:field, "Formula"), formula)
+  tab.click("Save")
+}
+
+test "in the example, the page asks before it gives ammonia's timing to C60" {
+  tab = open_tab("/")
+  before = shares(tab)
+  save_formula(tab, "ammonia", "C60")
+  expect shares(tab) == before
+  expect tab.is_visible("Change ammonia from NH₃ to C₆₀?")
+  expect tab.is_visible("Its 1 timing would count for C₆₀, and so would any results.")
+  tab.click("Don't change it")
+  tab.click("Cancel")
+  expect shares(tab) == before and tab.stored(:local, "lab") is none and tab.is_disabled("Undo")
+
+  save_formula(tab, "ammonia", "C60")
+  tab.click("Change the formula")
+  expect tab.count(css("dialog")) == 0 and column_of(tab, 2).has("C₆₀")
+  expect shares(tab)[1..3] == ["91 h", "0 h"]
+}
+
+test "another spelling, or a molecule without timings, is saved without a question" {
+  tab = open_tab("/")
+  for (molecule, formula, printed) in [("ammonia", "H3N", "H₃N"), ("water", "H2S", "H₂S")] {
+    save_formula(tab, molecule, formula)
+    expect tab.count(css("dialog")) == 0 and column_of(tab, 2).has(printed)
+  }
 }
