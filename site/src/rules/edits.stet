@@ -54,7 +54,24 @@ pub fn set_budget(edit lab: Lab, budget: Budget) {
   lab.budget = budget
 }
 
-pub fn save_molecule(edit lab: Lab, id: MoleculeId?, typed: Str, formula: Formula) -> MoleculeId {
+// `agreed` is how many of its timings the group has agreed to count for other atoms or another
+// charge.
+pub fn save_molecule(
+  edit lab: Lab,
+  id: MoleculeId?,
+  typed: Str,
+  formula: Formula,
+  agreed: Size = 0,
+) -> MoleculeId {
+  claim if fails { identical(lab, old lab) }
+
+  // No timing comes to stand for something else unless that was agreed.
+  claim every at, was in old lab.molecules {
+    now = lab.molecules[at].formula
+    (now.atoms == was.formula.atoms and now.charge == was.formula.charge)
+      or lab.timings.count(it => it.run.calculation.molecule == was.id) <= agreed
+  }
+
   name = checked_name(typed, lab.molecules.filter(it => it.id != id).map(it => it.name))
   if has_signs(name) { fail Refusal.name_has_signs }
 
