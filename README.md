@@ -56,6 +56,9 @@ record can be added once the ids reach 2⁵³.
 A pasted row names its molecule as an equation does, by name or by formula. A form isn't saved if
 another tab has changed its record since it opened.
 
+If a molecule has timings, the page asks before it changes its atoms or its charge, since they'd all
+count for the new formula.
+
 ## How it decides
 
 - **Size** is a molecule's number of electrons.
@@ -119,6 +122,9 @@ These are **proved** of the rest:
   ([ladder.stet](site/src/rules/ladder.stet)), each job's row, their total and the hours that
   sharing saves ([job_list.stet](site/src/rules/job_list.stet)), and the free hours. The bar's firm
   hours include none ([tally.stet](site/src/rules/tally.stet)).
+- **A timing keeps its formula.** Saving a molecule doesn't change its atoms or its charge if it has
+  more timings than were agreed to, and nothing else needs agreement
+  ([edits.stet](site/src/rules/edits.stet)). The form's asking is only tested.
 - **A lab that's opened from a file** has its reserve within its allowance, and reactions with two
   sides in every comparison. Its molecules' names aren't empty, and pass the form's tests for a name
   that's taken or reads as an equation ([lab_file.stet](site/src/rules/lab_file.stet)). This too is

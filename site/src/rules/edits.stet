@@ -19,6 +19,7 @@ pub table Refusal   | message: Str {
   has_result        | "That calculation already has a result. Edit its timing instead."
   in_comparison     | "A comparison uses it, so change that first."
   has_timings       | "It has timings, so delete those first."
+  moves_timings     | "Its timings would count for another formula."
   gone              | "Something that this refers to has been deleted."
   changed_elsewhere | "This has been changed in another tab. Cancel, and open it again."
 }
@@ -72,11 +73,24 @@ pub fn save_molecule(
       or lab.timings.count(it => it.run.calculation.molecule == was.id) <= agreed
   }
 
+  // A new name, another spelling or a molecule without timings needs no agreement.
+  claim if fails :moves_timings {
+    any was in lab.molecules {
+      was.id == id
+        and (formula.atoms != was.formula.atoms or formula.charge != was.formula.charge)
+        and lab.timings.count(it => it.run.calculation.molecule == was.id) > agreed
+    }
+  }
+
   name = checked_name(typed, lab.molecules.filter(it => it.id != id).map(it => it.name))
   if has_signs(name) { fail Refusal.name_has_signs }
 
   if id is some(known) {
     at = lab.molecules.find_where(it => it.id == known) else fail Refusal.gone
+    if not formula.has_same_makeup(lab.molecules[at].formula) and lab.times_timed(known) > agreed {
+      fail Refusal.moves_timings
+    }
+
     lab.molecules[at] = Molecule { id: known, name, formula }
     return known
   }

@@ -48,6 +48,11 @@ pub Formula is StandIn {
   fn from_stand_in(take text: Text) -> Formula? { Formula.read(text) }
 }
 
+// Whether they're two spellings of one molecule, or isomers.
+pub fn Formula.has_same_makeup(self, other: Formula) -> Bool {
+  @atoms == other.atoms and @charge == other.charge
+}
+
 // The formula as a journal would print it, with its counts lowered and its charge raised.
 pub fn Formula.typeset(self) -> Text {
   (body, _) = split_charge(@text) else panic("a formula's text has been read before")

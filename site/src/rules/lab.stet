@@ -180,6 +180,10 @@ pub fn Lab.has_result(self, calculation: Calculation) -> Bool {
   @timings.any(timing => timing.run.calculation == calculation and timing.run.outcome.has_result)
 }
 
+pub fn Lab.times_timed(self, id: MoleculeId) -> Size {
+  @timings.count(timing => timing.run.calculation.molecule == id)
+}
+
 // The core-hours that have gone from the allowance already.
 pub fn Lab.spent(self) -> Int {
   claim result == @billed()

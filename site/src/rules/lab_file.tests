@@ -148,7 +148,13 @@ fn apply(edit lab: Lab, step: Step) {
   match step {
     :molecule(row, name) => {
       id = if row is some(it) { some(pick(lab.molecules, it).id) } else { none }
-      _ = edits.save_molecule(edit lab, id, name.text, pick(lab.molecules, 0).formula)
+      _ = edits.save_molecule(
+        edit lab,
+        id,
+        name.text,
+        pick(lab.molecules, 0).formula,
+        agreed: lab.timings.size,
+      )
     }
     :method(row, name) => {
       id = if row is some(it) { some(pick(lab.methods, it).id) } else { none }

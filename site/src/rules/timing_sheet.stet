@@ -116,7 +116,7 @@ fn find_or_add(edit lab: Lab, name: Str, typed_formula: Str) -> MoleculeId {
   formula = Formula.read(typed_formula)
   if equation.find_molecule(lab, name) is some(id) {
     known = lab.molecule(id)
-    is_same = formula?.atoms == known.formula.atoms and formula?.charge == known.formula.charge
+    is_same = formula is some(it) and it.has_same_makeup(known.formula)
     if is_same or typed_formula.is_empty() { return known.id }
     fail Unreadable { reason: "{known.name} is {known.formula.text}, and not {typed_formula}." }
   }

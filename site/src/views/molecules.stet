@@ -2,6 +2,7 @@
 import fields
 import icons { Icon }
 import extra/data_table { DataTable, column }
+import widgets/dialog
 import ../rules/edits
 import ../rules/formula { Formula }
 import ../rules/lab { Calculation, Method, Molecule, MoleculeId }
@@ -95,7 +96,7 @@ view MoleculeForm(existing: Molecule?, on.close) {
   var typed: Text = existing?.formula.text else ""
   var problem: Text? = none
 
-  fn save() {
+  fn save(agreed: Size = 0) {
     formula = Formula.read(@typed) else {
       @problem = "That formula can't be read. Mind the capitals, as in NaCl."
       return
@@ -104,13 +105,34 @@ view MoleculeForm(existing: Molecule?, on.close) {
     (opened, typed_name) = (copy existing, copy @name)
     state.change(lab => {
       edits.check_unchanged(opened, lab.molecules.first_where(it => it.id == opened?.id))
-      _ = edits.save_molecule(edit lab, opened?.id, typed_name, formula)
+      _ = edits.save_molecule(edit lab, opened?.id, typed_name, formula, agreed: agreed)
     }) catch refusal {
-      @problem = refusal.message
+      if refusal == :moves_timings and opened is some(molecule) {
+        ask(molecule, formula)
+      } else {
+        @problem = refusal.message
+      }
+
       return
     }
 
     on.close()
+  }
+
+  // If another tab adds a timing while the question is open, saving asks it again.
+  action ask(molecule: Molecule, formula: Formula) {
+    overlap if running
+
+    @problem = none
+    timings = state.lab.times_timed(molecule.id)
+    is_agreed = await dialog.confirm(
+      "Change {molecule.name} from {molecule.formula.typeset()} to {formula.typeset()}?",
+      detail: "Its {timings.with_noun("timing", "timings")} would count for {formula.typeset()}, and so would any results.",
+      accept: "Change the formula",
+      decline: "Don't change it",
+      is_destructive: true,
+    )
+    if is_agreed { save(agreed: timings) }
   }
 
   <FormDialog

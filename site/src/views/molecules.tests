@@ -1,3 +1,4 @@
+import json
 import test_tabs { BrowserTab, css, open_tab, role }
 import ../pages { column_of, open_lab, shares }
 import ../rules/helpers { add_timing, water_lab }
@@ -80,4 +81,49 @@ test "another spelling, or a molecule without timings, is saved without a questi
     save_formula(tab, molecule, formula)
     expect tab.count(css("dialog")) == 0 and column_of(tab, 2).has(printed)
   }
+}
+
+test "a new charge is asked about, but a new name isn't, nor a form that would be refused" {
+  tab = open_molecules()
+  tab.click("Edit dimer")
+  tab.type("Name", "water")
+  tab.type(role(:field, "Formula"), "(H2O)2+")
+  tab.click("Save")
+  expect tab.texts(role(:alert)) == ["That name is already in use."]
+    and tab.count(css("dialog")) == 1
+  tab.type("Name", "pair")
+  tab.click("Save")
+  expect tab.is_visible("Its 2 timings would count for (H₂O)₂⁺, and so would any results.")
+  tab.press("escape")
+  expect column_of(tab, 1).has("dimer") and tab.count(role(:alert)) == 0
+
+  tab.type(role(:field, "Formula"), "(H2O)2")
+  tab.click("Save")
+  expect tab.count(css("dialog")) == 0 and column_of(tab, 1).has("pair")
+}
+
+test "the page asks again if another tab has added a timing meanwhile" {
+  var lab = water_lab(104)
+  tab = open_lab(lab)
+  tab.click("Molecules")
+  tab.click("Edit water")
+  tab.type(role(:field, "Formula"), "H2S")
+  for (count, button) in [("1 timing", "Save"), ("2 timings", "Change the formula")] {
+    add_timing(edit lab, "water", "Low", 1)
+    tab.store(:local, "lab", json.encode(lab), is_heard: each(true, false))
+    tab.click(button)
+    expect tab.is_visible("Its {count} would count for H₂S, and so would any results.")
+    expect tab.stored(:local, "lab") == json.encode(lab)
+  }
+
+  tab.click("Change the formula")
+  expect tab.count(css("dialog")) == 0 and column_of(tab, 2).has("H₂S")
+}
+
+test "agreeing doesn't undo what another tab has saved of that molecule meanwhile" {
+  (first, second) = (open_molecules(), open_tab("/"))
+  save_formula(first, "dimer", "C60")
+  save_formula(second, "dimer", "H4O2")
+  first.click("Change the formula")
+  expect first.has_text(role(:alert), "another tab") and column_of(second, 2).has("H₄O₂")
 }
