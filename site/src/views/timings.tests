@@ -1,4 +1,4 @@
-import test_tabs { BrowserTab, css, role }
+import test_tabs { BrowserTab, css, open_tab, role, wait }
 import ../pages { column_of, open_lab, shares }
 import ../rules/helpers { add_timing, hydrogen_lab, water_lab }
 
@@ -84,4 +84,37 @@ test "a job that hung is charged and planned again, whether it's entered or past
   expect shares(tab)[0] == "144 h" and jobs.size == 3 and tab.texts(css("tbody tr")) == jobs
   tab.click("Timings")
   expect column_of(tab, 6)[0] == "Hung" and column_of(tab, 7)[0] == "144 h"
+}
+
+fn paste(tab: BrowserTab, rows: Str) {
+  tab.click("Timings")
+  tab.click("Paste timings")
+  tab.type("Rows", rows)
+  tab.click("Add them")
+}
+
+test "a paste lists the molecules that it made until that's closed, and one Undo takes it back" {
+  tab = open_tab("/")
+  tab.click("Molecules")
+  molecules = column_of(tab, 1)
+  tab.click("Timings")
+  timings = tab.texts(css("tbody tr"))
+  paste(tab, """
+    vesi, H2O, RI-MP2, 1, 0:02, Finished
+    calcium, Ca2+, RI-MP2, 1, 0:05
+    ozone,, CCSD(T), 4, 0:22
+    """)
+  wait(10m)
+  expect tab.texts(css("dialog li")) == [
+    "vesi is H₂O, with 10 electrons. It has the same atoms and charge as water.",
+    "calcium is Ca₂⁺, with 39 electrons.",
+  ]
+  expect tab.is_visible("Added 2 timings. Skipped 1 row as already there.")
+
+  tab.click("Close")
+  expect tab.count(css("dialog")) == 0
+  tab.click("Undo")
+  expect tab.texts(css("tbody tr")) == timings and tab.is_disabled("Undo")
+  tab.click("Molecules")
+  expect column_of(tab, 1) == molecules
 }
