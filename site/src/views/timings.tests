@@ -118,3 +118,54 @@ test "a paste lists the molecules that it made until that's closed, and one Undo
   tab.click("Molecules")
   expect column_of(tab, 1) == molecules
 }
+
+// Those of one kind have the same atoms and charge. The lab has water and the dimer already.
+table Word | formula: Str | kind: Int | described: Str {
+  water    | "H2O"        | 1         | ""
+  dimer    | "H4O2"       | 2         | ""
+  vesi     | "OH2"        | 1         | "OH₂, with 10 electrons"
+  ice      | "H2O"        | 1         | "H₂O, with 10 electrons"
+  cation   | "H2O+"       | 3         | "H₂O⁺, with 9 electrons"
+  calcium  | "Ca^2+"      | 4         | "Ca²⁺, with 18 electrons"
+}
+
+test "whatever is pasted, the page accounts for each row and each new molecule" (
+  sheets: ([Word; 2], [Word; 4]),
+) {
+  tab = open_lab(water_lab(1000))
+  var known: List<Word> = [:water, :dimer], timed: List<Word> = [:dimer]
+  for sheet in [sheets.0[..], sheets.1[..]] {
+    var made = List<Word>(), unmatched = copy timed, skipped = 0
+    for word in sheet {
+      if not (known + made).has(word) { made.push(word) }
+      if unmatched.find(word) is some(at) {
+        unmatched.remove(at)
+        skipped += 1
+      } else {
+        timed.push(word)
+      }
+    }
+
+    known += made
+    rows = sheet.map(it => "{it.name},{it.formula},Low,1,2")
+    paste(tab, "Molecule,Formula,Method,Cores,Time\n\n{rows.join("\n")}")
+    added = (sheet.size - skipped).with_noun("timing", "timings")
+    expect tab.is_visible(
+      "Added {added}. Skipped {skipped.with_noun("row", "rows")} as already there."
+    )
+
+    lines = tab.texts(css("dialog li"))
+    expect lines.size == made.size
+    for i, word in made {
+      (first, rest) = lines[i].cut('.')
+      expect first == "{word.name} is {word.described}"
+      for other in Word.all {
+        is_alike = other != word and other.kind == word.kind and known.has(other)
+        expect (rest else "").contains(other.name) == is_alike
+      }
+    }
+
+    if not made.is_empty() { tab.click("Close") }
+    expect tab.count(css("dialog")) == 0
+  }
+}
