@@ -53,8 +53,12 @@ lab that's already in the browser only has to hold together, so one that came fr
 earlier is kept, and can be mended in the forms. Until then, saving it to a file gives a warning. No
 record can be added once the ids reach 2⁵³.
 
-A pasted row names its molecule as an equation does, by name or by formula. A form isn't saved if
-another tab has changed its record since it opened.
+A pasted row names its molecule as an equation does, by name or by formula. A new name makes a new
+molecule, since isomers are common. After a paste, the page says how many timings it added and how
+many rows it skipped. It lists the new molecules until you close the list, with any others that have
+the same atoms and charge. One Undo takes back the whole paste.
+
+A form isn't saved if another tab has changed its record since it opened.
 
 If a molecule has timings, the page asks before it changes its atoms or its charge, since they'd all
 count for the new formula.
@@ -117,6 +121,8 @@ These are **proved** of the rest:
   removes no other. A paste keeps the timings that were there. Afterward the lab has each job as
   many times as the sheet lists it, or as it had it before if that's more
   ([timing_sheet.stet](site/src/rules/timing_sheet.stet)). Reading the rows is only tested.
+- **A paste's receipt** lists just the molecules that it made, and counts the timings that it added.
+  The count of skipped rows and the names of like molecules are only tested.
 - **A figure that includes an uncertain estimate is flagged.** That covers a molecule's or a
   comparison's price and the extra hours that a method would need
   ([ladder.stet](site/src/rules/ladder.stet)), each job's row, their total and the hours that

@@ -94,6 +94,7 @@ ul.cards > li {
 .equation { display: grid; gap: 0.2rem; }
 .equation input { width: 100%; }
 .equation small { min-height: 1.5em; }
+.new-molecules { max-height: 40vh; margin: 0; overflow: auto; }
 textarea.sheet { min-height: 9rem; max-height: 40vh; font-family: ui-monospace, monospace; }
 
 mark.planned {

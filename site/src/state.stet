@@ -50,17 +50,18 @@ fn usable_hours_in(budget: Budget, moment: Moment) -> Int {
   min(hours_until_end_of(budget.last_day, moment), budget.max_job_hours)
 }
 
-// Changes the newest saved lab. If the change fails, nothing is saved.
-pub fn change<E>(make_change: pure fn(edit Lab) fails E) fails E {
+// Changes the newest saved lab, and returns what the change did. If it fails, nothing is saved.
+pub fn change<R: Owned, E>(make_change: pure fn(edit Lab) -> R fails E) -> R fails E {
   moment = @now
-  before = @store.change(saved => {
+  (before, answer) = @store.change(saved => {
     unchanged = copy saved
-    make_change(edit saved)
+    returned = make_change(edit saved)
     changes.accept_newcomers(edit saved, usable_hours_in(saved.budget, moment))
-    unchanged
+    (unchanged, returned)
   })
 
   if before != @lab { @history.record(before) }
+  answer
 }
 
 // The same for a button that has no form in which to say why it was refused.

@@ -4,31 +4,53 @@ import unicode
 import ./edits { is_same_name }
 import ./equation
 import ./formula { Formula }
-import ./lab { Calculation, Cores, Lab, MoleculeId, Outcome, Run }
+import ./lab { Calculation, Cores, Lab, Molecule, MoleculeId, Outcome, Run }
 import ./wall_time
 
 pub data BadRow { row: Int, reason: Text }
 data Unreadable { reason: Text }
 data Pasted { row: Int, run: Run }
 
+// What a paste did. A row is skipped if the lab has its job already.
+pub data Receipt { added: Int, skipped: Int, new_molecules: List<NewMolecule> }
+
+// `alike` names the other molecules that have its atoms and charge, which it may be a slip for.
+pub data NewMolecule { molecule: Molecule, alike: List<Text> }
+
 // The columns are the molecule, its formula, the method, the cores, the wall time and the outcome,
-// which may be left out. New molecules are added. Returns how many timings were added, and adds
-// none if any row is bad.
-pub fn add_timings(edit lab: Lab, text: Str) -> Int {
+// which may be left out. New molecules are added. Nothing is added if any row is bad.
+pub fn add_timings(edit lab: Lab, text: Str) -> Receipt {
   claim if fails { identical(lab, old lab) }
   claim (old lab.timings).is_prefix_of(lab.timings)
+
+  // The receipt counts the new timings, and no molecule is made without being listed in it.
+  claim if succeeds { result.added == lab.timings.size - old lab.timings.size }
+  claim if succeeds {
+    lab.molecules == old lab.molecules + result.new_molecules.map(it => it.molecule)
+  }
 
   var changed = copy lab
   rows = read_rows(edit changed, text)
   add_new(edit changed, rows)
   added = changed.timings.size - lab.timings.size
+  new_molecules = changed.molecules[lab.molecules.size..].map(it => NewMolecule {
+    molecule: it,
+    alike: names_like(changed, it),
+  })
+
   lab = changed
-  added
+  Receipt { added, skipped: rows.size - added, new_molecules }
+}
+
+fn names_like(lab: Lab, molecule: Molecule) -> List<Text> {
+  lab.molecules
+    .filter(it => it.id != molecule.id and it.formula.has_same_makeup(molecule.formula))
+    .map(it => it.name)
 }
 
 // Each timing that the lab has stands for one row, since a job can fail twice in just the same way.
 fn add_new(edit lab: Lab, rows: [Pasted]) {
-  claim (old lab.timings).is_prefix_of(lab.timings)
+  claim (old lab.timings).is_prefix_of(lab.timings) and lab.molecules == old lab.molecules
 
   // Pasting twice charges nothing twice, and no job in the sheet goes uncharged.
   claim every run: Run {
@@ -48,7 +70,7 @@ fn add_new(edit lab: Lab, rows: [Pasted]) {
 }
 
 fn read_rows(edit lab: Lab, text: Str) -> List<Pasted> {
-  claim lab.timings == old lab.timings
+  claim lab.timings == old lab.timings and (old lab.molecules).is_prefix_of(lab.molecules)
 
   var rows = List<Pasted>()
   for index, (row, untrimmed) in split_rows(text) {
@@ -94,6 +116,8 @@ fn separator_of(text: Str) -> csv.Separator {
 }
 
 fn read_run(edit lab: Lab, cells: [Text]) -> Run {
+  claim lab.timings == old lab.timings and (old lab.molecules).is_prefix_of(lab.molecules)
+
   if not 5 <= cells.size <= 6 { fail Unreadable { reason: "It needs five or six columns." } }
   method = lab.methods.first_where(it => is_same_name(it.name, cells[2]))?.id
     else fail Unreadable { reason: "There's no method called “{cells[2]}”." }

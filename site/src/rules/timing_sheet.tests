@@ -7,7 +7,7 @@ test "rows are read with any separator, with or without a header" {
     "ozone\tO3\tHigh\t4\t0-02:30:00\tFinished\r\n\t\t\t\t\t\r\n",
   ] {
     var lab = water_lab(100)
-    expect add_timings(edit lab, text) == 1
+    expect add_timings(edit lab, text).added == 1
     calculation = calculation_of(lab, "ozone", "High")
     expect lab.timings[2].run == Run { calculation, cores: 4, seconds: 9000, outcome: :finished }
   }
@@ -15,7 +15,7 @@ test "rows are read with any separator, with or without a header" {
 
 test "a Finnish sheet is read when only its later rows have an outcome" {
   var lab = water_lab(100)
-  expect add_timings(edit lab, "water;;High;2;2,5\nozone;O3;High;2;2,5;Finished") == 2
+  expect add_timings(edit lab, "water;;High;2;2,5\nozone;O3;High;2;2,5;Finished").added == 2
   expect lab.spent() == 5
 }
 
@@ -46,15 +46,15 @@ test "a sheet is read whatever its separator, and wherever else it has commas" (
 test "pasting twice charges nothing twice" {
   var lab = water_lab(100)
   text = "water,,High,2,5,Failed\nwater,,High,2,5,Failed\nwater,OH2,Low,1,1"
-  expect add_timings(edit lab, text) == 3 and lab.spent() == 20
-  expect add_timings(edit lab, text) == 0 and lab.spent() == 20
+  expect add_timings(edit lab, text).added == 3 and lab.spent() == 20
+  expect add_timings(edit lab, text).added == 0 and lab.spent() == 20
 }
 
 test "a job that's cut off at its time limit again is charged again" {
   var lab = water_lab(1000)
   row = "water,,High,2,72:00:00,Failed\n"
-  expect add_timings(edit lab, row) == 1
-  expect add_timings(edit lab, row + row) == 1 and lab.spent() == 288
+  expect add_timings(edit lab, row).added == 1
+  expect add_timings(edit lab, row + row).added == 1 and lab.spent() == 288
 }
 
 test "a bad row is named, and then no row is added" {
@@ -144,7 +144,7 @@ test "a word means the same molecule in a pasted row as in an equation" (known: 
       none
     }
 
-    _ = add_timings(edit pasted, "{word},,High,2,5") catch _ { 0 }
+    _ = (add_timings(edit pasted, "{word},,High,2,5").added) catch _ { 0 }
 
     // With no formula, a row can't add a molecule as an equation can.
     expect pasted.timings.get(2)?.run.calculation.molecule

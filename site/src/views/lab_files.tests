@@ -117,6 +117,7 @@ test "the page leads from an empty lab to a first plan" {
   tab.click("Paste timings")
   tab.type("Rows", "ozone,O3,MP2,1,40")
   tab.click("Add them")
+  tab.click("Close")
 
   expect tab.has_text(css(".lab-notice"), "add the reactions")
   tab.click("Plan")

@@ -1,10 +1,12 @@
 // The jobs that have run, from which every estimate is made.
 import fields
 import icons { Icon }
+import locale
 import extra/data_table { DataTable, column }
+import widgets/dialog
 import widgets/toasts
 import ../rules/lab { Lab, Outcome, Timing, TimingId }
-import ../rules/timing_sheet
+import ../rules/timing_sheet { Receipt }
 import ../rules/wall_time
 import ../state
 import ./parts { FormDialog, RowButtons, hours_text }
@@ -55,6 +57,7 @@ fn draft_of(id: TimingId) -> TimingDraft? {
 pub view Timings() {
   var draft: TimingDraft? = none
   var is_pasting = false
+  var receipt: Receipt? = none
 
   live rows = state.lab.timings.reversed().map(timing => row_of(state.lab, timing))
   live columns = [
@@ -68,6 +71,15 @@ pub view Timings() {
     data_table.actions_column("Actions", width: 96),
   ]
   live table = data_table.table(@rows, row => "{row.id}", @columns)
+
+  fn report(pasted: Receipt) {
+    @is_pasting = false
+    if pasted.new_molecules.is_empty() {
+      toasts.show(counts_text(pasted))
+    } else {
+      @receipt = pasted
+    }
+  }
 
   <section class="panel">
     <header>
@@ -110,7 +122,12 @@ pub view Timings() {
   if @draft is some(draft) {
     <TimingForm key={draft.existing?.id} draft={draft} on.close={@draft = none}/>
   }
-  if @is_pasting { <PasteForm on.close={@is_pasting = false}/> }
+  if @is_pasting {
+    <PasteForm on.paste={report(value)} on.close={@is_pasting = false}/>
+  }
+  if @receipt is some(receipt) {
+    <PasteReceipt receipt={receipt} on.close={@receipt = none}/>
+  }
 }
 
 fn delete(row: TimingRow) {
@@ -118,26 +135,18 @@ fn delete(row: TimingRow) {
   state.delete("{row.molecule} by {row.method}", lab => lab.remove_timing(id))
 }
 
-view PasteForm(on.close) {
+view PasteForm(on.paste: Receipt, on.close) {
   var text = ""
   var problem: Text? = none
 
   fn save() {
-    (pasted, count_before) = (copy @text, state.lab.timings.size)
-    state.change(lab => _ = timing_sheet.add_timings(edit lab, pasted)) catch bad {
+    pasted = copy @text
+    receipt = state.change(lab => timing_sheet.add_timings(edit lab, pasted)) catch bad {
       @problem = "Row {bad.row}: {bad.reason}"
       return
     }
 
-    added = state.lab.timings.size - count_before
-    toasts.show(
-      if added > 0 {
-        "Added {added.with_noun("timing", "timings")}."
-      } else {
-        "There was nothing new to add."
-      }
-    )
-    on.close()
+    on.paste(receipt)
   }
 
   <FormDialog
@@ -162,4 +171,40 @@ view PasteForm(on.close) {
       </small>
     </label>
   </FormDialog>
+}
+
+fn counts_text(receipt: Receipt) -> Text {
+  added = receipt.added.with_noun("timing", "timings")
+  "Added {added}. Skipped {receipt.skipped.with_noun("row", "rows")} as already there."
+}
+
+// A slip in a name or a formula makes a molecule that would be paid for, so this waits to be read.
+view PasteReceipt(receipt: Receipt, on.close) {
+  title = "The paste made {receipt.new_molecules.size.with_noun("new molecule", "new molecules")}"
+
+  <dialog.AlertDialog aria-label={title} class="form-dialog" on.close={on.close()}>
+    <form on.submit={on.close()}>
+      <h2>{title}</h2>
+      <p>{counts_text(receipt)}</p>
+      <ul class="new-molecules">
+        for it in receipt.new_molecules key it.molecule.id {
+          formula = it.molecule.formula
+          <li>
+            <b>{it.molecule.name}</b>
+            " is {formula.typeset()}, with {formula.electrons.with_noun("electron", "electrons")}."
+            if not it.alike.is_empty() {
+              " "
+              <span class="warning">
+                "It has the same atoms and charge as {locale.list(it.alike)}."
+              </span>
+            }
+          </li>
+        }
+      </ul>
+      <p class="footnote">
+        "If there's a slip, close this and choose Undo, which takes back the whole paste."
+      </p>
+      <footer><button class="primary" autofocus>"Close"</button></footer>
+    </form>
+  </dialog.AlertDialog>
 }

@@ -60,7 +60,8 @@ test "pasted rows are added together, or not at all" {
   expect shares(tab)[0] == "12 h"
   tab.type("Rows", "ozone,O3,Low,2,1:30,Finished\nwater,,Low,1,1")
   tab.click("Add them")
-  expect tab.is_visible("Added 2 timings.") and shares(tab)[0] == "15 h"
+  expect tab.is_visible("Added 2 timings. Skipped 0 rows as already there.")
+    and shares(tab)[0] == "15 h"
 }
 
 test "a job that hung is charged and planned again, whether it's entered or pasted" {
