@@ -102,6 +102,25 @@ test "a saved lab that can't be read, or doesn't hold together, is reported" {
   }
 }
 
+test "a lab that can't be read is offered as a file, through a change and a reload, until it's discarded" {
+  tab = open_blank_tab()
+  tab.store(:local, "lab", "nonsense")
+  tab.visit("/")
+  tab.click("Top first")
+  tab.reload()
+  expect tab.count(role(:alert)) == 1 and tab.has_text(role(:alert), "can't be read")
+  tab.click("Save the text to a file")
+  expect tab.downloads()[0].text() == "nonsense"
+  tab.click("Discard the text")
+  tab.click("Cancel")
+  expect tab.count(role(:alert)) == 1
+
+  tab.click("Discard the text")
+  tab.click("Discard")
+  tab.reload()
+  expect tab.count(role(:alert)) == 0 and tab.attribute("Top first", "aria-pressed") == "true"
+}
+
 test "the page leads from an empty lab to a first plan" {
   tab = open_tab("/")
   tab.click("Start your own")
