@@ -1,5 +1,5 @@
 import json
-import test_tabs { css, open_blank_tab, open_tab, role }
+import test_tabs { BrowserTab, css, open_blank_tab, open_tab, role, wait }
 import ../pages { choose_file, chosen, open_lab, shares }
 import ../rules/helpers { water_lab }
 
@@ -148,4 +148,66 @@ test "the page leads from an empty lab to a first plan" {
   // Oxygen has two thirds of ozone's electrons, and 40 × (2/3)⁴ is 7.9.
   expect shares(tab) == ["0 h", "48 h", "0 h", "8,952 h", "1,000 h"]
   expect tab.count(css(".lab-notice")) == 0
+}
+
+// Nothing may be trimmed, or lost because it's empty.
+table Damage | text: Str {
+  empty      | ""
+  word       | "nonsense"
+  odd        | "\u{feff} \{\"budget\": \"α–ä\"\r\n\t"
+}
+
+type Step = damage(Damage) | change | undo | reload | discard(is_first: Bool)
+data Move { is_in_second_tab: Bool, step: Step }
+
+// Saves each text that the tab offers, in the order of its warnings.
+fn offered(tab: BrowserTab) -> List<Text> {
+  earlier = tab.downloads().size
+  for row in 1..=tab.count(role(:alert)) {
+    tab.click(css(".unreadable:nth-child({row}) button", text: "Save the text to a file"))
+  }
+
+  wait(2s)  // A browser only takes so many downloads at once.
+  tab.downloads()[earlier..].map(it => Text(it.text()))
+}
+
+test "every tab offers each unreadable text, exactly, until that one is discarded" (
+  first: Damage,
+  moves: [Move; 6],
+) {
+  tabs = [open_lab(water_lab(104)), open_tab("/")]
+  tabs[0].store(:local, "lab", first.text)
+  var set_aside = Set<Text>(), in_place: Text? = first.text
+  for move in moves {
+    tab = tabs[if move.is_in_second_tab { 1 } else { 0 }]
+    match move.step {
+      :damage(it) => {
+        tab.store(:local, "lab", it.text)
+        in_place = it.text
+      }
+      :change => {
+        is_even = tab.attribute("Evenly", "aria-pressed") == "true"
+        tab.click(if is_even { "Top first" } else { "Evenly" })
+        if in_place.take() is some(text) { set_aside.add(text) }
+      }
+      :undo => if not tab.is_disabled("Undo") { tab.click("Undo") }
+      :reload => tab.reload()
+      :discard(is_first) => {
+        texts = offered(tab)
+        if texts.is_empty() { continue }
+        row = if is_first { 1 } else { texts.size }
+        tab.click(css(".unreadable:nth-child({row}) button", text: "Discard the text"))
+        tab.click("Discard")
+        _ = set_aside.swap_remove(texts[row - 1])
+        if in_place == texts[row - 1] { in_place = none }
+      }
+    }
+
+    var kept = copy set_aside
+    if in_place is some(text) { kept.add(text) }
+    for it in tabs {
+      texts = offered(it)
+      expect Set.of(texts) == kept and texts.size == kept.size
+    }
+  }
 }
