@@ -53,6 +53,9 @@ lab that's already in the browser only has to hold together, so one that came fr
 earlier is kept, and can be mended in the forms. Until then, saving it to a file gives a warning. No
 record can be added once the ids reach 2⁵³.
 
+If the lab in the browser can't be read, the example takes its place. A warning offers that text as
+a file, exactly as it was stored, until you discard it. Each such text has a warning of its own.
+
 A pasted row names its molecule as an equation does, by name or by formula. A new name makes a new
 molecule, since isomers are common. After a paste, the page says how many timings it added and how
 many rows it skipped. It lists the new molecules until you close the list, with any others that have
@@ -158,6 +161,7 @@ values that the views are given. These are only **tested**:
 - That planning doesn't panic, on small labs with any numbers that the forms take.
 - What the page draws and exports, and saving and undo. For the marks, one test moves the uncertain
   estimates, and expects a mark on every figure that follows, on each screen but Methods.
+- That text which can't be read is offered until it's discarded, through random steps in two tabs.
 - That a form in one tab doesn't undo what another has saved.
 
 Nothing can show that an estimate is right. That's what the marks and the reserve are for.

@@ -16,12 +16,13 @@ var first_lab = example.example(day_of(Clock.now()))
 
 pub var history = undo.History<Lab>.new(max_steps: 100)
 
+const lab_key = "lab"
+
 // Undoing past another tab's change would erase it, so the history starts again there.
 live store =
-  storage.slot("lab", @first_lab, from_text: edits.read_lab, on.outside_change: @history.clear())
+  storage.slot(lab_key, @first_lab, from_text: edits.read_lab, on.outside_change: @history.clear())
 
 pub live lab = @store.value
-pub live is_unreadable = @store.is_unreadable
 pub live today = day_of(@now)
 pub live hours_left = hours_until_end_of(@lab.budget.last_day, @now)
 
@@ -30,6 +31,11 @@ live usable_hours = usable_hours_in(@lab.budget, @now)
 
 pub live plan = Plan(@lab, @usable_hours)
 pub live tally = Tally(@lab, @plan)
+
+// What the browser has held in place of a lab, until it's discarded.
+pub var unreadable_texts = find_unreadable()
+
+live other_tabs = storage.watch(lab_key, on.outside_change: read_again())
 
 task keep_time {
   loop {
@@ -61,6 +67,7 @@ pub fn change<R: Owned, E>(make_change: pure fn(edit Lab) -> R fails E) -> R fai
   })
 
   if before != @lab { @history.record(before) }
+  read_again()
   answer
 }
 
@@ -86,13 +93,39 @@ pub fn accept_plan() {
 }
 
 pub fn undo_change() {
-  @store.read_again()
+  read_again()
   var restored = copy @lab
   if @history.undo(edit restored) { @store.set(restored) }
 }
 
 pub fn redo_change() {
-  @store.read_again()
+  read_again()
   var restored = copy @lab
   if @history.redo(edit restored) { @store.set(restored) }
+}
+
+// Before the slot saves over text that it can't read, it copies that to "lab.unread", or if that's
+// taken to "lab.unread.2" and so on.
+fn unreadable_keys() -> List<Text> {
+  Storage.keys(:local)
+    .filter(key => key.starts_with("{lab_key}.unread") or (key == lab_key and @store.is_unreadable))
+}
+
+fn find_unreadable() -> Set<Text> {
+  Set.of(unreadable_keys().filter_map(key => Storage.get(:local, key)))
+}
+
+// Brings the lab and the unreadable texts up to date.
+fn read_again() {
+  @store.read_again()
+  @unreadable_texts = find_unreadable()
+}
+
+pub fn discard_unreadable(text: Str) {
+  read_again()
+  for key in unreadable_keys() {
+    if Storage.get(:local, key) == text { _ = Storage.set(:local, key, none) }
+  }
+
+  read_again()
 }

@@ -65,12 +65,32 @@ action offer(other: Lab, description: Text) {
   if is_wanted { state.replace_lab(other) }
 }
 
+action discard(text: Text) {
+  skip if running
+
+  is_wanted = await dialog.confirm(
+    "Discard the text that can't be read?",
+    detail: "Undo can't bring it back. To keep it, save it to a file first.",
+    accept: "Discard",
+    is_destructive: true,
+  )
+  if is_wanted { state.discard_unreadable(text) }
+}
+
 pub view LabNotice() {
-  if state.is_unreadable {
-    <p class="alert danger" role="alert">
-      "The lab that was saved in this browser can't be read, so this is the example."
-    </p>
-  } else if state.lab.is_example {
+  for text in state.unreadable_texts {
+    <div class="alert danger unreadable" role="alert">
+      <p>
+        "A lab that was saved in this browser can't be read, so the example took its place. "
+        "Its text, of {text.char_count().with_noun("character", "characters")}, is kept until you discard it."
+      </p>
+      <button class="small" on.click={Files.download(File([text], "unreadable-lab.txt"))}>
+        "Save the text to a file"
+      </button>
+      <button class="small" on.click={discard(text)}>"Discard the text"</button>
+    </div>
+  }
+  if state.lab.is_example {
     <div class="lab-notice">
       <p>
         <b>"This is an example"</b>

@@ -121,6 +121,26 @@ test "a lab that can't be read is offered as a file, through a change and a relo
   expect tab.count(role(:alert)) == 0 and tab.attribute("Top first", "aria-pressed") == "true"
 }
 
+test "text that a change finds in place of the lab is offered, even if it can't be set aside" {
+  tab = open_lab(water_lab(104))
+  tab.store(:local, "lab", "nonsense", is_heard: false)
+  tab.set_storage_full(each(false, true))
+  tab.click("Top first")
+  expect tab.count(css(".unreadable")) == 1 and tab.attribute("Top first", "aria-pressed") == "true"
+  tab.reload()
+  expect offered(tab) == ["nonsense"]
+}
+
+// An earlier build sets aside a lab that has a hung job, and this one can open that text again.
+test "discarding a text leaves the lab alone, even if that's the same text" {
+  tab = open_lab(water_lab(104))
+  saved = tab.stored(:local, "lab") else panic("it was stored")
+  tab.store(:local, "lab.unread", saved)
+  tab.click("Discard the text")
+  tab.click("Discard")
+  expect tab.stored_keys(:local) == ["lab"] and tab.stored(:local, "lab") == saved
+}
+
 test "the page leads from an empty lab to a first plan" {
   tab = open_tab("/")
   tab.click("Start your own")
@@ -190,7 +210,11 @@ test "every tab offers each unreadable text, exactly, until that one is discarde
         tab.click(if is_even { "Top first" } else { "Evenly" })
         if in_place.take() is some(text) { set_aside.add(text) }
       }
-      :undo => if not tab.is_disabled("Undo") { tab.click("Undo") }
+      :undo => {
+        if tab.is_disabled("Undo") { continue }
+        tab.click("Undo")
+        if in_place.take() is some(text) { set_aside.add(text) }
+      }
       :reload => tab.reload()
       :discard(is_first) => {
         texts = offered(tab)
