@@ -11,30 +11,6 @@ It's written in Stet, whose pages are experimental, and has only been tried in C
     stet prove          # proves the claims
     stet release        # writes the site to site/dist
 
-## Questions for the owner
-
-The spec doesn't settle these. Each can do harm as it's built, so please decide before a release.
-
-1. **Should a job be marked as running?** The page knows nothing of a job until its timing is in. A
-   pin is only a floor, so a replan can move a comparison to a better method while its jobs run.
-   Their hours are then in no figure, and the group can overspend.
-2. **Should a job that was cut off raise its estimate?** One that failed after 200 hours is planned
-   again at 40, with no mark. Its time could be a least estimate, but a job can also hang.
-3. **Should a molecule's own timing outrank the curve?** One that took 70 hours as Timing only can be
-   estimated at 23, with no mark, if the other timings pull the curve down.
-4. **May a molecule's formula change once it has timings?** It may, so that a slip can be mended.
-   But its results and timings follow it. Changing NH3 to C60 shows C60 as done, lowers the other
-   estimates and takes their marks away. The form could refuse, or ask.
-5. **Is a new name with a known formula a new molecule?** It's taken for an isomer. So a pasted row
-   for "vesi, H2O" leaves water still to be run, and an old sheet that's pasted after a renaming is
-   charged again. The paste could ask.
-6. **Is a pasted row that the lab already has the same job?** It's taken to be. So a second, identical
-   failure is only charged if it's pasted with the first, or entered in the form. A column for the
-   job's number would settle it.
-7. **Is the browser's storage safe enough?** A browser that's killed can lose the last minute's
-   changes. A lab that can't be read is copied to the key `lab.unread` at the next change, and the
-   page can't get it back. It could keep a second copy, and offer that text as a file.
-
 ## Using it
 
 The first visit shows an example, whose timings are invented. Choose **Start your own**, and then:
@@ -84,9 +60,16 @@ count for the new formula.
   estimate, and a method still needs a completed timing before it can be planned.
 - **A job that hung** is charged and planned again too, and has no effect on any estimate.
 
-It assumes that jobs start at once and run side by side. It knows nothing of queues, memory or jobs
-that are still running. So pin a comparison once you've submitted its jobs, and if the bar then lists
-it as upgraded, add those jobs' hours to the reserve until their timings are in.
+## Limits
+
+- **Running jobs are in no figure.** The page assumes that jobs start at once and run side by side,
+  and knows nothing of queues, memory or jobs that are still running. So pin a comparison once
+  you've submitted its jobs, and if the bar then lists it as upgraded, add those jobs' hours to the
+  reserve until their timings are in.
+- **A pasted row that the lab already has is the same job.** So a second, identical failure is only
+  charged if it's pasted with the first, or entered in the form.
+- **A killed browser can lose its last changes,** from about the last minute.
+- **Ca2+ is two atoms, where Ca^2+ is one.** A charge above one needs its caret.
 
 ## The rules
 
