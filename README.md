@@ -84,12 +84,14 @@ These are **proved** of the plan for every lab, in [plan.stet](site/src/rules/pl
   If what's spent has already broken that, no jobs are planned.
 - **Nothing that fits is dropped.** A comparison is only dropped if, by each useful method, the jobs
   that it lacks would cost more than the plan leaves, or one of them can't be run. That means that
-  its method has no timing, or that it's estimated to be too slow even on the most cores.
+  its method has no completed timing, or that its curve or a timing of its own says that it's too
+  slow even on the most cores.
 - **A job's own timings are believed.** No job is planned at less work than that same calculation
   has already taken, unless it hung.
 - **Uncertain has two reasons.** An estimate is marked exactly when its molecule is larger than any
   that its own method has completed, or a failed job has raised it. That means that the failure was
   more work than both the curve's figure, to the second, and the calculation's completed timings.
+  Fitting the curve is only tested.
 - **A job can run.** It has no more cores than the machine allows, and is estimated to end before
   its time limit, and within the hours left.
 
