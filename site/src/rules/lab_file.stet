@@ -58,6 +58,7 @@ spec fn is_written_out(reactions: [Reaction]) -> Bool {
 fn resave_molecules(edit lab: Lab) {
   proved require lab.molecules.all_distinct(it => it.id)
   claim if succeeds { have_usable_names(lab.molecules) }
+  claim lab.next_id == old lab.next_id
 
   found = copy lab.molecules
   for i, it in found {
@@ -71,6 +72,8 @@ fn resave_molecules(edit lab: Lab) {
 }
 
 fn resave_methods(edit lab: Lab) {
+  claim lab.next_id == old lab.next_id
+
   for it in copy lab.methods {
     edits.save_method(edit lab, it.id, it.name, it.power, it.parallel_percent) catch refusal {
       fail Flaw.refused("the method “{it.name}”", refusal)
@@ -83,6 +86,8 @@ fn resave_comparisons(edit lab: Lab) {
   claim if succeeds {
     every it in lab.comparisons { is_written_out(it.reactions) }
   }
+
+  claim lab.next_id == old lab.next_id
 
   found = copy lab.comparisons
   for it in found {
