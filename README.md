@@ -19,7 +19,7 @@ The first visit shows an example, whose timings are invented. Choose **Start you
 2. Rank your **Methods**, and add or paste **Timings** of past jobs. A method needs a completed one.
 3. Under **Plan**, add comparisons by typing reactions, such as `CH4 + 2 O2 -> CO2 + 2 H2O`. Drag
    the important ones to the top, and click a method to pin a comparison at that method or better.
-4. Run what's under **Jobs**, and enter each timing as it comes in.
+4. Run what's under **Jobs**, mark those jobs as submitted, and enter each timing as it comes in.
 
 Every change replans at once. A bar lists what has been dropped, downgraded or upgraded since you
 last chose **Accept plan**. Changes can be undone, and the menu saves the lab to a file.
@@ -39,8 +39,32 @@ the same atoms and charge. One Undo takes back the whole paste.
 
 A form isn't saved if another tab has changed its record since it opened.
 
-If a molecule has timings, the page asks before it changes its atoms or its charge, since they'd all
-count for the new formula.
+If a molecule has timings or running jobs, the page asks before it changes its atoms or its charge,
+since they'd all count for the new formula.
+
+## Running jobs
+
+- **Submitting.** Mark one job as submitted, with its cores and its time limit, or mark all that
+  match the table's search and filter, with the plan's cores and the lab's limit. You can also record
+  a job that isn't in the plan. It needn't fit the allowance or the machine, and it counts as running
+  while it queues.
+- **A running job holds** its calculation's current estimate on its own cores, cut off at its own
+  time limit, and marked if that estimate is uncertain. If its method has no completed timing, it
+  holds its whole limit, marked. The machine's limits and the last day don't affect it.
+- **Held hours come off the allowance** before any pin, whether or not a comparison needs the job.
+  Every comparison can count on it as on a result. If the spent and held hours leave less than the
+  reserve, no more jobs are planned, but a comparison that needs no more keeps its place.
+- **A price** counts only what's left to submit. With nothing left, it says "Running" until all the
+  results are in. A reaction shows what's running by its comparison's method, as it does what's done.
+- **An uncertain running job marks** Running, Free and the extra hours that a method would need. It
+  marks Reserve once the running jobs take some of that.
+- **Jobs warns** of a running job that no planned comparison needs, and of one that's estimated to
+  exceed its time limit. An estimate that just equals the limit doesn't exceed it.
+- **A new Finished, Failed or Hung timing ends the job.** A paste takes Slurm's COMPLETED as Finished
+  and TIMEOUT as Failed, and says how many jobs it ended. A skipped row, a Timing only, and a
+  corrected or deleted timing neither end a job nor bring one back. Taking a job back costs nothing.
+- **These are refused:** submitting a calculation that's running or has a result, giving a running
+  one a result other than by ending its job, and deleting a molecule or method that has a running job.
 
 ## How it decides
 
@@ -62,16 +86,22 @@ count for the new formula.
 
 ## Limits
 
-- **Running jobs are in no figure.** The page assumes that jobs start at once and run side by side,
-  and knows nothing of queues, memory or jobs that are still running. So pin a comparison once
-  you've submitted its jobs, and if the bar then lists it as upgraded, add those jobs' hours to the
-  reserve until their timings are in.
+- **The page doesn't know how long a job has queued or run.** It assumes that jobs start at once and
+  run side by side, and knows nothing of memory.
 - **A pasted row that the lab already has is the same job.** So a second, identical failure is only
-  charged if it's pasted with the first, or entered in the form.
+  charged, and only ends a running job, if it's pasted with the first, or entered in the form.
 - **A killed browser can lose its last changes,** from about the last minute.
 - **Ca2+ is two atoms, where Ca^2+ is one.** A charge above one needs its caret.
 
 ## The rules
+
+These must always hold of running jobs:
+
+- A submitted job is counted exactly once: as running until it's ended or taken back, and as spent
+  once it's ended. No replan drops it or lists it to run again.
+- Whenever a job is planned, the spent, running and planned hours plus the reserve stay within the
+  allowance.
+- No calculation is running twice, or both running and done.
 
 These are **proved** of the plan for every lab, in [plan.stet](site/src/rules/plan.stet):
 
