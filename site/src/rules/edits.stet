@@ -5,7 +5,7 @@ import unicode
 import ./formula { Formula }
 import ./lab {
   Budget, Calculation, Comparison, ComparisonId, Lab, Method, MethodId, Molecule, MoleculeId,
-  Percent, Power, Reaction, Run, TimingId, max_next_id,
+  Percent, Power, Reaction, Run, Submission, TimingId, max_next_id,
 }
 
 pub table Refusal   | message: Str {
@@ -17,6 +17,11 @@ pub table Refusal   | message: Str {
   reserve_too_large | "The reserve is part of the allowance, so it can't be larger."
   out_of_ids        | "This lab has used up its ids, so nothing more can be added to it."
   has_result        | "That calculation already has a result. Edit its timing instead."
+  already_done      | "That calculation already has a result, so it needs no job."
+  already_running   | "That calculation is already running."
+  still_running     | "That calculation is running. End its job with a new timing, or take it back."
+  not_running       | "That job is no longer running."
+  has_running_job   | "It has a running job, so end that or take it back first."
   in_comparison     | "A comparison uses it, so change that first."
   has_timings       | "It has timings, so delete those first."
   moves_timings     | "Its timings would count for another formula."
@@ -102,6 +107,7 @@ pub fn save_molecule(
 }
 
 pub fn remove_molecule(edit lab: Lab, id: MoleculeId) {
+  if lab.running.any(it => it.calculation.molecule == id) { fail Refusal.has_running_job }
   if lab.comparisons.any(it => it.molecules().has(id)) { fail Refusal.in_comparison }
   if lab.timings.any(it => it.run.calculation.molecule == id) { fail Refusal.has_timings }
   lab.molecules.retain(it => it.id != id)
@@ -121,6 +127,7 @@ pub fn save_method(edit lab: Lab, id: MethodId?, typed: Str, power: Power, paral
 }
 
 pub fn remove_method(edit lab: Lab, id: MethodId) {
+  if lab.running.any(it => it.calculation.method == id) { fail Refusal.has_running_job }
   if lab.comparisons.any(it => it.pin == id or it.lowest == id) { fail Refusal.in_comparison }
   if lab.timings.any(it => it.run.calculation.method == id) { fail Refusal.has_timings }
   lab.methods.retain(it => it.id != id)
@@ -179,8 +186,22 @@ pub fn save_timing(edit lab: Lab, id: TimingId?, run: Run) {
   // A calculation's first result is never refused as a second, and nor is a job that left none.
   claim if fails :has_result { run.left_result() and old lab.has_result(run.calculation) }
 
+  // A job stops running just when a new timing charges it, and no timing brings one back.
+  claim every job: Submission {
+    if succeeds {
+      lab.running.has(job) == ((old lab.running).has(job) and not (id is none and run.ends(job)))
+    }
+  }
+
+  // A timing that would end a job, or leave no result, is never refused because a job is running.
+  claim if fails :still_running {
+    old lab.is_running(run.calculation)
+      and (run.outcome == :earlier or (run.outcome == :finished and id is not none))
+  }
+
   if not knows_calculation(lab, run.calculation) { fail Refusal.gone }
   if lab.would_repeat(run, id) { fail Refusal.has_result }
+  if lab.would_bypass_job(run, id) { fail Refusal.still_running }
 
   if id is some(known) {
     at = lab.timings.find_where(it => it.id == known) else fail Refusal.gone
@@ -189,6 +210,33 @@ pub fn save_timing(edit lab: Lab, id: TimingId?, run: Run) {
     check_ids_left(lab)
     lab.add_timing(run)
   }
+}
+
+// The job is on the machine already, so it's taken whether or not it fits.
+pub fn submit(edit lab: Lab, job: Submission) {
+  claim succeeds
+    == (knows_calculation(old lab, job.calculation)
+      and not old lab.is_running(job.calculation)
+      and not old lab.has_result(job.calculation))
+  claim if fails { identical(lab, old lab) } else { lab.running == old lab.running + [job] }
+  claim lab.timings == old lab.timings
+
+  if not knows_calculation(lab, job.calculation) { fail Refusal.gone }
+  if lab.is_running(job.calculation) { fail Refusal.already_running }
+  if lab.has_result(job.calculation) { fail Refusal.already_done }
+  lab.add_running(job)
+}
+
+pub fn take_back(edit lab: Lab, job: Submission) {
+  // Just that job goes, and nothing is charged.
+  claim every other: Submission {
+    lab.running.has(other) == ((old lab.running).has(other) and other != job)
+  }
+
+  claim lab.timings == old lab.timings
+
+  if not lab.running.has(job) { fail Refusal.not_running }
+  lab.remove_running(job.calculation)
 }
 
 // Reads a saved lab. It may have been written by hand, so it's refused unless it holds together.
@@ -213,6 +261,7 @@ fn has_sound_ids(lab: Lab) -> Bool {
 
 fn has_sound_links(lab: Lab) -> Bool {
   lab.timings.all(it => knows_calculation(lab, it.run.calculation))
+    and lab.running.all(it => knows_calculation(lab, it.calculation))
     and lab.comparisons.all(it => knows_comparison(lab, it))
 }
 

@@ -125,6 +125,64 @@ test "a timing can't be corrected into a second result, by its outcome or by its
   expect lab.spent() == 5
 }
 
+// It's too much for the small lab's machine, and for its allowance.
+fn job_of(molecule: Int = 1, method: Int = 2) -> Submission {
+  calculation = Calculation { molecule: MoleculeId(molecule), method: MethodId(method) }
+  Submission { calculation, cores: 64, limit_hours: 500 }
+}
+
+fn running_lab() -> Lab {
+  var lab = small_lab()
+  submit(edit lab, job_of())
+  lab
+}
+
+test "a calculation that's running or done can't be submitted" {
+  var lab = running_lab()
+  expect submit(edit lab, Submission { ..job_of(), cores: 1 }) fails :already_running
+  save_timing(edit lab, none, run_of(:finished))
+  expect submit(edit lab, job_of()) fails :already_done
+  expect take_back(edit lab, job_of()) fails :not_running
+}
+
+test "a new timing that's charged ends a job, and deleting it doesn't bring the job back" {
+  var lab = running_lab()
+  save_timing(edit lab, none, run_of(each(Outcome.finished, Outcome.failed, Outcome.hung)))
+  expect lab.running.is_empty() and lab.spent() == 5
+  lab.remove_timing(lab.timings[0].id)
+  expect lab.running.is_empty()
+}
+
+test "no other timing ends a job, or gives its calculation a result" {
+  var lab = running_lab()
+  expect save_timing(edit lab, none, run_of(:earlier)) fails :still_running
+  save_timing(edit lab, none, run_of(:benchmark))
+  id = lab.timings[0].id
+  expect save_timing(edit lab, id, run_of(:finished)) fails :still_running
+  expect save_timing(edit lab, id, run_of(:earlier)) fails :still_running
+  save_timing(edit lab, id, run_of(:failed))
+  expect lab.running == [job_of()]
+}
+
+test "a running job's molecule and method can't be removed until it's taken back" {
+  var lab = running_lab()
+  expect remove_molecule(edit lab, MoleculeId(1)) fails :has_running_job
+  expect remove_method(edit lab, MethodId(2)) fails :has_running_job
+  take_back(edit lab, job_of())
+  expect lab == small_lab()
+}
+
+test "a saved lab isn't read if a job is running twice, is done, or names what isn't there" {
+  var lab = running_lab()
+  save_timing(edit lab, none, run_of(:benchmark))
+  expect read_lab(json.encode(lab)) == lab
+  expect read_lab(rewritten(lab, `"benchmark"`, `"earlier"`)) is none
+  for ids in [`"molecule":1,"method":2`, `"molecule":9,"method":2`, `"molecule":1,"method":9`] {
+    with_another = `"running":[{"calculation":{` + ids + `},"cores":1,"limit_hours":1},`
+    expect read_lab(rewritten(lab, `"running":[`, with_another)) is none
+  }
+}
+
 // With so few ids, a step often names a record that exists.
 type SomeId = Int where 1 <= it <= 5
 
@@ -134,6 +192,8 @@ type Step =
   | comparison(SomeId?, Text, SomeId, SomeId?)
   | timing(SomeId?, Outcome, SomeId, SomeId)
   | pin(SomeId, SomeId?)
+  | submit(SomeId, SomeId)
+  | take_back(SomeId, SomeId)
   | remove(SomeId)
 
 fn apply(edit lab: Lab, step: Step) {
@@ -153,6 +213,8 @@ fn apply(edit lab: Lab, step: Step) {
       run_of(outcome, molecule: molecule, method: method),
     )
     :pin(id, method) => set_pin(edit lab, ComparisonId(id), method.map(n => MethodId(n)))
+    :submit(molecule, method) => submit(edit lab, job_of(molecule: molecule, method: method))
+    :take_back(molecule, method) => take_back(edit lab, job_of(molecule: molecule, method: method))
     :remove(id) => {
       remove_molecule(edit lab, MoleculeId(id))
       remove_method(edit lab, MethodId(id))

@@ -58,6 +58,9 @@ pub data Calculation { molecule: MoleculeId, method: MethodId }
 pub data Run { calculation: Calculation, cores: Cores, seconds: Seconds, outcome: Outcome }
 pub data Timing { key id: TimingId, run: Run }
 
+// A job that has been sent to the machine. It counts as running even while it queues.
+pub data Submission { calculation: Calculation, cores: Cores, limit_hours: JobHours }
+
 pub data Budget {
   allowance: CoreHours,
   reserve: CoreHours,
@@ -69,8 +72,8 @@ pub data Budget {
 // Who gets the hours that are left once every comparison that fits has a place.
 pub type Strategy = evenly | top_first
 
-// Only this file can change the timings, so its claims hold whatever the page does. Reading a lab
-// from JSON tests them.
+// Only this file can change the timings and the running jobs, so its claims hold whatever the page
+// does. Reading a lab from JSON tests them.
 pub type Lab {
   pub budget: Budget,
   pub strategy: Strategy = :evenly,
@@ -78,6 +81,7 @@ pub type Lab {
   pub methods: List<Method> = [],          // The most accurate comes first.
   pub comparisons: List<Comparison> = [],  // The most important comes first.
   pub readonly timings: List<Timing> = [],
+  pub readonly running: List<Submission> = [],
   pub readonly next_id: Int = 1,
   pub is_example: Bool = false,
 }
@@ -99,6 +103,18 @@ pub type Lab {
 
   claim every timing in @timings { Int(timing.id) < @next_id }
 
+  // No calculation is running twice.
+  // allow(slow-guard): as above.
+  claim every later in 0..@running.size {
+    every earlier in 0..later { @running[earlier].calculation != @running[later].calculation }
+  }
+
+  // No calculation is both running and done.
+  // allow(slow-guard): as above.
+  claim every job in @running {
+    every timing in @timings { not timing.run.is_result_of(job.calculation) }
+  }
+
 pub Lab is Json
 
 // The claims go by these, and not by Outcome's columns, so that a slip in the table is caught.
@@ -108,6 +124,10 @@ pub spec fn Run.ran_to_end(self) -> Bool { @outcome is :finished | :earlier | :b
 
 pub spec fn Run.is_result_of(self, calculation: Calculation) -> Bool {
   @calculation == calculation and @left_result()
+}
+
+pub spec fn Run.ends(self, job: Submission) -> Bool {
+  @calculation == job.calculation and @outcome is :finished | :failed | :hung
 }
 
 pub spec fn Run.bill(self) -> Int {
@@ -136,15 +156,25 @@ pub fn Lab.would_repeat(self, run: Run, replaced: TimingId?) -> Bool {
     )
 }
 
+// Whether a run would give a calculation its result, and leave its job running. Only a new timing
+// that's charged ends a job.
+pub fn Lab.would_bypass_job(self, run: Run, replaced: TimingId?) -> Bool {
+  is_ending = replaced is none and run.outcome.is_charged
+  run.outcome.has_result and not is_ending and @is_running(run.calculation)
+}
+
 pub fn Lab.add_timing(edit self, run: Run) {
   proved require @next_id < max_next_id and not @would_repeat(run, none)
+  proved require not @would_bypass_job(run, none)
 
   id = TimingId(@new_id())
+  if run.outcome.is_charged { @remove_running(run.calculation) }
   @timings.push(Timing { id, run })
 }
 
 pub fn Lab.correct_timing(edit self, at: Size, run: Run) {
   proved require at < @timings.size and not @would_repeat(run, @timings[at].id)
+  proved require not @would_bypass_job(run, @timings[at].id)
 
   @timings[at].run = run
 }
@@ -152,8 +182,19 @@ pub fn Lab.correct_timing(edit self, at: Size, run: Run) {
 pub fn Lab.remove_timing(edit self, id: TimingId) {
   // Just that timing's hours are given back.
   claim @timings == (old @timings).filter(it => it.id != id)
+  claim @running == old @running
 
   @timings.retain(it => it.id != id)
+}
+
+pub fn Lab.add_running(edit self, job: Submission) {
+  proved require not @is_running(job.calculation) and not @has_result(job.calculation)
+
+  @running.push(job)
+}
+
+pub fn Lab.remove_running(edit self, calculation: Calculation) {
+  @running.retain(job => job.calculation != calculation)
 }
 
 pub fn Lab.molecule(self, id: MoleculeId) -> read Molecule {
@@ -178,6 +219,12 @@ pub fn Lab.has_result(self, calculation: Calculation) -> Bool {
   claim result == any timing in @timings { timing.run.is_result_of(calculation) }
 
   @timings.any(timing => timing.run.calculation == calculation and timing.run.outcome.has_result)
+}
+
+pub fn Lab.is_running(self, calculation: Calculation) -> Bool {
+  claim result == any job in @running { job.calculation == calculation }
+
+  @running.any(job => job.calculation == calculation)
 }
 
 pub fn Lab.times_timed(self, id: MoleculeId) -> Size {

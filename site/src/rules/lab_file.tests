@@ -2,7 +2,7 @@ import json
 import ./changes
 import ./equation
 import ./helpers { add_molecule, add_timing, water_lab }
-import ./lab { Budget, Calculation, Outcome, Run }
+import ./lab { Budget, Calculation, Outcome, Run, Submission }
 import ./timing_sheet
 
 // Why a file isn't opened, once this change has been made to it by hand.
@@ -90,6 +90,7 @@ test "a file from an earlier version still opens, with the same hours spent" {
   expect lab.timings.map(it => it.run.outcome)
     == [Outcome.benchmark, :benchmark, :failed, :finished, :earlier]
   expect lab.spent() == 23 and edits.read_lab(early_file) == lab
+  expect lab.running.is_empty()
 }
 
 // # Every kind of change, against a plain ledger
@@ -121,6 +122,8 @@ type Step =
   | correct(Row, Entry)
   | paste(Entry, Entry)
   | remove_timing(Row)
+  | submit(Entry)
+  | take_back(Row)
 
 data NoSuchRow {}
 
@@ -137,6 +140,10 @@ fn run_of(lab: Lab, entry: Entry) -> Run {
   }
 
   Run { calculation, cores: 3, seconds: entry.hours * 3600 + 1, outcome: entry.outcome }
+}
+
+fn job_of(lab: Lab, entry: Entry) -> Submission {
+  Submission { calculation: run_of(lab, entry).calculation, cores: 2, limit_hours: entry.hours + 1 }
 }
 
 fn line_of(lab: Lab, run: Run) -> Text {
@@ -184,34 +191,50 @@ fn apply(edit lab: Lab, step: Step) {
       _ = timing_sheet.add_timings(edit lab, text)
     }
     :remove_timing(row) => lab.remove_timing(pick(lab.timings, row).id)
+    :submit(entry) => edits.submit(edit lab, job_of(lab, entry))
+    :take_back(row) => edits.take_back(edit lab, pick(lab.running, row))
   }
 }
 
-// What the ledger holds after a step. One that would give a calculation two results does nothing.
-fn ledger_after(lab: Lab, ledger: [Run], step: Step) -> List<Run> {
-  var after: List<Run> = copy ledger
+data Ledger { runs: List<Run>, running: List<Submission> = [] }
+
+fn Ledger.enter(edit self, run: Run) {
+  @runs.push(run)
+  if run.outcome is :finished | :failed | :hung {
+    @running.retain(it => it.calculation != run.calculation)
+  }
+}
+
+// What the ledger holds after a step. One does nothing if it would leave a calculation with two
+// results, two running jobs or one of each.
+fn ledger_after(lab: Lab, ledger: Ledger, step: Step) -> Ledger {
+  var after = copy ledger
+  (runs, running) = (ledger.runs, ledger.running)
   match step {
-    :enter(entry) => after.push(run_of(lab, entry))
-    :correct(row, entry) if row < ledger.size => after[ledger.size - 1 - row] = run_of(lab, entry)
+    :enter(entry) => after.enter(run_of(lab, entry))
+    :correct(row, entry) if row < runs.size => after.runs[runs.size - 1 - row] = run_of(lab, entry)
     :paste(first, second) => {
-      var unmatched: List<Run> = copy ledger
+      var unmatched = copy runs
       for run in [run_of(lab, first), run_of(lab, second)] {
-        if unmatched.find(run) is some(at) { unmatched.remove(at) } else { after.push(run) }
+        if unmatched.find(run) is some(at) { unmatched.remove(at) } else { after.enter(run) }
       }
     }
-    :remove_timing(row) if row < ledger.size => after.remove(ledger.size - 1 - row)
+    :remove_timing(row) if row < runs.size => after.runs.remove(runs.size - 1 - row)
+    :submit(entry) => after.running.push(job_of(lab, entry))
+    :take_back(row) if row < running.size => after.running.remove(running.size - 1 - row)
     else => {}
   }
 
-  results = after.filter(it => it.outcome is :finished | :earlier).map(it => it.calculation)
-  if Set.of(results).size == results.size { after } else { copy ledger }
+  results = after.runs.filter(it => it.outcome is :finished | :earlier).map(it => it.calculation)
+  taken = results + after.running.map(it => it.calculation)
+  if Set.of(taken).size == taken.size { after } else { copy ledger }
 }
 
 test "after any changes the hours spent match a ledger, and the saved file can be opened" (
   steps: List<Step>,
 ) {
   var lab = water_lab(100)
-  var ledger = lab.timings.map(it => it.run)
+  var ledger = Ledger { runs: lab.timings.map(it => it.run) }
   for step in steps {
     ledger = ledger_after(lab, ledger, step) catch _ { continue }
 
@@ -220,8 +243,8 @@ test "after any changes the hours spent match a ledger, and the saved file can b
     apply(edit changed, step) catch _ { changed = copy lab }
     lab = changed
 
-    expect lab.timings.map(it => it.run) == ledger
-    expect lab.spent() == ledger
+    expect lab.timings.map(it => it.run) == ledger.runs and lab.running == ledger.running
+    expect lab.spent() == ledger.runs
       .filter(it => it.outcome is :finished | :failed | :hung)
       .sum(it => it.seconds / 3600 * 3 + 1)
     expect read(json.encode(lab)) == lab
