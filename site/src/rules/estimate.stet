@@ -1,9 +1,9 @@
-// What each calculation would cost, and how many cores it should have.
+// What each calculation would cost, how many cores it should have, and what a running one holds.
 import ./curve { Curve, samples }
 import ./formula { Electrons }
 import ./lab {
-  Calculation, Cores, Lab, MethodId, Molecule, MoleculeId, Percent, Run, Seconds, Timing,
-  core_hours,
+  Calculation, Cores, Lab, MethodId, Molecule, MoleculeId, Percent, Run, Seconds, Submission,
+  Timing, core_hours,
 }
 
 // A job that hits its time limit is lost, so it's planned to take no more than this much of it.
@@ -27,6 +27,9 @@ pub fn Estimate.core_hours(self) -> Int {
 
   core_hours(@cores, @seconds)
 }
+
+// The hours that a running job holds. It `is_cut_off` if its estimate was more than its time limit.
+pub data Hold { job: Submission, estimate: Estimate, is_cut_off: Bool }
 
 // A calculation is missing if its method has no timings, or if it couldn't finish in time.
 pub type Estimates = Map<Calculation, Estimate>
@@ -160,6 +163,68 @@ pub fn estimate_all(lab: Lab, hours_left: Int) -> Estimates {
   }
 
   estimates
+}
+
+// On its own cores the job would end in this time, by its curve and by each timing of its own.
+spec fn ends_within(lab: Lab, job: Submission, seconds: Int) -> Bool {
+  calculation = job.calculation
+  parallel = lab.method(calculation.method).parallel_percent
+  curve_of(lab, calculation.method) is some(curve)
+    and seconds_on(job.cores, work_of(curve, lab.electrons(calculation.molecule)), parallel)
+      <= seconds
+    and every timing in lab.timings {
+      if timing.run.calculation == calculation and timing.run.outcome != :hung {
+        seconds_on(job.cores, work_done(timing.run), parallel) <= seconds
+      }
+    }
+}
+
+// A job holds the least time in which it would end, or else its whole limit.
+spec fn Hold.is_right(self, lab: Lab) -> Bool {
+  limit = @job.limit_hours * 3600
+  is_timed = curve_of(lab, @job.calculation.method) is not none
+  @estimate.cores == @job.cores
+    and @estimate.seconds <= limit
+    and (@estimate.seconds == limit or ends_within(lab, @job, @estimate.seconds))
+    and not ends_within(lab, @job, @estimate.seconds - 1)
+    and @is_cut_off == (is_timed and not ends_within(lab, @job, limit))
+    and @estimate.is_uncertain == not is_firm(lab, @job.calculation)
+}
+
+// Each running job has one hold.
+pub spec fn are_held(lab: Lab, holds: [Hold]) -> Bool {
+  holds.size == lab.running.size
+    and every i, hold in holds { hold.job == lab.running[i] and hold.is_right(lab) }
+}
+
+pub fn hold_all(lab: Lab) -> List<Hold> {
+  claim are_held(lab, result)
+
+  // Fitting is the slow part, so it's done once for each method, and only if there's a job.
+  if lab.running.is_empty() { return [] }
+  bases = lab.methods.map(method => Basis.of(lab, method.id))
+  lab.running.map(job => hold_one(lab, bases[lab.rank(job.calculation.method)], job))
+}
+
+fn hold_one(lab: Lab, known: Basis?, job: Submission) -> Hold {
+  proved require if known is some(basis) {
+    basis.is_of(lab, job.calculation.method)
+  } else {
+    curve_of(lab, job.calculation.method) is none
+  }
+
+  claim result.job == job and result.is_right(lab)
+
+  (cores, limit) = (job.cores, job.limit_hours * 3600)
+  basis = known else {
+    estimate = Estimate { cores, seconds: limit, is_uncertain: true }
+    return Hold { job, estimate, is_cut_off: false }
+  }
+
+  needed = longest_on(cores, basis.works(lab, job.calculation), basis.parallel)
+  is_uncertain = basis.is_uncertain(lab, job.calculation)
+  estimate = Estimate { cores, seconds: min(needed, limit), is_uncertain }
+  Hold { job, estimate, is_cut_off: needed > limit }
 }
 
 fn curve_of(lab: Lab, id: MethodId) -> Curve? {

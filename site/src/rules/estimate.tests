@@ -1,5 +1,5 @@
 import ./edits
-import ./helpers { add_molecule, add_timing, calculation_of, empty_lab }
+import ./helpers { add_molecule, add_running, add_timing, calculation_of, empty_lab }
 import ./lab { MoleculeId, Outcome }
 
 // By DFT, 20 electrons take 40 hours on one core, and twice the size takes eight times as long.
@@ -100,6 +100,31 @@ test "a failed job moves no other estimate, and doesn't let its method be planne
   expect estimate_all(lab, 999) == expected
 }
 
+// # Running jobs
+
+// The core-hours that a job holds, whether they're marked, and whether it's cut off.
+fn held(take lab: Lab, molecule: Str, method: Str, cores: Cores, limit: Int) -> (Int, Bool, Bool) {
+  add_running(edit lab, molecule, method, cores: cores, limit: limit)
+  holds = hold_all(lab)
+  (holds[0].estimate.core_hours(), holds[0].estimate.is_uncertain, holds[0].is_cut_off)
+}
+
+test "a running job holds its estimate on its own cores, up to its own limit" {
+  var lab = timed_lab()
+  (lab.budget.max_cores, lab.budget.max_job_hours) = (1, 1)
+  expect held(lab, "H20", "DFT", 4, 14) == (52, false, false)
+  expect held(lab, "H20", "DFT", 4, 13) == (52, false, false)
+  expect held(lab, "H20", "DFT", 4, 12) == (48, false, true)
+  expect held(lab, "H40", "DFT", 1, 500) == (320, true, false)
+  expect held(lab, "H40", "DFT", 1, 10) == (10, true, true)
+}
+
+test "a running job whose method has no completed timing holds its whole limit, marked" {
+  var lab = timed_lab()
+  add_timing(edit lab, "H10", "CC", 1, outcome: :failed)
+  expect held(lab, "H10", "CC", 100_000, 8760) == (876_000_000, true, false)
+}
+
 // # The estimates against a plain model
 
 // With so few choices, a calculation often has several timings, and they often tie.
@@ -115,8 +140,8 @@ fn on_one_core(run: Run, parallel: Percent) -> Fraction {
   Fraction { over: run.seconds * run.cores * 100, under: (100 - parallel) * run.cores + parallel }
 }
 
-// The lab has one method, and a job may take 80 hours on up to 40 cores.
-fn modeled(lab: Lab, molecule: MoleculeId) -> Estimate? {
+// The seconds that a molecule takes by the lab's one method, and whether that's uncertain.
+fn modeled_time(lab: Lab, molecule: MoleculeId, cores: Cores) -> (Int, Bool)? {
   method = lab.methods[0]
   curve = try Curve.fit(samples(lab, method), F64(method.power))
   var work = Fraction { over: try curve.work(lab.electrons(molecule)).round().to_int(), under: 1 }
@@ -134,10 +159,15 @@ fn modeled(lab: Lab, molecule: MoleculeId) -> Estimate? {
     }
   }
 
+  share = (100 - method.parallel_percent) * cores + method.parallel_percent
+  ((work.over * share).ceil_div(work.under * cores * 100), is_uncertain)
+}
+
+// A job may take 80 hours on up to 40 cores.
+fn modeled(lab: Lab, molecule: MoleculeId) -> Estimate? {
   choices: List<Cores> = [1, 2, 4, 8, 16, 32, 40]
   for cores in choices {
-    share = (100 - method.parallel_percent) * cores + method.parallel_percent
-    seconds = (work.over * share).ceil_div(work.under * cores * 100)
+    (seconds, is_uncertain) = try modeled_time(lab, molecule, cores)
     if seconds <= 80 * 3600 {
       return Estimate { cores, seconds: try Seconds.of(seconds), is_uncertain }
     }
@@ -146,9 +176,18 @@ fn modeled(lab: Lab, molecule: MoleculeId) -> Estimate? {
   none
 }
 
+fn modeled_hold(lab: Lab, job: Submission) -> Hold {
+  limit = job.limit_hours * 3600
+  (seconds, is_uncertain) =
+    modeled_time(lab, job.calculation.molecule, job.cores) else (limit, true)
+  estimate = Estimate { cores: job.cores, seconds: min(seconds, limit), is_uncertain }
+  Hold { job, estimate, is_cut_off: seconds > limit }
+}
+
 test "an estimate is the most of the curve and its own timings, and is marked if a failure was" (
   parallel: Percent,
   entries: List<Entry>,
+  running: List<(Few, Cores, Few)>,
 ) {
   var lab = empty_lab()
   for size in 1..=4 { add_molecule(edit lab, "m{size}", "H{size * 10}") }
@@ -169,4 +208,10 @@ test "an estimate is the most of the curve and its own timings, and is marked if
   for it in lab.molecules {
     expect estimate_of(lab, it.name, method: "M") == modeled(lab, it.id)
   }
+
+  for (size, cores, days) in running {
+    add_running(edit lab, "m{size}", "M", cores: cores, limit: days * 24) catch _ { continue }
+  }
+
+  expect hold_all(lab) == lab.running.map(job => modeled_hold(lab, job))
 }

@@ -4,7 +4,7 @@ import ./edits
 import ./equation
 import ./formula { Formula }
 import ./lab {
-  Budget, Calculation, Cores, Lab, MethodId, MoleculeId, Outcome, Reaction, Run, Seconds, Term,
+  Budget, Calculation, Cores, JobHours, Lab, MethodId, MoleculeId, Outcome, Reaction, Run, Seconds, Submission, Term,
 }
 
 // A job may take 80 hours, on up to 40 cores.
@@ -40,6 +40,18 @@ pub fn add_timing(
   seconds: Seconds = hours * 3600
   run = Run { calculation: calculation_of(lab, molecule, method), cores, seconds, outcome }
   edits.save_timing(edit lab, none, run)
+}
+
+pub fn add_running(
+  edit lab: Lab,
+  molecule: Str,
+  method: Str,
+  cores: Cores = 1,
+  limit: JobHours? = none,
+) {
+  calculation = calculation_of(lab, molecule, method)
+  limit_hours = limit else lab.budget.max_job_hours
+  edits.submit(edit lab, Submission { calculation, cores, limit_hours })
 }
 
 // The first molecule turns into the others.
