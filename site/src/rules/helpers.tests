@@ -4,7 +4,8 @@ import ./edits
 import ./equation
 import ./formula { Formula }
 import ./lab {
-  Budget, Calculation, Cores, JobHours, Lab, MethodId, MoleculeId, Outcome, Reaction, Run, Seconds, Submission, Term,
+  Budget, Calculation, Cores, JobHours, Lab, MethodId, MoleculeId, Outcome, Reaction, Run, Seconds,
+  Submission, Term,
 }
 
 // A job may take 80 hours, on up to 40 cores.

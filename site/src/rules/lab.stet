@@ -227,6 +227,11 @@ pub fn Lab.is_running(self, calculation: Calculation) -> Bool {
   @running.any(job => job.calculation == calculation)
 }
 
+// A comparison can count on a running job as it does on a result.
+pub fn Lab.needs_job(self, calculation: Calculation) -> Bool {
+  not @has_result(calculation) and not @is_running(calculation)
+}
+
 pub fn Lab.times_timed(self, id: MoleculeId) -> Size {
   @timings.count(timing => timing.run.calculation.molecule == id)
 }
@@ -238,7 +243,7 @@ pub fn Lab.spent(self) -> Int {
   @timings.sum(timing => timing.run.charge())
 }
 
-// The core-hours that a plan may use. It's negative once the reserve has been broken into.
+// The core-hours for running and planned jobs. It's negative once some of the reserve is spent.
 pub fn Lab.available(self) -> Int { @budget.allowance - @budget.reserve - @spent() }
 
 pub fn Run.core_hours(self) -> Int { core_hours(@cores, @seconds) }

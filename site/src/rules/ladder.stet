@@ -1,22 +1,29 @@
 // What each method would cost a comparison, and why the plan didn't give it a better one.
 import ./estimate { Basis, is_firm }
 import ./lab { Calculation, Comparison, Lab, Method, MethodId, MoleculeId, Standing }
-import ./plan { Job, Plan, missing_jobs, total_hours }
+import ./plan { Job, Plan, held_hours, missing_jobs, total_hours }
 
 // A sum of estimates is uncertain if any of them is.
-pub type Price = done | hours(Int, is_uncertain: Bool) | untimed | too_slow(is_uncertain: Bool)
+pub type Price =
+  | done
+  | running
+  | hours(Int, is_uncertain: Bool)
+  | untimed
+  | too_slow(is_uncertain: Bool)
 
 pub fn Price.is_uncertain(self) -> Bool { self is :hours(_, true) | :too_slow(true) }
 
 // `price` is for the comparison by itself, as if it shared no jobs with the others.
 pub data Rung { method: Method, price: Price, is_too_low: Bool }
 
-// Each of the comparison's molecules has a result by this method, or an estimate that needs no
-// mark.
+// Each of the comparison's molecules has a result or a running job by this method, or an estimate
+// that needs no mark.
 spec fn rests_on_timings(lab: Lab, comparison: Comparison, method: MethodId) -> Bool {
   every molecule: MoleculeId {
     calculation = Calculation { molecule, method }
-    if comparison.involves(molecule) { lab.has_result(calculation) or is_firm(lab, calculation) }
+    if comparison.involves(molecule) {
+      lab.has_result(calculation) or lab.is_running(calculation) or is_firm(lab, calculation)
+    }
   }
 }
 
@@ -36,27 +43,37 @@ pub fn rungs(lab: Lab, plan: Plan, comparison: Comparison) -> List<Rung> {
   })
 }
 
-// What it would take to have all these molecules by one method.
+// What's left to submit, to have all these molecules by one method.
 pub fn price_of(lab: Lab, plan: Plan, molecules: [MoleculeId], method: Method) -> Price {
   // A figure is marked just when it includes an uncertain estimate.
   claim result == :untimed
     or result.is_uncertain() == any molecule in molecules {
       calculation = Calculation { molecule, method: method.id }
-      not lab.has_result(calculation) and not is_firm(lab, calculation)
+      not lab.has_result(calculation)
+        and not lab.is_running(calculation)
+        and not is_firm(lab, calculation)
     }
 
   // A price is only left out when there's nothing to run, or no timing to go by.
   claim (result == :done)
     == every molecule in molecules { lab.has_result(Calculation { molecule, method: method.id }) }
+  claim (result is :done | :running) == every molecule in molecules {
+    calculation = Calculation { molecule, method: method.id }
+    lab.has_result(calculation) or lab.is_running(calculation)
+  }
+
   claim if result == :untimed {
     every timing in lab.timings {
       timing.run.calculation.method != method.id or not timing.run.ran_to_end()
     }
   }
 
-  missing =
+  undone =
     molecules.filter(molecule => not lab.has_result(Calculation { molecule, method: method.id }))
-  if missing.is_empty() { return :done }
+  if undone.is_empty() { return :done }
+  missing =
+    undone.filter(molecule => not lab.is_running(Calculation { molecule, method: method.id }))
+  if missing.is_empty() { return :running }
   basis = Basis.of(lab, method.id) else return :untimed
   is_uncertain =
     missing.any(molecule => basis.is_uncertain(lab, Calculation { molecule, method: method.id }))
@@ -84,7 +101,7 @@ pub fn is_pin_broken(lab: Lab, comparison: Comparison, standing: Standing) -> Bo
 pub data Shortfall { method: Method, extra: Price }
 
 pub fn shortfall(lab: Lab, plan: Plan, index: Size) -> Shortfall? {
-  // The extra hours include this comparison's jobs, and those of all the others.
+  // The extra hours include this comparison's jobs, those of all the others, and the running ones.
   claim if plan.has_true_marks(lab) and result is some(it) and it.extra.looks_firm() {
     rests_on_timings(lab, lab.comparisons[index], it.method.id)
   }
@@ -97,6 +114,10 @@ pub fn shortfall(lab: Lab, plan: Plan, index: Size) -> Shortfall? {
     }
   }
 
+  claim if result is some(it) and it.extra is :hours(_, false) {
+    every hold in plan.holds { not hold.estimate.is_uncertain }
+  }
+
   comparison = lab.comparisons[index]
   rung = try rung_to_explain(lab, plan, comparison, plan.standings[index])
   :hours(_, _) = rung.price else return Shortfall { method: rung.method, extra: rung.price }
@@ -104,11 +125,12 @@ pub fn shortfall(lab: Lab, plan: Plan, index: Size) -> Shortfall? {
   others =
     plan.jobs.filter(job => users(lab, plan, job.calculation).any(it => it.id != comparison.id))
   added = try missing_jobs(lab, plan.estimates, others, comparison, rung.method.id)
-  extra = total_hours(others) + total_hours(added) - lab.available()
+  extra = held_hours(plan.holds) + total_hours(others) + total_hours(added) - lab.available()
 
   // If the search left out something that fits, the hours aren't to blame.
   if extra <= 0 { return none }
-  Shortfall { method: rung.method, extra: :hours(extra, any_uncertain(others + added)) }
+  is_uncertain = any_uncertain(others + added) or plan.holds.any(it => it.estimate.is_uncertain)
+  Shortfall { method: rung.method, extra: :hours(extra, is_uncertain) }
 }
 
 // That's the pin if it's broken, and otherwise the next method up, preferring one that could be

@@ -1,5 +1,5 @@
 import ./edits
-import ./helpers { add_timing, method_named, water_lab }
+import ./helpers { add_running, add_timing, method_named, water_lab }
 
 // Best comes above High and Low, and by it the dimer takes 400 hours.
 fn three_method_lab(allowance: Int) -> Lab {
@@ -32,4 +32,24 @@ test "hours aren't blamed for an upgrade that a search missed by giving up" {
   plan = Plan(three_method_lab(49), 999)
   expect explained(three_method_lab(49), plan) == some(("High", :hours(1, false)))
   expect explained(three_method_lab(50), plan) is none
+}
+
+test "the extra hours count every running job, and are marked if one is uncertain" {
+  var lab = three_method_lab(49)
+  add_running(edit lab, "water", "High")
+  expect explained(lab, Plan(lab, 999)) == some(("High", :hours(1, false)))
+  add_running(edit lab, "trimer", "Low")
+  expect explained(lab, Plan(lab, 999)) == some(("High", :hours(4, true)))
+}
+
+fn trimer_price(lab: Lab) -> Price { rungs(lab, Plan(lab, 999), lab.comparisons[1])[0].price }
+
+test "a price counts what's left to submit, and then says that it's running until it's done" {
+  var lab = water_lab(1000)
+  add_running(edit lab, "trimer", "High")
+  expect trimer_price(lab) == :hours(10, false)
+  add_timing(edit lab, "water", "High", 10, outcome: :finished)
+  expect trimer_price(lab) == :running
+  add_timing(edit lab, "trimer", "High", 90, outcome: :finished)
+  expect trimer_price(lab) == :done
 }

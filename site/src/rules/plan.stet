@@ -2,7 +2,8 @@
 // proposes, a comparison only gets in if it fits, and only stays out if it doesn't. So the claims
 // here don't depend on the search.
 import ./estimate {
-  Estimate, Estimates, are_complete, can_run, covers_timings, estimate_all, is_firm,
+  Estimate, Estimates, Hold, are_complete, are_held, can_run, covers_timings, estimate_all,
+  hold_all, is_firm,
 }
 import ./lab { Calculation, Comparison, Lab, MethodId, MoleculeId, Standing }
 import ./search { Need, Problem, Proposal }
@@ -11,7 +12,8 @@ pub data Job { calculation: Calculation, estimate: Estimate }
 
 pub type Plan {
   pub readonly standings: List<Standing>,  // There's one for each comparison, in the lab's order.
-  pub readonly jobs: List<Job>,
+  pub readonly jobs: List<Job>,            // These are left to submit.
+  pub readonly holds: List<Hold>,          // These are running.
   pub readonly estimates: Estimates,
   pub readonly is_exact: Bool,
 }
@@ -23,13 +25,21 @@ pub fn Plan.new(lab: Lab, hours_left: Int, steps_per_wish: Int = search.usual_st
   // All the molecules in one comparison are computed by the same method.
   claim are_served(lab, result.standings, result.jobs)
 
-  // A shared calculation is charged exactly once: it's in the plan once, and only until it's done.
+  // A shared calculation is charged exactly once: it's in the plan once, and only until it's
+  // submitted or done.
   claim are_new(lab, result.jobs)
 
-  // Estimated hours plus the reserve stay within the allowance. If the hours that have been spent
-  // already break that, nothing more is planned.
+  // No replan drops a running job, or lists it to run again.
+  claim are_held(lab, result.holds)
+  claim every job in result.jobs {
+    every running in lab.running { running.calculation != job.calculation }
+  }
+
+  // Estimated hours plus the reserve stay within the allowance. If the spent and held hours already
+  // break that, nothing more is planned.
   claim result.jobs.is_empty()
-    or lab.billed() + hours_in(result.jobs) + lab.budget.reserve <= lab.budget.allowance
+    or lab.billed() + held_by(result.holds) + hours_in(result.jobs) + lab.budget.reserve
+      <= lab.budget.allowance
 
   // An estimate is marked as uncertain just when its molecule is larger than any that its method
   // has been timed on, or a failed job has raised it, whether it's in the plan or not.
@@ -48,12 +58,14 @@ pub fn Plan.new(lab: Lab, hours_left: Int, steps_per_wish: Int = search.usual_st
   claim are_useful(lab, result.standings)
 
   // A comparison is only dropped if there's no room beside the plan for any method that would do.
-  claim none_left_out(lab, result.estimates, result.standings, result.jobs)
+  claim none_left_out(lab, result.estimates, held_by(result.holds), result.standings, result.jobs)
   claim are_complete(lab, result.estimates, hours_left)
   claim every job in result.jobs { result.estimates.get(job.calculation) == job.estimate }
 
   estimates = estimate_all(lab, hours_left)
-  proposal = propose(lab, estimates, steps_per_wish: steps_per_wish)
+  holds = hold_all(lab)
+  held = held_hours(holds)
+  proposal = propose(lab, estimates, held, steps_per_wish: steps_per_wish)
   var standings = List<Standing>(), jobs = List<Job>()
   for i in 0..lab.comparisons.size {
     invariant standings.size == i
@@ -61,10 +73,11 @@ pub fn Plan.new(lab: Lab, hours_left: Int, steps_per_wish: Int = search.usual_st
     invariant are_new(lab, jobs)
     invariant are_needed(lab, standings, jobs)
     invariant are_useful(lab, standings)
-    invariant jobs.is_empty() or hours_in(jobs) <= lab.available()
+    invariant jobs.is_empty() or hours_in(jobs) <= lab.available() - held
     invariant every job in jobs { estimates.get(job.calculation) == job.estimate }
 
-    if proposal.ranks[i] is some(rank) and place(lab, estimates, jobs, i, rank) is some(found) {
+    if proposal.ranks[i] is some(rank)
+        and place(lab, estimates, held, jobs, i, rank) is some(found) {
       jobs.append(found.added)
       standings.push(:planned(found.method))
     } else {
@@ -73,13 +86,13 @@ pub fn Plan.new(lab: Lab, hours_left: Int, steps_per_wish: Int = search.usual_st
   }
 
   // No proof says that the search takes everything that fits, so anything it left out is put in.
-  while overlooked(lab, estimates, standings, jobs) is some(found) {
+  while overlooked(lab, estimates, held, standings, jobs) is some(found) {
     invariant standings.size == lab.comparisons.size
     invariant are_served(lab, standings, jobs)
     invariant are_new(lab, jobs)
     invariant are_needed(lab, standings, jobs)
     invariant are_useful(lab, standings)
-    invariant jobs.is_empty() or hours_in(jobs) <= lab.available()
+    invariant jobs.is_empty() or hours_in(jobs) <= lab.available() - held
     invariant every job in jobs { estimates.get(job.calculation) == job.estimate }
 
     jobs.append(found.added)
@@ -89,18 +102,21 @@ pub fn Plan.new(lab: Lab, hours_left: Int, steps_per_wish: Int = search.usual_st
     standings[found.index] = :planned(found.method)
   }
 
-  Plan { standings, jobs, estimates, is_exact: proposal.is_exact }
+  Plan { standings, jobs, holds, estimates, is_exact: proposal.is_exact }
 }
 
 pub spec fn Plan.has_true_marks(self, lab: Lab) -> Bool {
   @jobs.all(job => job.estimate.is_uncertain != is_firm(lab, job.calculation))
+    and @holds.all(hold => hold.estimate.is_uncertain != is_firm(lab, hold.job.calculation))
     and every calculation, estimate in @estimates {
       estimate.is_uncertain != is_firm(lab, calculation)
     }
 }
 
 spec fn is_covered(lab: Lab, jobs: [Job], calculation: Calculation) -> Bool {
-  lab.has_result(calculation) or jobs.any(job => job.calculation == calculation)
+  lab.has_result(calculation)
+    or lab.is_running(calculation)
+    or jobs.any(job => job.calculation == calculation)
 }
 
 spec fn are_served(lab: Lab, standings: [Standing], jobs: [Job]) -> Bool {
@@ -146,7 +162,7 @@ spec fn added_hours(
   })
 }
 
-// Each of the comparison's calculations is done, is among `jobs`, or can be run.
+// Each of the comparison's calculations is done, is running, is among `jobs`, or can be run.
 spec fn can_supply(
   lab: Lab,
   estimates: Estimates,
@@ -166,20 +182,27 @@ spec fn can_supply(
 spec fn has_room(
   lab: Lab,
   estimates: Estimates,
+  held: Int,
   jobs: [Job],
   comparison: Comparison,
   method: MethodId,
 ) -> Bool {
   added = added_hours(lab, estimates, jobs, comparison.molecules(), method)
-  left = lab.budget.allowance - lab.budget.reserve - lab.billed() - hours_in(jobs)
+  left = lab.budget.allowance - lab.budget.reserve - lab.billed() - held - hours_in(jobs)
   can_supply(lab, estimates, jobs, comparison, method) and added <= max(left, 0)
 }
 
-spec fn none_left_out(lab: Lab, estimates: Estimates, standings: [Standing], jobs: [Job]) -> Bool {
+spec fn none_left_out(
+  lab: Lab,
+  estimates: Estimates,
+  held: Int,
+  standings: [Standing],
+  jobs: [Job],
+) -> Bool {
   every i, standing in standings {
     every method in lab.methods {
       if standing == :dropped and is_useful(lab, lab.comparisons[i], method.id) {
-        not has_room(lab, estimates, jobs, lab.comparisons[i], method.id)
+        not has_room(lab, estimates, held, jobs, lab.comparisons[i], method.id)
       }
     }
   }
@@ -188,6 +211,7 @@ spec fn none_left_out(lab: Lab, estimates: Estimates, standings: [Standing], job
 spec fn are_new(lab: Lab, jobs: [Job]) -> Bool {
   every later, job in jobs {
     not lab.has_result(job.calculation)
+      and not lab.is_running(job.calculation)
       and every earlier in 0..later { jobs[earlier].calculation != job.calculation }
   }
 }
@@ -211,13 +235,28 @@ pub fn total_hours(jobs: [Job]) -> Int {
   jobs.sum(job => job.estimate.core_hours())
 }
 
+pub spec fn held_by(holds: [Hold]) -> Int { holds.sum(hold => hold.estimate.core_hours()) }
+
+pub fn held_hours(holds: [Hold]) -> Int {
+  claim result == held_by(holds)
+
+  holds.sum(hold => hold.estimate.core_hours())
+}
+
 // A method for one of the comparisons, and the jobs that it adds to the plan.
 data Place { index: Size, method: MethodId, added: List<Job> }
 
 // A comparison goes in whole or not at all, since half of one can't be compared with anything.
-fn place(lab: Lab, estimates: Estimates, jobs: [Job], index: Size, rank: Size) -> Place? {
+fn place(
+  lab: Lab,
+  estimates: Estimates,
+  held: Int,
+  jobs: [Job],
+  index: Size,
+  rank: Size,
+) -> Place? {
   claim if result is none and rank <= lab.lowest_rank(lab.comparisons[index]) {
-    not has_room(lab, estimates, jobs, lab.comparisons[index], lab.methods[rank].id)
+    not has_room(lab, estimates, held, jobs, lab.comparisons[index], lab.methods[rank].id)
   }
 
   claim if result is some(found) { is_useful(lab, lab.comparisons[index], found.method) }
@@ -226,7 +265,7 @@ fn place(lab: Lab, estimates: Estimates, jobs: [Job], index: Size, rank: Size) -
   if rank > lab.lowest_rank(comparison) { return none }
   method = lab.methods[rank].id
   added = try missing_jobs(lab, estimates, jobs, comparison, method)
-  if not added.is_empty() and total_hours(jobs) + total_hours(added) > lab.available() {
+  if not added.is_empty() and total_hours(jobs) + total_hours(added) > lab.available() - held {
     return none
   }
 
@@ -234,22 +273,30 @@ fn place(lab: Lab, estimates: Estimates, jobs: [Job], index: Size, rank: Size) -
 }
 
 // The first dropped comparison that fits after all, by the method that adds the fewest hours.
-fn overlooked(lab: Lab, estimates: Estimates, standings: [Standing], jobs: [Job]) -> Place? {
+fn overlooked(
+  lab: Lab,
+  estimates: Estimates,
+  held: Int,
+  standings: [Standing],
+  jobs: [Job],
+) -> Place? {
   proved require standings.size == lab.comparisons.size
-  claim if result is none { none_left_out(lab, estimates, standings, jobs) }
+  claim if result is none { none_left_out(lab, estimates, held, standings, jobs) }
   claim if result is some(found) {
     standings[found.index] == :dropped
       and is_useful(lab, lab.comparisons[found.index], found.method)
-      and (found.added.is_empty() or hours_in(jobs) + hours_in(found.added) <= lab.available())
+      and (found.added.is_empty()
+        or hours_in(jobs) + hours_in(found.added) <= lab.available() - held)
       and missing_jobs(lab, estimates, jobs, lab.comparisons[found.index], found.method)
         == found.added
   }
 
   for index, standing in standings {
-    invariant none_left_out(lab, estimates, standings[..index], jobs)
+    invariant none_left_out(lab, estimates, held, standings[..index], jobs)
 
     if standing != :dropped { continue }
-    places = List.filled_by(lab.methods.size, rank => place(lab, estimates, jobs, index, rank))
+    places =
+      List.filled_by(lab.methods.size, rank => place(lab, estimates, held, jobs, index, rank))
     if places.filter_map(it => it).min_by(it => total_hours(it.added)) is some(found) {
       return found
     }
@@ -267,7 +314,8 @@ fn overlooked(lab: Lab, estimates: Estimates, standings: [Standing], jobs: [Job]
   none
 }
 
-// The jobs that a comparison needs beyond `planned` and the results, or none if one can't be run.
+// The jobs that a comparison needs beyond `planned`, the running jobs and the results, or none if
+// one can't be run.
 pub fn missing_jobs(
   lab: Lab,
   estimates: Estimates,
@@ -306,7 +354,7 @@ pub fn missing_jobs(
     invariant every job in missing { molecules[..i].has(job.calculation.molecule) }
 
     calculation = Calculation { molecule, method }
-    if lab.has_result(calculation) or planned.any(job => job.calculation == calculation) {
+    if not lab.needs_job(calculation) or planned.any(job => job.calculation == calculation) {
       continue
     }
 
@@ -316,14 +364,19 @@ pub fn missing_jobs(
   missing
 }
 
-fn propose(lab: Lab, estimates: Estimates, steps_per_wish: Int = search.usual_steps) -> Proposal {
+fn propose(
+  lab: Lab,
+  estimates: Estimates,
+  held: Int,
+  steps_per_wish: Int = search.usual_steps,
+) -> Proposal {
   if lab.methods.is_empty() {
     return Proposal { ranks: lab.comparisons.map(_ => none), is_exact: true }
   }
 
   costs = lab.molecules.map(molecule => lab.methods.map(method => {
     calculation = Calculation { molecule: molecule.id, method: method.id }
-    if lab.has_result(calculation) { some(0) } else { estimates.get(calculation)?.core_hours() }
+    if lab.needs_job(calculation) { estimates.get(calculation)?.core_hours() } else { some(0) }
   }))
 
   rows = Map.of(List.filled_by(lab.molecules.size, i => Size(i)), i => (lab.molecules[i].id, i))
@@ -333,6 +386,6 @@ fn propose(lab: Lab, estimates: Estimates, steps_per_wish: Int = search.usual_st
     pin: comparison.pin.map(id => lab.rank(id)),
   })
 
-  problem = Problem { costs, needs, available: lab.available(), strategy: lab.strategy }
+  problem = Problem { costs, needs, available: lab.available() - held, strategy: lab.strategy }
   search.propose(problem, steps_per_wish: steps_per_wish)
 }

@@ -1,9 +1,11 @@
 import ./chart { Chart }
 import ./edits
 import ./formula { Electrons }
-import ./helpers { add_comparison, add_molecule, add_timing, empty_lab, method_named, water_lab }
+import ./helpers {
+  add_comparison, add_molecule, add_running, add_timing, empty_lab, method_named, water_lab,
+}
 import ./job_list
-import ./lab { Budget, Cores, Outcome, Percent, Power, Run, Seconds, Strategy }
+import ./lab { Budget, Cores, JobHours, Outcome, Percent, Power, Run, Seconds, Strategy }
 import ./ladder
 import ./tally { Tally }
 
@@ -70,6 +72,23 @@ test "the best results in hand are used, though there's no time left to run them
   expect methods_in(lab, hours_left: 5) == ["High", "Low", "High"]
 }
 
+test "a running job's hours come off before a pin, though nothing needs it" {
+  var lab = water_lab(139)
+  lab.comparisons.remove(0)
+  lab.comparisons[0].pin = method_named(lab, "High")
+  expect methods_in(lab) == ["High", "High"]
+  add_running(edit lab, "dimer", "High")
+  expect methods_in(lab) == ["Low", "High"]
+}
+
+test "a comparison counts on running jobs with no hours, no time and no timing of their method" {
+  var lab = water_lab(1)
+  lab.remove_timing(lab.timings[0].id)
+  for name in ["dimer", "water"] { add_running(edit lab, name, "High") }
+  expect methods_in(lab, hours_left: 0) == ["High", "dropped", "dropped"]
+  expect plan_for(lab).jobs.is_empty()
+}
+
 test "with no methods, everything is dropped" {
   var lab = water_lab(150)
   for timing in copy lab.timings { lab.remove_timing(timing.id) }
@@ -94,7 +113,7 @@ test "such a comparison takes the method that adds the fewest hours" {
   jobs = plan_for(lab).jobs
   add_comparison(edit lab, "Twin", ["dimer", "water"])
   standings: List<Standing> = [:planned(method_named(lab, "High")), :dropped]
-  found = overlooked(lab, estimate_all(lab, 999), standings, jobs)
+  found = overlooked(lab, estimate_all(lab, 999), 0, standings, jobs)
   expect found == Place { index: 1, method: method_named(lab, "High"), added: [] }
 }
 
@@ -102,6 +121,7 @@ test "whatever the search proposes is admitted" (
   allowance: u8,
   strategy: Strategy,
   runs: List<(Size, Bool, u8, Outcome)>,
+  running: List<(Size, Bool)>,
 ) {
   var lab = water_lab(allowance, reserve: 5)
   lab.strategy = strategy
@@ -118,7 +138,12 @@ test "whatever the search proposes is admitted" (
     }
   }
 
-  proposed = propose(lab, estimate_all(lab, 999)).ranks
+  for (molecule, is_high) in running {
+    name = copy lab.molecules[molecule % 4].name
+    add_running(edit lab, name, if is_high { "High" } else { "Low" }) catch _ { continue }
+  }
+
+  proposed = propose(lab, estimate_all(lab, 999), held_hours(hold_all(lab))).ranks
   expect methods_in(lab)
     == proposed.map(rank => rank.map(it => lab.methods[it].name) else "dropped")
 }
@@ -130,6 +155,7 @@ test "a lab at the limits of what the forms take is planned, explained and chart
   sizes: [Electrons; 3],
   methods: [(Power, Percent); 3],
   runs: List<(Third, Third, Cores, Seconds, Outcome)>,
+  running: [(Third, Third, Cores, JobHours)?; 3],
   wanted: [(Third?, Third?); 3],
   hours_left: u16,
 ) {
@@ -140,6 +166,11 @@ test "a lab at the limits of what the forms take is planned, explained and chart
     calculation = Calculation { molecule: lab.molecules[row].id, method: lab.methods[rank].id }
     run = Run { calculation, cores, seconds, outcome }
     edits.save_timing(edit lab, none, run) catch :has_result { continue }
+  }
+
+  for job in running {
+    (row, rank, cores, limit) = job else continue
+    add_running(edit lab, "m{row}", "M{rank}", cores: cores, limit: limit) catch _ { continue }
   }
 
   for i, (pin, lowest) in wanted {
@@ -168,8 +199,8 @@ test "a lab at the limits of what the forms take is planned, explained and chart
 type Level = high | low
 data Wanted { pin: Level?, lowest: Level? }
 
-// What it costs to give each comparison its level. A result in hand is a molecule's row and a
-// level.
+// What it costs to give each comparison its level. A result or a running job that's in hand is a
+// molecule's row and a level.
 fn cost_of(levels: [Level?], in_hand: Set<(Int, Level)>) -> Int {
   hours = [[10, 1], [10, 1], [40, 2], [90, 3]]
   var jobs = Set<(Int, Level)>()
@@ -192,6 +223,7 @@ test "the first pin is kept if it can be, and no comparison could go up by itsel
   strategy: Strategy,
   wanted: [Wanted; 3],
   dimer_done: Level?,
+  water_running: Level?,
 ) {
   var lab = water_lab(allowance), in_hand = Set<(Int, Level)>()
   lab.strategy = strategy
@@ -206,17 +238,29 @@ test "the first pin is kept if it can be, and no comparison could go up by itsel
     in_hand.add((2, level))
   }
 
+  var left = Int(allowance)
+  if water_running is some(level) {
+    (method, hours) = if level == :high { ("High", 10) } else { ("Low", 1) }
+    add_running(edit lab, "water", method)
+    in_hand.add((0, level))
+    left = max(left - hours, 0)
+  }
+
   levels = methods_in(lab).map(name => Level.from_name(name.lower_ascii()))
   expect plan_for(lab).core_hours() == cost_of(levels, in_hand)
   for i, level in levels {
     var raised = copy levels
     raised[i] = :high
-    expect level == :high or cost_of(raised, in_hand) > allowance
+    expect level == :high or cost_of(raised, in_hand) > left
   }
 
   first = wanted.find_where(it => it.pin is not none) else return
   var alone: List<Level?> = [none, none, none]
   alone[first] = if wanted[first].lowest == :high { Level.high } else { wanted[first].pin }
   is_kept = levels[first] == :high or levels[first] == alone[first]
-  expect is_kept == (cost_of(alone, in_hand) <= allowance)
+
+  // High keeps any pin, and is the cheaper way if its jobs are in hand.
+  var by_high = copy alone
+  by_high[first] = :high
+  expect is_kept == (min(cost_of(alone, in_hand), cost_of(by_high, in_hand)) <= left)
 }

@@ -11,7 +11,7 @@ pub type Rank = Size
 // A comparison, with its molecules as rows of the table of costs.
 pub data Need { molecules: List<Size>, lowest: Rank, pin: Rank? = none }
 
-// `costs[molecule][rank]` is 0 if there's a result already, and none if the job can't be run.
+// `costs[molecule][rank]` is 0 if the job is done or running, and none if it can't be run.
 pub data Problem { costs: List<List<Int?>>, needs: List<Need>, available: Int, strategy: Strategy }
 
 // There's a rank for each comparison, or none for one that's dropped.

@@ -65,6 +65,7 @@ pub view PriceTag(price: Price) {
 pub fn price_text(price: Price) -> Text {
   match price {
     :done => "Done"
+    :running => "Running"
     :hours(hours, _) => hours_text(hours)
     :untimed => "No timings"
     :too_slow(_) => "Too slow"
