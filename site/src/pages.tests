@@ -20,8 +20,15 @@ pub fn choose_file(tab: BrowserTab, text: Str) {
   tab.type(css("input[type=file]"), "lab.json")
 }
 
-// The spent, planned, uncertain, free and reserved hours.
-pub fn shares(tab: BrowserTab) -> List<Text> { tab.texts(css(".shares dd")) }
+// The spent, running, planned, uncertain, free and reserved hours.
+pub fn all_shares(tab: BrowserTab) -> List<Text> { tab.texts(css(".shares dd")) }
+
+// The same without the running hours, for a lab that has none.
+pub fn shares(tab: BrowserTab) -> List<Text> {
+  shown = all_shares(tab)
+  expect shown[1] == "0 h"
+  shown[..1] + shown[2..]
+}
 
 // The method of each comparison that isn't dropped.
 pub fn chosen(tab: BrowserTab) -> List<Text> { tab.texts(css(".rung.chosen .method-name")) }

@@ -6,7 +6,7 @@ import ../rules/edits
 import ../rules/estimate
 import ../rules/lab { Budget, CoreHours, Cores, JobHours }
 import ../state
-import ./parts { FormDialog, UncertainMark, hours_text }
+import ./parts { FormDialog, PriceTag, UncertainMark, hours_text }
 
 data Share { key kind: Literal, label: Text, hours: Int, has_mark: Bool = false }
 
@@ -14,6 +14,12 @@ pub view BudgetPanel() {
   var is_editing = false
   live shares: List<Share> = [
     Share { kind: "spent", label: "Spent", hours: state.tally.spent },
+    Share {
+      kind: "running",
+      label: "Running",
+      hours: state.tally.running,
+      has_mark: state.tally.is_running_uncertain(),
+    },
     Share { kind: "firm", label: "Planned", hours: state.tally.firm },
     Share { kind: "unsure", label: "Planned, uncertain", hours: state.tally.uncertain },
     Share {
@@ -22,7 +28,12 @@ pub view BudgetPanel() {
       hours: state.tally.free,
       has_mark: state.tally.is_free_uncertain(),
     },
-    Share { kind: "reserve", label: "Reserve", hours: state.tally.reserve },
+    Share {
+      kind: "reserve",
+      label: "Reserve",
+      hours: state.tally.reserve,
+      has_mark: state.tally.is_reserve_uncertain(),
+    },
   ]
 
   <section class="budget dark" aria-label="Budget">
@@ -61,15 +72,30 @@ fn expiry(last_day: time.Date, today: time.Date) -> Text {
 }
 
 view Outlook() {
-  taken = state.lab.budget.reserve - state.tally.reserve
+  tally = state.tally
+  short = state.lab.budget.reserve - tally.reserve
+  reserve_spent = short - tally.reserve_held
 
-  if state.tally.overdrawn > 0 {
+  if short > 0 or tally.overdrawn > 0 {
     <p class="outlook over" role="alert">
-      "The allowance is overspent by {hours_text(state.tally.overdrawn)}, so no more jobs are planned."
-    </p>
-  } else if taken > 0 {
-    <p class="outlook over" role="alert">
-      "{hours_text(taken)} of the reserve has been spent, so no more jobs are planned."
+      if tally.overspent() > 0 {
+        "The allowance is overspent by {hours_text(tally.overspent())}"
+        if tally.running > 0 { <MoreHeld more={tally.running} total={tally.overdrawn}/> }
+      } else if tally.overdrawn > 0 {
+        if reserve_spent > 0 {
+          "{hours_text(reserve_spent)} of the reserve has been spent. "
+        }
+        "The running jobs would go over the allowance by "
+        <Held hours={tally.overdrawn}/>
+      } else if reserve_spent > 0 {
+        "{hours_text(reserve_spent)} of the reserve has been spent"
+        if tally.running > 0 { <MoreHeld more={tally.running} total={short}/> }
+      } else {
+        "The running jobs would take "
+        <Held hours={short}/>
+        " of the reserve"
+      }
+      ", so no more jobs are planned."
     </p>
   } else if state.hours_left == 0 {
     <p class="outlook over" role="alert">"The time has run out, so no more jobs are planned."</p>
@@ -78,6 +104,18 @@ view Outlook() {
       "The reserve and the free hours would cover an overrun of {percent.with_commas()}% on the uncertain jobs."
     </p>
   }
+}
+
+// A figure that includes the running jobs.
+view Held(hours: Int) {
+  <PriceTag price={:hours(hours, state.tally.is_running_uncertain())}/>
+}
+
+view MoreHeld(more: Int, total: Int) {
+  ". The running jobs would take "
+  <Held hours={more}/>
+  " more, making "
+  <Held hours={total}/>
 }
 
 view BudgetForm(budget: Budget, on.close) {

@@ -1,7 +1,7 @@
 import test_tabs { css, open_tab, role, wait }
 import time
-import ../pages { changes_shown, chosen, open_lab, shares }
-import ../rules/helpers { add_timing, water_lab }
+import ../pages { all_shares, changes_shown, chosen, open_lab, shares }
+import ../rules/helpers { add_running, add_timing, water_lab }
 import ../rules/lab { Lab }
 
 with test_tabs
@@ -58,6 +58,48 @@ test "spending into the reserve or past the allowance stops the plan, and says s
     tab = open_lab(lab)
     expect shares(tab) == ["{hours} h", "0 h", "0 h", "0 h", reserve]
     expect tab.has_text(role(:alert), message)
+    tab.close()
+  }
+}
+
+test "an uncertain running job is marked, and counts in the overrun that would be covered" {
+  var lab = water_lab(200, reserve: 20)
+  add_running(edit lab, "trimer", "High")
+  add_running(edit lab, "water", "High")
+  tab = open_lab(lab)
+  expect tab.texts(css(".shares dt"))[..3] == ["Spent", "Running", "Planned"]
+  expect all_shares(tab) == ["0 h", "100 h?", "50 h", "0 h", "30 h?", "20 h"]
+  expect tab.has_text(css(".outlook"), "an overrun of 55% on")
+}
+
+// The dimer holds 40 hours, and the trimer an uncertain 90.
+test "held hours that reach the reserve stop the plan, and aren't called spent" {
+  for (spent, molecule, reserve, about_spent, about_held) in [
+    (61, "dimer", "99 h", "", "take 1 h of the reserve"),
+    (100, "trimer", "10 h?", "", "take 90 h? of the reserve"),
+    (105, "dimer", "55 h", "5 h of the reserve has been spent. ", "take 40 h more, making 45 h"),
+    (
+      115,
+      "trimer",
+      "0 h?",
+      "15 h of the reserve has been spent. ",
+      "go over the allowance by 5 h?",
+    ),
+    (
+      230,
+      "trimer",
+      "0 h",
+      "The allowance is overspent by 30 h. ",
+      "take 90 h? more, making 120 h?",
+    ),
+  ] {
+    var lab = water_lab(200, reserve: 100)
+    add_timing(edit lab, "water", "High", spent, outcome: :hung)
+    add_running(edit lab, molecule, "High")
+    tab = open_lab(lab)
+    expect all_shares(tab)[2..4] == ["0 h", "0 h"] and all_shares(tab)[5] == reserve
+    expect tab.texts(role(:alert))
+      == ["{about_spent}The running jobs would {about_held}, so no more jobs are planned."]
     tab.close()
   }
 }
