@@ -91,6 +91,8 @@ ul.cards > li {
 
 .preview { min-height: 1.5em; margin: 0; font-weight: 600; }
 .row-buttons { display: inline-flex; color: var(--muted-foreground); }
+.job-buttons { display: inline-flex; gap: 0.4rem; }
+.running-jobs { margin-block-end: 2rem; }
 .equation { display: grid; gap: 0.2rem; }
 .equation input { width: 100%; }
 .equation small { min-height: 1.5em; }

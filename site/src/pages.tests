@@ -38,4 +38,10 @@ pub fn column_of(tab: BrowserTab, number: Int) -> List<Text> {
   tab.texts(css("tbody tr > :nth-child({number})"))
 }
 
+// Each running job's molecule, method, cores, time limit, core-hours and comparisons.
+pub fn running_shown(tab: BrowserTab) -> List<Text> {
+  cells = tab.texts(css(".running-jobs tbody tr > :not(:last-child)"))
+  List.filled_by(cells.size / 6, row => cells[row * 6..row * 6 + 6].join(", "))
+}
+
 pub fn changes_shown(tab: BrowserTab) -> List<Text> { tab.texts(css(".change-bar li")) }

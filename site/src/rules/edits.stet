@@ -227,6 +227,11 @@ pub fn submit(edit lab: Lab, job: Submission) {
   lab.add_running(job)
 }
 
+// Another tab may have ended the job, or taken it back.
+pub fn check_running(lab: Lab, job: Submission) {
+  if not lab.running.has(job) { fail Refusal.not_running }
+}
+
 pub fn take_back(edit lab: Lab, job: Submission) {
   // Just that job goes, and nothing is charged.
   claim every other: Submission {
@@ -235,7 +240,7 @@ pub fn take_back(edit lab: Lab, job: Submission) {
 
   claim lab.timings == old lab.timings
 
-  if not lab.running.has(job) { fail Refusal.not_running }
+  check_running(lab, job)
   lab.remove_running(job.calculation)
 }
 

@@ -1,7 +1,7 @@
 // The plan's jobs as a list to work from, on the page or in a spreadsheet.
 import csv
 import fields
-import ./lab { Calculation, Cores, Lab, Seconds }
+import ./lab { Calculation, Cores, JobHours, Lab, Seconds, Submission }
 import ./ladder { Price }
 import ./plan { Plan }
 import ./wall_time
@@ -20,6 +20,25 @@ pub data JobRow {
 }
 
 pub JobRow is fields.Fields
+
+pub data RunningRow {
+  job: Submission,
+  molecule: Text,
+  formula: Text,
+  method: Text,
+  cores: Cores,
+  limit_hours: JobHours,
+  core_hours: Int,
+  is_uncertain: Bool,
+  is_cut_off: Bool,
+  comparisons: List<Text>,
+}
+
+pub RunningRow is fields.Fields
+
+pub fn row_id(calculation: Calculation) -> Text {
+  "{Int(calculation.molecule)}-{Int(calculation.method)}"
+}
 
 pub fn job_rows(lab: Lab, plan: Plan) -> List<JobRow> {
   claim result.size == plan.jobs.size
@@ -44,6 +63,33 @@ pub fn job_rows(lab: Lab, plan: Plan) -> List<JobRow> {
       core_hours: job.estimate.core_hours(),
       is_uncertain: job.estimate.is_uncertain,
       comparisons: ladder.users(lab, plan, job.calculation).map(it => it.name),
+    }
+  })
+}
+
+pub fn running_rows(lab: Lab, plan: Plan) -> List<RunningRow> {
+  claim result.size == plan.holds.size
+  claim every i, hold in plan.holds {
+    result[i].job == hold.job
+      and result[i].core_hours == hold.estimate.core_hours()
+      and result[i].is_uncertain == hold.estimate.is_uncertain
+      and result[i].is_cut_off == hold.is_cut_off
+  }
+
+  plan.holds.map(hold => {
+    calculation = hold.job.calculation
+    molecule = lab.molecule(calculation.molecule)
+    RunningRow {
+      job: hold.job,
+      molecule: molecule.name,
+      formula: molecule.formula.typeset(),
+      method: lab.method(calculation.method).name,
+      cores: hold.job.cores,
+      limit_hours: hold.job.limit_hours,
+      core_hours: hold.estimate.core_hours(),
+      is_uncertain: hold.estimate.is_uncertain,
+      is_cut_off: hold.is_cut_off,
+      comparisons: ladder.users(lab, plan, calculation).map(it => it.name),
     }
   })
 }

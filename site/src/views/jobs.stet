@@ -1,11 +1,12 @@
-// The jobs that are left to run.
+// The jobs that are left to run, under any that are running.
 import browser
 import icons { Icon }
 import extra/data_table { DataTable, column }
 import ../rules/job_list { JobRow }
 import ../rules/wall_time
 import ../state
-import ./parts { PriceTag, UncertainMark }
+import ./parts { NeededFor, PriceTag, UncertainMark }
+import ./running_jobs { RunningJobs }
 import ./timing_form { TimingDraft, TimingForm }
 
 pub view Jobs() {
@@ -22,8 +23,22 @@ pub view Jobs() {
     column("comparisons", "Needed for", sortable: false, cell_class: "wrap"),
     data_table.actions_column("Actions", width: 140),
   ]
-  live table = data_table.table(@rows, row_id, @columns, default_sort: "-core_hours")
+  live table = data_table.table(
+    @rows,
+    row => job_list.row_id(row.calculation),
+    @columns,
+    default_sort: "-core_hours",
+  )
 
+  if not state.lab.running.is_empty() {
+    <RunningJobs
+      on.end={@draft = TimingDraft {
+        job: value,
+        calculation: value.calculation,
+        cores: value.cores,
+      }}
+    />
+  }
   <section class="panel">
     <header>
       <hgroup>
@@ -63,10 +78,6 @@ pub view Jobs() {
   if @draft is some(draft) { <TimingForm draft={draft} on.close={@draft = none}/> }
 }
 
-fn row_id(row: JobRow) -> Text {
-  "{Int(row.calculation.molecule)}-{Int(row.calculation.method)}"
-}
-
 view Summary(rows: [JobRow]) {
   "{rows.size.with_noun("job", "jobs")}, "
   <PriceTag price={job_list.total(rows)}/>
@@ -89,9 +100,6 @@ view JobCell(row: JobRow, field: Str) {
       <UncertainMark is_uncertain={row.is_uncertain}/>
     </span>
     "core_hours" => <b><PriceTag price={:hours(row.core_hours, row.is_uncertain)}/></b>
-    else => <span>
-      if row.comparisons.size > 1 { <span class="badge hue-1">"Shared"</span> " " }
-      {row.comparisons.join(" · ")}
-    </span>
+    else => <NeededFor comparisons={row.comparisons}/>
   }
 }

@@ -1,6 +1,6 @@
 // The form for a job that has run, whether it was in the plan or not.
 import ../rules/edits
-import ../rules/lab { Calculation, Cores, MethodId, MoleculeId, Outcome, Run, Timing }
+import ../rules/lab { Calculation, Cores, MethodId, MoleculeId, Outcome, Run, Submission, Timing }
 import ../rules/wall_time
 import ../state
 import ./parts { FormDialog, hours_text }
@@ -8,6 +8,7 @@ import ./parts { FormDialog, hours_text }
 // What the form starts with. It has a timing if it's to change that, and not to add one.
 pub data TimingDraft {
   existing: Timing? = none,
+  job: Submission? = none,  // The running job from whose row it was opened.
   calculation: Calculation? = none,
   cores: Cores? = none,
   time: Text = "",
@@ -39,9 +40,10 @@ pub view TimingForm(draft: TimingDraft, on.close) {
       return
     })
 
-    opened = copy draft.existing
+    (opened, job) = (copy draft.existing, draft.job)
     state.change(lab => {
       edits.check_unchanged(opened, lab.timings.first_where(it => it.id == opened?.id))
+      if job is some(it) { edits.check_running(lab, it) }
       edits.save_timing(edit lab, opened?.id, run)
     }) catch refusal {
       @problem = refusal.message
@@ -90,6 +92,9 @@ pub view TimingForm(draft: TimingDraft, on.close) {
       if @entered is some(run) {
         "{wall_time.describe(run.seconds)} on {run.cores.with_noun("core", "cores")}. "
         "The allowance is charged {hours_text(run.charge())}."
+        if draft.existing is none and run.outcome.is_charged and state.lab.is_running(run.calculation) {
+          " This ends the running job."
+        }
       }
     </p>
   </FormDialog>
