@@ -20,6 +20,13 @@ pub fn choose_file(tab: BrowserTab, text: Str) {
   tab.type(css("input[type=file]"), "lab.json")
 }
 
+// Submits a job, such as "water by High", as it's offered.
+pub fn submit(tab: BrowserTab, job: Str) {
+  tab.click("Jobs")
+  tab.click("Mark submitted: {job}")
+  tab.click("Save")
+}
+
 // The spent, running, planned, uncertain, free and reserved hours.
 pub fn all_shares(tab: BrowserTab) -> List<Text> { tab.texts(css(".shares dd")) }
 

@@ -2,15 +2,19 @@
 import browser
 import icons { Icon }
 import extra/data_table { DataTable, column }
+import ../rules/edits
 import ../rules/job_list { JobRow }
+import ../rules/lab { Submission }
 import ../rules/wall_time
 import ../state
 import ./parts { NeededFor, PriceTag, UncertainMark }
 import ./running_jobs { RunningJobs }
+import ./submit_form { SubmitDraft, SubmitForm }
 import ./timing_form { TimingDraft, TimingForm }
 
 pub view Jobs() {
   var draft: TimingDraft? = none
+  var submitting: SubmitDraft? = none
 
   live rows = job_list.job_rows(state.lab, state.plan)
   live columns = [
@@ -21,7 +25,7 @@ pub view Jobs() {
     column("seconds", "Wall time", searchable: false),
     column("core_hours", "Core-hours"),
     column("comparisons", "Needed for", sortable: false, cell_class: "wrap"),
-    data_table.actions_column("Actions", width: 140),
+    data_table.actions_column("Actions", width: 280),
   ]
   live table = data_table.table(
     @rows,
@@ -29,6 +33,7 @@ pub view Jobs() {
     @columns,
     default_sort: "-core_hours",
   )
+  live matching = @table.matching_rows()
 
   if not state.lab.running.is_empty() {
     <RunningJobs
@@ -45,6 +50,9 @@ pub view Jobs() {
         <h2>"Jobs to run"</h2>
         <p><Summary rows={@rows}/></p>
       </hgroup>
+      <button on.click={@submitting = SubmitDraft {}}>
+        <Icon name={icons.plus}/>"Record another job"
+      </button>
       <button
         disabled={@rows.is_empty()}
         on.click={Files.download(
@@ -56,16 +64,32 @@ pub view Jobs() {
       </button>
     </header>
     <DataTable table={@table} label="Jobs" empty="There's nothing to run.">
+      view buttons() {
+        <button disabled={@matching.is_empty()} on.click={submit_all(@matching)}>
+          <Icon name={icons.hourglass}/>
+          "Mark {@matching.size.with_noun("job", "jobs")} as submitted"
+        </button>
+      }
       view cell(row, field) {
         if field == "actions" {
-          <button
-            class="small"
-            aria-label="Enter timing for {row.molecule} by {row.method}"
-            on.click={@draft = TimingDraft { calculation: row.calculation, cores: row.cores }}
-          >
-            <Icon name={icons.timer}/>
-            "Enter timing"
-          </button>
+          <span class="job-buttons">
+            <button
+              class="small"
+              aria-label="Mark submitted: {row.molecule} by {row.method}"
+              on.click={@submitting = SubmitDraft { calculation: row.calculation, cores: row.cores }}
+            >
+              <Icon name={icons.hourglass}/>
+              "Mark submitted"
+            </button>
+            <button
+              class="small"
+              aria-label="Enter timing for {row.molecule} by {row.method}"
+              on.click={@draft = TimingDraft { calculation: row.calculation, cores: row.cores }}
+            >
+              <Icon name={icons.timer}/>
+              "Enter timing"
+            </button>
+          </span>
         } else {
           <JobCell row={row} field={field}/>
         }
@@ -76,6 +100,16 @@ pub view Jobs() {
     </p>
   </section>
   if @draft is some(draft) { <TimingForm draft={draft} on.close={@draft = none}/> }
+  if @submitting is some(it) { <SubmitForm draft={it} on.close={@submitting = none}/> }
+}
+
+// It's one change, so it's refused or undone as a whole.
+fn submit_all(rows: [JobRow]) {
+  limit_hours = state.lab.budget.max_job_hours
+  jobs = rows.map(row => Submission { calculation: row.calculation, cores: row.cores, limit_hours })
+  state.attempt(lab => {
+    for job in jobs { edits.submit(edit lab, job) }
+  })
 }
 
 view Summary(rows: [JobRow]) {

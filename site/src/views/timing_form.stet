@@ -60,20 +60,7 @@ pub view TimingForm(draft: TimingDraft, on.close) {
     on.close={on.close()}
   >
     <div class="fields">
-      <label>
-        "Molecule"
-        <select aria-label="Molecule" value={edit @molecule}>
-          <option value="">"Choose…"</option>
-          for it in state.lab.molecules { <option value="{Int(it.id)}">{it.name}</option> }
-        </select>
-      </label>
-      <label>
-        "Method"
-        <select aria-label="Method" value={edit @method}>
-          <option value="">"Choose…"</option>
-          for it in state.lab.methods { <option value="{Int(it.id)}">{it.name}</option> }
-        </select>
-      </label>
+      <CalculationFields molecule={edit @molecule} method={edit @method}/>
       <label>"Cores" <input inputmode="numeric" value={edit @cores}/></label>
       <label>
         "Wall time"
@@ -98,6 +85,23 @@ pub view TimingForm(draft: TimingDraft, on.close) {
       }
     </p>
   </FormDialog>
+}
+
+pub view CalculationFields(edit molecule: MoleculeId?, edit method: MethodId?) {
+  <label>
+    "Molecule"
+    <select aria-label="Molecule" value={edit @molecule}>
+      <option value="">"Choose…"</option>
+      for it in state.lab.molecules { <option value="{Int(it.id)}">{it.name}</option> }
+    </select>
+  </label>
+  <label>
+    "Method"
+    <select aria-label="Method" value={edit @method}>
+      <option value="">"Choose…"</option>
+      for it in state.lab.methods { <option value="{Int(it.id)}">{it.name}</option> }
+    </select>
+  </label>
 }
 
 fn run_of(
