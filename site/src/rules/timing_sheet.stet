@@ -11,8 +11,8 @@ pub data BadRow { row: Int, reason: Text }
 data Unreadable { reason: Text }
 data Pasted { row: Int, run: Run }
 
-// What a paste did. A row is skipped if the lab has its job already.
-pub data Receipt { added: Int, skipped: Int, new_molecules: List<NewMolecule> }
+// What a paste did. A row is skipped if the lab has its job already. `ended` counts running jobs.
+pub data Receipt { added: Int, skipped: Int, ended: Int, new_molecules: List<NewMolecule> }
 
 // `alike` names the other molecules that have its atoms and charge, which it may be a slip for.
 pub data NewMolecule { molecule: Molecule, alike: List<Text> }
@@ -33,13 +33,14 @@ pub fn add_timings(edit lab: Lab, text: Str) -> Receipt {
   rows = read_rows(edit changed, text)
   add_new(edit changed, rows)
   added = changed.timings.size - lab.timings.size
+  ended = lab.running.size - changed.running.size
   new_molecules = changed.molecules[lab.molecules.size..].map(it => NewMolecule {
     molecule: it,
     alike: names_like(changed, it),
   })
 
   lab = changed
-  Receipt { added, skipped: rows.size - added, new_molecules }
+  Receipt { added, skipped: rows.size - added, ended, new_molecules }
 }
 
 fn names_like(lab: Lab, molecule: Molecule) -> List<Text> {
@@ -131,6 +132,11 @@ fn read_run(edit lab: Lab, cells: [Text]) -> Run {
 
 fn read_outcome(cell: Str) -> Outcome {
   if cell.is_empty() { return :benchmark }
+
+  // These two are Slurm's words.
+  if is_same_name(cell, "COMPLETED") { return :finished }
+  if is_same_name(cell, "TIMEOUT") { return :failed }
+
   Outcome.all.first_where(it => is_same_name(it.label, cell))
     else fail Unreadable { reason: "“{cell}” isn't an outcome." }
 }

@@ -1,4 +1,4 @@
-import ./helpers { add_molecule, calculation_of, water_lab }
+import ./helpers { add_molecule, add_running, calculation_of, water_lab }
 
 test "rows are read with any separator, with or without a header" {
   for text in [
@@ -55,6 +55,21 @@ test "a job that's cut off at its time limit again is charged again" {
   row = "water,,High,2,72:00:00,Failed\n"
   expect add_timings(edit lab, row).added == 1
   expect add_timings(edit lab, row + row).added == 1 and lab.spent() == 288
+}
+
+test "a paste counts each job that it ended once" {
+  var lab = water_lab(1000)
+  for name in ["water", "dimer", "trimer"] { add_running(edit lab, name, "High") }
+  receipt = add_timings(edit lab, """
+    water,,High,1,5,TIMEOUT
+    water,,High,1,9,completed
+    dimer,,High,1,3,Hung
+    trimer,,High,1,80
+    trimer,,Low,1,3,COMPLETED
+    """)
+  expect receipt.ended == 2 and lab.spent() == 20
+  expect lab.running.map(it => it.calculation) == [calculation_of(lab, "trimer", "High")]
+  expect add_timings(edit lab, "trimer,,High,1,80,Earlier result") fails BadRow { row: 1, .. }
 }
 
 test "a bad row is named, and then no row is added" {

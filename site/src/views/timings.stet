@@ -167,6 +167,7 @@ view PasteForm(on.paste: Receipt, on.close) {
       <small>
         "Paste a row for each job, from a spreadsheet or a CSV file. Only a new molecule needs its formula. "
         "The outcome is Finished, Failed, Hung, Earlier result or, if you leave it out, Timing only. "
+        "Slurm's COMPLETED is Finished, and its TIMEOUT is Failed. "
         "Rows that you have already are skipped."
       </small>
     </label>
@@ -175,7 +176,8 @@ view PasteForm(on.paste: Receipt, on.close) {
 
 fn counts_text(receipt: Receipt) -> Text {
   added = receipt.added.with_noun("timing", "timings")
-  "Added {added}. Skipped {receipt.skipped.with_noun("row", "rows")} as already there."
+  ended = if receipt.ended > 0 { " {receipt.ended.with_noun("job", "jobs")} ended." } else { "" }
+  "Added {added}. Skipped {receipt.skipped.with_noun("row", "rows")} as already there.{ended}"
 }
 
 // A slip in a name or a formula makes a molecule that would be paid for, so this waits to be read.

@@ -1,5 +1,5 @@
 import test_tabs { BrowserTab, css, open_tab, role, wait }
-import ../pages { column_of, open_lab, shares }
+import ../pages { all_shares, column_of, open_lab, shares, submit }
 import ../rules/helpers { add_timing, hydrogen_lab, water_lab }
 
 with test_tabs
@@ -92,6 +92,27 @@ fn paste(tab: BrowserTab, rows: Str) {
   tab.click("Paste timings")
   tab.type("Rows", rows)
   tab.click("Add them")
+}
+
+test "a row from Slurm ends a running job, unless it's skipped" {
+  tab = open_lab(hydrogen_lab())
+  submit(tab, "H40 by M")
+  paste(tab, "H40,,M,2,72,TIMEOUT")
+  expect tab.is_visible("Added 1 timing. Skipped 0 rows as already there. 1 job ended.")
+  expect all_shares(tab)[..2] == ["144 h", "0 h"]
+  tab.click("Jobs")
+  expect column_of(tab, 4)[0] == "4" and column_of(tab, 6)[0] == "144 h?"
+
+  submit(tab, "H40 by M")
+  expect all_shares(tab) == ["144 h", "144 h?", "72 h", "0 h", "640 h?", "0 h"]
+  paste(tab, "H40,,M,2,72,TIMEOUT")
+  expect tab.is_visible("Added 0 timings. Skipped 1 row as already there.")
+  expect all_shares(tab)[..2] == ["144 h", "144 h?"]
+
+  paste(tab, "H40,,M,4,40,COMPLETED")
+  expect all_shares(tab) == ["304 h", "0 h", "72 h", "0 h", "624 h", "0 h"]
+  tab.click("Undo")
+  expect all_shares(tab)[..2] == ["144 h", "144 h?"]
 }
 
 test "a paste lists the molecules that it made until that's closed, and one Undo takes it back" {
