@@ -2,7 +2,13 @@
 
 @palette { color: #0b7f78 }
 
-:root { --radius: 0.5rem; --page-width: 76rem; }
+:root {
+  --radius: 0.5rem;
+  --page-width: 76rem;
+  --running: light-dark(#5b3bb5, #c3b0ff);
+  --running-soft: light-dark(#eee8ff, #302552);
+}
+
 .app { display: grid; grid-template: auto 1fr auto / minmax(0, 1fr); min-height: 100dvh; }
 .toasts { --toasts-inset: 3.5rem 1rem auto auto; }
 
@@ -98,6 +104,8 @@ ul.cards > li {
 .equation small { min-height: 1.5em; }
 .new-molecules { max-height: 40vh; margin: 0; overflow: auto; }
 textarea.sheet { min-height: 9rem; max-height: 40vh; font-family: ui-monospace, monospace; }
+
+td .running { color: var(--running); font-weight: 600; }
 
 mark.planned {
   margin-inline-end: -0.4rem;

@@ -3,7 +3,7 @@ import test_tabs { BrowserTab, css, open_tab, role }
 import ./pages { changes_shown, chosen, open_lab }
 import ./rules/edits
 import ./rules/helpers {
-  add_comparison, add_molecule, add_timing, empty_lab, method_named, water_lab,
+  add_comparison, add_molecule, add_running, add_timing, empty_lab, method_named, water_lab,
 }
 import ./rules/lab { Lab, Power }
 
@@ -76,13 +76,14 @@ test "of two tabs with forms open, the later is refused just when it would undo 
 // The lines on every screen, with each mark written as a "?" straight after its figure. High's
 // power is fitted to its two timings, so the textbook's only moves the estimates that are beyond
 // them.
-fn lines_with_power(power: Power, allowance: Int) -> List<Text> {
+fn lines_with_power(power: Power, allowance: Int, is_running: Bool) -> List<Text> {
   var lab = water_lab(allowance)
   lab.budget.max_job_hours = 1000
   lab.methods[0].power = power
   lab.comparisons[1].pin = method_named(lab, "High")
   add_timing(edit lab, "water", "High", 10)
   add_comparison(edit lab, "Split", ["trimer", "dimer", "water"])
+  if is_running { add_running(edit lab, "trimer", "High") }
   tab = open_lab(lab)
   var lines = List<Text>()
   for it in [Screen.plan, :jobs, :molecules, :timings] {
@@ -96,8 +97,10 @@ fn lines_with_power(power: Power, allowance: Int) -> List<Text> {
 
 // This looks at the whole page, so it also covers a figure that's added later.
 test "every figure that moves with an uncertain estimate is marked" {
+  is_running = each(false, true)
   for allowance in [1000, 70] {
-    (mild, steep) = (lines_with_power(2, allowance), lines_with_power(3, allowance))
+    mild = lines_with_power(2, allowance, is_running)
+    steep = lines_with_power(3, allowance, is_running)
     expect mild.size == steep.size and mild != steep
     for i, line in mild {
       // These two say in words that they're about the uncertain jobs.

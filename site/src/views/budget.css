@@ -34,7 +34,7 @@ h2 span { font-size: 0.45em; font-weight: 400; letter-spacing: 0; color: var(--m
 
 .bar span { flex-basis: 0; transition: flex-grow 0.4s ease; }
 .spent { background: #6f8796; }
-.running { background: #8fa8ff; }
+.running { background: #b39dff; }
 .firm { background: #4fd1c0; }
 .unsure { background: repeating-linear-gradient(-45deg, #f5b544 0 6px, #c98a1c 6px 9px); }
 .free { background: #e8f1f2; }

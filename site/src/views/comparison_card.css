@@ -44,6 +44,7 @@ p { margin: 0; }
 
 .species :global(svg) { flex: none; width: 0.9em; height: 0.9em; }
 .species.done { background: var(--success-soft); color: var(--success); }
+.species.running { background: var(--running-soft); color: var(--running); }
 .species.shared { background: var(--tint-1); color: var(--ink-1); }
 
 .ladder { display: grid; grid-template-columns: repeat(auto-fit, minmax(7rem, 1fr)); gap: 0.35rem; }

@@ -78,11 +78,14 @@ view Species(term: Term, standing: Standing) {
   }
 
   is_done = calculation is some(it) and state.lab.has_result(it)
+  is_running = calculation is some(it) and state.lab.is_running(it)
   users = calculation.map(
     it => ladder.users(state.lab, state.plan, it).map(user => "“{user.name}”")
   ) else []
   note = if is_done {
     ". Done"
+  } else if is_running {
+    ". Running"
   } else if users.size > 1 {
     ". One job for {locale.list(users)}"
   } else {
@@ -92,11 +95,14 @@ view Species(term: Term, standing: Standing) {
   <span
     class="species"
     class.done={is_done}
-    class.shared={not is_done and users.size > 1}
+    class.running={is_running}
+    class.shared={not is_done and not is_running and users.size > 1}
     data-tip="{molecule.formula.typeset()}, {molecule.formula.electrons} electrons{note}"
   >
     if is_done {
       <Icon name={icons.check}/>
+    } else if is_running {
+      <Icon name={icons.hourglass}/>
     } else if users.size > 1 {
       <Icon name={icons.link}/>
     }

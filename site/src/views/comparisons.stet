@@ -89,9 +89,10 @@ view StrategyChoice() {
 
 view Legend() {
   <div class="footnote legend">
-    <span>"A method's hours are what that comparison has left to run, counted by itself."</span>
+    <span>"A method's hours are what that comparison has left to submit, counted by itself."</span>
     <span>"What it would need in addition assumes that the others stay as they are."</span>
     <span><Icon name={icons.link}/>"Shared, and charged once"</span>
+    <span><Icon name={icons.hourglass}/>"Running"</span>
     <span><Icon name={icons.check}/>"Done"</span>
     <span>
       <UncertainMark is_uncertain={true}/>

@@ -84,6 +84,8 @@ view PriceCell(molecule: MoleculeId, method: Method) {
 
   if state.plan.jobs.any(job => job.calculation == calculation) {
     <mark class="planned"><PriceTag price={price}/></mark>
+  } else if price == :running {
+    <span class="running"><PriceTag price={price}/></span>
   } else {
     <span class={if price == :done { "success" } else { "muted" }}>
       <PriceTag price={price}/>

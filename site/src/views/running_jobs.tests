@@ -1,5 +1,5 @@
 import test_tabs { BrowserTab, css, open_tab, role }
-import ../pages { all_shares, open_lab, running_shown }
+import ../pages { all_shares, column_of, open_lab, running_shown }
 import ../rules/helpers { add_running, water_lab }
 
 with test_tabs
@@ -56,4 +56,16 @@ test "two tabs that end the same job from its row charge it once, even if it fai
   second.click("Save")
   expect second.texts(role(:alert)) == ["That job is no longer running."]
   expect all_shares(second)[..2] == ["7 h", "101 h?"]
+}
+
+test "reactions show what's running by their own method, and Molecules by every method" {
+  tab = open_running()
+  tab.click("Plan")
+  expect Set.of(tab.texts(css(".species.running"))) == Set.of([Text("water"), "trimer"])
+  expect tab.attribute(css(".species", text: "trimer"), "data-tip")
+    == "(H₂O)₃, 30 electrons. Running"
+  expect tab.texts(css(".rung .price")) == ["40 h", "1 h", "Running", "4 h?", "10 h", "2 h"]
+  tab.click("Molecules")
+  expect column_of(tab, 4) == ["Running", "10 h", "40 h", "Running"]
+  expect column_of(tab, 5) == ["1 h", "1 h", "Running", "3 h?"]
 }
