@@ -24,7 +24,7 @@ pub table Refusal   | message: Str {
   has_running_job   | "It has a running job, so end that or take it back first."
   in_comparison     | "A comparison uses it, so change that first."
   has_timings       | "It has timings, so delete those first."
-  moves_timings     | "Its timings would count for another formula."
+  moves_timings     | "Its timings or running jobs would count for another formula."
   gone              | "Something that this refers to has been deleted."
   changed_elsewhere | "This has been changed in another tab. Cancel, and open it again."
 }
@@ -60,8 +60,13 @@ pub fn set_budget(edit lab: Lab, budget: Budget) {
   lab.budget = budget
 }
 
-// `agreed` is how many of its timings the group has agreed to count for other atoms or another
-// charge.
+spec fn jobs_of(lab: Lab, id: MoleculeId) -> Int {
+  lab.timings.count(it => it.run.calculation.molecule == id)
+    + lab.running.count(it => it.calculation.molecule == id)
+}
+
+// `agreed` is how many of its timings and running jobs the group has agreed to count for other
+// atoms or another charge.
 pub fn save_molecule(
   edit lab: Lab,
   id: MoleculeId?,
@@ -71,19 +76,19 @@ pub fn save_molecule(
 ) -> MoleculeId {
   claim if fails { identical(lab, old lab) }
 
-  // No timing comes to stand for something else unless that was agreed.
+  // No timing or running job comes to stand for something else unless that was agreed.
   claim every at, was in old lab.molecules {
     now = lab.molecules[at].formula
     (now.atoms == was.formula.atoms and now.charge == was.formula.charge)
-      or lab.timings.count(it => it.run.calculation.molecule == was.id) <= agreed
+      or jobs_of(lab, was.id) <= agreed
   }
 
-  // A new name, another spelling or a molecule without timings needs no agreement.
+  // A new name, another spelling or a molecule without any jobs needs no agreement.
   claim if fails :moves_timings {
     any was in lab.molecules {
       was.id == id
         and (formula.atoms != was.formula.atoms or formula.charge != was.formula.charge)
-        and lab.timings.count(it => it.run.calculation.molecule == was.id) > agreed
+        and jobs_of(lab, was.id) > agreed
     }
   }
 
@@ -92,7 +97,8 @@ pub fn save_molecule(
 
   if id is some(known) {
     at = lab.molecules.find_where(it => it.id == known) else fail Refusal.gone
-    if not formula.has_same_makeup(lab.molecules[at].formula) and lab.times_timed(known) > agreed {
+    jobs = lab.times_timed(known) + lab.times_running(known)
+    if not formula.has_same_makeup(lab.molecules[at].formula) and jobs > agreed {
       fail Refusal.moves_timings
     }
 

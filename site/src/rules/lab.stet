@@ -236,6 +236,10 @@ pub fn Lab.times_timed(self, id: MoleculeId) -> Size {
   @timings.count(timing => timing.run.calculation.molecule == id)
 }
 
+pub fn Lab.times_running(self, id: MoleculeId) -> Size {
+  @running.count(job => job.calculation.molecule == id)
+}
+
 // The core-hours that have gone from the allowance already.
 pub fn Lab.spent(self) -> Int {
   claim result == @billed()

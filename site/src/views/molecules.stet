@@ -121,20 +121,26 @@ view MoleculeForm(existing: Molecule?, on.close) {
     on.close()
   }
 
-  // If another tab adds a timing while the question is open, saving asks it again.
+  // If another tab adds a timing or a job while the question is open, saving asks it again.
   action ask(molecule: Molecule, formula: Formula) {
     overlap if running
 
     @problem = none
-    timings = state.lab.times_timed(molecule.id)
+    (timings, running) = (state.lab.times_timed(molecule.id), state.lab.times_running(molecule.id))
+    var counts = List<Text>()
+    if timings > 0 { counts.push(timings.with_noun("timing", "timings")) }
+    if running > 0 {
+      counts.push(running.with_noun("running job", "running jobs"))
+    }
+
     is_agreed = await dialog.confirm(
       "Change {molecule.name} from {molecule.formula.typeset()} to {formula.typeset()}?",
-      detail: "Its {timings.with_noun("timing", "timings")} would count for {formula.typeset()}, and so would any results.",
+      detail: "Its {counts.join(" and ")} would count for {formula.typeset()}, and so would any results.",
       accept: "Change the formula",
       decline: "Don't change it",
       is_destructive: true,
     )
-    if is_agreed { save(agreed: timings) }
+    if is_agreed { save(agreed: timings + running) }
   }
 
   <FormDialog

@@ -1,7 +1,7 @@
 import json
 import test_tabs { BrowserTab, css, open_tab, role }
-import ../pages { column_of, open_lab, shares }
-import ../rules/helpers { add_timing, water_lab }
+import ../pages { column_of, open_lab, shares, submit }
+import ../rules/helpers { add_running, add_timing, water_lab }
 
 with test_tabs
 
@@ -73,6 +73,28 @@ test "in the example, the page asks before it gives ammonia's timing to C60" {
   tab.click("Change the formula")
   expect tab.count(css("dialog")) == 0 and column_of(tab, 2).has("C₆₀")
   expect shares(tab)[1..3] == ["91 h", "0 h"]
+}
+
+test "in the example, the page asks before it gives water's running job to H2S" {
+  tab = open_tab("/")
+  submit(tab, "water by DLPNO-CCSD(T)")
+  save_formula(tab, "water", "H2S")
+  expect tab.is_visible("Its 1 running job would count for H₂S, and so would any results.")
+  expect not column_of(tab, 2).has("H₂S")
+  tab.click("Change the formula")
+  expect tab.count(css("dialog")) == 0 and column_of(tab, 2).has("H₂S")
+}
+
+test "the page asks again if another tab has submitted a job meanwhile" {
+  var lab = water_lab(104)
+  tab = open_lab(lab)
+  save_formula(tab, "dimer", "H2S")
+  add_running(edit lab, "dimer", "Low")
+  tab.store(:local, "lab", json.encode(lab), is_heard: each(true, false))
+  tab.click("Change the formula")
+  expect tab.is_visible(
+    "Its 2 timings and 1 running job would count for H₂S, and so would any results."
+  )
 }
 
 test "another spelling, or a molecule without timings, is saved without a question" {
