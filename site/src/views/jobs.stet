@@ -25,7 +25,7 @@ pub view Jobs() {
     column("seconds", "Wall time", searchable: false),
     column("core_hours", "Core-hours"),
     column("comparisons", "Needed for", sortable: false, cell_class: "wrap"),
-    data_table.actions_column("Actions", width: 280),
+    data_table.actions_column("Actions", width: 180),
   ]
   live table = data_table.table(
     @rows,
@@ -76,18 +76,21 @@ pub view Jobs() {
             <button
               class="small"
               aria-label="Mark submitted: {row.molecule} by {row.method}"
-              on.click={@submitting = SubmitDraft { calculation: row.calculation, cores: row.cores }}
+              on.click={@submitting = SubmitDraft {
+                calculation: row.calculation,
+                cores: row.cores,
+              }}
             >
               <Icon name={icons.hourglass}/>
               "Mark submitted"
             </button>
             <button
-              class="small"
+              class="icon small"
               aria-label="Enter timing for {row.molecule} by {row.method}"
+              data-tip="Enter timing"
               on.click={@draft = TimingDraft { calculation: row.calculation, cores: row.cores }}
             >
               <Icon name={icons.timer}/>
-              "Enter timing"
             </button>
           </span>
         } else {
