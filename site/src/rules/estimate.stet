@@ -34,6 +34,12 @@ pub data Hold { job: Submission, estimate: Estimate, is_cut_off: Bool }
 // A calculation is missing if its method has no timings, or if it couldn't finish in time.
 pub type Estimates = Map<Calculation, Estimate>
 
+spec fn is_timed(lab: Lab, method: MethodId) -> Bool {
+  any timing in lab.timings {
+    timing.run.ran_to_end() and timing.run.calculation.method == method
+  }
+}
+
 // Whether a job by the same method has run to its end on a molecule that's at least as large.
 spec fn is_within_timings(lab: Lab, calculation: Calculation) -> Bool {
   any timing in lab.timings {
@@ -182,12 +188,12 @@ spec fn ends_within(lab: Lab, job: Submission, seconds: Int) -> Bool {
 // A job holds the least time in which it would end, or else its whole limit.
 spec fn Hold.is_right(self, lab: Lab) -> Bool {
   limit = @job.limit_hours * 3600
-  is_timed = curve_of(lab, @job.calculation.method) is not none
   @estimate.cores == @job.cores
     and @estimate.seconds <= limit
     and (@estimate.seconds == limit or ends_within(lab, @job, @estimate.seconds))
     and not ends_within(lab, @job, @estimate.seconds - 1)
-    and @is_cut_off == (is_timed and not ends_within(lab, @job, limit))
+    and @is_cut_off
+      == (is_timed(lab, @job.calculation.method) and not ends_within(lab, @job, limit))
     and @estimate.is_uncertain == not is_firm(lab, @job.calculation)
 }
 
@@ -213,6 +219,7 @@ fn hold_one(lab: Lab, known: Basis?, job: Submission) -> Hold {
     curve_of(lab, job.calculation.method) is none
   }
 
+  proved require (known is not none) == is_timed(lab, job.calculation.method)
   claim result.job == job and result.is_right(lab)
 
   (cores, limit) = (job.cores, job.limit_hours * 3600)
@@ -235,6 +242,7 @@ fn curve_of(lab: Lab, id: MethodId) -> Curve? {
 // There's none for a method that has no completed timing.
 pub fn Basis.of(lab: Lab, id: MethodId) -> Basis? {
   claim if result is some(basis) { basis.is_of(lab, id) } else { curve_of(lab, id) is none }
+  claim (result is not none) == is_timed(lab, id)
 
   Basis {
     curve: try curve_of(lab, id),
@@ -349,6 +357,7 @@ fn estimate_one(lab: Lab, basis: Basis, calculation: Calculation, hours_left: In
 
 fn longest_on(cores: Cores, works: [Work], parallel: Percent) -> Int {
   claim every work in works { not is_more_work(work, result, cores, parallel) }
+  claim every work in works { seconds_on(cores, work, parallel) <= result }
   claim any work in works { result == seconds_on(cores, work, parallel) }
 
   works.map(work => seconds_on(cores, work, parallel)).max() else panic("the curve gives one")

@@ -9,9 +9,9 @@ pub data Tally {
   firm: Int,
   uncertain: Int,
   free: Int,
-  reserve: Int,  // What's left of it.
+  reserve: Int,       // What's left of it.
   reserve_held: Int,  // What the running jobs would take of it.
-  overdrawn: Int,  // What's spent or held beyond the whole allowance.
+  overdrawn: Int,     // What's spent or held beyond the whole allowance.
 }
 
 pub fn Tally.new(lab: Lab, plan: Plan) -> Tally {

@@ -79,7 +79,9 @@ pub view TimingForm(draft: TimingDraft, on.close) {
       if @entered is some(run) {
         "{wall_time.describe(run.seconds)} on {run.cores.with_noun("core", "cores")}. "
         "The allowance is charged {hours_text(run.charge())}."
-        if draft.existing is none and run.outcome.is_charged and state.lab.is_running(run.calculation) {
+        if draft.existing is none
+            and run.outcome.is_charged
+            and state.lab.is_running(run.calculation) {
           " This ends the running job."
         }
       }
