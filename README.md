@@ -45,9 +45,9 @@ since they'd all count for the new formula.
 ## Running jobs
 
 - **Submitting.** Mark one job as submitted, with its cores and its time limit, or mark all that
-  match the table's search and filter, with the plan's cores and the lab's limit. You can also record
-  a job that isn't in the plan. It needn't fit the allowance or the machine, and it counts as running
-  while it queues.
+  match the table's search and filter, with the plan's cores and the lab's limit. You can also
+  record a job that isn't in the plan. It needn't fit the allowance or the machine, and it counts as
+  running while it queues.
 - **A running job holds** its calculation's current estimate on its own cores, cut off at its own
   time limit, and marked if that estimate is uncertain. If its method has no completed timing, it
   holds its whole limit, marked. The machine's limits and the last day don't affect it.
@@ -55,7 +55,8 @@ since they'd all count for the new formula.
   Every comparison can count on it as on a result. If the spent and held hours leave less than the
   reserve, no more jobs are planned, but a comparison that needs no more keeps its place.
 - **A price** counts only what's left to submit. With nothing left, it says "Running" until all the
-  results are in. A reaction shows what's running by its comparison's method, as it does what's done.
+  results are in. A reaction shows what's running by its comparison's method, as it does what's
+  done.
 - **An uncertain running job marks** Running, Free and the extra hours that a method would need. It
   marks Reserve once the running jobs take some of that.
 - **Jobs warns** of a running job that no planned comparison needs, and of one that's estimated to
@@ -64,7 +65,8 @@ since they'd all count for the new formula.
   and TIMEOUT as Failed, and says how many jobs it ended. A skipped row, a Timing only, and a
   corrected or deleted timing neither end a job nor bring one back. Taking a job back costs nothing.
 - **These are refused:** submitting a calculation that's running or has a result, giving a running
-  one a result other than by ending its job, and deleting a molecule or method that has a running job.
+  one a result other than by ending its job, and deleting a molecule or method that has a running
+  job.
 
 ## How it decides
 
@@ -90,6 +92,8 @@ since they'd all count for the new formula.
   run side by side, and knows nothing of memory.
 - **A pasted row that the lab already has is the same job.** So a second, identical failure is only
   charged, and only ends a running job, if it's pasted with the first, or entered in the form.
+- **A tab from before running jobs were tracked forgets them** if it saves a change. Reload such
+  tabs.
 - **A killed browser can lose its last changes,** from about the last minute.
 - **Ca2+ is two atoms, where Ca^2+ is one.** A charge above one needs its caret.
 
@@ -105,17 +109,20 @@ These must always hold of running jobs:
 
 These are **proved** of the plan for every lab, in [plan.stet](site/src/rules/plan.stet):
 
-- **One method for a comparison.** Every molecule of a planned comparison has a job or a result by
-  that comparison's method, and there's no job that a planned comparison doesn't need.
+- **One method for a comparison.** Every molecule of a planned comparison has a result, a running
+  job or a planned one by that comparison's method. No job is planned that no such comparison needs.
 - **Never too rough.** No comparison is planned below its roughest useful method.
 - **A shared calculation is planned once.** No calculation is in the plan twice, and none that
-  already has a result is in it at all.
-- **The plan fits.** The hours spent, the estimated hours and the reserve stay within the allowance.
-  If what's spent has already broken that, no jobs are planned.
+  is running or has a result is listed to run.
+- **Each running job holds its hours once.** That's the most of its curve and its own timings, on
+  its own cores, or its whole limit if that's less or its method has no completed timing. It's
+  flagged just when that estimate exceeds its limit.
+- **The plan fits.** The spent, running and planned hours and the reserve stay within the allowance.
+  If what's spent and held has already broken that, no jobs are planned.
 - **Nothing that fits is dropped.** A comparison is only dropped if, by each useful method, the jobs
   that it lacks would cost more than the plan leaves, or one of them can't be run. That means that
   its method has no completed timing, or that its curve or a timing of its own says that it's too
-  slow even on the most cores.
+  slow even on the most cores. So one that needs only results and running jobs is never dropped.
 - **A job's own timings are believed.** No job is planned at less work than that same calculation
   has already taken, unless it hung.
 - **Uncertain has two reasons.** An estimate is marked exactly when its molecule is larger than any
@@ -131,23 +138,28 @@ would also hold for a plan that ignored the pins or the order, or never bought a
 
 These are **proved** of the rest:
 
-- **A calculation never has two results,** whatever is added, edited, pasted or opened
-  ([lab.stet](site/src/rules/lab.stet)). For a file or the browser's storage, that's checked each
-  time it's read.
+- **A calculation never has two results, two running jobs or one of each,** whatever is added,
+  edited, pasted or opened ([lab.stet](site/src/rules/lab.stet)). For a file or the browser's
+  storage, that's checked each time it's read.
+- **A timing ends a job just when it's new, and charges that calculation.** No timing brings a job
+  back. Taking one back removes just that job, and charges nothing. Submitting is only refused for a
+  calculation that's running, done or deleted ([edits.stet](site/src/rules/edits.stet)). That a
+  paste ends just its new rows' jobs, and that other edits end none, is only tested.
 - **The hours spent** are those of the finished, failed and hung jobs, each counted once and rounded
   up. A new timing adds its own charge, a corrected one replaces its old charge, and deleting one
   removes no other. A paste keeps the timings that were there. Afterward the lab has each job as
   many times as the sheet lists it, or as it had it before if that's more
   ([timing_sheet.stet](site/src/rules/timing_sheet.stet)). Reading the rows is only tested.
 - **A paste's receipt** lists just the molecules that it made, and counts the timings that it added.
-  The count of skipped rows and the names of like molecules are only tested.
+  The counts of skipped rows and ended jobs, and the names of like molecules, are only tested.
 - **A figure that includes an uncertain estimate is flagged.** That covers a molecule's or a
   comparison's price and the extra hours that a method would need
   ([ladder.stet](site/src/rules/ladder.stet)), each job's row, their total and the hours that
-  sharing saves ([job_list.stet](site/src/rules/job_list.stet)), and the free hours. The bar's firm
-  hours include none ([tally.stet](site/src/rules/tally.stet)).
-- **A timing keeps its formula.** Saving a molecule doesn't change its atoms or its charge if it has
-  more timings than were agreed to, and nothing else needs agreement
+  sharing saves ([job_list.stet](site/src/rules/job_list.stet)), and the running and free hours.
+  The bar's firm hours include none ([tally.stet](site/src/rules/tally.stet)). The marks on Reserve,
+  and on how far the running jobs would go over, are only tested.
+- **A job keeps its formula.** Saving a molecule doesn't change its atoms or its charge if it has
+  more timings and running jobs than were agreed to, and nothing else needs agreement
   ([edits.stet](site/src/rules/edits.stet)). The form's asking is only tested.
 - **A lab that's opened from a file** has its reserve within its allowance, and reactions with two
   sides in every comparison. Its molecules' names aren't empty, and pass the form's tests for a name
