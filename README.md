@@ -67,6 +67,8 @@ since they'd all count for the new formula.
 - **These are refused:** submitting a calculation that's running or has a result, giving a running
   one a result other than by ending its job, and deleting a molecule or method that has a running
   job.
+- **A paste's rows count in order,** so an Earlier result is refused above the row that ends its
+  calculation's job.
 
 ## How it decides
 

@@ -205,8 +205,14 @@ fn Ledger.enter(edit self, run: Run) {
   }
 }
 
-// What the ledger holds after a step. One does nothing if it would leave a calculation with two
-// results, two running jobs or one of each.
+// No calculation has two results, two running jobs or one of each.
+fn Ledger.is_sound(self) -> Bool {
+  results = @runs.filter(it => it.outcome is :finished | :earlier).map(it => it.calculation)
+  taken = results + @running.map(it => it.calculation)
+  Set.of(taken).size == taken.size
+}
+
+// What the ledger holds after a step. One does nothing if it, or a row of it, would be unsound.
 fn ledger_after(lab: Lab, ledger: Ledger, step: Step) -> Ledger {
   var after = copy ledger
   (runs, running) = (ledger.runs, ledger.running)
@@ -217,6 +223,7 @@ fn ledger_after(lab: Lab, ledger: Ledger, step: Step) -> Ledger {
       var unmatched = copy runs
       for run in [run_of(lab, first), run_of(lab, second)] {
         if unmatched.find(run) is some(at) { unmatched.remove(at) } else { after.enter(run) }
+        if not after.is_sound() { return copy ledger }
       }
     }
     :remove_timing(row) if row < runs.size => after.runs.remove(runs.size - 1 - row)
@@ -225,9 +232,7 @@ fn ledger_after(lab: Lab, ledger: Ledger, step: Step) -> Ledger {
     else => {}
   }
 
-  results = after.runs.filter(it => it.outcome is :finished | :earlier).map(it => it.calculation)
-  taken = results + after.running.map(it => it.calculation)
-  if Set.of(taken).size == taken.size { after } else { copy ledger }
+  if after.is_sound() { after } else { copy ledger }
 }
 
 test "after any changes the hours spent match a ledger, and the saved file can be opened" (

@@ -72,6 +72,14 @@ test "a paste counts each job that it ended once" {
   expect add_timings(edit lab, "trimer,,High,1,80,Earlier result") fails BadRow { row: 1, .. }
 }
 
+test "a running calculation can have an earlier result only below the row that ends its job" {
+  var lab = water_lab(1000)
+  add_running(edit lab, "water", "High")
+  (earlier, failed) = ("water,,High,1,9,Earlier result\n", "water,,High,1,5,Failed\n")
+  expect add_timings(edit lab, earlier + failed) fails BadRow { row: 1, .. }
+  expect add_timings(edit lab, failed + earlier).ended == 1
+}
+
 test "a bad row is named, and then no row is added" {
   for (row, reason) in [
     ("water,,High,2", "It needs five or six columns."),
