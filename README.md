@@ -35,12 +35,29 @@ a file, exactly as it was stored, until you discard it. Each such text has a war
 A pasted row names its molecule as an equation does, by name or by formula. A new name makes a new
 molecule, since isomers are common. After a paste, the page says how many timings it added and how
 many rows it skipped. It lists the new molecules until you close the list, with any others that have
-the same atoms and charge. One Undo takes back the whole paste.
+the same atoms and charge. One Undo takes back the whole paste, and the list also mentions merging.
 
 A form isn't saved if another tab has changed its record since it opened.
 
 If a molecule has timings or running jobs, the page asks before it changes its atoms or its charge,
 since they'd all count for the new formula.
+
+## Merging molecules
+
+If one molecule has two names, such as vesi and water, choose **Merge** on its row under Molecules.
+
+- **You choose** among the others with the same atoms and charge, however their formulas are
+  written. If there's just one, it's filled in. The page never merges by itself.
+- **Before you agree,** it names both, and says how many timings, running jobs and reactions would
+  move. A reaction counts once, however often it has the molecule.
+- **The one that you chose** keeps its name and formula, gets the other's timings and running jobs,
+  and takes its place in every reaction, so `vesi + water` becomes `water + water`. Timings that are
+  just alike are all kept. One Undo takes it all back.
+- **A merge is refused if, by one method, each of the two has a result or a running job.** The page
+  lists those methods, and says what to change under Timings or Jobs so that spent hours stay
+  charged. It doesn't choose which result or job to keep.
+- **It's also refused** if another tab has changed either molecule, or how much would move, and this
+  one hasn't shown that yet.
 
 ## Running jobs
 
@@ -94,6 +111,8 @@ since they'd all count for the new formula.
   run side by side, and knows nothing of memory.
 - **A pasted row that the lab already has is the same job.** So a second, identical failure is only
   charged, and only ends a running job, if it's pasted with the first, or entered in the form.
+- **A merged molecule's name is forgotten.** Pasting its old rows again makes it anew, and charges
+  them again. The merge form warns of that, so change the name in your sheet.
 - **A tab from before running jobs were tracked forgets them** if it saves a change. Reload such
   tabs.
 - **A killed browser can lose its last changes,** from about the last minute.
@@ -108,6 +127,12 @@ These must always hold of running jobs:
 - Whenever a job is planned, the spent, running and planned hours plus the reserve stay within the
   allowance.
 - No calculation is running twice, or both running and done.
+
+These must always hold of a merge:
+
+- It happens whole or not at all, and leaves nothing that refers to the molecule that's gone.
+- Only molecules with the same atoms and charge are merged.
+- It loses no timing, and leaves the hours spent as they were.
 
 These are **proved** of the plan for every lab, in [plan.stet](site/src/rules/plan.stet):
 
