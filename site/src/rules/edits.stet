@@ -25,6 +25,8 @@ pub table Refusal   | message: Str {
   in_comparison     | "A comparison uses it, so change that first."
   has_timings       | "It has timings, so delete those first."
   moves_timings     | "Its timings or running jobs would count for another formula."
+  not_alike         | "Choose another molecule that has the same atoms and charge."
+  jobs_clash        | "They can't be merged yet, since a calculation has just one result or running job."
   gone              | "Something that this refers to has been deleted."
   changed_elsewhere | "This has been changed in another tab. Cancel, and open it again."
 }

@@ -197,6 +197,32 @@ pub fn Lab.remove_running(edit self, calculation: Calculation) {
   @running.retain(job => job.calculation != calculation)
 }
 
+// Gives one molecule's timings and running jobs to another.
+pub fn Lab.move_jobs(edit self, from: MoleculeId, into: MoleculeId) {
+  proved require @clashes(from, into).is_empty()
+
+  for edit timing in @timings {
+    if timing.run.calculation.molecule == from { timing.run.calculation.molecule = into }
+  }
+
+  for edit job in @running {
+    if job.calculation.molecule == from { job.calculation.molecule = into }
+  }
+}
+
+// The methods by which each of two molecules has a result or a running job.
+pub fn Lab.clashes(self, one: MoleculeId, other: MoleculeId) -> List<MethodId> {
+  done = @timings.filter(it => it.run.outcome.has_result).map(it => it.run.calculation)
+  (done + @running.map(it => it.calculation))
+    .filter(it => it.molecule == one and not @needs_job(Calculation { ..it, molecule: other }))
+    .map(it => it.method)
+}
+
+// The other molecules that have this one's atoms and charge.
+pub fn Lab.molecules_like(self, molecule: Molecule) -> List<Molecule> {
+  @molecules.filter(it => it.id != molecule.id and it.formula.has_same_makeup(molecule.formula))
+}
+
 pub fn Lab.molecule(self, id: MoleculeId) -> read Molecule {
   @molecules.first_where(molecule => molecule.id == id) else panic("no molecule has this id")
 }

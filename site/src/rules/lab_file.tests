@@ -3,6 +3,7 @@ import ./changes
 import ./equation
 import ./helpers { add_molecule, add_timing, water_lab }
 import ./lab { Budget, Calculation, Outcome, Run, Submission }
+import ./merge { Merge }
 import ./timing_sheet
 
 // Why a file isn't opened, once this change has been made to it by hand.
@@ -124,6 +125,7 @@ type Step =
   | remove_timing(Row)
   | submit(Entry)
   | take_back(Row)
+  | merge(Row, into: Row)
 
 data NoSuchRow {}
 
@@ -193,6 +195,8 @@ fn apply(edit lab: Lab, step: Step) {
     :remove_timing(row) => lab.remove_timing(pick(lab.timings, row).id)
     :submit(entry) => edits.submit(edit lab, job_of(lab, entry))
     :take_back(row) => edits.take_back(edit lab, pick(lab.running, row))
+    :merge(row, into) =>
+      merge.apply(edit lab, Merge(lab, pick(lab.molecules, row), pick(lab.molecules, into)))
   }
 }
 
@@ -202,6 +206,20 @@ fn Ledger.enter(edit self, run: Run) {
   @runs.push(run)
   if run.outcome is :finished | :failed | :hung {
     @running.retain(it => it.calculation != run.calculation)
+  }
+}
+
+fn Ledger.merge(edit self, from: Molecule, into: Molecule) {
+  if from.formula.atoms != into.formula.atoms or from.formula.charge != into.formula.charge {
+    return
+  }
+
+  for edit run in @runs {
+    if run.calculation.molecule == from.id { run.calculation.molecule = into.id }
+  }
+
+  for edit job in @running {
+    if job.calculation.molecule == from.id { job.calculation.molecule = into.id }
   }
 }
 
@@ -229,6 +247,7 @@ fn ledger_after(lab: Lab, ledger: Ledger, step: Step) -> Ledger {
     :remove_timing(row) if row < runs.size => after.runs.remove(runs.size - 1 - row)
     :submit(entry) => after.running.push(job_of(lab, entry))
     :take_back(row) if row < running.size => after.running.remove(running.size - 1 - row)
+    :merge(row, into) => after.merge(pick(lab.molecules, row), pick(lab.molecules, into))
     else => {}
   }
 

@@ -36,17 +36,11 @@ pub fn add_timings(edit lab: Lab, text: Str) -> Receipt {
   ended = lab.running.size - changed.running.size
   new_molecules = changed.molecules[lab.molecules.size..].map(it => NewMolecule {
     molecule: it,
-    alike: names_like(changed, it),
+    alike: changed.molecules_like(it).map(other => other.name),
   })
 
   lab = changed
   Receipt { added, skipped: rows.size - added, ended, new_molecules }
-}
-
-fn names_like(lab: Lab, molecule: Molecule) -> List<Text> {
-  lab.molecules
-    .filter(it => it.id != molecule.id and it.formula.has_same_makeup(molecule.formula))
-    .map(it => it.name)
 }
 
 // Each timing that the lab has stands for one row, since a job can fail twice in just the same way.

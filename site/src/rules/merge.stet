@@ -1,0 +1,42 @@
+// Merging a molecule into another, when the group finds that the two are the same one.
+import ./edits { Refusal }
+import ./lab { Lab, Molecule, MoleculeId, Term }
+
+// What the group is asked to agree to: the two molecules, and how much would move.
+pub data Merge { from: Molecule, into: Molecule, timings: Int, running: Int, reactions: Int }
+
+pub fn Merge.new(lab: Lab, from: Molecule, into: Molecule) -> Merge {
+  Merge {
+    from,
+    into,
+    timings: lab.times_timed(from.id),
+    running: lab.times_running(from.id),
+    reactions: lab.comparisons.sum(
+      it => it.reactions.count(reaction => reaction.terms().any(term => term.molecule == from.id))
+    ),
+  }
+}
+
+pub fn apply(edit lab: Lab, agreed: Merge) {
+  (from, into) = (agreed.from, agreed.into)
+  if not lab.molecules.has(from) or not lab.molecules.has(into) { fail Refusal.changed_elsewhere }
+  if not lab.molecules_like(from).has(into) { fail Refusal.not_alike }
+  if not lab.clashes(from.id, into.id).is_empty() { fail Refusal.jobs_clash }
+  edits.check_unchanged(agreed, Merge(lab, from, into))
+
+  lab.move_jobs(from.id, into.id)
+  for edit comparison in lab.comparisons {
+    for edit reaction in comparison.reactions {
+      replace_in(edit reaction.reactants, from.id, into.id)
+      replace_in(edit reaction.products, from.id, into.id)
+    }
+  }
+
+  lab.molecules.retain(it => it.id != from.id)
+}
+
+fn replace_in(edit terms: List<Term>, from: MoleculeId, into: MoleculeId) {
+  for edit term in terms {
+    if term.molecule == from { term.molecule = into }
+  }
+}
