@@ -20,6 +20,13 @@ pub fn choose_file(tab: BrowserTab, text: Str) {
   tab.type(css("input[type=file]"), "lab.json")
 }
 
+pub fn paste(tab: BrowserTab, rows: Str) {
+  tab.click("Timings")
+  tab.click("Paste timings")
+  tab.type("Rows", rows)
+  tab.click("Add them")
+}
+
 // Submits a job, such as "water by High", as it's offered.
 pub fn submit(tab: BrowserTab, job: Str) {
   tab.click("Jobs")

@@ -8,6 +8,7 @@ import ../rules/formula { Formula }
 import ../rules/lab { Calculation, Method, Molecule, MoleculeId }
 import ../rules/ladder
 import ../state
+import ./merge_form { MergeForm }
 import ./parts { Editing, FormDialog, PriceTag, RowButtons }
 
 data MoleculeRow { id: MoleculeId, name: Text, formula: Text, electrons: Int }
@@ -27,13 +28,14 @@ fn field_of(method: Method) -> Text { "method-{Int(method.id)}" }
 
 pub view Molecules() {
   var editing: Editing<Molecule>? = none
+  var merging: Molecule? = none
 
   live rows = state.lab.molecules.map(row_of)
   live columns = [
     column("name", "Molecule"), column("formula", "Formula"), column("electrons", "Electrons"),
   ]
     + state.lab.methods.map(it => column(field_of(it), it.name, numeric: true, has_data: false))
-    + [data_table.actions_column("Actions", width: 96)]
+    + [data_table.actions_column("Actions", width: 128)]
   live table = data_table.table(@rows, row => "{Int(row.id)}", @columns, default_sort: "electrons")
 
   <section class="panel">
@@ -55,11 +57,21 @@ pub view Molecules() {
         if state.lab.methods.first_where(it => field_of(it) == field) is some(method) {
           <PriceCell molecule={row.id} method={method}/>
         } else if field == "actions" {
-          <RowButtons
-            name={row.name}
-            on.open={@editing = Editing { existing: state.lab.molecule(row.id) }}
-            on.delete={delete(row)}
-          />
+          <span class="row-buttons">
+            <button
+              class="ghost icon small"
+              aria-label="Merge {row.name}"
+              data-tip="Merge into another"
+              on.click={@merging = state.lab.molecule(row.id)}
+            >
+              <Icon name={icons.merge}/>
+            </button>
+            <RowButtons
+              name={row.name}
+              on.open={@editing = Editing { existing: state.lab.molecule(row.id) }}
+              on.delete={delete(row)}
+            />
+          </span>
         } else if field == "name" {
           <b>{row.name}</b>
         } else {
@@ -70,6 +82,9 @@ pub view Molecules() {
   </section>
   if @editing is some(it) {
     <MoleculeForm key={it.existing?.id} existing={it.existing} on.close={@editing = none}/>
+  }
+  if @merging is some(it) {
+    <MergeForm key={it.id} from={it} on.close={@merging = none}/>
   }
 }
 

@@ -14,6 +14,7 @@ pub view FormDialog(
   on.save,
   on.close,
   save_label: Str = "Save",
+  can_save: Bool = true,
 ) {
   <dialog.AlertDialog aria-label={title} class="form-dialog" on.close={on.close()}>
     <form on.submit={on.save()}>
@@ -22,7 +23,7 @@ pub view FormDialog(
       if problem is some(message) { <p class="alert danger" role="alert">{message}</p> }
       <footer>
         <button type="button" on.click={on.close()}>"Cancel"</button>
-        <button class="primary">{save_label}</button>
+        <button class="primary" disabled={not can_save}>{save_label}</button>
       </footer>
     </form>
   </dialog.AlertDialog>

@@ -1,5 +1,5 @@
 import test_tabs { BrowserTab, css, open_tab, role, wait }
-import ../pages { all_shares, column_of, open_lab, shares, submit }
+import ../pages { all_shares, column_of, open_lab, paste, shares, submit }
 import ../rules/helpers { add_timing, hydrogen_lab, water_lab }
 
 with test_tabs
@@ -85,13 +85,6 @@ test "a job that hung is charged and planned again, whether it's entered or past
   expect shares(tab)[0] == "144 h" and jobs.size == 3 and tab.texts(css("tbody tr")) == jobs
   tab.click("Timings")
   expect column_of(tab, 6)[0] == "Hung" and column_of(tab, 7)[0] == "144 h"
-}
-
-fn paste(tab: BrowserTab, rows: Str) {
-  tab.click("Timings")
-  tab.click("Paste timings")
-  tab.type("Rows", rows)
-  tab.click("Add them")
 }
 
 test "a row from Slurm ends a running job, unless it's skipped" {
