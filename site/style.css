@@ -103,6 +103,8 @@ ul.cards > li {
 .equation input { width: 100%; }
 .equation small { min-height: 1.5em; }
 .new-molecules { max-height: 40vh; margin: 0; overflow: auto; }
+.clashes { display: grid; gap: 0.5rem; }
+.clashes > * { margin: 0; }
 textarea.sheet { min-height: 9rem; max-height: 40vh; font-family: ui-monospace, monospace; }
 
 td .running { color: var(--running); font-weight: 600; }

@@ -1,6 +1,6 @@
 // Merging a molecule into another, when the group finds that the two are the same one.
 import ./edits { Refusal }
-import ./lab { Lab, Molecule, MoleculeId, Term }
+import ./lab { Calculation, Lab, MethodId, Molecule, MoleculeId, Term }
 
 // What the group is asked to agree to: the two molecules, and how much would move.
 pub data Merge { from: Molecule, into: Molecule, timings: Int, running: Int, reactions: Int }
@@ -39,4 +39,29 @@ fn replace_in(edit terms: List<Term>, from: MoleculeId, into: MoleculeId) {
   for edit term in terms {
     if term.molecule == from { term.molecule = into }
   }
+}
+
+// What stands in the way by one of `Lab.clashes`, and how to clear it so that the hours which have
+// gone stay charged.
+pub fn Merge.advice(self, lab: Lab, method: MethodId) -> Text {
+  pair = [@from, @into]
+  running = pair.filter(it => lab.is_running(Calculation { molecule: it.id, method }))
+  earlier = pair.first_where(it => has_earlier_result(lab, Calculation { molecule: it.id, method }))
+  end_it = "Then under Jobs, enter its time as Failed, or take it back if it never started."
+
+  words = match running {
+    [_, _] => "both are running. Cancel one of the jobs on the machine. {end_it}"
+    [one] => "{one.name} is running, and the other has a result. Cancel the job on the machine. {end_it}"
+    else => if earlier is some(one) {
+      "both have a result. Under Timings, change the Earlier result of {one.name} to Timing only."
+    } else {
+      "both have a result. Under Timings, change one from Finished to Failed, which keeps its hours charged. If it's one job that was entered twice, delete one instead."
+    }
+  }
+
+  "By {lab.method(method).name}, {words}"
+}
+
+fn has_earlier_result(lab: Lab, calculation: Calculation) -> Bool {
+  lab.timings.any(it => it.run.calculation == calculation and it.run.outcome == :earlier)
 }

@@ -1,5 +1,6 @@
 // The form that merges a molecule into another. It says what would move before it's agreed to.
 import widgets/toasts
+import ../rules/edits { Refusal }
 import ../rules/lab { Molecule, MoleculeId }
 import ../rules/merge { Merge }
 import ../state
@@ -12,11 +13,13 @@ pub view MergeForm(from: Molecule, on.close) {
   live choices = state.lab.molecules_like(from)
   live offered =
     @choices.first_where(it => it.id == @chosen).map(into => Merge(state.lab, from, into))
+  live clashes = @offered.map(it => state.lab.clashes(from.id, it.into.id)) else []
 
   fn save() {
     agreed = copy (@offered else return)
     state.change(lab => merge.apply(edit lab, agreed)) catch refusal {
-      @problem = refusal.message
+      // A clash is listed for as long as it lasts.
+      @problem = if refusal == :jobs_clash { none } else { refusal.message }
       return
     }
 
@@ -28,7 +31,7 @@ pub view MergeForm(from: Molecule, on.close) {
     title="Merge {from.name} into another molecule"
     problem={@problem}
     save_label="Merge"
-    can_save={@offered is not none}
+    can_save={@offered is not none and @clashes.is_empty()}
     on.save={save()}
     on.close={on.close()}
   >
@@ -47,7 +50,18 @@ pub view MergeForm(from: Molecule, on.close) {
         <small>"These have the same atoms and charge, but so would an isomer."</small>
       </label>
     }
-    if @offered is some(it) { <WhatWouldMove offered={it}/> }
+    if @offered is some(it) {
+      if @clashes.is_empty() {
+        <WhatWouldMove offered={it}/>
+      } else {
+        <div class="alert danger clashes" role="alert">
+          <p>{Refusal.jobs_clash.message}</p>
+          <ul>
+            for method in @clashes { <li>{it.advice(state.lab, method)}</li> }
+          </ul>
+        </div>
+      }
+    }
   </FormDialog>
 }
 

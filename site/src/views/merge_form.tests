@@ -162,6 +162,87 @@ test "of several choices, none is made for you" {
   expect reactions_shown(tab)[1] == "iso + H40 → 2 H10 + 2 H30"
 }
 
+fn advice_on_merging(tab: BrowserTab, name: Str) -> List<Text> {
+  start_merge(tab, name)
+  expect tab.is_disabled("Merge") and tab.has_text(role(:alert), "They can't be merged yet")
+  advice = tab.texts(css(".clashes li"))
+  tab.click("Cancel")
+  advice
+}
+
+// The newest timing is listed first.
+fn change_outcome(tab: BrowserTab, row: Int, outcome: Str) {
+  tab.click("Timings")
+  tab.click(css("tbody tr:nth-child({row}) [data-tip=Edit]"))
+  tab.type("Outcome", outcome)
+  tab.click("Save")
+}
+
+test "two results by one method stop a merge, until the page's advice is followed" {
+  var lab = big_lab()
+  edits.save_method(edit lab, none, "N", 3, 100)
+  add_timing(edit lab, "big", "M", 60, outcome: :finished)
+  add_timing(edit lab, "H40", "M", 50, outcome: :finished)
+  add_timing(edit lab, "big", "N", 7, outcome: :finished)
+  add_timing(edit lab, "H40", "N", 8, outcome: :earlier)
+  tab = open_lab(lab)
+  name = each("big", "H40")
+  expect advice_on_merging(tab, name) == [
+    "By M, both have a result. Under Timings, change one from Finished to Failed, which keeps its hours charged. If it's one job that was entered twice, delete one instead.",
+    "By N, both have a result. Under Timings, change the Earlier result of H40 to Timing only.",
+  ]
+  expect tab.is_disabled("Undo") and shares(tab)[0] == "117 h"
+
+  change_outcome(tab, 1, "Timing only")
+  expect advice_on_merging(tab, name).size == 1
+  change_outcome(tab, 3, "Failed")
+  merge_into_only_choice(tab, name)
+  expect shares(tab)[0] == "117 h"
+}
+
+test "so does a running job, if the other is running or has a result" {
+  var lab = big_lab()
+  add_running(edit lab, "big", "M")
+  is_done = each(false, true)
+  if is_done {
+    add_timing(edit lab, "H40", "M", 50, outcome: :earlier)
+  } else {
+    add_running(edit lab, "H40", "M")
+  }
+
+  tab = open_lab(lab)
+  name = each("big", "H40")
+  why = if is_done {
+    "big is running, and the other has a result. Cancel the job"
+  } else {
+    "both are running. Cancel one of the jobs"
+  }
+
+  expect advice_on_merging(tab, name) == [
+    "By M, {why} on the machine. Then under Jobs, enter its time as Failed, or take it back if it never started.",
+  ]
+
+  tab.click("Jobs")
+  tab.click("Enter timing for big by M")
+  tab.type("Wall time", "3")
+  tab.type("Outcome", "Failed")
+  tab.click("Save")
+  merge_into_only_choice(tab, name)
+  expect all_shares(tab)[0] == "3 h"
+}
+
+test "a clash that another tab has just made is refused, and explained" {
+  var lab = big_lab()
+  add_running(edit lab, "big", "M")
+  tab = open_lab(lab)
+  start_merge(tab, "big")
+  add_running(edit lab, "H40", "M")
+  tab.store(:local, "lab", json.encode(lab), is_heard: false)
+  tab.click("Merge")
+  expect tab.stored(:local, "lab") == json.encode(lab)
+  expect tab.has_text(role(:alert), "By M, both are running.") and tab.count(role(:alert)) == 1
+}
+
 test "a merge moves no more than the page has said, whatever another tab has added" {
   var lab = big_lab()
   tab = open_lab(lab)
