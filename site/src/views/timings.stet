@@ -204,7 +204,8 @@ view PasteReceipt(receipt: Receipt, on.close) {
         }
       </ul>
       <p class="footnote">
-        "If there's a slip, close this and choose Undo, which takes back the whole paste."
+        "If there's a slip, close this and choose Undo, which takes back the whole paste. "
+        "If a new molecule is one that you already have, you can merge the two under Molecules, now or later."
       </p>
       <footer><button class="primary" autofocus>"Close"</button></footer>
     </form>

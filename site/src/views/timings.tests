@@ -125,6 +125,7 @@ test "a paste lists the molecules that it made until that's closed, and one Undo
     "calcium is Ca₂⁺, with 39 electrons.",
   ]
   expect tab.is_visible("Added 2 timings. Skipped 1 row as already there.")
+  expect ["Undo", "merge the two under Molecules"].all(it => tab.has_text(css("dialog"), it))
 
   tab.click("Close")
   expect tab.count(css("dialog")) == 0
