@@ -47,11 +47,11 @@ pub fn Merge.advice(self, lab: Lab, method: MethodId) -> Text {
   pair = [@from, @into]
   running = pair.filter(it => lab.is_running(Calculation { molecule: it.id, method }))
   earlier = pair.first_where(it => has_earlier_result(lab, Calculation { molecule: it.id, method }))
-  end_it = "Then under Jobs, enter its time as Failed, or take it back if it never started."
+  end_it = "on the machine, and enter its time as Failed, or take it back if it never started."
 
   words = match running {
-    [_, _] => "both are running. Cancel one of the jobs on the machine. {end_it}"
-    [one] => "{one.name} is running, and the other has a result. Cancel the job on the machine. {end_it}"
+    [_, _] => "both are running. If it's one job that was recorded twice, take one back under Jobs. Otherwise cancel one {end_it}"
+    [one] => "{one.name} is running, and the other has a result. If that's this job's result, take the job back under Jobs. Otherwise cancel it {end_it}"
     else => if earlier is some(one) {
       "both have a result. Under Timings, change the Earlier result of {one.name} to Timing only."
     } else {

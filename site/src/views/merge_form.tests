@@ -213,13 +213,13 @@ test "so does a running job, if the other is running or has a result" {
   tab = open_lab(lab)
   name = each("big", "H40")
   why = if is_done {
-    "big is running, and the other has a result. Cancel the job"
+    "big is running, and the other has a result. If that's this job's result, take the job back under Jobs. Otherwise cancel it"
   } else {
-    "both are running. Cancel one of the jobs"
+    "both are running. If it's one job that was recorded twice, take one back under Jobs. Otherwise cancel one"
   }
 
   expect advice_on_merging(tab, name) == [
-    "By M, {why} on the machine. Then under Jobs, enter its time as Failed, or take it back if it never started.",
+    "By M, {why} on the machine, and enter its time as Failed, or take it back if it never started.",
   ]
 
   tab.click("Jobs")
@@ -229,6 +229,18 @@ test "so does a running job, if the other is running or has a result" {
   tab.click("Save")
   merge_into_only_choice(tab, name)
   expect all_shares(tab)[0] == "3 h"
+}
+
+test "a job whose result was pasted under the other name is charged once" {
+  var lab = big_lab()
+  add_running(edit lab, "H40", "M")
+  tab = open_lab(lab)
+  paste(tab, "big,,M,1,50,COMPLETED")
+  expect advice_on_merging(tab, "big")[0].contains("take the job back under Jobs")
+  tab.click("Jobs")
+  tab.click("Take back H40 by M")
+  merge_into_only_choice(tab, "big")
+  expect all_shares(tab)[..3] == ["50 h", "0 h", "72 h"]
 }
 
 test "a clash that another tab has just made is refused, and explained" {
