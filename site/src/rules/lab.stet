@@ -136,6 +136,16 @@ pub spec fn Run.bill(self) -> Int {
 
 pub spec fn Lab.billed(self) -> Int { @timings.sum(timing => timing.run.bill()) }
 
+spec fn Lab.is_done_or_running(self, calculation: Calculation) -> Bool {
+  (any it in @timings { it.run.is_result_of(calculation) })
+    or (any it in @running { it.calculation == calculation })
+}
+
+pub spec fn Lab.has_both(self, one: MoleculeId, other: MoleculeId, method: MethodId) -> Bool {
+  @is_done_or_running(Calculation { molecule: one, method })
+    and @is_done_or_running(Calculation { molecule: other, method })
+}
+
 pub fn Lab.new(budget: Budget) -> Lab { Lab { budget } }
 
 pub fn Lab.new_id(edit self) -> Int {
@@ -199,7 +209,17 @@ pub fn Lab.remove_running(edit self, calculation: Calculation) {
 
 // Gives one molecule's timings and running jobs to another.
 pub fn Lab.move_jobs(edit self, from: MoleculeId, into: MoleculeId) {
-  proved require @clashes(from, into).is_empty()
+  proved require every method: MethodId { not @has_both(from, into, method) }
+
+  prove every one in @running {
+    every other in @running {
+      not (one.calculation.molecule == from
+        and other.calculation.molecule == into
+        and one.calculation.method == other.calculation.method)
+    }
+  } by {
+    prove not @has_both(from, into, one.calculation.method)
+  }
 
   for edit timing in @timings {
     if timing.run.calculation.molecule == from { timing.run.calculation.molecule = into }
@@ -212,9 +232,14 @@ pub fn Lab.move_jobs(edit self, from: MoleculeId, into: MoleculeId) {
 
 // The methods by which each of two molecules has a result or a running job.
 pub fn Lab.clashes(self, one: MoleculeId, other: MoleculeId) -> List<MethodId> {
+  claim every method: MethodId { result.has(method) == @has_both(one, other, method) }
+
   done = @timings.filter(it => it.run.outcome.has_result).map(it => it.run.calculation)
-  (done + @running.map(it => it.calculation))
-    .filter(it => it.molecule == one and not @needs_job(Calculation { ..it, molecule: other }))
+  covered = done + @running.map(it => it.calculation)
+  prove every it: Calculation { covered.has(it) == @is_done_or_running(it) }
+
+  covered
+    .filter(it => it.molecule == one and covered.has(Calculation { ..it, molecule: other }))
     .map(it => it.method)
 }
 
@@ -293,7 +318,7 @@ pub fn core_hours(cores: Cores, seconds: Seconds) -> Int {
 
 pub fn Reaction.terms(self) -> List<Term> { @reactants + @products }
 
-spec fn Reaction.involves(self, molecule: MoleculeId) -> Bool {
+pub spec fn Reaction.involves(self, molecule: MoleculeId) -> Bool {
   @reactants.any(term => term.molecule == molecule)
     or @products.any(term => term.molecule == molecule)
 }
