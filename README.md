@@ -52,7 +52,7 @@ If one molecule has two names, such as vesi and water, choose **Merge** on its r
   move. A reaction counts once, however often it has the molecule.
 - **The one that you chose** keeps its name and formula, gets the other's timings and running jobs,
   and takes its place in every reaction, so `vesi + water` becomes `water + water`. Timings that are
-  just alike are all kept. One Undo takes it all back.
+  just alike are all kept, and no timing that moves ends a running job. One Undo takes it all back.
 - **A merge is refused if, by one method, each of the two has a result or a running job.** The page
   lists those methods, and says what to change under Timings or Jobs so that spent hours stay
   charged. It doesn't choose which result or job to keep.
@@ -111,7 +111,7 @@ If one molecule has two names, such as vesi and water, choose **Merge** on its r
   run side by side, and knows nothing of memory.
 - **A pasted row that the lab already has is the same job.** So a second, identical failure is only
   charged, and only ends a running job, if it's pasted with the first, or entered in the form.
-- **A merged molecule's name is forgotten.** Pasting its old rows again makes it anew, and charges
+- **A merged molecule's name is forgotten.** Pasting its old rows again can make it anew, and charge
   them again. The merge form warns of that, so change the name in your sheet.
 - **A tab from before running jobs were tracked forgets them** if it saves a change. Reload such
   tabs.
@@ -166,8 +166,8 @@ would also hold for a plan that ignored the pins or the order, or never bought a
 These are **proved** of the rest:
 
 - **A calculation never has two results, two running jobs or one of each,** whatever is added,
-  edited, pasted or opened ([lab.stet](site/src/rules/lab.stet)). For a file or the browser's
-  storage, that's checked each time it's read.
+  edited, pasted, merged or opened ([lab.stet](site/src/rules/lab.stet)). For a file or the
+  browser's storage, that's checked each time it's read.
 - **A timing ends a job just when it's new, and charges that calculation.** No timing brings a job
   back. Taking one back removes just that job, and charges nothing. Submitting is only refused for a
   calculation that's running, done or deleted ([edits.stet](site/src/rules/edits.stet)). That a
@@ -188,6 +188,11 @@ These are **proved** of the rest:
 - **A job keeps its formula.** Saving a molecule doesn't change its atoms or its charge if it has
   more timings and running jobs than were agreed to, and nothing else needs agreement
   ([edits.stet](site/src/rules/edits.stet)). The form's asking is only tested.
+- **A merge is whole, or changes nothing** ([merge.stet](site/src/rules/merge.stet)). It happens
+  just when the two molecules have the same atoms and charge, they and the counts of what would move
+  are as agreed, and by no method has each a result or a running job. Afterward the first is gone,
+  and nothing refers to it. Every timing, running job and comparison is as it was, with the second
+  in its place, and so are the hours spent. The form's choices and its advice are only tested.
 - **A lab that's opened from a file** has its reserve within its allowance, and reactions with two
   sides in every comparison. Its molecules' names aren't empty, and pass the form's tests for a name
   that's taken or reads as an equation ([lab_file.stet](site/src/rules/lab_file.stet)). This too is
