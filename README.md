@@ -134,30 +134,33 @@ These must always hold of a merge:
 - Only molecules with the same atoms and charge are merged.
 - It loses no timing, and leaves the hours spent as they were.
 
-These are **proved** of the plan for every lab, in [plan.stet](site/src/rules/plan.stet):
+A calculation is one molecule by one method. These are **proved** of the plan for every lab, in
+[plan.stet](site/src/rules/plan.stet):
 
 - **One method for a comparison.** Every molecule of a planned comparison has a result, a running
   job or a planned one by that comparison's method. No job is planned that no such comparison needs.
 - **Never too rough.** No comparison is planned below its roughest useful method.
 - **A shared calculation is planned once.** No calculation is in the plan twice, and none that
   is running or has a result is listed to run.
-- **Each running job holds its hours once.** That's the most of its curve and its own timings, on
-  its own cores, or its whole limit if that's less or its method has no completed timing. It's
-  flagged just when that estimate exceeds its limit.
+- **Each running job holds its hours once.** It holds its estimate on its own cores, up to its time
+  limit, and is flagged just when the estimate exceeds that limit. If its method has no completed
+  timing, it holds the whole limit.
 - **The plan fits.** The spent, running and planned hours and the reserve stay within the allowance.
   If what's spent and held has already broken that, no jobs are planned.
 - **Nothing that fits is dropped.** A comparison is only dropped if, by each useful method, the jobs
-  that it lacks would cost more than the plan leaves, or one of them can't be run. That means that
-  its method has no completed timing, or that its curve or a timing of its own says that it's too
-  slow even on the most cores. So one that needs only results and running jobs is never dropped.
+  that it lacks would cost more than the plan leaves, or one of them can't be run. A job can't be
+  run if its method has no completed timing, or if even on the most cores it would take over 80% of
+  its time limit or of the time left. A comparison that needs no new job is never dropped.
 - **A job's own timings are believed.** No job is planned at less work than that same calculation
   has already taken, unless it hung.
 - **Uncertain has two reasons.** An estimate is marked exactly when its molecule is larger than any
-  that its own method has completed, or a failed job has raised it. That means that the failure was
-  more work than both the curve's figure, to the second, and the calculation's completed timings.
-  Fitting the curve is only tested.
+  that its own method has completed, or a failed job has raised it. A failure raises it by being
+  more work than both the curve's figure and that calculation's completed timings.
 - **A job can run.** It has no more cores than the machine allows, and is estimated to end before
-  its time limit, and within the hours left.
+  its time limit, and before the allowance expires.
+
+The hours in these rules are the page's own estimates. That a planned job's estimate follows its
+method's curve, and that the curve fits the timings, is only tested.
 
 The search for methods isn't proved. Its answer is checked on every call: a comparison that doesn't
 fit or is too rough is dropped, and one that was left out though it fits is put in. So the proofs
@@ -168,15 +171,18 @@ These are **proved** of the rest:
 - **A calculation never has two results, two running jobs or one of each,** whatever is added,
   edited, pasted, merged or opened ([lab.stet](site/src/rules/lab.stet)). For a file or the
   browser's storage, that's checked each time it's read.
-- **A timing ends a job just when it's new, and charges that calculation.** No timing brings a job
-  back. Taking one back removes just that job, and charges nothing. Submitting is only refused for a
-  calculation that's running, done or deleted ([edits.stet](site/src/rules/edits.stet)). That a
-  paste ends just its new rows' jobs, and that other edits end none, is only tested.
-- **The hours spent** are those of the finished, failed and hung jobs, each counted once and rounded
-  up. A new timing adds its own charge, a corrected one replaces its old charge, and deleting one
-  removes no other. A paste keeps the timings that were there. Afterward the lab has each job as
-  many times as the sheet lists it, or as it had it before if that's more
-  ([timing_sheet.stet](site/src/rules/timing_sheet.stet)). Reading the rows is only tested.
+- **A new Finished, Failed or Hung timing ends its running job, and no other timing does.** No
+  timing brings a job back. Taking a job back removes just that one, and charges nothing. Submitting
+  is only refused for a calculation that's running, done or deleted
+  ([edits.stet](site/src/rules/edits.stet)). That a paste ends just its new rows' jobs, and that
+  other edits end none, is only tested.
+- **The hours spent** are those of the Finished, Failed and Hung timings, each counted once and
+  rounded up. A new timing adds its own charge, a corrected one replaces its old charge, and
+  deleting one removes no other.
+- **A paste adds just the rows that the lab lacks,** and keeps the timings that were there. So if
+  the sheet has a row twice and the lab has it once, one is added
+  ([timing_sheet.stet](site/src/rules/timing_sheet.stet)). Reading the sheet into rows, and handing
+  them on to be added, is only tested.
 - **A paste's receipt** lists just the molecules that it made, and counts the timings that it added.
   The counts of skipped rows and ended jobs, and the names of like molecules, are only tested.
 - **A figure that includes an uncertain estimate is flagged.** That covers a molecule's or a
@@ -185,32 +191,39 @@ These are **proved** of the rest:
   sharing saves ([job_list.stet](site/src/rules/job_list.stet)), and the running and free hours.
   The bar's firm hours include none ([tally.stet](site/src/rules/tally.stet)). The marks on Reserve,
   and on how far the running jobs would go over, are only tested.
-- **A job keeps its formula.** Saving a molecule doesn't change its atoms or its charge if it has
-  more timings and running jobs than were agreed to, and nothing else needs agreement
+- **A job keeps its formula.** A molecule's atoms or charge only change once you've agreed for as
+  many timings and running jobs as it has. No other change to a molecule needs that agreement
   ([edits.stet](site/src/rules/edits.stet)). The form's asking is only tested.
 - **A merge is whole, or changes nothing** ([merge.stet](site/src/rules/merge.stet)). It happens
   just when the two molecules have the same atoms and charge, they and the counts of what would move
-  are as agreed, and by no method has each a result or a running job. Afterward the first is gone,
-  and nothing refers to it. Every timing, running job and comparison is as it was, with the second
-  in its place, and so are the hours spent. The form's choices and its advice are only tested.
+  are as you agreed, and no calculation would end up with more than one result or running job.
+  Afterward the first molecule is gone, and nothing refers to it. The second takes its place in
+  every timing, running job and comparison, and nothing else in those changes. The hours spent stay
+  the same. The form's choices and its advice are only tested.
 - **A lab that's opened from a file** has its reserve within its allowance, and reactions with two
   sides in every comparison. Its molecules' names aren't empty, and pass the form's tests for a name
   that's taken or reads as an equation ([lab_file.stet](site/src/rules/lab_file.stet)). This too is
   checked as the file is read. Taking a new id never overflows.
 - **Losses are listed.** Each comparison that has been dropped or downgraded since it was accepted
-  is among the changes, as that ([changes.stet](site/src/rules/changes.stet)). Recording what was
-  accepted is only tested. A new comparison's first method counts, and deleting a method forgets
-  that it was accepted.
+  is listed as Dropped or Downgraded ([changes.stet](site/src/rules/changes.stet)). Recording what
+  was accepted is only tested. A new comparison's first method counts as accepted, and deleting a
+  method forgets that it was.
 
-The proofs are about calls that return, and don't rule out a panic or a hang. They stop at the
-values that the views are given. These are only **tested**:
+"Once" in these rules means once for each record, since the page can't tell that two records are
+one real job. A pasted row only matches a timing with the same molecule, method, cores, time and
+outcome. So if you correct a timing or rename its molecule, pasting the old row can charge it again.
+And if a job's failure was entered under another name, a merge leaves it both spent and running
+until you take it back.
+
+The proofs don't rule out a crash or a hang, and don't cover what the page draws or saves. These are
+only **tested**:
 
 - The search keeps the pins and finds the best plan in the order above. It's compared with trying
   every plan, on random problems of up to four comparisons and six methods. On a large one it may
   give up, and the page then says so. Even then no comparison could go up by itself, but hours that
   a pin needed may have gone to others.
-- Reading formulas, equations and timings, and fitting the curves. The proofs take the hours left as
-  given, so those are only tested.
+- Reading formulas, equations and timings, and fitting the curves.
+- Working out the time until the allowance expires.
 - That an estimate is just the most of its curve and its own timings, on the fewest cores, and that
   a job that hung moves none. Estimates are compared with a plain model, on random labs.
 - The amounts of the prices, of the extra hours and of the hours saved, and which jobs are shared.
