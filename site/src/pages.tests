@@ -27,6 +27,14 @@ pub fn paste(tab: BrowserTab, rows: Str) {
   tab.click("Add them")
 }
 
+// The newest timing is listed first.
+pub fn change_outcome(tab: BrowserTab, row: Int, outcome: Str) {
+  tab.click("Timings")
+  tab.click(css("tbody tr:nth-child({row}) [data-tip=Edit]"))
+  tab.type("Outcome", outcome)
+  tab.click("Save")
+}
+
 // Submits a job, such as "water by High", as it's offered.
 pub fn submit(tab: BrowserTab, job: Str) {
   tab.click("Jobs")

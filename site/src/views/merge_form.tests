@@ -1,7 +1,7 @@
 import json
 import test_tabs { BrowserTab, css, open_tab, role }
 import ../pages {
-  all_shares, changes_shown, choose_file, column_of, open_lab, paste, running_shown, shares,
+  all_shares, change_outcome, changes_shown, choose_file, column_of, open_lab, paste, running_shown, shares,
 }
 import ../rules/edits
 import ../rules/equation
@@ -168,14 +168,6 @@ fn advice_on_merging(tab: BrowserTab, name: Str) -> List<Text> {
   advice = tab.texts(css(".clashes li"))
   tab.click("Cancel")
   advice
-}
-
-// The newest timing is listed first.
-fn change_outcome(tab: BrowserTab, row: Int, outcome: Str) {
-  tab.click("Timings")
-  tab.click(css("tbody tr:nth-child({row}) [data-tip=Edit]"))
-  tab.type("Outcome", outcome)
-  tab.click("Save")
 }
 
 test "two results by one method stop a merge, until the page's advice is followed" {

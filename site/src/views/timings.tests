@@ -1,6 +1,8 @@
 import test_tabs { BrowserTab, css, open_tab, role, wait }
-import ../pages { all_shares, column_of, open_lab, paste, shares, submit }
-import ../rules/helpers { add_timing, hydrogen_lab, water_lab }
+import ../pages {
+  all_shares, change_outcome, choose_file, column_of, open_lab, paste, shares, submit,
+}
+import ../rules/helpers { add_molecule, add_timing, hydrogen_lab, water_lab }
 
 with test_tabs
 
@@ -106,6 +108,76 @@ test "a row from Slurm ends a running job, unless it's skipped" {
   expect all_shares(tab) == ["304 h", "0 h", "72 h", "0 h", "624 h", "0 h"]
   tab.click("Undo")
   expect all_shares(tab)[..2] == ["144 h", "144 h?"]
+}
+
+// Pastes rows that the lab has already, and expects nothing at all to be saved.
+fn paste_again(tab: BrowserTab, rows: Str) {
+  before = tab.stored(:local, "lab")
+  paste(tab, rows)
+  skipped = rows.lines().size.with_noun("row", "rows")
+  expect tab.is_visible("Added 0 timings. Skipped {skipped} as already there.")
+  expect tab.stored(:local, "lab") == before and tab.count(css("dialog")) == 0
+}
+
+fn merge(tab: BrowserTab, name: Str) {
+  tab.click("Molecules")
+  tab.click("Merge {name}")
+  tab.click("Merge")
+}
+
+test "a corrected timing still stands for its row, through a reload and in a file" {
+  tab = open_lab(hydrogen_lab())
+  submit(tab, "H40 by M")
+  paste(tab, "H40,,M,2,72,TIMEOUT")
+  change_outcome(tab, 1, "Hung")
+  submit(tab, "H40 by M")
+  tab.click("More")
+  tab.click("Save to a file")
+  colleague = open_tab("/", browser: "colleague")
+  choose_file(colleague, tab.downloads()[0].text())
+  colleague.click("Replace")
+  if each(false, true) { tab.reload() }
+
+  for it in [tab, colleague] {
+    paste_again(it, "H40,,M,2,72,TIMEOUT")
+    paste_again(it, "H40,,M,2,72,Hung")
+    expect all_shares(it) == ["144 h", "87 h", "72 h", "0 h", "697 h", "0 h"]
+    paste(it, "H40,,M,2,72,TIMEOUT\nH40,,M,2,72,TIMEOUT")
+    expect it.is_visible("Added 1 timing. Skipped 1 row as already there. 1 job ended.")
+    expect shares(it)[0] == "288 h" and shares(it)[3] == "496 h?"
+  }
+}
+
+test "so does one whose molecule is renamed or merged, but a new row makes that name anew" {
+  tab = open_lab(hydrogen_lab())
+  row = "iso,H40,M,2,40,Finished"
+  paste(tab, row)
+  tab.click("Close")
+  tab.click("Molecules")
+  tab.click("Edit iso")
+  tab.type("Name", "isomer")
+  tab.click("Save")
+  paste_again(tab, row)
+  merge(tab, "isomer")
+  paste_again(tab, row)
+  expect shares(tab)[0] == "80 h"
+
+  paste(tab, "{row}\niso,H40,M,2,10,Failed")
+  expect tab.is_visible("Added 1 timing. Skipped 1 row as already there.")
+  expect tab.texts(css("dialog li b")) == ["iso"] and shares(tab)[0] == "100 h"
+}
+
+test "a sheet can be pasted again after the merge's advice is followed, under either name" {
+  var lab = hydrogen_lab()
+  add_molecule(edit lab, "big", "(H20)2")
+  tab = open_lab(lab)
+  sheet = "H40,,M,2,40,Finished\nbig,,M,2,41,Finished"
+  paste(tab, sheet)
+  change_outcome(tab, 1, "Failed")
+  merge(tab, "big")
+  paste_again(tab, sheet)
+  paste_again(tab, sheet.replace("big", "H40"))
+  expect shares(tab)[0] == "162 h" and shares(tab)[3] == "766 h"
 }
 
 test "a paste lists the molecules that it made until that's closed, and one Undo takes it back" {
