@@ -1,4 +1,7 @@
-import ./helpers { add_molecule, add_running, calculation_of, water_lab }
+import json
+import ./helpers { add_molecule, add_running, calculation_of, empty_lab, water_lab }
+import ./lab_file
+import ./merge { Merge }
 
 test "rows are read with any separator, with or without a header" {
   for text in [
@@ -181,4 +184,138 @@ test "a bad row's number counts the blank rows above it" {
     edit lab,
     "\nMolecule,Formula,Method,Cores,Time\n\nwater,,High,2",
   ) fails BadRow { row: 4, reason: "It needs five or six columns." }
+}
+
+// # One growing sheet, whatever is changed between its pastes
+
+// With so few of each, names are often reused or swapped, and jobs are often just alike. H2 is both
+// a name and a formula.
+const molecule_names: [Str] = ["alpha", "beta", "H2", "gamma"]
+const method_names: [Str] = ["M", "N", "O"]
+const spellings: [Str] = ["H2", "HH", "He"]
+
+type Few = Int where 0 <= it <= 3
+data Job { molecule: Few, method: Few, is_long: Bool, has_hung: Bool }
+
+type Step =
+  | log(Job, is_by_formula: Bool, has_formula: Bool)
+  | log_new_molecule(Job, formula: Few)
+  | correct(Few, Job)
+  | delete(Few)
+  | save_molecule(Few, name: Few, formula: Few)
+  | merge(Few, into: Few)
+  | rename_method(Few, name: Few)
+  | remove_molecule(Few)
+  | remove_method(Few)
+  | update_row(Few)
+  | reorder
+
+// `timing` is the one that its row was added as.
+data SheetRow { timing: Size, cells: List<Text> }
+data NothingToPick {}
+
+fn pick<T: Copy>(items: [T], at: Few) -> T {
+  if items.is_empty() { fail NothingToPick {} }
+  copy items[at % items.size]
+}
+
+fn Job.run(self, lab: Lab) -> Run {
+  calculation = Calculation {
+    molecule: pick(lab.molecules, @molecule).id,
+    method: pick(lab.methods, @method).id,
+  }
+
+  outcome: Outcome = if @has_hung { :hung } else { :failed }
+  Run { calculation, cores: 2, seconds: if @is_long { 72 * 3600 } else { 3600 }, outcome }
+}
+
+fn cells_of(lab: Lab, run: Run) -> List<Text> {
+  molecule = lab.molecule(run.calculation.molecule)
+  [
+    molecule.name,
+    molecule.formula.text,
+    lab.method(run.calculation.method).name,
+    "{run.cores}",
+    wall_time.write(run.seconds),
+    run.outcome.label,
+  ]
+}
+
+fn text_of(sheet: [SheetRow]) -> Text { sheet.map(row => row.cells.join(",")).join("\n") }
+
+// A new row at the end of the sheet does just what it would by itself in a lab with no timings.
+fn log_job(edit lab: Lab, edit sheet: List<SheetRow>, cells: List<Text>) {
+  var untimed = copy lab
+  for timing in lab.timings { untimed.remove_timing(timing.id) }
+  _ = add_timings(edit untimed, cells.join(",")) catch _ { return }
+
+  before = lab.timings.map(it => it.run)
+  sheet.push(SheetRow { timing: before.size, cells })
+  _ = add_timings(edit lab, text_of(sheet)) catch bad { panic("{bad.reason}") }
+  expect lab.timings.map(it => it.run) == before + [untimed.timings[0].run]
+  expect lab.molecules == untimed.molecules
+}
+
+fn take_step(edit lab: Lab, edit sheet: List<SheetRow>, step: Step) {
+  match step {
+    :log(job, is_by_formula, has_formula) => {
+      var cells = cells_of(lab, job.run(lab))
+      if is_by_formula { cells[0] = copy cells[1] }
+      if not has_formula { cells[1] = "" }
+      log_job(edit lab, edit sheet, cells)
+    }
+    :log_new_molecule(job, formula) => {
+      var cells = cells_of(lab, job.run(lab))
+      (cells[0], cells[1]) = (molecule_names[job.molecule], spellings[formula % 3])
+      log_job(edit lab, edit sheet, cells)
+    }
+    :correct(at, job) => edits.save_timing(edit lab, pick(lab.timings, at).id, job.run(lab))
+    :delete(at) => {
+      gone = pick(sheet, at).timing
+      lab.remove_timing(lab.timings[gone].id)
+      sheet.retain(row => row.timing != gone)
+      for edit row in sheet {
+        if row.timing > gone { row.timing -= 1 }
+      }
+    }
+    :save_molecule(at, name, spelling) => {
+      formula = Formula.read(spellings[spelling % 3]) else panic("that's a formula")
+      id = lab.molecules.get(at)?.id
+      _ = edits.save_molecule(edit lab, id, molecule_names[name], formula, agreed: 999)
+    }
+    :merge(at, into) =>
+      merge.apply(edit lab, Merge(lab, pick(lab.molecules, at), pick(lab.molecules, into)))
+    :rename_method(at, name) =>
+      edits.save_method(edit lab, lab.methods.get(at)?.id, method_names[name % 3], 3, 90)
+    :remove_molecule(at) => edits.remove_molecule(edit lab, pick(lab.molecules, at).id)
+    :remove_method(at) => edits.remove_method(edit lab, pick(lab.methods, at).id)
+    :update_row(at) => {
+      row = pick(sheet, at)
+      sheet[at % sheet.size].cells = cells_of(lab, lab.timings[row.timing].run)
+    }
+    :reorder => sheet.reverse()
+  }
+}
+
+test "a growing sheet charges each job once, whatever is corrected, renamed or merged meanwhile" (
+  steps: [Step; 30],
+) {
+  var lab = empty_lab(), sheet = List<SheetRow>()
+  add_molecule(edit lab, "alpha", "H2")
+  add_molecule(edit lab, "beta", "HH")
+  for name in ["M", "N"] { edits.save_method(edit lab, none, name, 3, 90) }
+  for step in steps {
+    take_step(edit lab, edit sheet, step) catch _ { continue }
+    lab = lab_file.read(json.encode(lab))
+
+    // Every calculation is running, so any row that's taken for a new one would end a job.
+    var busy = copy lab
+    for molecule in lab.molecules {
+      for method in lab.methods { add_running(edit busy, molecule.name, method.name) }
+    }
+
+    receipt = add_timings(edit busy, text_of(sheet))
+    expect receipt == Receipt { added: 0, skipped: sheet.size, ended: 0, new_molecules: [] }
+    expect busy.spent() == lab.spent()
+  }
 }
