@@ -42,6 +42,20 @@ A form isn't saved if another tab has changed its record since it opened.
 If a molecule has timings or running jobs, the page asks before it changes its atoms or its charge,
 since they'd all count for the new formula.
 
+## Pasting a sheet again
+
+A row is skipped if one of the lab's timings stands for it. A skipped row makes no molecule and ends
+no job.
+
+- **A timing stands for its row as it is now, and as it was before each correction.** The row may
+  have any name or formula that the molecule has had meanwhile, by an edit or a merge, and any name
+  that the method has had. That's kept through reloads and in files, even if the old molecule or
+  method is deleted.
+- **Each timing stands for just one row,** and a deleted one for none. As many rows are skipped as
+  can each have a timing of their own. If there's a choice, the lower rows are the new ones.
+- **A new row goes by today's names.** Under a molecule's old name it needs a formula, and makes that
+  molecule anew.
+
 ## Merging molecules
 
 If one molecule has two names, such as vesi and water, choose **Merge** on its row under Molecules.
@@ -109,12 +123,15 @@ If one molecule has two names, such as vesi and water, choose **Merge** on its r
 
 - **The page doesn't know how long a job has queued or run.** It assumes that jobs start at once and
   run side by side, and knows nothing of memory.
-- **A pasted row that the lab already has is the same job.** So a second, identical failure is only
-  charged, and only ends a running job, if it's pasted with the first, or entered in the form.
-- **A merged molecule's name is forgotten.** Pasting its old rows again can make it anew, and charge
-  them again. The merge form warns of that, so change the name in your sheet.
-- **A tab from before running jobs were tracked forgets them** if it saves a change. Reload such
-  tabs.
+- **A pasted row that a timing stands for is the same job.** So a new job that's just like a timing,
+  as that is or was, is only charged, and only ends a running job, if it's pasted with that timing's
+  row, or entered in the form. Keep new rows at the end, or the old row may be the one that's added.
+- **A deleted timing's row is charged again,** so take it out of the sheet too.
+- **A row that's changed in the sheet alone is another job,** and so is one that has only part of a
+  correction. Correct the timing on the page first.
+- **Changes from before timings kept their past aren't known.** A row whose timing was corrected,
+  renamed or merged back then is charged again, unless it's brought up to date in the sheet.
+- **A tab from an earlier version can't save** once a newer one has, and says so. Reload such tabs.
 - **A killed browser can lose its last changes,** from about the last minute.
 - **Ca2+ is two atoms, where Ca^2+ is one.** A charge above one needs its caret.
 
@@ -127,6 +144,12 @@ These must always hold of running jobs:
 - Whenever a job is planned, the spent, running and planned hours plus the reserve stay within the
   allowance.
 - No calculation is running twice, or both running and done.
+
+These must always hold of a paste:
+
+- Pasting a sheet again charges nothing and ends no job, whatever has been corrected, renamed or
+  merged since, unless a timing was deleted.
+- No new job in a sheet goes uncharged.
 
 These must always hold of a merge:
 
@@ -179,10 +202,9 @@ These are **proved** of the rest:
 - **The hours spent** are those of the Finished, Failed and Hung timings, each counted once and
   rounded up. A new timing adds its own charge, a corrected one replaces its old charge, and
   deleting one removes no other.
-- **A paste adds just the rows that the lab lacks,** and keeps the timings that were there. So if
-  the sheet has a row twice and the lab has it once, one is added
-  ([timing_sheet.stet](site/src/rules/timing_sheet.stet)). Reading the sheet into rows, and handing
-  them on to be added, is only tested.
+- **A paste keeps the timings that were there,** and adds one for each row that it takes as new
+  ([timing_sheet.stet](site/src/rules/timing_sheet.stet)). Reading the sheet, and finding which rows
+  are new, is only tested.
 - **A paste's receipt** lists just the molecules that it made, and counts the timings that it added.
   The counts of skipped rows and ended jobs, and the names of like molecules, are only tested.
 - **A figure that includes an uncertain estimate is flagged.** That covers a molecule's or a
@@ -210,10 +232,8 @@ These are **proved** of the rest:
   method forgets that it was.
 
 "Once" in these rules means once for each record, since the page can't tell that two records are
-one real job. A pasted row only matches a timing with the same molecule, method, cores, time and
-outcome. So if you correct a timing or rename its molecule, pasting the old row can charge it again.
-And if a job's failure was entered under another name, a merge leaves it both spent and running
-until you take it back.
+one real job. If a job's failure was entered under another name, a merge leaves it both spent and
+running until you take it back.
 
 The proofs don't rule out a crash or a hang, and don't cover what the page draws or saves. These are
 only **tested**:
@@ -229,6 +249,8 @@ only **tested**:
 - The amounts of the prices, of the extra hours and of the hours saved, and which jobs are shared.
 - That a good timing, paste or file is accepted, and that no edit leaves a reference to something
   that's gone. Random edits are compared with a plain ledger, and the file is opened after each.
+- That a timing goes on standing for its row, and for no other. One sheet grows through random
+  corrections, renames and merges, and is pasted again after each.
 - Which names count as the same or as an equation, and the names of a file's methods and comparisons.
 - That planning doesn't panic, on small labs with any numbers that the forms take.
 - What the page draws and exports, and saving and undo. For the marks, one test moves the uncertain

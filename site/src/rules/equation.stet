@@ -65,6 +65,14 @@ pub fn find_molecule(lab: Lab, word: Str) -> MoleculeId? {
   matches.first()?.id
 }
 
+// If a word stands for a molecule as its formula, returns that molecule with the formula for a
+// name.
+pub fn named_by_formula(lab: Lab, word: Str) -> Molecule? {
+  formula = try Formula.read(word)
+  found = lab.molecule(try (find_molecule(lab, word) catch _ { none }))
+  if found.name == word { none } else { Molecule { ..found, name: formula.text } }
+}
+
 pub fn write_reaction(lab: Lab, reaction: Reaction) -> Text {
   write_with(lab, reaction, molecule => copy molecule.name)
 }

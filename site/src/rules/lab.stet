@@ -56,7 +56,19 @@ pub table Outcome | label: Str       | is_charged: Bool | has_result: Bool | is_
 pub data Calculation { molecule: MoleculeId, method: MethodId }
 
 pub data Run { calculation: Calculation, cores: Cores, seconds: Seconds, outcome: Outcome }
-pub data Timing { key id: TimingId, run: Run }
+pub data Timing { key id: TimingId, run: Run, past: Past = Past {} }
+
+// What a timing was before each correction, and what else the molecules and methods of those runs
+// have been called while it was theirs. A sheet may still have its row that way. The ids here may
+// be of records that have since been deleted.
+pub data Past {
+  runs: List<Run> = [],
+  molecules: List<FormerMolecule> = [],
+  methods: List<FormerMethod> = [],
+}
+
+pub data FormerMolecule { id: MoleculeId, name: Text, formula: Text }
+pub data FormerMethod { id: MethodId, name: Text }
 
 // A job that has been sent to the machine. It counts as running even while it queues.
 pub data Submission { calculation: Calculation, cores: Cores, limit_hours: JobHours }
@@ -116,6 +128,7 @@ pub type Lab {
   }
 
 pub Lab is Json
+pub Past is Json { omits_defaults = true }
 
 // The claims go by these, and not by Outcome's columns, so that a slip in the table is caught.
 pub spec fn Run.left_result(self) -> Bool { @outcome is :finished | :earlier }
@@ -132,6 +145,11 @@ pub spec fn Run.ends(self, job: Submission) -> Bool {
 
 pub spec fn Run.bill(self) -> Int {
   if @outcome is :finished | :failed | :hung { (@cores * @seconds).ceil_div(3600) } else { 0 }
+}
+
+pub spec fn Past.refers_to(self, molecule: MoleculeId) -> Bool {
+  (any run in @runs { run.calculation.molecule == molecule })
+    or (any it in @molecules { it.id == molecule })
 }
 
 pub spec fn Lab.billed(self) -> Int { @timings.sum(timing => timing.run.bill()) }
@@ -186,7 +204,32 @@ pub fn Lab.correct_timing(edit self, at: Size, run: Run) {
   proved require at < @timings.size and not @would_repeat(run, @timings[at].id)
   proved require not @would_bypass_job(run, @timings[at].id)
 
+  was = @timings[at].run
+  if was != run and not @timings[at].past.runs.has(was) { @timings[at].past.runs.push(was) }
   @timings[at].run = run
+}
+
+// Has a molecule's timings remember a name and a formula that it has gone by.
+pub fn Lab.remember_molecule(edit self, molecule: Molecule) {
+  was = FormerMolecule { id: molecule.id, name: molecule.name, formula: molecule.formula.text }
+  for edit timing in @timings {
+    if timing.has_been(it => it.molecule == was.id) and not timing.past.molecules.has(was) {
+      timing.past.molecules.push(was)
+    }
+  }
+}
+
+pub fn Lab.remember_method(edit self, method: Method) {
+  was = FormerMethod { id: method.id, name: method.name }
+  for edit timing in @timings {
+    if timing.has_been(it => it.method == was.id) and not timing.past.methods.has(was) {
+      timing.past.methods.push(was)
+    }
+  }
+}
+
+fn Timing.has_been(self, is_it: fn(Calculation) -> Bool) -> Bool {
+  is_it(@run.calculation) or @past.runs.any(run => is_it(run.calculation))
 }
 
 pub fn Lab.remove_timing(edit self, id: TimingId) {
@@ -223,10 +266,23 @@ pub fn Lab.move_jobs(edit self, from: MoleculeId, into: MoleculeId) {
 
   for edit timing in @timings {
     if timing.run.calculation.molecule == from { timing.run.calculation.molecule = into }
+    timing.past.move(from, into)
   }
 
   for edit job in @running {
     if job.calculation.molecule == from { job.calculation.molecule = into }
+  }
+}
+
+fn Past.move(edit self, from: MoleculeId, into: MoleculeId) {
+  claim from == into or not @refers_to(from)
+
+  for edit run in @runs {
+    if run.calculation.molecule == from { run.calculation.molecule = into }
+  }
+
+  for edit molecule in @molecules {
+    if molecule.id == from { molecule.id = into }
   }
 }
 

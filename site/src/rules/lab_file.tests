@@ -2,7 +2,7 @@ import json
 import ./changes
 import ./equation
 import ./helpers { add_molecule, add_timing, water_lab }
-import ./lab { Budget, Calculation, Outcome, Run, Submission }
+import ./lab { Budget, Calculation, MethodId, MoleculeId, Outcome, Run, Submission }
 import ./merge { Merge }
 import ./timing_sheet
 
@@ -200,10 +200,51 @@ fn apply(edit lab: Lab, step: Step) {
   }
 }
 
-data Ledger { runs: List<Run>, running: List<Submission> = [] }
+// Every run that a timing has been, and each name that their molecules and methods have had since.
+data Seen {
+  runs: List<Run>,
+  molecules: Set<(MoleculeId, Text)> = Set(),
+  methods: Set<(MethodId, Text)> = Set(),
+}
+
+// `seen` has an item for each of the runs.
+data Ledger { runs: List<Run> = [], seen: List<Seen> = [], running: List<Submission> = [] }
+
+fn Ledger.note_names(edit self, lab: Lab) {
+  for edit seen in @seen {
+    for run in seen.runs {
+      for it in lab.molecules.filter(it => it.id == run.calculation.molecule) {
+        seen.molecules.add((it.id, it.name.lower_ascii()))
+      }
+
+      for it in lab.methods.filter(it => it.id == run.calculation.method) {
+        seen.methods.add((it.id, it.name.lower_ascii()))
+      }
+    }
+  }
+}
+
+// The positions of the timings that could stand for this run's row.
+fn Ledger.choices(self, lab: Lab, row: Run) -> List<Int> {
+  molecule = lab.molecule(row.calculation.molecule).name.lower_ascii()
+  method = lab.method(row.calculation.method).name.lower_ascii()
+  var found = List<Int>()
+  for at, seen in @seen {
+    for run in seen.runs {
+      if row == Run { ..run, calculation: row.calculation }
+          and seen.molecules.has((run.calculation.molecule, molecule))
+          and seen.methods.has((run.calculation.method, method)) {
+        found.push(at)
+      }
+    }
+  }
+
+  found
+}
 
 fn Ledger.enter(edit self, run: Run) {
   @runs.push(run)
+  @seen.push(Seen { runs: [run] })
   if run.outcome is :finished | :failed | :hung {
     @running.retain(it => it.calculation != run.calculation)
   }
@@ -216,6 +257,16 @@ fn Ledger.merge(edit self, from: Molecule, into: Molecule) {
 
   for edit run in @runs {
     if run.calculation.molecule == from.id { run.calculation.molecule = into.id }
+  }
+
+  for edit seen in @seen {
+    for edit run in seen.runs {
+      if run.calculation.molecule == from.id { run.calculation.molecule = into.id }
+    }
+
+    for (id, name) in copy seen.molecules {
+      if id == from.id { seen.molecules.add((into.id, name)) }
+    }
   }
 
   for edit job in @running {
@@ -236,15 +287,23 @@ fn ledger_after(lab: Lab, ledger: Ledger, step: Step) -> Ledger {
   (runs, running) = (ledger.runs, ledger.running)
   match step {
     :enter(entry) => after.enter(run_of(lab, entry))
-    :correct(row, entry) if row < runs.size => after.runs[runs.size - 1 - row] = run_of(lab, entry)
+    :correct(row, entry) if row < runs.size => {
+      after.runs[runs.size - 1 - row] = run_of(lab, entry)
+      after.seen[runs.size - 1 - row].runs.push(run_of(lab, entry))
+    }
     :paste(first, second) => {
-      var unmatched = copy runs
-      for run in [run_of(lab, first), run_of(lab, second)] {
-        if unmatched.find(run) is some(at) { unmatched.remove(at) } else { after.enter(run) }
-        if not after.is_sound() { return copy ledger }
+      (upper, lower) = (run_of(lab, first), run_of(lab, second))
+      (above, below) = (ledger.choices(lab, upper), ledger.choices(lab, lower))
+      if above.is_empty() { after.enter(upper) }
+      if not after.is_sound() { return copy ledger }
+      if not below.any(it => above.is_empty() or above.any(other => other != it)) {
+        after.enter(lower)
       }
     }
-    :remove_timing(row) if row < runs.size => after.runs.remove(runs.size - 1 - row)
+    :remove_timing(row) if row < runs.size => {
+      after.runs.remove(runs.size - 1 - row)
+      after.seen.remove(runs.size - 1 - row)
+    }
     :submit(entry) => after.running.push(job_of(lab, entry))
     :take_back(row) if row < running.size => after.running.remove(running.size - 1 - row)
     :merge(row, into) => after.merge(pick(lab.molecules, row), pick(lab.molecules, into))
@@ -258,8 +317,10 @@ test "after any changes the hours spent match a ledger, and the saved file can b
   steps: List<Step>,
 ) {
   var lab = water_lab(100)
-  var ledger = Ledger { runs: lab.timings.map(it => it.run) }
+  var ledger = Ledger {}
+  for timing in lab.timings { ledger.enter(timing.run) }
   for step in steps {
+    ledger.note_names(lab)
     ledger = ledger_after(lab, ledger, step) catch _ { continue }
 
     // As on the page, a change that's refused is thrown away.

@@ -2,7 +2,6 @@
 import ./edits { Refusal }
 import ./lab {
   Calculation, Comparison, Lab, MethodId, Molecule, MoleculeId, Reaction, Run, Submission, Term,
-  Timing,
 }
 
 // What the group is asked to agree to: the two molecules, and how much would move.
@@ -72,6 +71,7 @@ pub fn apply(edit lab: Lab, agreed: Merge) {
   // Nothing refers to the molecule that's gone, and no hours are charged or given back.
   claim if succeeds {
     (every it in lab.timings { it.run.calculation.molecule != agreed.from.id })
+      and (every it in lab.timings { not it.past.refers_to(agreed.from.id) })
       and (every it in lab.running { it.calculation.molecule != agreed.from.id })
       and (every it in lab.comparisons { not it.involves(agreed.from.id) })
   }
@@ -83,7 +83,7 @@ pub fn apply(edit lab: Lab, agreed: Merge) {
   claim lab.comparisons.size == old lab.comparisons.size
   claim every i, was in old lab.timings {
     run = Run { ..was.run, calculation: agreed.moved_calculation(was.run.calculation) }
-    if succeeds { lab.timings[i] == Timing { ..was, run } }
+    if succeeds { lab.timings[i].id == was.id and lab.timings[i].run == run }
   }
 
   claim every i, was in old lab.running {
@@ -107,6 +107,7 @@ pub fn apply(edit lab: Lab, agreed: Merge) {
 
   edits.check_unchanged(agreed, Merge(lab, from, into))
 
+  edits.remember_names(edit lab, from, none)
   lab.move_jobs(from.id, into.id)
   for edit comparison in lab.comparisons { agreed.move_reactions(edit comparison.reactions) }
   lab.molecules.retain(it => it.id != from.id)

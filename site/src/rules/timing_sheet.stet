@@ -4,11 +4,17 @@ import unicode
 import ./edits { is_same_name }
 import ./equation
 import ./formula { Formula }
+import ./known_rows { Figures, Row }
 import ./lab { Calculation, Cores, Lab, Molecule, MoleculeId, Outcome, Run }
 import ./wall_time
 
 pub data BadRow { row: Int, reason: Text }
 data Unreadable { reason: Text }
+
+// A row with the number that a spreadsheet shows beside it.
+data Numbered { row: Int, cells: List<Text> }
+
+// A row that the lab lacks.
 data Pasted { row: Int, run: Run }
 
 // What a paste did. A row is skipped if the lab has its job already. `ended` counts running jobs.
@@ -21,7 +27,10 @@ pub data NewMolecule { molecule: Molecule, alike: List<Text> }
 // which may be left out. New molecules are added. Nothing is added if any row is bad.
 pub fn add_timings(edit lab: Lab, text: Str) -> Receipt {
   claim if fails { identical(lab, old lab) }
-  claim (old lab.timings).is_prefix_of(lab.timings)
+  claim lab.timings.size >= old lab.timings.size
+  claim every i, was in old lab.timings {
+    lab.timings[i].id == was.id and lab.timings[i].run == was.run
+  }
 
   // The receipt counts the new timings, and no molecule is made without being listed in it.
   claim if succeeds { result.added == lab.timings.size - old lab.timings.size }
@@ -29,9 +38,22 @@ pub fn add_timings(edit lab: Lab, text: Str) -> Receipt {
     lab.molecules == old lab.molecules + result.new_molecules.map(it => it.molecule)
   }
 
-  var changed = copy lab
-  rows = read_rows(edit changed, text)
-  add_new(edit changed, rows)
+  rows = job_rows(text)
+  is_known = known_rows.find(lab, rows.map(it => row_of(it.cells)))
+  var changed = copy lab, new_rows = List<Pasted>(), by_formula = Map<Text, Molecule>()
+  for i, it in rows {
+    if not is_known[i] { new_rows.push(read_new(edit changed, it)) }
+
+    // Another molecule may come to have this formula, or have it for a name.
+    if equation.named_by_formula(if is_known[i] { lab } else { changed }, it.cells[0])
+        is some(named) {
+      by_formula[named.name] = named
+    }
+  }
+
+  add_new(edit changed, new_rows)
+  for _, named in by_formula { changed.remember_molecule(named) }
+
   added = changed.timings.size - lab.timings.size
   ended = lab.running.size - changed.running.size
   new_molecules = changed.molecules[lab.molecules.size..].map(it => NewMolecule {
@@ -43,57 +65,53 @@ pub fn add_timings(edit lab: Lab, text: Str) -> Receipt {
   Receipt { added, skipped: rows.size - added, ended, new_molecules }
 }
 
-// Each timing that the lab has stands for one row, since a job can fail twice in just the same way.
 fn add_new(edit lab: Lab, rows: [Pasted]) {
   claim (old lab.timings).is_prefix_of(lab.timings) and lab.molecules == old lab.molecules
 
-  // Pasting twice charges nothing twice, and no job in the sheet goes uncharged.
-  claim every run: Run {
-    if succeeds {
-      lab.timings.count(it => it.run == run)
-        == max((old lab.timings).count(it => it.run == run), rows.count(it => it.run == run))
-    }
+  // Each row that the lab lacks is charged once.
+  claim if succeeds {
+    lab.timings.map(it => it.run) == (old lab.timings).map(it => it.run) + rows.map(it => it.run)
   }
 
-  for i, pasted in rows {
-    times_listed = rows[..=i].count(it => it.run == pasted.run)
-    if lab.timings.count(it => it.run == pasted.run) >= times_listed { continue }
+  for pasted in rows {
     edits.save_timing(edit lab, none, pasted.run) catch refusal {
       fail BadRow { row: pasted.row, reason: refusal.message }
     }
   }
 }
 
-fn read_rows(edit lab: Lab, text: Str) -> List<Pasted> {
-  claim lab.timings == old lab.timings and (old lab.molecules).is_prefix_of(lab.molecules)
-
-  var rows = List<Pasted>()
-  for index, (row, untrimmed) in split_rows(text) {
-    cells = untrimmed.map(cell => Text(unicode.trim(cell)))
-    is_header = index == 0 and cells.any(cell => is_same_name(cell, "cores"))
-    if is_header or cells.all(cell => cell.is_empty()) { continue }
-
-    run = read_run(edit lab, cells) catch e {
-      reason = match e {
-        Unreadable(it) => it.reason
-        edits.Refusal(it) => Text(it.message)
-        equation.Mistake(it) => it.message()
-      }
-
-      fail BadRow { row, reason }
+fn read_new(edit lab: Lab, numbered: Numbered) -> Pasted {
+  run = read_run(edit lab, numbered.cells) catch e {
+    reason = match e {
+      Unreadable(it) => it.reason
+      edits.Refusal(it) => Text(it.message)
+      equation.Mistake(it) => it.message()
     }
 
-    rows.push(Pasted { row, run })
+    fail BadRow { row: numbered.row, reason }
+  }
+
+  Pasted { row: numbered.row, run }
+}
+
+// The rows that aren't blank or a header.
+fn job_rows(text: Str) -> List<Numbered> {
+  var rows = List<Numbered>()
+  for index, it in split_rows(text) {
+    is_header = index == 0 and it.cells.any(cell => is_same_name(cell, "cores"))
+    if not is_header and not it.cells.all(cell => cell.is_empty()) { rows.push(it) }
   }
 
   rows
 }
 
-// Each row comes with the number that a spreadsheet shows beside it.
-fn split_rows(text: Str) -> List<(Int, List<Text>)> {
-  var reader = csv.reader(text, separator_of(text)), rows = List<(Int, List<Text>)>()
+fn split_rows(text: Str) -> List<Numbered> {
+  var reader = csv.reader(text, separator_of(text)), rows = List<Numbered>()
   {
-    while reader.next() { rows.push((reader.row_number, reader.row)) }
+    while reader.next() {
+      cells = reader.row.map(cell => Text(unicode.trim(cell)))
+      rows.push(Numbered { row: reader.row_number, cells })
+    }
   } catch e {
     fail BadRow { row: e.line, reason: "Its quotation marks or its line break can't be read." }
   }
@@ -116,12 +134,23 @@ fn read_run(edit lab: Lab, cells: [Text]) -> Run {
   if not 5 <= cells.size <= 6 { fail Unreadable { reason: "It needs five or six columns." } }
   method = lab.methods.first_where(it => is_same_name(it.name, cells[2]))?.id
     else fail Unreadable { reason: "There's no method called “{cells[2]}”." }
+  Figures { cores, seconds, outcome } = read_figures(cells)
+  molecule = find_or_add(edit lab, cells[0], cells[1])
+  Run { calculation: Calculation { molecule, method }, cores, seconds, outcome }
+}
+
+// A row that can't be read matches no timing, so it's refused when it's read as a new one.
+fn row_of(cells: [Text]) -> Row? {
+  if not 5 <= cells.size <= 6 { return none }
+  figures = read_figures(cells) catch _ { return none }
+  Row { molecule: cells[0], formula: cells[1], method: cells[2], figures }
+}
+
+fn read_figures(cells: [Text]) -> Figures {
   cores = Cores.of(cells[3].to_int() else 0)
     else fail Unreadable { reason: "“{cells[3]}” isn't a number of cores." }
   seconds = wall_time.read(cells[4]) else fail Unreadable { reason: wall_time.expected }
-  outcome = read_outcome(if cells.size == 6 { cells[5] } else { "" })
-  molecule = find_or_add(edit lab, cells[0], cells[1])
-  Run { calculation: Calculation { molecule, method }, cores, seconds, outcome }
+  Figures { cores, seconds, outcome: read_outcome(cells.get(5) else "") }
 }
 
 fn read_outcome(cell: Str) -> Outcome {

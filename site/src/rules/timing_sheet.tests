@@ -1,5 +1,8 @@
 import json
-import ./helpers { add_molecule, add_running, calculation_of, empty_lab, water_lab }
+import ./helpers {
+  add_molecule, add_running, add_timing, calculation_of, empty_lab, method_named, molecule_named,
+  water_lab,
+}
 import ./lab_file
 import ./merge { Merge }
 
@@ -184,6 +187,106 @@ test "a bad row's number counts the blank rows above it" {
     edit lab,
     "\nMolecule,Formula,Method,Cores,Time\n\nwater,,High,2",
   ) fails BadRow { row: 4, reason: "It needs five or six columns." }
+}
+
+// # Rows whose timings have changed
+
+fn rename(edit lab: Lab, was: Str, name: Str, formula: Str) {
+  read = Formula.read(formula) else panic("that's a formula")
+  _ = edits.save_molecule(edit lab, molecule_named(lab, was), name, read, agreed: 9)
+}
+
+fn merge_into(edit lab: Lab, from: Str, into: Str) {
+  pair = [from, into].map(name => lab.molecule(molecule_named(lab, name)))
+  merge.apply(edit lab, Merge(lab, pair[0], pair[1]))
+}
+
+fn correct_last(edit lab: Lab, molecule: Str, method: Str, hours: Int) {
+  last = copy lab.timings[lab.timings.size - 1]
+  calculation = calculation_of(lab, molecule, method)
+  edits.save_timing(edit lab, last.id, Run { ..last.run, calculation, seconds: hours * 3600 })
+}
+
+fn is_skipped(lab: Lab, rows: Str) -> Bool {
+  var pasted = copy lab
+  add_timings(edit pasted, rows).added == 0
+}
+
+test "a row is known as it was or is, under any of its names, but not as a mix that it never was" {
+  var lab = water_lab(1000)
+  _ = add_timings(edit lab, "iso,O3,High,2,5,Failed")
+  correct_last(edit lab, "iso", "Low", 6)
+  rename(edit lab, "iso", "isomer", "O4")
+  edits.save_method(edit lab, method_named(lab, "High"), "Best", 2, 90)
+  molecule = "{each("iso", "Iso", "isomer")},{each("", "O3", "OO2", "O4")}"
+  for job in ["High,2,5", "best,2,5:00", "Low,2,6"] {
+    expect is_skipped(lab, "{molecule},{job},TIMEOUT")
+  }
+
+  for row in ["isomer,,Best,2,6", "isomer,,Low,2,5", "water,,Low,2,6", "iso,O5,Low,2,6"] {
+    expect not is_skipped(lab, "{row},Failed")
+  }
+}
+
+test "a row is known after its timing is moved off a molecule and a method that are then deleted" {
+  var lab = water_lab(1000)
+  edits.save_method(edit lab, none, "Hihg", 2, 90)
+  row = "watr,OH2,Hihg,2,5,Finished"
+  _ = add_timings(edit lab, row)
+  correct_last(edit lab, "water", "High", 5)
+  edits.remove_molecule(edit lab, molecule_named(lab, "watr"))
+  edits.remove_method(edit lab, method_named(lab, "Hihg"))
+  expect is_skipped(lab, row)
+}
+
+test "a row that calls its molecule by its formula is known when that comes to mean another" {
+  var lab = water_lab(1000)
+  row = "H2O,H2O,High,2,5,Failed"
+  if each(false, true) {
+    add_timing(edit lab, "water", "High", 5, cores: 2, outcome: :failed)
+  }
+
+  _ = add_timings(edit lab, row)
+  add_molecule(edit lab, each("H2O", "vesi"), "H2O")
+  expect is_skipped(lab, row)
+}
+
+test "or when its molecule is respelled or merged, though the row was never pasted here" {
+  var lab = water_lab(1000)
+  add_molecule(edit lab, "vesi", "OH2")
+  add_timing(edit lab, "vesi", "High", 5, outcome: :failed)
+  if each(false, true) {
+    rename(edit lab, "vesi", "vesi", "HOH")
+  } else {
+    merge_into(edit lab, "vesi", "water")
+  }
+
+  expect is_skipped(lab, "OH2,OH2,High,1,5,Failed")
+}
+
+test "an old name only stands for the timings that had it, and not for one that's deleted" {
+  var lab = water_lab(1000)
+  _ = add_timings(edit lab, "water,,High,2,5,Failed\nvesi,OH2,High,2,6,Failed")
+  merge_into(edit lab, "vesi", "water")
+  add_timing(edit lab, "water", "High", 7, cores: 2, outcome: :failed)
+  expect [5, 6, 7].map(hours => is_skipped(lab, "vesi,OH2,High,2,{hours},Failed"))
+    == [false, true, false]
+  expect is_skipped(lab, "vesi,,High,2,7,Failed") fails BadRow { row: 1, .. }
+
+  lab.remove_timing(lab.timings[3].id)
+  expect not is_skipped(lab, "vesi,OH2,High,2,6,Failed")
+}
+
+test "a timing that could stand for either of two rows leaves the one that another can take" {
+  var lab = water_lab(1000)
+  (short, long) = ("water,,High,2,5,Failed\n", "water,,High,2,6,Failed\n")
+  _ = add_timings(edit lab, short)
+  correct_last(edit lab, "water", "High", 6)
+  expect add_timings(edit lab, short + short).added == 1
+  expect is_skipped(lab, short + long) and is_skipped(lab, long + short)
+
+  // Of two rows that it could stand for, the lower is the new one.
+  expect add_timings(edit lab, short + short + long).added == 1 and lab.spent() == 34
 }
 
 // # One growing sheet, whatever is changed between its pastes

@@ -81,7 +81,7 @@ view WhatWouldMove(offered: Merge) {
     "{offered.reactions.with_noun("reaction", "reactions")} would move from {from.name} to {into.name}."
   </p>
   <p class="footnote">
-    "Afterward {from.name} is gone, so write {into.name} in the sheets that you paste. "
-    "A row that still says {from.name} could make it anew, and be charged again."
+    "Afterward {from.name} is gone, so write {into.name} in new rows of your sheet, or they could make {from.name} anew. "
+    "The rows that you have already are still skipped, under either name."
   </p>
 }

@@ -1,7 +1,8 @@
 import json
 import test_tabs { BrowserTab, css, open_tab, role }
 import ../pages {
-  all_shares, change_outcome, changes_shown, choose_file, column_of, open_lab, paste, running_shown, shares,
+  all_shares, change_outcome, changes_shown, choose_file, column_of, open_lab, paste, running_shown,
+  shares,
 }
 import ../rules/edits
 import ../rules/equation

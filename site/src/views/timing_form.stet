@@ -42,7 +42,7 @@ pub view TimingForm(draft: TimingDraft, on.close) {
 
     (opened, job) = (copy draft.existing, draft.job)
     state.change(lab => {
-      edits.check_unchanged(opened, lab.timings.first_where(it => it.id == opened?.id))
+      edits.check_unchanged(opened?.run, lab.timings.first_where(it => it.id == opened?.id)?.run)
       if job is some(it) { edits.check_running(lab, it) }
       edits.save_timing(edit lab, opened?.id, run)
     }) catch refusal {
