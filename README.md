@@ -202,9 +202,11 @@ These are **proved** of the rest:
 - **The hours spent** are those of the Finished, Failed and Hung timings, each counted once and
   rounded up. A new timing adds its own charge, a corrected one replaces its old charge, and
   deleting one removes no other.
-- **A paste keeps the timings that were there,** and adds one for each row that it takes as new
-  ([timing_sheet.stet](site/src/rules/timing_sheet.stet)). Reading the sheet, and finding which rows
-  are new, is only tested.
+- **Each skipped row has a timing of its own,** and if every row can be given one, every row is
+  skipped ([pairing.stet](site/src/rules/pairing.stet)). A paste keeps the timings that were there,
+  and adds one for each new row ([timing_sheet.stet](site/src/rules/timing_sheet.stet)). Reading the
+  sheet, finding which timings could stand for a row, and handing the other rows on to be added, is
+  only tested.
 - **A paste's receipt** lists just the molecules that it made, and counts the timings that it added.
   The counts of skipped rows and ended jobs, and the names of like molecules, are only tested.
 - **A figure that includes an uncertain estimate is flagged.** That covers a molecule's or a
