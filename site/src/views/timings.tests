@@ -66,6 +66,31 @@ test "pasted rows are added together, or not at all" {
     and shares(tab)[0] == "15 h"
 }
 
+test "a sheet is only taken if its header has the usual columns, in hours" {
+  tab = open_tab("/")
+  before = shares(tab)
+  for (sheet, problem) in [
+    (
+      "Molecule,Formula,Method,Wall time,Cores,Outcome\ndimer–amine,,DLPNO-CCSD(T),60,32,Finished",
+      "“Wall time” is the wrong heading for column 4.",
+    ),
+    (
+      "Molecule,Formula,Method,Cores,Minutes,Outcome\nwater,,DLPNO-CCSD(T),8,15,Finished",
+      "“Minutes” is the wrong heading for column 5.",
+    ),
+  ] {
+    paste(tab, sheet)
+    expect tab.texts(role(:alert)) == [
+      "Row 1: {problem} The order is Molecule, Formula, Method, Cores, Wall time and perhaps Outcome, and times are in hours.",
+    ]
+    tab.click("Cancel")
+    expect shares(tab) == before and tab.is_disabled("Undo")
+  }
+
+  paste(tab, "name,formula,method,cores,hours,state\ndimer–amine,,DLPNO-CCSD(T),32,60,Finished")
+  expect shares(tab)[0] == "3,789 h" and shares(tab)[3] == "383 h?"
+}
+
 test "a job that hung is charged and planned again, whether it's entered or pasted" {
   tab = open_lab(hydrogen_lab())
   tab.click("Jobs")
