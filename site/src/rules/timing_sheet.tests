@@ -49,6 +49,61 @@ test "a sheet is read whatever its separator, and wherever else it has commas" (
   }
 }
 
+// `column` is where it belongs, if anywhere. `cell` is what a sheet has under it, for 5 h on 2
+// cores.
+table Title | text: Str   | column: Int? | cell: Str {
+  molecule  | "Molecule"  | 1            | "water"
+  name      | "NAME"      | 1            | "water"
+  formula   | "formula"   | 2            | "H2O"
+  method    | "Method"    | 3            | "High"
+  cores     | "CORES"     | 4            | "2"
+  wall_time | "Wall Time" | 5            | "5"
+  time      | "time"      | 5            | "5"
+  hours     | "Hours"     | 5            | "5"
+  outcome   | "Outcome"   | 6            | "Failed"
+  state     | "State"     | 6            | "Failed"
+  minutes   | "Minutes"   | none         | "300"
+  nodes     | "Nodes"     | none         | "1"
+}
+
+type Column = Int where 0 <= it <= 5
+type Slip = swap(Column, Column) | replace(Column, Title) | insert(Column, Title) | remove(Column)
+type Slips = List<Slip> where it.size <= 3
+
+test "a sheet is read as its header says, or refused for the first heading that's out of place" (
+  slips: Slips,
+) {
+  var header: List<Title> = [:molecule, :formula, :method, :cores, :wall_time, :outcome]
+  for slip in slips {
+    match slip {
+      :swap(one, other) => header.swap(one % header.size, other % header.size)
+      :replace(at, title) => header[at % header.size] = title
+      :insert(at, title) => header.insert(at % header.size + 1, title)
+      :remove(at) => header.remove(at % header.size)
+    }
+  }
+
+  separator = each(",", ";", "\t")
+  lines = [header.map(it => it.text).join(separator), header.map(it => it.cell).join(separator)]
+  var right = 0
+  while header.get(right)?.column == right + 1 { right += 1 }
+
+  var lab = water_lab(100)
+  _ = add_timings(edit lab, lines.join("\n")) catch bad {
+    expect right < max(header.size, 5) and lab == water_lab(100)
+    named =
+      header.get(right)?.text else ["Molecule", "Formula", "Method", "Cores", "Wall time"][right]
+    expect bad.row == 1 and bad.reason.starts_with("“{named}” is")
+    return
+  }
+
+  outcome: Outcome = if header.size == 6 { :failed } else { :benchmark }
+  calculation = calculation_of(lab, "water", "High")
+  expect lab.timings[2..].map(it => it.run)
+    == [Run { calculation, cores: 2, seconds: 18_000, outcome }]
+  expect right == header.size
+}
+
 test "pasting twice charges nothing twice" {
   var lab = water_lab(100)
   text = "water,,High,2,5,Failed\nwater,,High,2,5,Failed\nwater,OH2,Low,1,1"
