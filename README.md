@@ -32,6 +32,12 @@ record can be added once the ids reach 2⁵³.
 If the lab in the browser can't be read, the example takes its place. A warning offers that text as
 a file, exactly as it was stored, until you discard it. Each such text has a warning of its own.
 
+A pasted sheet needn't have a header. If it has one, the whole paste is refused unless that reads, in
+any capitals: Molecule or Name; Formula; Method; Cores; Wall time, Time or Hours; and perhaps Outcome
+or State. The page names the first heading that's wrong or missing. A first row that isn't a job is
+taken for a header if it has any of those headings, or starts with five cells of words. Times are in
+hours, so `14:30` is hours and minutes, and not squeue's minutes and seconds.
+
 A pasted row names its molecule as an equation does, by name or by formula. A new name makes a new
 molecule, since isomers are common. After a paste, the page says how many timings it added and how
 many rows it skipped. It lists the new molecules until you close the list, with any others that have
@@ -244,7 +250,7 @@ only **tested**:
   every plan, on random problems of up to four comparisons and six methods. On a large one it may
   give up, and the page then says so. Even then no comparison could go up by itself, but hours that
   a pin needed may have gone to others.
-- Reading formulas, equations and timings, and fitting the curves.
+- Reading formulas, equations, timings and a sheet's header, and fitting the curves.
 - Working out the time until the allowance expires.
 - That an estimate is just the most of its curve and its own timings, on the fewest cores, and that
   a job that hung moves none. Estimates are compared with a plain model, on random labs.

@@ -6,6 +6,7 @@ import ./equation
 import ./formula { Formula }
 import ./known_rows { Figures, Row }
 import ./lab { Calculation, Cores, Lab, Molecule, MoleculeId, Outcome, Run }
+import ./sheet_header
 import ./wall_time
 
 pub data BadRow { row: Int, reason: Text }
@@ -96,13 +97,11 @@ fn read_new(edit lab: Lab, numbered: Numbered) -> Pasted {
 
 // The rows that aren't blank or a header.
 fn job_rows(text: Str) -> List<Numbered> {
-  var rows = List<Numbered>()
-  for index, it in split_rows(text) {
-    is_header = index == 0 and it.cells.any(cell => is_same_name(cell, "cores"))
-    if not is_header and not it.cells.all(cell => cell.is_empty()) { rows.push(it) }
-  }
-
-  rows
+  rows = split_rows(text).filter(it => not it.cells.all(cell => cell.is_empty()))
+  first = rows.first() else return []
+  if row_of(first.cells) is not none or not sheet_header.is_header(first.cells) { return rows }
+  if sheet_header.problem(first.cells) is some(reason) { fail BadRow { row: first.row, reason } }
+  rows[1..]
 }
 
 fn split_rows(text: Str) -> List<Numbered> {

@@ -104,6 +104,41 @@ test "a sheet is read as its header says, or refused for the first heading that'
   expect right == header.size
 }
 
+test "a header is checked wherever it starts, in any language, and whatever it leaves blank" {
+  for (header, row, problem) in [
+    ("Molekyyli,Kaava,Menetelmä,Ytimet,Aika", 1, "“Molekyyli” is the wrong heading for column 1."),
+    (
+      ",,,,\nName,Formula,Method,Cores,Time (min)",
+      2,
+      "“Time (min)” is the wrong heading for column 5.",
+    ),
+    ("Name,,Method,Cores,Time", 1, "“Formula” is missing from column 2."),
+    ("Name,Formula,Method,Cores", 1, "“Wall time” is missing from column 5."),
+    ("Name,Formula,Method,Cores,Time,,Notes", 1, "“Notes” is the wrong heading for column 7."),
+  ] {
+    var lab = water_lab(100)
+    _ = add_timings(edit lab, "{header}\nwater,,High,2,5") catch bad {
+      expect bad.row == row and bad.reason.starts_with(problem)
+      continue
+    }
+
+    panic("that header should have been refused")
+  }
+
+  var lab = water_lab(100)
+  expect add_timings(edit lab, "Name,Formula,Method,Cores,Time,\nwater,,High,2,5,Hung").added == 1
+}
+
+test "a first row is a job even if a heading is its molecule's name, and its 14:30 is in hours" {
+  var lab = water_lab(100)
+  expect add_timings(edit lab, "{each("Cores", "state")},O3,High,2,14:30,Failed").added == 1
+  expect lab.spent() == 29
+  expect add_timings(edit lab, "water,,High,two,five") fails BadRow {
+    row: 1,
+    reason: "“two” isn't a number of cores.",
+  }
+}
+
 test "pasting twice charges nothing twice" {
   var lab = water_lab(100)
   text = "water,,High,2,5,Failed\nwater,,High,2,5,Failed\nwater,OH2,Low,1,1"

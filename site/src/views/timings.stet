@@ -166,6 +166,7 @@ view PasteForm(on.paste: Receipt, on.close) {
       ></textarea>
       <small>
         "Paste a row for each job, from a spreadsheet or a CSV file. Only a new molecule needs its formula. "
+        "Times are in hours, so 14:30 is 14½ hours. "
         "The outcome is Finished, Failed, Hung, Earlier result or, if you leave it out, Timing only. "
         "Slurm's COMPLETED is Finished, and its TIMEOUT is Failed. "
         "Rows that you have already are skipped."
