@@ -1,8 +1,9 @@
 import json
-import test_tabs { BrowserTab, css, open_blank_tab, open_tab }
+import test_tabs { BrowserTab, css, open_blank_tab, open_tab, wait }
 import time
-import ../pages { changes_shown, choose_file, chosen, open_lab }
-import ../rules/helpers { water_lab }
+import ../pages { changes_shown, choose_file, chosen, open_lab, paste }
+import ../rules/edits
+import ../rules/helpers { add_timing, hydrogen_lab, method_named, water_lab }
 import ../rules/lab { Lab }
 
 with test_tabs
@@ -83,6 +84,51 @@ test "changes are measured from the first method that was shown, whatever brough
   expect shown.size == 3 and changes_shown(tab).is_empty()
   set_allowance(tab, 0)
   expect tab.texts(css(".change-bar li .muted")) == shown.map(method => "{method} → nothing")
+}
+
+// Pair has just been added, and is dropped. From 10:00 on the last day Join is too slow, which
+// leaves room for Pair by M. A test starts just after 09:00.
+fn open_with_pair(days_left: Int, has_l: Bool = true) -> BrowserTab {
+  var lab = hydrogen_lab()
+  lab.budget.allowance = 170
+  lab.budget.last_day = time.date(Clock.now() + 24h * days_left)
+  lab.comparisons[0].lowest = method_named(lab, "M")
+  if has_l {
+    edits.save_method(edit lab, none, "L", 3, 100)
+    add_timing(edit lab, "H40", "L", 40)
+  }
+
+  tab = open_lab(lab)
+  tab.click("Add comparison")
+  tab.type("Name", "Pair")
+  tab.type("Reaction 1", "2 H14 -> H28")
+  tab.click("Save")
+  expect tab.texts(css(".comparison.dropped h3")) == ["Pair"]
+  tab
+}
+
+fn open_at_noon_on_the_last_day(has_l: Bool = true) -> BrowserTab {
+  open_with_pair(3, has_l: has_l).close()
+  wait(75h)
+  tab = open_tab("/")
+  expect tab.texts(css(".rung.chosen > span")) == ["M", "33 h"] and tab.is_disabled("Undo")
+  expect changes_shown(tab) == ["Dropped Join M → nothing"]
+  tab
+}
+
+test "a first method that passing time brought is listed once it's downgraded" {
+  tab = open_at_noon_on_the_last_day()
+  if each(true, false) { paste(tab, "H10,,M,8,18,Hung") } else { wait(7h + 30m) }
+  if each(false, true) { tab.reload() }
+  tab.click("Plan")
+  expect changes_shown(tab) == ["Dropped Join M → nothing", "Downgraded Pair M → L"]
+  expect tab.texts(css(".comparison header .badge")) == ["Dropped", "Downgraded"]
+}
+
+test "or once it's dropped" {
+  tab = open_at_noon_on_the_last_day(has_l: false)
+  paste(tab, "H10,,M,8,20,Hung")
+  expect changes_shown(tab) == ["Dropped Join M → nothing", "Dropped Pair M → nothing"]
 }
 
 test "a change can be undone and redone, by the buttons or the keys" {
