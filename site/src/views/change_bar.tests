@@ -2,7 +2,9 @@ import json
 import test_tabs { BrowserTab, css, open_blank_tab, open_tab, wait }
 import time
 import ../pages { changes_shown, choose_file, chosen, open_lab, paste }
+import ../rules/changes
 import ../rules/edits
+import ../rules/equation
 import ../rules/helpers { add_timing, hydrogen_lab, method_named, water_lab }
 import ../rules/lab { Lab }
 
@@ -86,9 +88,9 @@ test "changes are measured from the first method that was shown, whatever brough
   expect tab.texts(css(".change-bar li .muted")) == shown.map(method => "{method} → nothing")
 }
 
-// Pair has just been added, and is dropped. From 10:00 on the last day Join is too slow, which
-// leaves room for Pair by M. A test starts just after 09:00.
-fn open_with_pair(days_left: Int, has_l: Bool = true) -> BrowserTab {
+// From 10:00 on its last day Join is too slow, which leaves room for another comparison by M. A
+// test starts just after 09:00.
+fn tight_lab(days_left: Int, has_l: Bool = true) -> Lab {
   var lab = hydrogen_lab()
   lab.budget.allowance = 170
   lab.budget.last_day = time.date(Clock.now() + 24h * days_left)
@@ -98,17 +100,17 @@ fn open_with_pair(days_left: Int, has_l: Bool = true) -> BrowserTab {
     add_timing(edit lab, "H40", "L", 40)
   }
 
-  tab = open_lab(lab)
-  tab.click("Add comparison")
-  tab.type("Name", "Pair")
-  tab.type("Reaction 1", "2 H14 -> H28")
-  tab.click("Save")
-  expect tab.texts(css(".comparison.dropped h3")) == ["Pair"]
-  tab
+  lab
 }
 
 fn open_at_noon_on_the_last_day(has_l: Bool = true) -> BrowserTab {
-  open_with_pair(3, has_l: has_l).close()
+  earlier = open_lab(tight_lab(3, has_l: has_l))
+  earlier.click("Add comparison")
+  earlier.type("Name", "Pair")
+  earlier.type("Reaction 1", "2 H14 -> H28")
+  earlier.click("Save")
+  expect earlier.texts(css(".comparison.dropped h3")) == ["Pair"]
+  earlier.close()
   wait(75h)
   tab = open_tab("/")
   expect tab.texts(css(".rung.chosen > span")) == ["M", "33 h"] and tab.is_disabled("Undo")
@@ -129,6 +131,89 @@ test "or once it's dropped" {
   tab = open_at_noon_on_the_last_day(has_l: false)
   paste(tab, "H10,,M,8,20,Hung")
   expect changes_shown(tab) == ["Dropped Join M → nothing", "Dropped Pair M → nothing"]
+}
+
+// It's the last day, and Pair is new and has no method yet.
+fn open_with_pair() -> BrowserTab {
+  var lab = tight_lab(0)
+  changes.accept(edit lab, 999)
+  reaction = equation.read_reaction(edit lab, "2 H14 -> H28")
+  edits.save_comparison(edit lab, none, "Pair", [reaction], none)
+  tab = open_blank_tab()
+  tab.store(:local, "lab", json.encode(lab))
+  tab.visit("/")
+  tab
+}
+
+fn method_of_pair(tab: BrowserTab) -> Text? {
+  tab.texts(css(".rung.chosen[aria-label^='Pin Pair'] .method-name")).first()
+}
+
+type Allowance = Int where 0 <= it <= 3
+type Step = stay_an_hour | come_back_later | allow(Allowance) | undo | redo
+
+test "the bar measures from a new comparison's first method, as time passes between changes" (
+  steps: [Step; 7],
+) {
+  var tab = open_with_pair(), allowance = 170
+  var first: Text? = none
+
+  // Undo and Redo bring back an allowance, and the first method as it was then.
+  var earlier = List<(Int, Text?)>(), later = List<(Int, Text?)>()
+  for step in steps {
+    match step {
+      :stay_an_hour => wait(1h)
+      :come_back_later => {
+        tab.close()
+        wait(5h)
+        tab = open_tab("/")
+        (earlier, later) = ([], [])
+      }
+      :allow(choice) => {
+        hours = [5, 20, 171, 200][choice]
+        if hours == allowance { continue }
+        set_allowance(tab, hours)
+        earlier.push((allowance, first))
+        (allowance, later) = (hours, [])
+        if first is none { first = method_of_pair(tab) }
+      }
+      :undo => {
+        back = earlier.pop() else continue
+        tab.click("Undo")
+        later.push((allowance, first))
+        (allowance, first) = back
+      }
+      :redo => {
+        again = later.pop() else continue
+        tab.click("Redo")
+        earlier.push((allowance, first))
+        (allowance, first) = again
+      }
+    }
+
+    // A method that no change brought isn't taken back with any change.
+    now = method_of_pair(tab)
+    if first is none and now is not none {
+      first = now
+      for edit it in earlier {
+        if it.1 is none { it.1 = now }
+      }
+
+      for edit it in later {
+        if it.1 is none { it.1 = now }
+      }
+    }
+
+    listed = changes_shown(tab).filter(line => line.contains("Pair"))
+    if first is some(was) and now != was {
+      expect listed.size == 1 and listed[0].ends_with("Pair {was} → {now else "nothing"}")
+    } else {
+      expect listed.is_empty()
+    }
+
+    expect tab.is_disabled("Undo") == earlier.is_empty()
+      and tab.is_disabled("Redo") == later.is_empty()
+  }
 }
 
 test "a change can be undone and redone, by the buttons or the keys" {
