@@ -24,6 +24,11 @@ The first visit shows an example, whose timings are invented. Choose **Start you
 Every change replans at once. A bar lists what has been dropped, downgraded or upgraded since you
 last chose **Accept plan**. Changes can be undone, and the menu saves the lab to a file.
 
+The first method that the page shows for a new comparison counts as accepted, even if passing time
+brought it about. That's saved at once, and gives you nothing to undo. Undo only forgets a first
+method when it takes back the change that brought it. A comparison stops being new when you accept a
+plan, even one that drops it.
+
 A file isn't opened if it has anything that a form would refuse, and the page says what that is. A
 lab that's already in the browser only has to hold together, so one that came from such a file
 earlier is kept, and can be mended in the forms. Until then, saving it to a file gives a warning. No
@@ -163,6 +168,8 @@ These must always hold of a merge:
 - Only molecules with the same atoms and charge are merged.
 - It loses no timing, and leaves the hours spent as they were.
 
+Losing a new comparison's first method must always be listed, however it got that method.
+
 A calculation is one molecule by one method. These are **proved** of the plan for every lab, in
 [plan.stet](site/src/rules/plan.stet):
 
@@ -236,8 +243,8 @@ These are **proved** of the rest:
   checked as the file is read. Taking a new id never overflows.
 - **Losses are listed.** Each comparison that has been dropped or downgraded since it was accepted
   is listed as Dropped or Downgraded ([changes.stet](site/src/rules/changes.stet)). Recording what
-  was accepted is only tested. A new comparison's first method counts as accepted, and deleting a
-  method forgets that it was.
+  was accepted, which includes a new comparison's first method, is only tested. Deleting a method
+  forgets that it was accepted.
 
 "Once" in these rules means once for each record, since the page can't tell that two records are
 one real job. If a job's failure was entered under another name, a merge leaves it both spent and

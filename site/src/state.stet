@@ -7,7 +7,7 @@ import widgets/toasts
 import ./rules/changes
 import ./rules/edits
 import ./rules/example
-import ./rules/lab { Budget, Lab }
+import ./rules/lab { Budget, Comparison, Lab }
 import ./rules/plan { Plan }
 import ./rules/tally { Tally }
 
@@ -18,9 +18,11 @@ pub var history = undo.History<Lab>.new(max_steps: 100)
 
 const lab_key = "lab"
 
-// Undoing past another tab's change would erase it, so the history starts again there.
 live store =
-  storage.slot(lab_key, @first_lab, from_text: edits.read_lab, on.outside_change: @history.clear())
+  storage.slot(lab_key, @first_lab, from_text: edits.read_lab, on.outside_change: catch_up())
+
+// The version of the lab that the history leads up to.
+var latest = copy @store.value
 
 pub live lab = @store.value
 pub live today = day_of(@now)
@@ -42,6 +44,41 @@ task keep_time {
     await sleep(1m)
     @now = Clock.now()
   }
+}
+
+live newcomers = changes.newcomers(@lab, @plan)
+
+// Passing time can give a comparison its first method too. That's saved as soon as it's shown.
+task accept_shown_newcomers {
+  run while not @newcomers.is_empty()
+  restart on @newcomers
+
+  shown = copy @newcomers
+  @store.change(saved => changes.keep_first_methods(edit saved, shown))
+  catch_up()
+}
+
+// Brings the history up to date with whatever has been saved without a change in this tab. Undoing
+// past another tab's change would erase it, so the history starts again there.
+fn catch_up() {
+  shown = @lab.comparisons.filter(it => not @latest.comparisons.has(it))
+  changes.keep_first_methods(edit @latest, shown)
+  if @latest == @lab { keep_in_history(shown) } else { @history.clear() }
+  @latest = @lab
+}
+
+// No change brought these first methods, so no Undo or Redo takes them back. The history only gives
+// out a version by stepping to it, so this goes to the oldest, on to the newest, and back.
+fn keep_in_history(shown: [Comparison]) {
+  var version = copy @lab, steps_ahead = 0
+  while @history.undo(edit version) { steps_ahead -= 1 }
+  loop {
+    changes.keep_first_methods(edit version, shown)
+    if not @history.redo(edit version) { break }
+    steps_ahead += 1
+  }
+
+  for _ in 0..steps_ahead { @history.undo(edit version) }
 }
 
 fn day_of(moment: Moment) -> time.Date { locale.local_date(moment) else time.date(moment) }
@@ -67,6 +104,7 @@ pub fn change<R: Owned, E>(make_change: pure fn(edit Lab) -> R fails E) -> R fai
   })
 
   if before != @lab { @history.record(before) }
+  @latest = @lab
   read_again()
   answer
 }
@@ -96,12 +134,14 @@ pub fn undo_change() {
   read_again()
   var restored = copy @lab
   if @history.undo(edit restored) { @store.set(restored) }
+  @latest = @lab
 }
 
 pub fn redo_change() {
   read_again()
   var restored = copy @lab
   if @history.redo(edit restored) { @store.set(restored) }
+  @latest = @lab
 }
 
 // Before the slot saves over text that it can't read, it copies that to "lab.unread", or if that's

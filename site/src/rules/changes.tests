@@ -11,3 +11,19 @@ test "a comparison that was added before it could be planned is measured from it
   accept_newcomers(edit lab, 999)
   expect changes(lab, Plan(lab, 999)).map(it => (it.name, it.shift)) == [("Swap", :downgraded)]
 }
+
+test "a first method is kept in an earlier version, unless that lacks the method or the comparison" {
+  lab = water_lab(150)
+  shown = newcomers(lab, Plan(lab, 999))
+  var earlier = copy lab, no_high = copy lab
+  earlier.comparisons[0].name = "Renamed since"
+  earlier.comparisons[1].accepted = some(:dropped)
+  earlier.comparisons[2] = Comparison { ..lab.comparisons[0], id: lab.comparisons[2].id }
+  keep_first_methods(edit earlier, shown)
+  expect earlier.comparisons.map(it => it.accepted)
+    == [some(:planned(lab.methods[0].id)), some(:dropped), none]
+
+  no_high.methods.remove(0)
+  keep_first_methods(edit no_high, shown)
+  expect no_high.comparisons == lab.comparisons
+}

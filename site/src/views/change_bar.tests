@@ -216,6 +216,20 @@ test "the bar measures from a new comparison's first method, as time passes betw
   }
 }
 
+test "passing time leaves Undo as it was, whichever of two tabs sees the first method first" {
+  first = open_with_pair()
+  wait(30s)
+  tabs = [first, open_tab("/")]
+  tab = tabs[each(0, 1)]
+  set_allowance(tab, 171)
+  wait(1h)
+  expect tabs.all(it => method_of_pair(it) == "M")
+  wait(10h)
+  tab.click("Undo")
+  expect tab.is_disabled("Undo") and tab.is_visible("170 core-hours")
+  expect tabs.all(it => changes_shown(it).has("Downgraded Pair M → L"))
+}
+
 test "a change can be undone and redone, by the buttons or the keys" {
   tab = open_lab(water_lab(104))
   expect tab.is_disabled("Undo")
@@ -239,4 +253,14 @@ test "undo can't erase another tab's change" {
   first.click("Pin Trimer at High")
   set_allowance(open_tab("/"), 150)
   expect first.is_disabled("Undo") and chosen(first) == ["High"; 3]
+}
+
+test "nor one that this tab only finds as it makes its own" {
+  tab = open_lab(water_lab(104))
+  tab.click("Pin Trimer at High")
+  other = (tab.stored(:local, "lab") else "").replace(`"allowance":104`, `"allowance":150`)
+  tab.store(:local, "lab", other, is_heard: false)
+  tab.click("Top first")
+  tab.click("Undo")
+  expect tab.is_disabled("Undo") and tab.stored(:local, "lab") == other
 }

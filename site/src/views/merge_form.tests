@@ -4,6 +4,7 @@ import ../pages {
   all_shares, change_outcome, changes_shown, choose_file, column_of, open_lab, paste, running_shown,
   shares,
 }
+import ../rules/changes
 import ../rules/edits
 import ../rules/equation
 import ../rules/helpers { add_molecule, add_running, add_timing, hydrogen_lab }
@@ -14,6 +15,7 @@ with test_tabs
 fn big_lab() -> Lab {
   var lab = hydrogen_lab()
   add_molecule(edit lab, "big", "(H20)2")
+  changes.accept(edit lab, 999)
   lab
 }
 
