@@ -42,6 +42,13 @@ pub fn submit(tab: BrowserTab, job: Str) {
   tab.click("Save")
 }
 
+// Searches the first table on the screen, and returns the names of the molecules that it finds.
+pub fn search(tab: BrowserTab, typed: Str) -> List<Text> {
+  panel = if tab.count(css(".running-jobs")) > 0 { ".running-jobs" } else { ".panel" }
+  tab.type(css("{panel} input[type=search]"), typed)
+  tab.texts(css("{panel} tbody tr > :first-child b")).sorted()
+}
+
 // The spent, running, planned, uncertain, free and reserved hours.
 pub fn all_shares(tab: BrowserTab) -> List<Text> { tab.texts(css(".shares dd")) }
 

@@ -1,6 +1,6 @@
 import json
 import test_tabs { BrowserTab, css, open_tab, role }
-import ../pages { column_of, open_lab, shares, submit }
+import ../pages { column_of, open_lab, search, shares, submit }
 import ../rules/helpers { add_running, add_timing, water_lab }
 
 with test_tabs
@@ -148,4 +148,23 @@ test "agreeing doesn't undo what another tab has saved of that molecule meanwhil
   save_formula(second, "dimer", "H4O2")
   first.click("Change the formula")
   expect first.has_text(role(:alert), "another tab") and column_of(second, 2).has("H₄O₂")
+}
+
+test "a search finds a formula that's typed plainly or as it's shown, here and on Jobs" {
+  tab = open_tab("/")
+  with_water: List<Text> = ["acid dihydrate", "acid hydrate", "water"]
+  tab.click("Molecules")
+  expect search(tab, "H2O") == with_water and search(tab, "H₂O") == with_water
+  expect search(tab, "H2SO4").size == 8
+
+  tab.click("Add molecule")
+  tab.type("Name", "ammonium")
+  tab.type(css("input[aria-label=Formula]"), "NH4+")
+  tab.click("Save")
+  expect search(tab, "NH4+") == ["ammonium"] and search(tab, "NH₄⁺") == ["ammonium"]
+
+  tab.click("Jobs")
+  expect search(tab, "H2O") == with_water
+  tab.click("Mark 3 jobs as submitted")
+  expect tab.count(css(".running-jobs")) == 1 and search(tab, "H2O") == with_water
 }
