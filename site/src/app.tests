@@ -1,6 +1,6 @@
 import random
 import test_tabs { BrowserTab, css, open_tab, role }
-import ./pages { changes_shown, chosen, open_lab }
+import ./pages { changes_shown, chosen, open_lab, search }
 import ./rules/edits
 import ./rules/helpers {
   add_comparison, add_molecule, add_running, add_timing, empty_lab, method_named, water_lab,
@@ -110,6 +110,50 @@ test "every figure that moves with an uncertain estimate is marked" {
       (words, others) = (line.words().list(), steep[i].words().list())
       for at, word in words {
         if word != others[at] { expect words[at + 1].starts_with("h?") }
+      }
+    }
+  }
+}
+
+// A formula as it was entered, and its parts as someone would type them and as they're shown.
+data Sample { name: Str, entered: Str, plain: Str, typeset: Str }
+
+const samples: [Sample] = [
+  Sample { name: "α", entered: "H2O", plain: "H 2 O", typeset: "H ₂ O" },
+  Sample { name: "β", entered: "SO3.2H2O", plain: "SO 3 . 2 H 2 O", typeset: "SO ₃ · 2 H ₂ O" },
+  Sample {
+    name: "γ",
+    entered: "(CH3)12·HF",
+    plain: "(CH 3 ) 1 2 . HF",
+    typeset: "(CH ₃ ) ₁ ₂ · HF",
+  },
+  Sample { name: "δ", entered: "SO4^2-", plain: "SO 4 ^2 -", typeset: "SO ₄ ² ⁻" },
+  Sample { name: "ε", entered: "PH4^1+", plain: "PH 4 +", typeset: "PH ₄ ⁺" },
+]
+
+test "every table that shows formulas finds just the rows that have any part of one" {
+  set_time_limit(2m)
+  var lab = empty_lab(allowance: 100_000)
+  edits.save_method(edit lab, none, "M", 1, 90)
+  for it in samples { add_molecule(edit lab, it.name, it.entered) }
+  add_timing(edit lab, "α", "M", 1)
+  add_comparison(edit lab, "Ω", samples.map(it => it.name))
+  tab = open_lab(lab)
+  place = each("Molecules", "Jobs", "Running")
+  tab.click(if place == "Molecules" { "Molecules" } else { "Jobs" })
+  if place == "Running" { tab.click("Mark {samples.size} jobs as submitted") }
+
+  for written in samples.flat_map(it => [it.plain, it.typeset]) {
+    parts = written.words().list()
+    for start in 0..parts.size {
+      for end in start + 1..=parts.size {
+        // A bare number could also be in another column.
+        typed = parts[start..end].join("")
+        if typed.to_float() is not none { continue }
+        having = samples.filter(
+          it => [it.plain, it.typeset].any(text => text.replace(" ", "").contains(typed))
+        )
+        expect search(tab, typed) == having.map(it => Text(it.name))
       }
     }
   }
