@@ -1,6 +1,7 @@
 import json
 import test_tabs { BrowserTab, css, open_tab, role }
 import ../pages { column_of, open_lab, search, shares, submit }
+import ../rules/changes
 import ../rules/helpers { add_running, add_timing, water_lab }
 
 with test_tabs
@@ -126,6 +127,7 @@ test "a new charge is asked about, but a new name isn't, nor a form that would b
 
 test "the page asks again if another tab has added a timing meanwhile" {
   var lab = water_lab(104)
+  changes.accept(edit lab, 999)
   tab = open_lab(lab)
   tab.click("Molecules")
   tab.click("Edit water")

@@ -2,6 +2,7 @@ import json
 import test_tabs { BrowserTab, css, open_tab, role }
 import time
 import ../pages { all_shares, changes_shown, choose_file, chosen, open_lab, running_shown, submit }
+import ../rules/changes
 import ../rules/edits
 import ../rules/helpers { add_comparison, add_molecule, add_running, hydrogen_lab }
 
@@ -156,6 +157,7 @@ test "one step submits the jobs that match the search, on every page of the tabl
 
 test "if another tab has just submitted one of the jobs, the step submits none" {
   var lab = hydrogen_lab()
+  changes.accept(edit lab, 999)
   tab = open_lab(lab)
   tab.click("Jobs")
   add_running(edit lab, "H10", "M")
