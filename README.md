@@ -48,6 +48,9 @@ molecule, since isomers are common. After a paste, the page says how many timing
 many rows it skipped. It lists the new molecules until you close the list, with any others that have
 the same atoms and charge. One Undo takes back the whole paste, and the list also mentions merging.
 
+A search on Molecules or Jobs also finds each row whose formula contains what you type, whether
+plainly, as `SO4^2-` or `.2H2O`, or with subscripts and superscripts.
+
 A form isn't saved if another tab has changed its record since it opened.
 
 If a molecule has timings or running jobs, the page asks before it changes its atoms or its charge,
@@ -268,7 +271,7 @@ only **tested**:
   corrections, renames and merges, and is pasted again after each.
 - Which names count as the same or as an equation, and the names of a file's methods and comparisons.
 - That planning doesn't panic, on small labs with any numbers that the forms take.
-- What the page draws and exports, and saving and undo. For the marks, one test moves the uncertain
+- What the page draws, exports and finds in a search, and saving and undo. For the marks, one test moves the uncertain
   estimates, and expects a mark on every figure that follows, on each screen but Methods.
 - That text which can't be read is offered until it's discarded, through random steps in two tabs.
 - That a form in one tab doesn't undo what another has saved.

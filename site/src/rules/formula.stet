@@ -54,8 +54,29 @@ pub fn Formula.has_same_makeup(self, other: Formula) -> Bool {
 }
 
 // The formula as a journal would print it, with its counts lowered and its charge raised.
-pub fn Formula.typeset(self) -> Text {
-  (body, _) = split_charge(@text) else panic("a formula's text has been read before")
+pub fn Formula.typeset(self) -> Text { lowered(@body()) + @raised_charge() }
+
+// The ways in which someone might type it in a search: plainly or typeset, and with either dot.
+pub fn Formula.spellings(self) -> List<Text> {
+  amount = if @charge.abs() > 1 { "^{@charge.abs()}" } else { "" }
+  plain_charge = amount + if @charge > 0 { "+" } else if @charge < 0 { "-" } else { "" }
+  var found = Set.of([@text])
+  for body in [Text(@body()), lowered(@body())] {
+    for charge in [plain_charge, @raised_charge()] {
+      found.add(body + charge)
+      found.add(body.replace("·", ".") + charge)
+    }
+  }
+
+  found.keys()
+}
+
+// Its text without the charge.
+fn Formula.body(self) -> Str {
+  split_charge(@text)?.0 else panic("a formula's text has been read before")
+}
+
+fn lowered(body: Str) -> Text {
   var printed = ""
   for part in body.split_text("·") {
     if not printed.is_empty() { printed.add("·") }
@@ -63,6 +84,11 @@ pub fn Formula.typeset(self) -> Text {
     printed.add("{part[..start]}{with_digits(part[start..], "₀ ₁ ₂ ₃ ₄ ₅ ₆ ₇ ₈ ₉")}")
   }
 
+  printed
+}
+
+fn Formula.raised_charge(self) -> Text {
+  var printed = ""
   if @charge.abs() > 1 {
     printed.add(with_digits("{@charge.abs()}", "⁰ ¹ ² ³ ⁴ ⁵ ⁶ ⁷ ⁸ ⁹"))
   }

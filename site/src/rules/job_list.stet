@@ -10,6 +10,7 @@ pub data JobRow {
   calculation: Calculation,
   molecule: Text,
   formula: Text,
+  spellings: List<Text>,
   electrons: Int,
   method: Text,
   cores: Cores,
@@ -25,6 +26,7 @@ pub data RunningRow {
   job: Submission,
   molecule: Text,
   formula: Text,
+  spellings: List<Text>,
   method: Text,
   cores: Cores,
   limit_hours: JobHours,
@@ -56,6 +58,7 @@ pub fn job_rows(lab: Lab, plan: Plan) -> List<JobRow> {
       calculation: job.calculation,
       molecule: molecule.name,
       formula: molecule.formula.typeset(),
+      spellings: molecule.formula.spellings(),
       electrons: molecule.formula.electrons,
       method: lab.method(job.calculation.method).name,
       cores: job.estimate.cores,
@@ -83,6 +86,7 @@ pub fn running_rows(lab: Lab, plan: Plan) -> List<RunningRow> {
       job: hold.job,
       molecule: molecule.name,
       formula: molecule.formula.typeset(),
+      spellings: molecule.formula.spellings(),
       method: lab.method(calculation.method).name,
       cores: hold.job.cores,
       limit_hours: hold.job.limit_hours,

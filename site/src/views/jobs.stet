@@ -18,7 +18,7 @@ pub view Jobs() {
 
   live rows = job_list.job_rows(state.lab, state.plan)
   live columns = [
-    column("molecule", "Molecule"),
+    column("molecule", "Molecule", also_shows: ["spellings"]),
     column("electrons", "Electrons"),
     column("method", "Method", filter: true),
     column("cores", "Cores"),

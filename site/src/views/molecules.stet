@@ -11,7 +11,13 @@ import ../state
 import ./merge_form { MergeForm }
 import ./parts { Editing, FormDialog, PriceTag, RowButtons }
 
-data MoleculeRow { id: MoleculeId, name: Text, formula: Text, electrons: Int }
+data MoleculeRow {
+  id: MoleculeId,
+  name: Text,
+  formula: Text,
+  spellings: List<Text>,
+  electrons: Int,
+}
 
 MoleculeRow is fields.Fields
 
@@ -20,6 +26,7 @@ fn row_of(molecule: Molecule) -> MoleculeRow {
     id: molecule.id,
     name: molecule.name,
     formula: molecule.formula.typeset(),
+    spellings: molecule.formula.spellings(),
     electrons: molecule.formula.electrons,
   }
 }
@@ -32,7 +39,9 @@ pub view Molecules() {
 
   live rows = state.lab.molecules.map(row_of)
   live columns = [
-    column("name", "Molecule"), column("formula", "Formula"), column("electrons", "Electrons"),
+    column("name", "Molecule"),
+    column("formula", "Formula", also_shows: ["spellings"]),
+    column("electrons", "Electrons"),
   ]
     + state.lab.methods.map(it => column(field_of(it), it.name, numeric: true, has_data: false))
     + [data_table.actions_column("Actions", width: 128)]

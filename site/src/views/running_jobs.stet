@@ -11,7 +11,7 @@ import ./parts { NeededFor, PriceTag, UncertainMark, hours_text }
 pub view RunningJobs(on.end: Submission) {
   live rows = job_list.running_rows(state.lab, state.plan)
   live columns = [
-    column("molecule", "Molecule"),
+    column("molecule", "Molecule", also_shows: ["spellings"]),
     column("method", "Method", filter: true),
     column("cores", "Cores"),
     column("limit_hours", "Time limit"),
