@@ -232,6 +232,29 @@ test "a paste lists the molecules that it made until that's closed, and one Undo
   expect column_of(tab, 1) == molecules
 }
 
+fn list_after_pasting_conformers(count: Size) -> List<Text> {
+  tab = open_tab("/")
+  rows =
+    List.filled_by(count, n => "2sa1dma conf {n},(H2SO4)2.(CH3)2NH,ωB97X-D,16,4.5,Earlier result")
+  paste(tab, rows.join("\n"))
+  tab.texts(css("dialog li"))
+}
+
+test "each of many conformers is listed with the three oldest like it, and a count of the rest" {
+  lines = list_after_pasting_conformers(30)
+  same =
+    "is (H₂SO₄)₂·(CH₃)₂NH, with 126 electrons. It has the same atoms and charge as dimer–amine,"
+  expect lines.size == 30
+  expect lines[0] == "2sa1dma conf 0 {same} 2sa1dma conf 1, 2sa1dma conf 2, and 27 others."
+  expect lines[29] == "2sa1dma conf 29 {same} 2sa1dma conf 0, 2sa1dma conf 1, and 27 others."
+}
+
+test "so a thousand conformers take under 200,000 characters" {
+  set_time_limit(2m)
+  lines = list_after_pasting_conformers(1000)
+  expect lines.size == 1000 and lines.sum(line => line.char_count()) < 200_000
+}
+
 // Those of one kind have the same atoms and charge. The lab has water and the dimer already.
 table Word | formula: Str | kind: Int | described: Str {
   water    | "H2O"        | 1         | ""
