@@ -39,6 +39,11 @@ pub fn add_timings(edit lab: Lab, text: Str) -> Receipt {
     lab.molecules == old lab.molecules + result.new_molecules.map(it => it.molecule)
   }
 
+  // However many are alike, the receipt only grows in step with the sheet.
+  claim if succeeds {
+    every it in result.new_molecules { it.alike.size <= 3 }
+  }
+
   rows = job_rows(text)
   is_known = known_rows.find(lab, rows.map(it => row_of(it.cells)))
   var changed = copy lab, new_rows = List<Pasted>(), by_formula = Map<Text, Molecule>()

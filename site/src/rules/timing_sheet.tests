@@ -279,6 +279,30 @@ test "a bad row's number counts the blank rows above it" {
   ) fails BadRow { row: 4, reason: "It needs five or six columns." }
 }
 
+// Those of one kind have the same atoms and charge. The lab has water, of kind 1, already.
+table Isomer | formula: Str | kind: Int {
+  plain      | "H2O"        | 1
+  reversed   | "OH2"        | 1
+  cation     | "H2O+"       | 2
+  peroxide   | "H2O2"       | 3
+  bracketed  | "(OH)2"      | 3
+}
+
+test "each new molecule comes with the three oldest like it" (isomers: List<Isomer>) {
+  var lab = water_lab(100), everyone: List<(Text, Int)> = [("water", 1)], sheet = ""
+  for n, it in isomers {
+    everyone.push(("conf {n}", it.kind))
+    sheet.add("conf {n},{it.formula},Low,1,2\n")
+  }
+
+  listed = add_timings(edit lab, sheet).new_molecules
+  expect listed.size == isomers.size
+  for n, it in listed {
+    others = everyone.filter(((name, kind)) => kind == isomers[n].kind and name != "conf {n}")
+    expect it.alike == others[..min(others.size, 3)].map(other => other.0)
+  }
+}
+
 // # Rows whose timings have changed
 
 fn rename(edit lab: Lab, was: Str, name: Str, formula: Str) {
