@@ -45,8 +45,9 @@ hours, so `14:30` is hours and minutes, and not squeue's minutes and seconds.
 
 A pasted row names its molecule as an equation does, by name or by formula. A new name makes a new
 molecule, since isomers are common. After a paste, the page says how many timings it added and how
-many rows it skipped. It lists the new molecules until you close the list, with any others that have
-the same atoms and charge. One Undo takes back the whole paste, and the list also mentions merging.
+many rows it skipped. It lists the new molecules until you close the list, each with the three oldest
+others that have the same atoms and charge, and a count of the rest. One Undo takes back the whole
+paste, and the list also mentions merging.
 
 A search on Molecules or Jobs also finds each row whose formula contains what you type, whether
 plainly, as `SO4^2-` or `.2H2O`, or with subscripts and superscripts.
@@ -224,7 +225,8 @@ These are **proved** of the rest:
   sheet, finding which timings could stand for a row, and handing the other rows on to be added, is
   only tested.
 - **A paste's receipt** lists just the molecules that it made, and counts the timings that it added.
-  The counts of skipped rows and ended jobs, and the names of like molecules, are only tested.
+  It names no more than three like molecules for each. Which those are, and the counts of the rest,
+  of skipped rows and of ended jobs, are only tested.
 - **A figure that includes an uncertain estimate is flagged.** That covers a molecule's or a
   comparison's price and the extra hours that a method would need
   ([ladder.stet](site/src/rules/ladder.stet)), each job's row, their total and the hours that

@@ -23,7 +23,7 @@ pub fn choose_file(tab: BrowserTab, text: Str) {
 pub fn paste(tab: BrowserTab, rows: Str) {
   tab.click("Timings")
   tab.click("Paste timings")
-  tab.type("Rows", rows)
+  tab.paste("Rows", rows)
   tab.click("Add them")
 }
 

@@ -53,6 +53,13 @@ pub fn Formula.has_same_makeup(self, other: Formula) -> Bool {
   @atoms == other.atoms and @charge == other.charge
 }
 
+// Its atoms in a fixed order, and its charge. It's a key by which to group the like formulas.
+pub data Makeup { atoms: List<(Text, Int)>, charge: Int }
+
+pub fn Formula.makeup(self) -> Makeup {
+  Makeup { atoms: @atoms.map((symbol, count) => (symbol, count)).sorted(), charge: @charge }
+}
+
 // The formula as a journal would print it, with its counts lowered and its charge raised.
 pub fn Formula.typeset(self) -> Text { lowered(@body()) + @raised_charge() }
 

@@ -3,7 +3,7 @@ import csv
 import unicode
 import ./edits { is_same_name }
 import ./equation
-import ./formula { Formula }
+import ./formula { Formula, Makeup }
 import ./known_rows { Figures, Row }
 import ./lab { Calculation, Cores, Lab, Molecule, MoleculeId, Outcome, Run }
 import ./sheet_header
@@ -21,8 +21,9 @@ data Pasted { row: Int, run: Run }
 // What a paste did. A row is skipped if the lab has its job already. `ended` counts running jobs.
 pub data Receipt { added: Int, skipped: Int, ended: Int, new_molecules: List<NewMolecule> }
 
-// `alike` names the other molecules that have its atoms and charge, which it may be a slip for.
-pub data NewMolecule { molecule: Molecule, alike: List<Text> }
+// `alike` names the three oldest of the other molecules that have its atoms and charge, which it
+// may be a slip for. `more_alike` counts the rest.
+pub data NewMolecule { molecule: Molecule, alike: List<Text>, more_alike: Int }
 
 // The columns are the molecule, its formula, the method, the cores, the wall time and the outcome,
 // which may be left out. New molecules are added. Nothing is added if any row is bad.
@@ -62,13 +63,24 @@ pub fn add_timings(edit lab: Lab, text: Str) -> Receipt {
 
   added = changed.timings.size - lab.timings.size
   ended = lab.running.size - changed.running.size
-  new_molecules = changed.molecules[lab.molecules.size..].map(it => NewMolecule {
-    molecule: it,
-    alike: changed.molecules_like(it).map(other => other.name),
-  })
-
+  new_molecules = describe_new(changed.molecules, lab.molecules.size)
   lab = changed
   Receipt { added, skipped: rows.size - added, ended, new_molecules }
+}
+
+// The molecules are in the order in which they were made, and those from `first_new` on are new.
+fn describe_new(molecules: [Molecule], first_new: Size) -> List<NewMolecule> {
+  claim result.map(it => it.molecule) == molecules[first_new..]
+  claim every it in result { it.alike.size <= 3 }
+
+  var groups = Map<Makeup, List<Size>>()
+  for at, it in molecules { groups.get_or_insert(it.formula.makeup(), []).push(at) }
+  molecules[first_new..].map(molecule => {
+    group = groups.get(molecule.formula.makeup()) else panic("each molecule is in a group")
+    oldest = group[..min(group.size, 4)].filter(at => molecules[at].id != molecule.id)
+    alike = oldest[..min(oldest.size, 3)].map(at => molecules[at].name)
+    NewMolecule { molecule, alike, more_alike: group.size - 1 - alike.size }
+  })
 }
 
 fn add_new(edit lab: Lab, rows: [Pasted]) {
@@ -87,6 +99,8 @@ fn add_new(edit lab: Lab, rows: [Pasted]) {
 }
 
 fn read_new(edit lab: Lab, numbered: Numbered) -> Pasted {
+  claim lab.timings == old lab.timings and (old lab.molecules).is_prefix_of(lab.molecules)
+
   run = read_run(edit lab, numbered.cells) catch e {
     reason = match e {
       Unreadable(it) => it.reason

@@ -288,7 +288,9 @@ table Isomer | formula: Str | kind: Int {
   bracketed  | "(OH)2"      | 3
 }
 
-test "each new molecule comes with the three oldest like it" (isomers: List<Isomer>) {
+test "each new molecule comes with the three oldest like it, and a count of the rest" (
+  isomers: List<Isomer>,
+) {
   var lab = water_lab(100), everyone: List<(Text, Int)> = [("water", 1)], sheet = ""
   for n, it in isomers {
     everyone.push(("conf {n}", it.kind))
@@ -300,6 +302,7 @@ test "each new molecule comes with the three oldest like it" (isomers: List<Isom
   for n, it in listed {
     others = everyone.filter(((name, kind)) => kind == isomers[n].kind and name != "conf {n}")
     expect it.alike == others[..min(others.size, 3)].map(other => other.0)
+    expect it.more_alike == max(others.size - 3, 0)
   }
 }
 

@@ -6,7 +6,7 @@ import extra/data_table { DataTable, column }
 import widgets/dialog
 import widgets/toasts
 import ../rules/lab { Lab, Outcome, Timing, TimingId }
-import ../rules/timing_sheet { Receipt }
+import ../rules/timing_sheet { NewMolecule, Receipt }
 import ../rules/wall_time
 import ../state
 import ./parts { FormDialog, RowButtons, hours_text }
@@ -181,6 +181,11 @@ fn counts_text(receipt: Receipt) -> Text {
   "Added {added}. Skipped {receipt.skipped.with_noun("row", "rows")} as already there.{ended}"
 }
 
+fn like_ones(new: NewMolecule) -> List<Text> {
+  if new.more_alike == 0 { return new.alike }
+  new.alike + [new.more_alike.with_noun("other", "others")]
+}
+
 // A slip in a name or a formula makes a molecule that would be paid for, so this waits to be read.
 view PasteReceipt(receipt: Receipt, on.close) {
   title = "The paste made {receipt.new_molecules.size.with_noun("new molecule", "new molecules")}"
@@ -198,7 +203,7 @@ view PasteReceipt(receipt: Receipt, on.close) {
             if not it.alike.is_empty() {
               " "
               <span class="warning">
-                "It has the same atoms and charge as {locale.list(it.alike)}."
+                "It has the same atoms and charge as {locale.list(like_ones(it))}."
               </span>
             }
           </li>
