@@ -58,10 +58,6 @@ pub fn pair(kinds: [Size], choices: [List<Size>], timings: Size) -> Pairing {
     invariant stands_for.size == timings
       and is_paired.size == at
       and is_allowed(stands_for, choices)
-    invariant every group: Set<Size> {
-      given_to(stands_for, group)
-        == range_list(0, at).count(i => is_paired[i] and group.has(kinds[i]))
-    }
 
     invariant every group: Set<Size> {
       if is_paired.all(it => it) {
@@ -69,19 +65,16 @@ pub fn pair(kinds: [Size], choices: [List<Size>], timings: Size) -> Pairing {
       }
     }
 
-    invariant every way: List<Size?> {
-      if way.size == timings and is_full(way, kinds, choices) { is_paired.all(it => it) }
-    }
-
     var tried = Set<Size>()
     is_found = find_timing(kind, choices, edit stands_for, edit tried)
+
+    // If none was found, the kinds that were tried have more rows than any way could give timings.
     prove every way: List<Size?> {
       if not is_found and way.size == timings and is_allowed(way, choices) {
         given_to(way, tried) <= given_to(stands_for, tried)
       }
     }
 
-    prove kinds[..at].count(it => tried.has(it)) < kinds.count(it => tried.has(it))
     prove if not is_found and is_paired.all(it => it) {
       given_to(stands_for, tried) < kinds.count(it => tried.has(it))
     }

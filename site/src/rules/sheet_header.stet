@@ -25,7 +25,9 @@ pub fn problem(cells: [Text]) -> Text? {
   for at in 0..max(cells.size, columns.size) {
     (heading, allowed) = (cells.get(at) else "", columns.get(at) else [])
     if heading.is_empty() {
-      if at < columns.size - 1 { return "“{allowed[0]}” is missing from column {at + 1}. {advice}" }
+      if at < columns.size - 1 {
+        return "“{allowed[0]}” is missing from column {at + 1}. {advice}"
+      }
     } else if not is_among(heading, allowed) {
       return "“{heading}” is the wrong heading for column {at + 1}. {advice}"
     }
@@ -36,4 +38,6 @@ pub fn problem(cells: [Text]) -> Text? {
 
 fn is_among(cell: Str, headings: [Text]) -> Bool { headings.any(it => is_same_name(it, cell)) }
 
-fn is_words(cell: Text) -> Bool { not cell.is_empty() and not cell.bytes.any(c => c.is_digit()) }
+fn is_words(cell: Text) -> Bool {
+  not cell.is_empty() and not cell.bytes.any(c => c.is_digit())
+}
