@@ -146,6 +146,8 @@ If one molecule has two names, such as vesi and water, choose **Merge** on its r
   correction. Correct the timing on the page first.
 - **Changes from before timings kept their past aren't known.** A row whose timing was corrected,
   renamed or merged back then is charged again, unless it's brought up to date in the sheet.
+- **Thousands of new molecules in one paste are slow,** alike or not: about a second for 1,000, and
+  half a minute for 6,000.
 - **A tab from an earlier version can't save** once a newer one has, and says so. Reload such tabs.
 - **A killed browser can lose its last changes,** from about the last minute.
 - **Ca2+ is two atoms, where Ca^2+ is one.** A charge above one needs its caret.
@@ -240,8 +242,9 @@ These are **proved** of the rest:
   just when the two molecules have the same atoms and charge, they and the counts of what would move
   are as you agreed, and no calculation would end up with more than one result or running job.
   Afterward the first molecule is gone, and nothing refers to it. The second takes its place in
-  every timing, running job and comparison, and nothing else in those changes. The hours spent stay
-  the same. The form's choices and its advice are only tested.
+  every timing, running job and comparison, and nothing else in those changes but a timing's past.
+  The hours spent stay the same. That a timing keeps the old name, and the form's choices and its
+  advice, are only tested.
 - **A lab that's opened from a file** has its reserve within its allowance, and reactions with two
   sides in every comparison. Its molecules' names aren't empty, and pass the form's tests for a name
   that's taken or reads as an equation ([lab_file.stet](site/src/rules/lab_file.stet)). This too is
@@ -268,7 +271,8 @@ only **tested**:
   a job that hung moves none. Estimates are compared with a plain model, on random labs.
 - The amounts of the prices, of the extra hours and of the hours saved, and which jobs are shared.
 - That a good timing, paste or file is accepted, and that no edit leaves a reference to something
-  that's gone. Random edits are compared with a plain ledger, and the file is opened after each.
+  that's gone, outside a timing's past. Random edits are compared with a plain ledger, and the file
+  is opened after each.
 - That a timing goes on standing for its row, and for no other. One sheet grows through random
   corrections, renames and merges, and is pasted again after each.
 - Which names count as the same or as an equation, and the names of a file's methods and comparisons.

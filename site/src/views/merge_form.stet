@@ -82,6 +82,6 @@ view WhatWouldMove(offered: Merge) {
   </p>
   <p class="footnote">
     "Afterward {from.name} is gone, so write {into.name} in new rows of your sheet, or they could make {from.name} anew. "
-    "The rows that you have already are still skipped, under either name."
+    "Its old rows are still skipped, under either name."
   </p>
 }
