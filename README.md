@@ -37,17 +37,17 @@ record can be added once the ids reach 2⁵³.
 If the lab in the browser can't be read, the example takes its place. A warning offers that text as
 a file, exactly as it was stored, until you discard it. Each such text has a warning of its own.
 
-A pasted sheet needn't have a header. If it has one, the whole paste is refused unless that reads, in
-any capitals: Molecule or Name; Formula; Method; Cores; Wall time, Time or Hours; and perhaps Outcome
-or State. The page names the first heading that's wrong or missing. A first row that isn't a job is
-taken for a header if it has any of those headings, or starts with five cells of words. Times are in
-hours, so `14:30` is hours and minutes, and not squeue's minutes and seconds.
+A pasted sheet needn't have a header. If it has one, the whole paste is refused unless that reads,
+in any capitals: Molecule or Name; Formula; Method; Cores; Wall time, Time or Hours; and perhaps
+Outcome or State. The page names the first heading that's wrong or missing. A first row that isn't a
+job is taken for a header if it has any of those headings, or starts with five cells of words. Times
+are in hours, so `14:30` is hours and minutes, and not squeue's minutes and seconds.
 
 A pasted row names its molecule as an equation does, by name or by formula. A new name makes a new
 molecule, since isomers are common. After a paste, the page says how many timings it added and how
-many rows it skipped. It lists the new molecules until you close the list, each with the three oldest
-others that have the same atoms and charge, and a count of the rest. One Undo takes back the whole
-paste, and the list also mentions merging.
+many rows it skipped. It lists the new molecules until you close the list, each with the three
+oldest others that have the same atoms and charge, and a count of the rest. One Undo takes back the
+whole paste, and the list also mentions merging.
 
 A search on Molecules or Jobs also finds each row whose formula contains what you type, whether
 plainly, as `SO4^2-` or `.2H2O`, or with subscripts and superscripts.
@@ -68,8 +68,8 @@ no job.
   method is deleted.
 - **Each timing stands for just one row,** and a deleted one for none. As many rows are skipped as
   can each have a timing of their own. If there's a choice, the lower rows are the new ones.
-- **A new row goes by today's names.** Under a molecule's old name it needs a formula, and makes that
-  molecule anew.
+- **A new row goes by today's names.** Under a molecule's old name it needs a formula, and makes
+  that molecule anew.
 
 ## Merging molecules
 
@@ -277,8 +277,9 @@ only **tested**:
   corrections, renames and merges, and is pasted again after each.
 - Which names count as the same or as an equation, and the names of a file's methods and comparisons.
 - That planning doesn't panic, on small labs with any numbers that the forms take.
-- What the page draws, exports and finds in a search, and saving and undo. For the marks, one test moves the uncertain
-  estimates, and expects a mark on every figure that follows, on each screen but Methods.
+- What the page draws, exports and finds in a search, and saving and undo. For the marks, one test
+  moves the uncertain estimates, and expects a mark on every figure that follows, on each screen but
+  Methods.
 - That text which can't be read is offered until it's discarded, through random steps in two tabs.
 - That a form in one tab doesn't undo what another has saved.
 
