@@ -22,15 +22,17 @@ The first visit shows an example, whose timings are invented. Choose **Start you
 4. Run what's under **Jobs**, mark those jobs as submitted, and enter each timing as it comes in.
 
 Every change replans at once. A bar lists what has been dropped, downgraded or upgraded since you
-last chose **Accept plan**. Changes can be undone, and the menu saves the lab to a file.
+last chose **Accept plan**. Undo keeps 100 changes, and the menu saves the lab to a file. The extra
+hours that a method would need assume that the other comparisons stay as they are.
 
 The first method that the page shows for a new comparison counts as accepted, even if passing time
 brought it about. That's saved at once, and gives you nothing to undo. Undo only forgets a first
 method when it takes back the change that brought it. A comparison stops being new when you accept a
 plan, even one that drops it.
 
-A file isn't opened if it has anything that a form would refuse, and the page says what that is. A
-lab that's already in the browser only has to hold together, so one that came from such a file
+A file isn't opened if it has anything that a form would refuse. The page says what's wrong with a
+name, a comparison's reactions or the reserve. A file with a bad formula, a number out of range or
+two results for one calculation is refused without saying which. A lab that's already in the browser only has to hold together, so one that came from such a file
 earlier is kept, and can be mended in the forms. Until then, saving it to a file gives a warning. No
 record can be added once the ids reach 2⁵³.
 
@@ -42,6 +44,9 @@ in any capitals: Molecule or Name; Formula; Method; Cores; Wall time, Time or Ho
 Outcome or State. The page names the first heading that's wrong or missing. A first row that isn't a
 job is taken for a header if it has any of those headings, or starts with five cells of words. Times
 are in hours, so `14:30` is hours and minutes, and not squeue's minutes and seconds.
+
+A pasted row with no outcome is Timing only, so its job stays running. Slurm's CANCELLED and
+OUT_OF_MEMORY are refused.
 
 A pasted row names its molecule as an equation does, by name or by formula. A new name makes a new
 molecule, since isomers are common. After a paste, the page says how many timings it added and how
@@ -138,6 +143,8 @@ If one molecule has two names, such as vesi and water, choose **Merge** on its r
 
 - **The page doesn't know how long a job has queued or run.** It assumes that jobs start at once and
   run side by side, and knows nothing of memory.
+- **The plan counts on a running job** that would exceed its limit, of which only Jobs warns, or
+  outlast the last day, of which nothing warns.
 - **A pasted row that a timing stands for is the same job.** So a new job that's just like a timing,
   as that is or was, is only charged, and only ends a running job, if it's pasted with that timing's
   row, or entered in the form. Keep new rows at the end, or the old row may be the one that's added.
@@ -151,6 +158,8 @@ If one molecule has two names, such as vesi and water, choose **Merge** on its r
 - **A tab from an earlier version can't save** once a newer one has, and says so. Reload such tabs.
 - **A killed browser can lose its last changes,** from about the last minute.
 - **Ca2+ is two atoms, where Ca^2+ is one.** A charge above one needs its caret.
+- **`H+` and `1/2 O2` can't be written.** In an equation, `2H2O.H2SO4` is two of a cluster. Co and
+  CO can't both be names.
 
 ## The rules
 
