@@ -49,14 +49,27 @@ pub fn search(tab: BrowserTab, typed: Str) -> List<Text> {
   tab.texts(css("{panel} tbody tr > :first-child b")).sorted()
 }
 
-// The spent, running, planned, uncertain, free and reserved hours.
-pub fn all_shares(tab: BrowserTab) -> List<Text> { tab.texts(css(".shares dd")) }
+// The figures under the allowance's bar, as they're shown. A "?" is the mark of an uncertain one.
+pub data Shares {
+  spent: Text = "0 h",
+  running: Text = "0 h",
+  planned: Text = "0 h",
+  uncertain: Text = "0 h",
+  free: Text = "0 h",
+  reserve: Text = "0 h",
+}
 
-// The same without the running hours, for a lab that has none.
-pub fn shares(tab: BrowserTab) -> List<Text> {
+pub fn all_shares(tab: BrowserTab) -> Shares {
+  [spent, running, planned, uncertain, free, reserve] =
+    tab.texts(css(".shares dd")) else panic("the bar has six figures")
+  Shares { spent, running, planned, uncertain, free, reserve }
+}
+
+// The same, where no job should be running.
+pub fn shares(tab: BrowserTab) -> Shares {
   shown = all_shares(tab)
-  expect shown[1] == "0 h"
-  shown[..1] + shown[2..]
+  expect shown.running == "0 h"
+  shown
 }
 
 // The method of each comparison that isn't dropped.

@@ -1,6 +1,6 @@
 import test_tabs { css, open_tab, role, wait }
 import time
-import ../pages { all_shares, changes_shown, chosen, open_lab, shares }
+import ../pages { Shares, all_shares, changes_shown, chosen, open_lab, shares }
 import ../rules/helpers { add_running, add_timing, water_lab }
 import ../rules/lab { Lab }
 
@@ -10,7 +10,8 @@ test "the bar and its figures show where the allowance goes" {
   var lab = water_lab(200, reserve: 20)
   add_timing(edit lab, "water", "High", 7, outcome: :failed)
   tab = open_lab(lab)
-  expect shares(tab) == ["7 h", "60 h", "90 h", "23 h?", "20 h"]
+  expect shares(tab)
+    == Shares { spent: "7 h", planned: "60 h", uncertain: "90 h", free: "23 h?", reserve: "20 h" }
   expect tab.attribute(css(".bar .unsure"), "style") == "flex-grow: 90;"
   expect tab.has_text(css(".outlook"), "an overrun of 47% on")
 }
@@ -21,7 +22,8 @@ test "a larger reserve makes a cheaper plan, which is there after a reload" {
   tab.type("Reserve", "100")
   tab.click("Save")
   tab.reload()
-  expect shares(tab) == ["0 h", "61 h", "3 h", "36 h?", "100 h"]
+  expect shares(tab)
+    == Shares { planned: "61 h", uncertain: "3 h", free: "36 h?", reserve: "100 h" }
 }
 
 test "a form that was left open doesn't take back the reserve that another tab set" {
@@ -32,7 +34,7 @@ test "a form that was left open doesn't take back the reserve that another tab s
   second.click("Save")
   first.type("Most cores for a job", "8")
   first.click("Save")
-  expect shares(second)[4] == "100 h"
+  expect shares(second).reserve == "100 h"
 }
 
 test "a form that's half filled, or whose reserve is too large, isn't saved" {
@@ -56,7 +58,7 @@ test "spending into the reserve or past the allowance stops the plan, and says s
     var lab = water_lab(100, reserve: 20)
     add_timing(edit lab, "water", "High", hours, outcome: :failed)
     tab = open_lab(lab)
-    expect shares(tab) == ["{hours} h", "0 h", "0 h", "0 h", reserve]
+    expect shares(tab) == Shares { spent: "{hours} h", reserve }
     expect tab.has_text(role(:alert), message)
     tab.close()
   }
@@ -68,7 +70,8 @@ test "an uncertain running job is marked, and counts in the overrun that would b
   add_running(edit lab, "water", "High")
   tab = open_lab(lab)
   expect tab.texts(css(".shares dt"))[..3] == ["Spent", "Running", "Planned"]
-  expect all_shares(tab) == ["0 h", "100 h?", "50 h", "0 h", "30 h?", "20 h"]
+  expect all_shares(tab)
+    == Shares { running: "100 h?", planned: "50 h", free: "30 h?", reserve: "20 h" }
   expect tab.has_text(css(".outlook"), "an overrun of 55% on")
 }
 
@@ -97,7 +100,8 @@ test "held hours that reach the reserve stop the plan, and aren't called spent" 
     add_timing(edit lab, "water", "High", spent, outcome: :hung)
     add_running(edit lab, molecule, "High")
     tab = open_lab(lab)
-    expect all_shares(tab)[2..4] == ["0 h", "0 h"] and all_shares(tab)[5] == reserve
+    expect all_shares(tab) is Shares { planned: "0 h", uncertain: "0 h", .. }
+      and all_shares(tab).reserve == reserve
     expect tab.texts(role(:alert))
       == ["{about_spent}The running jobs would {about_held}, so no more jobs are planned."]
     tab.close()
@@ -121,9 +125,9 @@ test "a page that's left open stops planning when the allowance expires" {
   var lab = water_lab(200)
   lab.budget.last_day = time.date(Clock.now() + 24h)
   tab = open_lab(lab)
-  expect tab.has_text(css(".expiry"), "in 1 day") and shares(tab)[3] != "200 h"
+  expect tab.has_text(css(".expiry"), "in 1 day") and shares(tab).free != "200 h"
   wait(49h)
-  expect tab.has_text(css(".expiry"), "Expired on") and shares(tab)[3] == "200 h"
+  expect tab.has_text(css(".expiry"), "Expired on") and shares(tab).free == "200 h"
   expect tab.has_text(role(:alert), "The time has run out")
 }
 

@@ -20,7 +20,7 @@ test "a comparison is added from equations, with the new molecules that they nam
   expect tab.texts(css(".reaction"))[3] == "2 water → H3O+ + OH-"
 
   // Each ion has ten electrons, so the two add 20 hours to the 60.
-  expect shares(tab)[1] == "80 h" and changes_shown(tab).is_empty()
+  expect shares(tab).planned == "80 h" and changes_shown(tab).is_empty()
   tab.click("Edit allowance")
   tab.type("Allowance", "160")
   tab.click("Save")
@@ -75,5 +75,5 @@ test "deleting a comparison frees its hours" {
   expect chosen(tab) == ["High", "High"]
   tab.click("Delete Trimer")
   tab.click("Delete Swap")
-  expect tab.count(css(".panel .empty")) == 1 and shares(tab)[3] == "110 h"
+  expect tab.count(css(".panel .empty")) == 1 and shares(tab).free == "110 h"
 }

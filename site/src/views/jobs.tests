@@ -1,5 +1,5 @@
 import test_tabs { BrowserTab, css, open_tab, role }
-import ../pages { changes_shown, chosen, column_of, open_lab, shares }
+import ../pages { Shares, changes_shown, chosen, column_of, open_lab, shares }
 import ../rules/helpers { add_comparison, add_timing, hydrogen_lab, water_lab }
 
 with test_tabs
@@ -42,7 +42,7 @@ test "a finished job moves from planned to spent, and is no longer uncertain" {
   tab.type("Wall time", "2-01:30:00")
   expect tab.texts(css(".preview")) == ["49 h 30 min on 2 cores. The allowance is charged 99 h."]
   tab.click("Save")
-  expect shares(tab) == ["99 h", "60 h", "0 h", "0 h", "0 h"]
+  expect shares(tab) == Shares { spent: "99 h", planned: "60 h" }
   expect column_of(tab, 6) == ["40 h", "10 h", "10 h"]
 }
 
@@ -52,7 +52,7 @@ test "a failed job is charged and planned again, at the cost of another comparis
   tab.type("Wall time", "5")
   tab.type("Outcome", "Failed")
   tab.click("Save")
-  expect shares(tab) == ["5 h", "52 h", "99 h", "3 h?", "0 h"]
+  expect shares(tab) == Shares { spent: "5 h", planned: "52 h", uncertain: "99 h", free: "3 h?" }
   tab.click("Plan")
   expect chosen(tab) == ["High", "High", "Low"]
 }
@@ -64,7 +64,7 @@ test "a time that can't be read is explained, and nothing is charged" {
   tab.click("Save")
   expect tab.has_text(role(:alert), "Write the time as")
   tab.press("escape")
-  expect shares(tab)[0] == "0 h" and tab.count(css("dialog")) == 0
+  expect shares(tab).spent == "0 h" and tab.count(css("dialog")) == 0
 }
 
 test "two tabs that enter the same result charge it once" {
@@ -78,7 +78,7 @@ test "two tabs that enter the same result charge it once" {
 
   first.click("Save")
   second.click("Save")
-  expect second.has_text(role(:alert), "already has a result") and shares(second)[0] == "40 h"
+  expect second.has_text(role(:alert), "already has a result") and shares(second).spent == "40 h"
 }
 
 test "with no hours there's nothing to run" {
@@ -139,28 +139,29 @@ fn correct_failure(tab: BrowserTab, entries: [(Str, Str)]) {
 test "a molecule that took 70 hours is planned at 70, though the curve says 35" {
   tab = open_lab(hydrogen_lab())
   expect jobs_shown(tab) == hydrogen_jobs
-  expect shares(tab) == ["0 h", "159 h", "0 h", "841 h", "0 h"]
+  expect shares(tab) == Shares { planned: "159 h", free: "841 h" }
 }
 
 test "a job that failed after its estimate gets more cores and a mark, unless it hung" {
   tab = open_after_failure(72)
   expect jobs_shown(tab) == [Text("H40 H₄₀, M, 4, 36 h?, 144 h?")] + hydrogen_jobs[1..]
-  expect shares(tab) == ["144 h", "72 h", "144 h", "640 h?", "0 h"]
+  expect shares(tab)
+    == Shares { spent: "144 h", planned: "72 h", uncertain: "144 h", free: "640 h?" }
   tab.click("Download CSV")
   expect tab.downloads()[0].text().lines()[1] == "H40,M,4,36:00:00,144,yes,Join"
 
   correct_failure(tab, [("Outcome", "Hung")])
   expect jobs_shown(tab) == hydrogen_jobs
-  expect shares(tab) == ["144 h", "159 h", "0 h", "697 h", "0 h"]
+  expect shares(tab) == Shares { spent: "144 h", planned: "159 h", free: "697 h" }
 }
 
 test "an early failure changes no job, and a late one can make it too slow" {
   tab = open_after_failure(5)
   expect jobs_shown(tab) == hydrogen_jobs
-  expect shares(tab) == ["10 h", "159 h", "0 h", "831 h", "0 h"]
+  expect shares(tab) == Shares { spent: "10 h", planned: "159 h", free: "831 h" }
 
   correct_failure(tab, [("Cores", "8"), ("Wall time", "60")])
-  expect shares(tab)[0] == "480 h" and changes_shown(tab) == ["Dropped Join M → nothing"]
+  expect shares(tab).spent == "480 h" and changes_shown(tab) == ["Dropped Join M → nothing"]
   tab.click("Molecules")
   expect column_of(tab, 4) == ["2 h", "70 h", "Too slow?"]
   tab.click("Plan")
@@ -171,7 +172,7 @@ test "in the example, a job that was cut off at its time limit isn't planned the
   tab = open_tab("/")
   expect chosen(tab)
     == ["CCSD(T)", "DLPNO-CCSD(T)", "DLPNO-CCSD(T)", "DLPNO-CCSD(T)", "DLPNO-CCSD(T)", "RI-MP2"]
-  expect shares(tab)[1] == "2,344 h" and shares(tab)[3] == "197 h?"
+  expect shares(tab).planned == "2,344 h" and shares(tab).free == "197 h?"
   expect jobs_shown(tab)
     .any(it => it.starts_with("acid dimer (H₂SO₄)₂, DLPNO") and it.ends_with(", 357 h"))
 

@@ -1,6 +1,6 @@
 import json
 import test_tabs { BrowserTab, css, open_blank_tab, open_tab, role, wait }
-import ../pages { choose_file, chosen, open_lab, shares }
+import ../pages { Shares, choose_file, chosen, open_lab, shares }
 import ../rules/helpers { water_lab }
 
 with test_tabs
@@ -166,7 +166,7 @@ test "the page leads from an empty lab to a first plan" {
   tab.click("Save")
 
   // Oxygen has two thirds of ozone's electrons, and 40 × (2/3)⁴ is 7.9.
-  expect shares(tab) == ["0 h", "48 h", "0 h", "8,952 h", "1,000 h"]
+  expect shares(tab) == Shares { planned: "48 h", free: "8,952 h", reserve: "1,000 h" }
   expect tab.count(css(".lab-notice")) == 0
 }
 

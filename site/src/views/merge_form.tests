@@ -1,8 +1,8 @@
 import json
 import test_tabs { BrowserTab, css, open_tab, role }
 import ../pages {
-  all_shares, change_outcome, changes_shown, choose_file, column_of, open_lab, paste, running_shown,
-  shares,
+  Shares, all_shares, change_outcome, changes_shown, choose_file, column_of, open_lab, paste,
+  running_shown, shares,
 }
 import ../rules/changes
 import ../rules/edits
@@ -51,7 +51,7 @@ test "in the example, merging vesi gives water its result" {
   tab = open_tab("/")
   paste(tab, "vesi,H2O,DLPNO-CCSD(T),1,0:15,Finished")
   tab.click("Close")
-  expect shares(tab)[0] == "1,870 h" and shares(tab)[3] == "96 h?"
+  expect shares(tab).spent == "1,870 h" and shares(tab).free == "96 h?"
   expect jobs_summary(tab).starts_with("18 jobs,")
 
   start_merge(tab, "vesi")
@@ -63,14 +63,14 @@ test "in the example, merging vesi gives water its result" {
   tab.click("Timings")
   expect tab.texts(css("tbody tr:first-child > *"))[..7]
     == ["water", "10", "DLPNO-CCSD(T)", "1", "15 min", "Finished", "1 h"]
-  expect shares(tab)[0] == "1,870 h" and shares(tab)[3] == "97 h?"
+  expect shares(tab).spent == "1,870 h" and shares(tab).free == "97 h?"
   expect jobs_summary(tab).starts_with("17 jobs,")
 }
 
 test "a merge can be cancelled, replaces the molecule in its reactions, and is undone at once" {
   tab = open_lab(split_lab())
   before = tab.stored(:local, "lab")
-  expect shares(tab)[1] == "246 h" and jobs_summary(tab).starts_with("4 jobs,")
+  expect shares(tab).planned == "246 h" and jobs_summary(tab).starts_with("4 jobs,")
   start_merge(tab, "big")
   expect tab.is_visible("0 timings, 0 running jobs and 1 reaction would move from big to H40.")
   tab.click("Cancel")
@@ -78,11 +78,11 @@ test "a merge can be cancelled, replaces the molecule in its reactions, and is u
 
   merge_into_only_choice(tab, "big")
   expect reactions_shown(tab)[1] == "H40 + H40 → 2 H10 + 2 H30"
-  expect shares(tab)[1] == "159 h" and jobs_summary(tab).starts_with("3 jobs,")
+  expect shares(tab).planned == "159 h" and jobs_summary(tab).starts_with("3 jobs,")
   expect column_of(tab, 1)[0] == "H40 H₄₀" and column_of(tab, 7)[0] == "Shared Join · Split"
 
   tab.click("Undo")
-  expect reactions_shown(tab)[1] == "big + H40 → 2 H10 + 2 H30" and shares(tab)[1] == "246 h"
+  expect reactions_shown(tab)[1] == "big + H40 → 2 H10 + 2 H30" and shares(tab).planned == "246 h"
   expect tab.stored(:local, "lab") == before and tab.is_disabled("Undo")
 }
 
@@ -92,7 +92,7 @@ test "a comparison that a merge makes room for is listed as restored" {
   tab = open_lab(lab)
   expect tab.texts(css(".comparison.dropped h3")) == ["Split"] and changes_shown(tab).is_empty()
   merge_into_only_choice(tab, "big")
-  expect changes_shown(tab) == ["Restored Split nothing → M"] and shares(tab)[3] == "41 h"
+  expect changes_shown(tab) == ["Restored Split nothing → M"] and shares(tab).free == "41 h"
 }
 
 test "the chosen molecule keeps its name and formula, through a reload and in a file" {
@@ -106,7 +106,7 @@ test "the chosen molecule keeps its name and formula, through a reload and in a 
   if each(false, true) { tab.reload() }
 
   for it in [tab, colleague] {
-    expect reactions_shown(it) == ["H10 + H30 → big"] and shares(it)[1] == "159 h"
+    expect reactions_shown(it) == ["H10 + H30 → big"] and shares(it).planned == "159 h"
     it.click("Molecules")
     expect column_of(it, 1) == ["H10", "H30", "big"] and column_of(it, 2)[2] == "(H₂₀)₂"
     it.click("Timings")
@@ -120,24 +120,25 @@ test "a running job moves with its cores and its limit" {
   tab = open_lab(lab)
   tab.click("Jobs")
   expect running_shown(tab) == ["big (H₂₀)₂, M, 4, 30 h, 87 h, No planned comparison needs it"]
-  expect all_shares(tab)[4] == "754 h"
+  expect all_shares(tab).free == "754 h"
 
   start_merge(tab, "big")
   expect tab.is_visible("0 timings, 1 running job and 0 reactions would move from big to H40.")
   tab.click("Merge")
   tab.click("Jobs")
   expect running_shown(tab) == ["H40 H₄₀, M, 4, 30 h, 87 h, Join"]
-  expect all_shares(tab) == ["0 h", "87 h", "72 h", "0 h", "841 h", "0 h"]
+  expect all_shares(tab) == Shares { running: "87 h", planned: "72 h", free: "841 h" }
 }
 
 test "a failed job stays charged, and raises the chosen molecule's estimate" {
   tab = open_lab(big_lab())
   paste(tab, "big,,M,2,72,Failed")
-  expect shares(tab) == ["144 h", "159 h", "0 h", "697 h", "0 h"]
+  expect shares(tab) == Shares { spent: "144 h", planned: "159 h", free: "697 h" }
   merge_into_only_choice(tab, "big")
   tab.click("Jobs")
   expect [1, 4, 6].map(number => column_of(tab, number)[0]) == ["H40 H₄₀", "4", "144 h?"]
-  expect shares(tab) == ["144 h", "72 h", "144 h", "640 h?", "0 h"]
+  expect shares(tab)
+    == Shares { spent: "144 h", planned: "72 h", uncertain: "144 h", free: "640 h?" }
 }
 
 test "only the others with the same atoms and charge are offered" {
@@ -186,13 +187,13 @@ test "two results by one method stop a merge, until the page's advice is followe
     "By M, both have a result. Under Timings, change one from Finished to Failed, which keeps its hours charged. If it's one job that was entered twice, delete one instead.",
     "By N, both have a result. Under Timings, change the Earlier result of H40 to Timing only.",
   ]
-  expect tab.is_disabled("Undo") and shares(tab)[0] == "117 h"
+  expect tab.is_disabled("Undo") and shares(tab).spent == "117 h"
 
   change_outcome(tab, 1, "Timing only")
   expect advice_on_merging(tab, name).size == 1
   change_outcome(tab, 3, "Failed")
   merge_into_only_choice(tab, name)
-  expect shares(tab)[0] == "117 h"
+  expect shares(tab).spent == "117 h"
 }
 
 test "so does a running job, if the other is running or has a result" {
@@ -223,7 +224,7 @@ test "so does a running job, if the other is running or has a result" {
   tab.type("Outcome", "Failed")
   tab.click("Save")
   merge_into_only_choice(tab, name)
-  expect all_shares(tab)[0] == "3 h"
+  expect all_shares(tab).spent == "3 h"
 }
 
 test "a job whose result was pasted under the other name is charged once" {
@@ -235,7 +236,7 @@ test "a job whose result was pasted under the other name is charged once" {
   tab.click("Jobs")
   tab.click("Take back H40 by M")
   merge_into_only_choice(tab, "big")
-  expect all_shares(tab)[..3] == ["50 h", "0 h", "72 h"]
+  expect all_shares(tab) is Shares { spent: "50 h", running: "0 h", planned: "72 h", .. }
 }
 
 test "a clash that another tab has just made is refused, and explained" {
@@ -265,7 +266,7 @@ test "a merge moves no more than the page has said, whatever another tab has add
 
   expect tab.is_visible("1 timing, 0 running jobs and 0 reactions would move from big to H40.")
   tab.click("Merge")
-  expect column_of(tab, 1) == ["H10", "H30", "H40"] and shares(tab)[0] == "60 h"
+  expect column_of(tab, 1) == ["H10", "H30", "H40"] and shares(tab).spent == "60 h"
 }
 
 test "of two tabs that merge the same pair, either way round, only the first does" {

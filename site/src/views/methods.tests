@@ -1,5 +1,5 @@
 import test_tabs { BrowserTab, css, role }
-import ../pages { changes_shown, open_lab, shares }
+import ../pages { Shares, changes_shown, open_lab, shares }
 import ../rules/helpers { add_timing, water_lab }
 
 with test_tabs
@@ -43,7 +43,7 @@ test "ranking the methods the other way round replans" {
   tab.press_in("Move Low", "space")
   tab.press("up")
   tab.press("space")
-  expect changes_shown(tab)[0] == "Upgraded Dimer High → Low" and shares(tab)[1] == "4 h"
+  expect changes_shown(tab)[0] == "Upgraded Dimer High → Low" and shares(tab).planned == "4 h"
 }
 
 test "a steeper power raises only the estimates beyond the timings" {
@@ -51,7 +51,7 @@ test "a steeper power raises only the estimates beyond the timings" {
   tab.click("Edit High")
   tab.type("Textbook power", "3")
   tab.click("Save")
-  expect shares(tab)[1..3] == ["60 h", "135 h"]
+  expect shares(tab) is Shares { planned: "60 h", uncertain: "135 h", .. }
 }
 
 test "a method can be added and deleted, but not one that has timings" {

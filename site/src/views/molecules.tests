@@ -1,6 +1,6 @@
 import json
 import test_tabs { BrowserTab, css, open_tab, role }
-import ../pages { column_of, open_lab, search, shares, submit }
+import ../pages { Shares, column_of, open_lab, search, shares, submit }
 import ../rules/changes
 import ../rules/helpers { add_running, add_timing, water_lab }
 
@@ -73,7 +73,7 @@ test "in the example, the page asks before it gives ammonia's timing to C60" {
   save_formula(tab, "ammonia", "C60")
   tab.click("Change the formula")
   expect tab.count(css("dialog")) == 0 and column_of(tab, 2).has("C₆₀")
-  expect shares(tab)[1..3] == ["91 h", "0 h"]
+  expect shares(tab) is Shares { planned: "91 h", uncertain: "0 h", .. }
 }
 
 test "in the example, the page asks before it gives water's running job to H2S" {

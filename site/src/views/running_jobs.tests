@@ -1,5 +1,5 @@
 import test_tabs { BrowserTab, css, open_tab, role }
-import ../pages { all_shares, column_of, open_lab, running_shown }
+import ../pages { Shares, all_shares, column_of, open_lab, running_shown }
 import ../rules/helpers { add_running, water_lab }
 
 with test_tabs
@@ -35,10 +35,10 @@ test "a job's row ends it on its own cores, or takes it back, and either can be 
   expect tab.texts(css(".preview"))
     == ["2 h on 4 cores. The allowance is charged 8 h. This ends the running job."]
   tab.click("Save")
-  expect all_shares(tab)[..3] == ["8 h", "108 h?", "50 h"]
+  expect all_shares(tab) is Shares { spent: "8 h", running: "108 h?", planned: "50 h", .. }
   tab.click("Undo")
   tab.click("Take back water by High")
-  expect all_shares(tab)[..3] == ["0 h", "101 h?", "60 h"]
+  expect all_shares(tab) is Shares { spent: "0 h", running: "101 h?", planned: "60 h", .. }
   tab.click("Undo")
   expect running_shown(tab) == before
 }
@@ -55,7 +55,7 @@ test "two tabs that end the same job from its row charge it once, even if it fai
   first.click("Save")
   second.click("Save")
   expect second.texts(role(:alert)) == ["That job is no longer running."]
-  expect all_shares(second)[..2] == ["7 h", "101 h?"]
+  expect all_shares(second) is Shares { spent: "7 h", running: "101 h?", .. }
 }
 
 test "reactions show what's running by their own method, and Molecules by every method" {

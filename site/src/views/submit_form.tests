@@ -1,7 +1,9 @@
 import json
 import test_tabs { BrowserTab, css, open_tab, role }
 import time
-import ../pages { all_shares, changes_shown, choose_file, chosen, open_lab, running_shown, submit }
+import ../pages {
+  Shares, all_shares, changes_shown, choose_file, chosen, open_lab, running_shown, submit,
+}
 import ../rules/changes
 import ../rules/edits
 import ../rules/helpers { add_comparison, add_molecule, add_running, hydrogen_lab }
@@ -26,32 +28,33 @@ fn prices(tab: BrowserTab) -> List<Text> {
 test "jobs are submitted one by one or together, and stay running until they're taken back" {
   tab = open_lab(hydrogen_lab())
   submit(tab, "H40 by M")
-  expect all_shares(tab) == ["0 h", "87 h", "72 h", "0 h", "841 h", "0 h"]
+  expect all_shares(tab) == Shares { running: "87 h", planned: "72 h", free: "841 h" }
   tab.click("Download CSV")
   expect tab.downloads()[0].text().lines()[1..].map(line => Text(line.cut(',').0)) == ["H30", "H10"]
   expect prices(tab) == ["72 h"]
 
   tab.click("Jobs")
   tab.click("Mark 2 jobs as submitted")
-  expect all_shares(tab)[1..3] == ["159 h", "0 h"] and tab.is_disabled("Mark 0 jobs as submitted")
+  expect all_shares(tab) is Shares { running: "159 h", planned: "0 h", .. }
+    and tab.is_disabled("Mark 0 jobs as submitted")
   expect prices(tab) == ["Running"]
   tab.click("Undo")
-  expect all_shares(tab)[1..3] == ["87 h", "72 h"]
+  expect all_shares(tab) is Shares { running: "87 h", planned: "72 h", .. }
 
   tab.reload()
   tab.click("Jobs")
   expect running_shown(tab) == ["H40 H₄₀, M, 2, 72 h, 87 h, Join"]
   tab.click("Take back H40 by M")
-  expect all_shares(tab)[..3] == ["0 h", "0 h", "159 h"]
+  expect all_shares(tab) is Shares { spent: "0 h", running: "0 h", planned: "159 h", .. }
 }
 
 test "a job holds its hours even when its comparison is dropped" {
   tab = open_lab(hydrogen_lab())
   submit(tab, "H40 by M")
   set_allowance(tab, 159)
-  expect changes_shown(tab).is_empty() and all_shares(tab)[4] == "0 h"
+  expect changes_shown(tab).is_empty() and all_shares(tab).free == "0 h"
   set_allowance(tab, 158)
-  expect changes_shown(tab) == ["Dropped Join M → nothing"] and all_shares(tab)[4] == "71 h"
+  expect changes_shown(tab) == ["Dropped Join M → nothing"] and all_shares(tab).free == "71 h"
   expect running_shown(tab) == ["H40 H₄₀, M, 2, 72 h, 87 h, No planned comparison needs it"]
 }
 
@@ -62,7 +65,7 @@ test "running jobs outlast the machine's limits, the last day and the allowance"
   tab.click("Edit allowance")
   tab.type("Last day", "{time.date(Clock.now() - 24h)}")
   save_form(tab, [("Most cores for a job", "1"), ("Time limit for a job", "1")])
-  expect all_shares(tab)[1] == "159 h"
+  expect all_shares(tab).running == "159 h"
   expect running_shown(tab) == [
     "H40 H₄₀, M, 2, 72 h, 87 h, Join",
     "H30 H₃₀, M, 2, 72 h, 70 h, Join",
@@ -82,7 +85,7 @@ test "a job holds no more than its own limit, follows new timings, and can't be 
   tab.click("Mark submitted: H40 by M")
   save_form(tab, [("Time limit", "40")])
   expect running_shown(tab) == ["H40 H₄₀, M, 2, Would exceed its limit 40 h, 80 h, Join"]
-  expect all_shares(tab)[4] == "848 h"
+  expect all_shares(tab).free == "848 h"
   tab.click("Take back H40 by M")
   submit(tab, "H40 by M")
 
@@ -114,7 +117,7 @@ test "a job by a method with no timings holds its whole limit, and is kept in a 
   expect tab.texts(role(:alert)) == ["Fill in every field."]
   save_form(tab, [("Cores", "4"), ("Time limit", "10")])
   expect running_shown(tab) == ["H10 H₁₀, N, 4, 10 h, 40 h?, No planned comparison needs it"]
-  expect all_shares(tab) == ["0 h", "40 h?", "159 h", "0 h", "801 h?", "0 h"]
+  expect all_shares(tab) == Shares { running: "40 h?", planned: "159 h", free: "801 h?" }
   tab.click("Methods")
   tab.click("Delete N")
   expect tab.is_visible("It has a running job, so end that or take it back first.")
@@ -140,7 +143,8 @@ test "in the example, one step submits just the jobs that match the filter" {
   tab.press("escape")
   tab.click("Mark 3 jobs as submitted")
   expect tab.is_visible("3 jobs hold 3,102 h?.") and changes_shown(tab).is_empty()
-  expect all_shares(tab)[1..5] == ["3,102 h?", "2,340 h", "1,492 h", "197 h?"]
+  expect all_shares(tab)
+    is Shares { running: "3,102 h?", planned: "2,340 h", uncertain: "1,492 h", free: "197 h?", .. }
 }
 
 test "one step submits the jobs that match the search, on every page of the table" {
@@ -152,7 +156,7 @@ test "one step submits the jobs that match the search, on every page of the tabl
   tab.click("Jobs")
   tab.type(css("input[type=search]"), "isomer")
   tab.click("Mark 60 jobs as submitted")
-  expect all_shares(tab)[1..3] == ["120 h", "159 h"]
+  expect all_shares(tab) is Shares { running: "120 h", planned: "159 h", .. }
 }
 
 test "if another tab has just submitted one of the jobs, the step submits none" {
@@ -171,13 +175,15 @@ test "in the example, a job that overran raises what the others hold, and frees 
   tab = open_tab("/")
   tab.click("Jobs")
   tab.click("Mark 18 jobs as submitted")
-  expect all_shares(tab)[1..] == ["6,934 h?", "0 h", "0 h", "197 h?", "1,000 h"]
+  expect all_shares(tab)
+    == Shares { spent: "1,869 h", running: "6,934 h?", free: "197 h?", reserve: "1,000 h" }
   expect tab.has_text(css(".outlook"), "an overrun of 26% on")
 
   tab.click("Enter timing for acid–ammonia by CCSD(T)")
   save_form(tab, [("Cores", "8"), ("Wall time", "40")])
   expect changes_shown(tab).is_empty() and tab.is_visible("There's nothing to run.")
-  expect all_shares(tab) == ["2,189 h", "7,156 h?", "0 h", "0 h", "0 h?", "655 h?"]
+  expect all_shares(tab)
+    == Shares { spent: "2,189 h", running: "7,156 h?", free: "0 h?", reserve: "655 h?" }
   rows = running_shown(tab)
   expect rows.size == 17 and rows[0].starts_with("acid–amine") and rows[0].contains(", 3,319 h?,")
   expect tab.texts(role(:alert))

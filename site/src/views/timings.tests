@@ -1,6 +1,6 @@
 import test_tabs { BrowserTab, css, open_tab, role, wait }
 import ../pages {
-  all_shares, change_outcome, choose_file, column_of, open_lab, paste, shares, submit,
+  Shares, all_shares, change_outcome, choose_file, column_of, open_lab, paste, shares, submit,
 }
 import ../rules/helpers { add_molecule, add_timing, hydrogen_lab, water_lab }
 
@@ -33,9 +33,9 @@ test "correcting a timing changes the estimates, and deleting one gives back its
   tab.click("Save")
 
   // The curve now gives water 5 hours, but it failed after 9.2 hours of work.
-  expect shares(tab)[..3] == ["12 h", "25 h", "55 h"]
+  expect shares(tab) is Shares { spent: "12 h", planned: "25 h", uncertain: "55 h", .. }
   tab.click("Delete water by High")
-  expect shares(tab)[..3] == ["0 h", "30 h", "45 h"]
+  expect shares(tab) is Shares { spent: "0 h", planned: "30 h", uncertain: "45 h", .. }
 }
 
 test "timing the largest molecule leaves nothing uncertain" {
@@ -50,7 +50,7 @@ test "timing the largest molecule leaves nothing uncertain" {
   tab.type("Outcome", "Timing only")
   expect tab.is_visible("90 h on 1 core. The allowance is charged 0 h.")
   tab.click("Save")
-  expect shares(tab)[..3] == ["12 h", "150 h", "0 h"]
+  expect shares(tab) is Shares { spent: "12 h", planned: "150 h", uncertain: "0 h", .. }
 }
 
 test "pasted rows are added together, or not at all" {
@@ -59,11 +59,11 @@ test "pasted rows are added together, or not at all" {
   tab.type("Rows", "ozone,O3,Low,2,1:30,Finished\nwater,,Medium,1,1")
   tab.click("Add them")
   expect tab.texts(role(:alert)) == ["Row 2: There's no method called “Medium”."]
-  expect shares(tab)[0] == "12 h"
+  expect shares(tab).spent == "12 h"
   tab.type("Rows", "ozone,O3,Low,2,1:30,Finished\nwater,,Low,1,1")
   tab.click("Add them")
   expect tab.is_visible("Added 2 timings. Skipped 0 rows as already there.")
-    and shares(tab)[0] == "15 h"
+    and shares(tab).spent == "15 h"
 }
 
 test "a sheet is only taken if its header has the usual columns, in hours" {
@@ -88,7 +88,7 @@ test "a sheet is only taken if its header has the usual columns, in hours" {
   }
 
   paste(tab, "name,formula,method,cores,hours,state\ndimer–amine,,DLPNO-CCSD(T),32,60,Finished")
-  expect shares(tab)[0] == "3,789 h" and shares(tab)[3] == "383 h?"
+  expect shares(tab).spent == "3,789 h" and shares(tab).free == "383 h?"
 }
 
 test "a job that hung is charged and planned again, whether it's entered or pasted" {
@@ -109,7 +109,7 @@ test "a job that hung is charged and planned again, whether it's entered or past
 
   tab.reload()
   tab.click("Jobs")
-  expect shares(tab)[0] == "144 h" and jobs.size == 3 and tab.texts(css("tbody tr")) == jobs
+  expect shares(tab).spent == "144 h" and jobs.size == 3 and tab.texts(css("tbody tr")) == jobs
   tab.click("Timings")
   expect column_of(tab, 6)[0] == "Hung" and column_of(tab, 7)[0] == "144 h"
 }
@@ -119,20 +119,21 @@ test "a row from Slurm ends a running job, unless it's skipped" {
   submit(tab, "H40 by M")
   paste(tab, "H40,,M,2,72,TIMEOUT")
   expect tab.is_visible("Added 1 timing. Skipped 0 rows as already there. 1 job ended.")
-  expect all_shares(tab)[..2] == ["144 h", "0 h"]
+  expect all_shares(tab) is Shares { spent: "144 h", running: "0 h", .. }
   tab.click("Jobs")
   expect column_of(tab, 4)[0] == "4" and column_of(tab, 6)[0] == "144 h?"
 
   submit(tab, "H40 by M")
-  expect all_shares(tab) == ["144 h", "144 h?", "72 h", "0 h", "640 h?", "0 h"]
+  expect all_shares(tab)
+    == Shares { spent: "144 h", running: "144 h?", planned: "72 h", free: "640 h?" }
   paste(tab, "H40,,M,2,72,TIMEOUT")
   expect tab.is_visible("Added 0 timings. Skipped 1 row as already there.")
-  expect all_shares(tab)[..2] == ["144 h", "144 h?"]
+  expect all_shares(tab) is Shares { spent: "144 h", running: "144 h?", .. }
 
   paste(tab, "H40,,M,4,40,COMPLETED")
-  expect all_shares(tab) == ["304 h", "0 h", "72 h", "0 h", "624 h", "0 h"]
+  expect all_shares(tab) == Shares { spent: "304 h", planned: "72 h", free: "624 h" }
   tab.click("Undo")
-  expect all_shares(tab)[..2] == ["144 h", "144 h?"]
+  expect all_shares(tab) is Shares { spent: "144 h", running: "144 h?", .. }
 }
 
 // Pastes rows that the lab has already, and expects nothing at all to be saved.
@@ -166,10 +167,11 @@ test "a corrected timing still stands for its row, through a reload and in a fil
   for it in [tab, colleague] {
     paste_again(it, "H40,,M,2,72,TIMEOUT")
     paste_again(it, "H40,,M,2,72,Hung")
-    expect all_shares(it) == ["144 h", "87 h", "72 h", "0 h", "697 h", "0 h"]
+    expect all_shares(it)
+      == Shares { spent: "144 h", running: "87 h", planned: "72 h", free: "697 h" }
     paste(it, "H40,,M,2,72,TIMEOUT\nH40,,M,2,72,TIMEOUT")
     expect it.is_visible("Added 1 timing. Skipped 1 row as already there. 1 job ended.")
-    expect shares(it)[0] == "288 h" and shares(it)[3] == "496 h?"
+    expect shares(it).spent == "288 h" and shares(it).free == "496 h?"
   }
 }
 
@@ -185,11 +187,11 @@ test "so does one whose molecule is renamed or merged, but a new row makes that 
   paste_again(tab, row)
   merge(tab, "isomer")
   paste_again(tab, row)
-  expect shares(tab)[0] == "80 h"
+  expect shares(tab).spent == "80 h"
 
   paste(tab, "{row}\niso,H40,M,2,10,Failed")
   expect tab.is_visible("Added 1 timing. Skipped 1 row as already there.")
-  expect tab.texts(css("dialog li b")) == ["iso"] and shares(tab)[0] == "100 h"
+  expect tab.texts(css("dialog li b")) == ["iso"] and shares(tab).spent == "100 h"
 }
 
 test "a sheet can be pasted again after the merge's advice is followed, under either name" {
@@ -202,7 +204,7 @@ test "a sheet can be pasted again after the merge's advice is followed, under ei
   merge(tab, "big")
   paste_again(tab, sheet)
   paste_again(tab, sheet.replace("big", "H40"))
-  expect shares(tab)[0] == "162 h" and shares(tab)[3] == "766 h"
+  expect shares(tab).spent == "162 h" and shares(tab).free == "766 h"
 }
 
 test "a paste lists the molecules that it made until that's closed, and one Undo takes it back" {
