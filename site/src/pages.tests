@@ -1,6 +1,6 @@
 // Helpers for the page tests.
 import json
-import test_tabs { BrowserTab, css, open_blank_tab }
+import test_tabs { BrowserTab, css, open_blank_tab, open_tab, role }
 import ./rules/changes
 import ./rules/lab { Lab }
 
@@ -20,6 +20,34 @@ pub fn choose_file(tab: BrowserTab, text: Str) {
   tab.type(css("input[type=file]"), "lab.json")
 }
 
+// Saves the lab to a file, and returns the file's text.
+pub fn save_to_file(tab: BrowserTab) -> Text {
+  earlier = tab.downloads().size
+  tab.click("More")
+  tab.click("Save to a file")
+  tab.downloads()[earlier].text()
+}
+
+// Opens a saved file in another browser, which has its own storage.
+pub fn open_as_colleague(text: Str) -> BrowserTab {
+  colleague = open_tab("/", browser: "colleague")
+  choose_file(colleague, text)
+  colleague.click("Replace")
+  colleague
+}
+
+// Types each entry in the open form's field of that name, and saves the form.
+pub fn save_form(tab: BrowserTab, entries: [(Str, Str)]) {
+  for (field, entry) in entries { tab.type(role(:field, field), entry) }
+  tab.click("Save")
+}
+
+pub fn set_allowance(tab: BrowserTab, hours: Int) {
+  tab.click("Edit allowance")
+  tab.type("Allowance", "{hours}")
+  tab.click("Save")
+}
+
 pub fn paste(tab: BrowserTab, rows: Str) {
   tab.click("Timings")
   tab.click("Paste timings")
@@ -27,12 +55,22 @@ pub fn paste(tab: BrowserTab, rows: Str) {
   tab.click("Add them")
 }
 
-// The newest timing is listed first.
-pub fn change_outcome(tab: BrowserTab, row: Int, outcome: Str) {
+// The newest timing is in row 1.
+pub fn correct_timing(tab: BrowserTab, row: Int, entries: [(Str, Str)]) {
   tab.click("Timings")
   tab.click(css("tbody tr:nth-child({row}) [data-tip=Edit]"))
-  tab.type("Outcome", outcome)
-  tab.click("Save")
+  save_form(tab, entries)
+}
+
+pub fn start_merge(tab: BrowserTab, name: Str) {
+  tab.click("Molecules")
+  tab.click("Merge {name}")
+}
+
+pub fn merge_into_only_choice(tab: BrowserTab, name: Str) {
+  start_merge(tab, name)
+  tab.click("Merge")
+  expect tab.count(css("dialog")) == 0 and not column_of(tab, 1).has(name)
 }
 
 // Submits a job, such as "water by High", as it's offered.

@@ -7,6 +7,7 @@ import ./lab {
   Budget, Calculation, Cores, JobHours, Lab, MethodId, MoleculeId, Outcome, Reaction, Run, Seconds,
   Submission, Term,
 }
+import ./merge { Merge }
 
 // A job may take 80 hours, on up to 40 cores.
 pub fn empty_lab(allowance: Int = 1000, reserve: Int = 0) -> Lab {
@@ -60,6 +61,10 @@ pub fn add_comparison(edit lab: Lab, name: Str, molecules: [Str], lowest: Str? =
   terms = molecules.map(it => Term { count: 1, molecule: molecule_named(lab, it) })
   reaction = Reaction { reactants: terms[..1], products: terms[1..] }
   edits.save_comparison(edit lab, none, name, [reaction], lowest.map(it => method_named(lab, it)))
+}
+
+pub fn merge_of(lab: Lab, from: Str, into: Str) -> Merge {
+  Merge(lab, lab.molecule(molecule_named(lab, from)), lab.molecule(molecule_named(lab, into)))
 }
 
 // A job may take 57.6 hours, on up to 8 cores. The curve gives H10 1.2 hours, H30 35.2 and H40

@@ -1,12 +1,8 @@
 import ./equation
 import ./helpers {
-  add_comparison, add_molecule, add_running, add_timing, method_named, molecule_named, water_lab,
+  add_comparison, add_molecule, add_running, add_timing, merge_of, method_named, water_lab,
 }
 import ./lab { Outcome, Reaction }
-
-fn merge_of(lab: Lab, from: Str, into: Str) -> Merge {
-  Merge(lab, lab.molecule(molecule_named(lab, from)), lab.molecule(molecule_named(lab, into)))
-}
 
 fn vesi_lab() -> Lab {
   var lab = water_lab(1000)

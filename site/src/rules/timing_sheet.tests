@@ -1,7 +1,7 @@
 import json
 import ./helpers {
-  add_molecule, add_running, add_timing, calculation_of, empty_lab, method_named, molecule_named,
-  water_lab,
+  add_molecule, add_running, add_timing, calculation_of, empty_lab, merge_of, method_named,
+  molecule_named, water_lab,
 }
 import ./lab_file
 import ./merge { Merge }
@@ -313,11 +313,6 @@ fn rename(edit lab: Lab, was: Str, name: Str, formula: Str) {
   _ = edits.save_molecule(edit lab, molecule_named(lab, was), name, read, agreed: 9)
 }
 
-fn merge_into(edit lab: Lab, from: Str, into: Str) {
-  pair = [from, into].map(name => lab.molecule(molecule_named(lab, name)))
-  merge.apply(edit lab, Merge(lab, pair[0], pair[1]))
-}
-
 fn correct_last(edit lab: Lab, molecule: Str, method: Str, hours: Int) {
   last = copy lab.timings[lab.timings.size - 1]
   calculation = calculation_of(lab, molecule, method)
@@ -375,7 +370,7 @@ test "or when its molecule is respelled or merged, though the row was never past
   if each(false, true) {
     rename(edit lab, "vesi", "vesi", "HOH")
   } else {
-    merge_into(edit lab, "vesi", "water")
+    merge.apply(edit lab, merge_of(lab, "vesi", "water"))
   }
 
   expect is_skipped(lab, "OH2,OH2,High,1,5,Failed")
@@ -384,7 +379,7 @@ test "or when its molecule is respelled or merged, though the row was never past
 test "an old name only stands for the timings that had it, and not for one that's deleted" {
   var lab = water_lab(1000)
   _ = add_timings(edit lab, "water,,High,2,5,Failed\nvesi,OH2,High,2,6,Failed")
-  merge_into(edit lab, "vesi", "water")
+  merge.apply(edit lab, merge_of(lab, "vesi", "water"))
   add_timing(edit lab, "water", "High", 7, cores: 2, outcome: :failed)
   expect [5, 6, 7].map(hours => is_skipped(lab, "vesi,OH2,High,2,{hours},Failed"))
     == [false, true, false]

@@ -1,7 +1,7 @@
 import json
 import test_tabs { BrowserTab, css, open_blank_tab, open_tab, wait }
 import time
-import ../pages { changes_shown, choose_file, chosen, open_lab, paste }
+import ../pages { changes_shown, choose_file, chosen, open_lab, paste, set_allowance }
 import ../rules/changes
 import ../rules/edits
 import ../rules/equation
@@ -9,12 +9,6 @@ import ../rules/helpers { add_timing, hydrogen_lab, method_named, water_lab }
 import ../rules/lab { Lab }
 
 with test_tabs
-
-fn set_allowance(tab: BrowserTab, hours: Int) {
-  tab.click("Edit allowance")
-  tab.type("Allowance", "{hours}")
-  tab.click("Save")
-}
 
 test "a replan lists what was dropped and downgraded, until it's accepted" {
   tab = open_lab(water_lab(150))

@@ -1,5 +1,5 @@
 import test_tabs { css, open_tab, role }
-import ../pages { changes_shown, chosen, open_lab, shares }
+import ../pages { changes_shown, chosen, open_lab, set_allowance, shares }
 import ../rules/helpers { water_lab }
 
 with test_tabs
@@ -21,9 +21,7 @@ test "a comparison is added from equations, with the new molecules that they nam
 
   // Each ion has ten electrons, so the two add 20 hours to the 60.
   expect shares(tab).planned == "80 h" and changes_shown(tab).is_empty()
-  tab.click("Edit allowance")
-  tab.type("Allowance", "160")
-  tab.click("Save")
+  set_allowance(tab, 160)
   expect changes_shown(tab) == ["Downgraded Protons High → Low"]
 }
 

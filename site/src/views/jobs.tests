@@ -1,5 +1,5 @@
 import test_tabs { BrowserTab, css, open_tab, role }
-import ../pages { Shares, changes_shown, chosen, column_of, open_lab, shares }
+import ../pages { Shares, changes_shown, chosen, column_of, correct_timing, open_lab, shares }
 import ../rules/helpers { add_comparison, add_timing, hydrogen_lab, water_lab }
 
 with test_tabs
@@ -129,13 +129,6 @@ fn open_after_failure(hours: Int) -> BrowserTab {
   open_lab(lab)
 }
 
-fn correct_failure(tab: BrowserTab, entries: [(Str, Str)]) {
-  tab.click("Timings")
-  tab.click(css("tbody tr:first-child [data-tip=Edit]"))
-  for (field, entry) in entries { tab.type(role(:field, field), entry) }
-  tab.click("Save")
-}
-
 test "a molecule that took 70 hours is planned at 70, though the curve says 35" {
   tab = open_lab(hydrogen_lab())
   expect jobs_shown(tab) == hydrogen_jobs
@@ -150,7 +143,7 @@ test "a job that failed after its estimate gets more cores and a mark, unless it
   tab.click("Download CSV")
   expect tab.downloads()[0].text().lines()[1] == "H40,M,4,36:00:00,144,yes,Join"
 
-  correct_failure(tab, [("Outcome", "Hung")])
+  correct_timing(tab, 1, [("Outcome", "Hung")])
   expect jobs_shown(tab) == hydrogen_jobs
   expect shares(tab) == Shares { spent: "144 h", planned: "159 h", free: "697 h" }
 }
@@ -160,7 +153,7 @@ test "an early failure changes no job, and a late one can make it too slow" {
   expect jobs_shown(tab) == hydrogen_jobs
   expect shares(tab) == Shares { spent: "10 h", planned: "159 h", free: "831 h" }
 
-  correct_failure(tab, [("Cores", "8"), ("Wall time", "60")])
+  correct_timing(tab, 1, [("Cores", "8"), ("Wall time", "60")])
   expect shares(tab).spent == "480 h" and changes_shown(tab) == ["Dropped Join M → nothing"]
   tab.click("Molecules")
   expect column_of(tab, 4) == ["2 h", "70 h", "Too slow?"]

@@ -1,6 +1,6 @@
 import json
 import test_tabs { BrowserTab, css, open_blank_tab, open_tab, role, wait }
-import ../pages { Shares, choose_file, chosen, open_lab, shares }
+import ../pages { Shares, choose_file, chosen, open_as_colleague, open_lab, save_to_file, shares }
 import ../rules/helpers { water_lab }
 
 with test_tabs
@@ -8,12 +8,7 @@ with test_tabs
 test "a lab that's saved to a file can be opened in another browser" {
   tab = open_lab(water_lab(104))
   tab.click("Pin Trimer at High")
-  tab.click("More")
-  tab.click("Save to a file")
-
-  colleague = open_tab("/", browser: "colleague")
-  choose_file(colleague, tab.downloads()[0].text())
-  colleague.click("Replace")
+  colleague = open_as_colleague(save_to_file(tab))
   expect chosen(colleague) == ["Low", "High", "Low"] and colleague.is_visible("Pinned")
 }
 
@@ -61,8 +56,7 @@ test "saving such a lab to a file warns that the file won't open" {
   var lab = water_lab(104)
   lab.molecules[1].name = "Water"
   tab = open_lab(lab)
-  tab.click("More")
-  tab.click("Save to a file")
+  _ = save_to_file(tab)
   expect tab.downloads().size == 1
   expect tab.is_visible(
     "The file was saved, but it won't open, because of the molecule “water”. That name is already in use."
@@ -83,10 +77,9 @@ test "a saved file comes with a warning just when it can't be opened" {
   tab = open_blank_tab()
   tab.store(:local, "lab", sound.replace(was, now))
   tab.visit("/")
-  tab.click("More")
-  tab.click("Save to a file")
+  file = save_to_file(tab)
   is_warned = tab.screen().contains("won't open")
-  choose_file(tab, tab.downloads()[0].text())
+  choose_file(tab, file)
   expect tab.is_visible("Replace") == not is_warned
 }
 

@@ -1,8 +1,8 @@
 import json
 import test_tabs { BrowserTab, css, open_tab, role }
 import ../pages {
-  Shares, all_shares, change_outcome, changes_shown, choose_file, column_of, open_lab, paste,
-  running_shown, shares,
+  Shares, all_shares, changes_shown, column_of, correct_timing, merge_into_only_choice,
+  open_as_colleague, open_lab, paste, running_shown, save_to_file, shares, start_merge,
 }
 import ../rules/changes
 import ../rules/edits
@@ -24,17 +24,6 @@ fn split_lab() -> Lab {
   reaction = equation.read_reaction(edit lab, "big + H40 -> 2 H10 + 2 H30")
   edits.save_comparison(edit lab, none, "Split", [reaction], none)
   lab
-}
-
-fn start_merge(tab: BrowserTab, name: Str) {
-  tab.click("Molecules")
-  tab.click("Merge {name}")
-}
-
-fn merge_into_only_choice(tab: BrowserTab, name: Str) {
-  start_merge(tab, name)
-  tab.click("Merge")
-  expect tab.count(css("dialog")) == 0 and not column_of(tab, 1).has(name)
 }
 
 fn reactions_shown(tab: BrowserTab) -> List<Text> {
@@ -98,11 +87,7 @@ test "a comparison that a merge makes room for is listed as restored" {
 test "the chosen molecule keeps its name and formula, through a reload and in a file" {
   tab = open_lab(big_lab())
   merge_into_only_choice(tab, "H40")
-  tab.click("More")
-  tab.click("Save to a file")
-  colleague = open_tab("/", browser: "colleague")
-  choose_file(colleague, tab.downloads()[0].text())
-  colleague.click("Replace")
+  colleague = open_as_colleague(save_to_file(tab))
   if each(false, true) { tab.reload() }
 
   for it in [tab, colleague] {
@@ -189,9 +174,9 @@ test "two results by one method stop a merge, until the page's advice is followe
   ]
   expect tab.is_disabled("Undo") and shares(tab).spent == "117 h"
 
-  change_outcome(tab, 1, "Timing only")
+  correct_timing(tab, 1, [("Outcome", "Timing only")])
   expect advice_on_merging(tab, name).size == 1
-  change_outcome(tab, 3, "Failed")
+  correct_timing(tab, 3, [("Outcome", "Failed")])
   merge_into_only_choice(tab, name)
   expect shares(tab).spent == "117 h"
 }

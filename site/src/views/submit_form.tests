@@ -2,23 +2,14 @@ import json
 import test_tabs { BrowserTab, css, open_tab, role }
 import time
 import ../pages {
-  Shares, all_shares, changes_shown, choose_file, chosen, open_lab, running_shown, submit,
+  Shares, all_shares, changes_shown, choose_file, chosen, correct_timing, open_as_colleague,
+  open_lab, running_shown, save_form, save_to_file, set_allowance, submit,
 }
 import ../rules/changes
 import ../rules/edits
 import ../rules/helpers { add_comparison, add_molecule, add_running, hydrogen_lab }
 
 with test_tabs
-
-fn save_form(tab: BrowserTab, entries: [(Str, Str)]) {
-  for (field, entry) in entries { tab.type(role(:field, field), entry) }
-  tab.click("Save")
-}
-
-fn set_allowance(tab: BrowserTab, hours: Int) {
-  tab.click("Edit allowance")
-  save_form(tab, [("Allowance", "{hours}")])
-}
 
 fn prices(tab: BrowserTab) -> List<Text> {
   tab.click("Plan")
@@ -95,8 +86,7 @@ test "a job holds no more than its own limit, follows new timings, and can't be 
   save_form(tab, [("Molecule", "H40"), ("Method", "M"), ("Cores", "1"), ("Wall time", "120")])
   expect tab.has_text(role(:alert), "That calculation is running.")
   save_form(tab, [("Outcome", "Timing only")])
-  tab.click(css("tbody tr:first-child [data-tip=Edit]"))
-  save_form(tab, [("Outcome", "Finished")])
+  correct_timing(tab, 1, [("Outcome", "Finished")])
   expect tab.has_text(role(:alert), "That calculation is running.")
   tab.click("Cancel")
 
@@ -122,17 +112,12 @@ test "a job by a method with no timings holds its whole limit, and is kept in a 
   tab.click("Delete N")
   expect tab.is_visible("It has a running job, so end that or take it back first.")
 
-  tab.click("More")
-  tab.click("Save to a file")
-  text = tab.downloads()[0].text()
+  text = save_to_file(tab)
   job = (text.cut_text(`"running":[`).1 else "").cut(']').0
-  colleague = open_tab("/", browser: "colleague")
+  colleague = open_as_colleague(text)
   choose_file(colleague, text.replace(job, "{job},{job}"))
   expect colleague.is_visible("That file isn't a lab that this page saved.")
-  expect not colleague.is_visible("Replace")
-  choose_file(colleague, text)
-  colleague.click("Replace")
-  expect all_shares(colleague) == all_shares(tab)
+  expect not colleague.is_visible("Replace") and all_shares(colleague) == all_shares(tab)
 }
 
 test "in the example, one step submits just the jobs that match the filter" {

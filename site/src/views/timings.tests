@@ -1,6 +1,7 @@
 import test_tabs { BrowserTab, css, open_tab, role, wait }
 import ../pages {
-  Shares, all_shares, change_outcome, choose_file, column_of, open_lab, paste, shares, submit,
+  Shares, all_shares, column_of, correct_timing, merge_into_only_choice, open_as_colleague,
+  open_lab, paste, save_to_file, shares, submit,
 }
 import ../rules/helpers { add_molecule, add_timing, hydrogen_lab, water_lab }
 
@@ -145,23 +146,13 @@ fn paste_again(tab: BrowserTab, rows: Str) {
   expect tab.stored(:local, "lab") == before and tab.count(css("dialog")) == 0
 }
 
-fn merge(tab: BrowserTab, name: Str) {
-  tab.click("Molecules")
-  tab.click("Merge {name}")
-  tab.click("Merge")
-}
-
 test "a corrected timing still stands for its row, through a reload and in a file" {
   tab = open_lab(hydrogen_lab())
   submit(tab, "H40 by M")
   paste(tab, "H40,,M,2,72,TIMEOUT")
-  change_outcome(tab, 1, "Hung")
+  correct_timing(tab, 1, [("Outcome", "Hung")])
   submit(tab, "H40 by M")
-  tab.click("More")
-  tab.click("Save to a file")
-  colleague = open_tab("/", browser: "colleague")
-  choose_file(colleague, tab.downloads()[0].text())
-  colleague.click("Replace")
+  colleague = open_as_colleague(save_to_file(tab))
   if each(false, true) { tab.reload() }
 
   for it in [tab, colleague] {
@@ -185,7 +176,7 @@ test "so does one whose molecule is renamed or merged, but a new row makes that 
   tab.type("Name", "isomer")
   tab.click("Save")
   paste_again(tab, row)
-  merge(tab, "isomer")
+  merge_into_only_choice(tab, "isomer")
   paste_again(tab, row)
   expect shares(tab).spent == "80 h"
 
@@ -200,8 +191,8 @@ test "a sheet can be pasted again after the merge's advice is followed, under ei
   tab = open_lab(lab)
   sheet = "H40,,M,2,40,Finished\nbig,,M,2,41,Finished"
   paste(tab, sheet)
-  change_outcome(tab, 1, "Failed")
-  merge(tab, "big")
+  correct_timing(tab, 1, [("Outcome", "Failed")])
+  merge_into_only_choice(tab, "big")
   paste_again(tab, sheet)
   paste_again(tab, sheet.replace("big", "H40"))
   expect shares(tab).spent == "162 h" and shares(tab).free == "766 h"
