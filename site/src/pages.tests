@@ -2,12 +2,13 @@
 import json
 import test_tabs { BrowserTab, css, open_blank_tab, open_tab, role }
 import ./rules/changes
+import ./rules/helpers { ample_time }
 import ./rules/lab { Lab }
 
 // Opens the page on a lab whose plan has just been accepted.
 pub fn open_lab(lab: Lab, time_zone: Str = "UTC") -> BrowserTab {
   var accepted = copy lab
-  changes.accept(edit accepted, 999)
+  changes.accept(edit accepted, ample_time)
   tab = open_blank_tab()
   tab.set_time_zone(time_zone)
   tab.store(:local, "lab", json.encode(accepted))

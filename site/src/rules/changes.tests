@@ -1,20 +1,21 @@
-import ./helpers { water_lab }
+import ./helpers { ample_time, water_lab }
 
 test "a comparison that was added before it could be planned is measured from its first method" {
   var lab = water_lab(0)
-  accept_newcomers(edit lab, 999)
+  accept_newcomers(edit lab, ample_time)
   lab.budget.allowance = 150
-  accept_newcomers(edit lab, 999)
-  expect changes(lab, Plan(lab, 999)).is_empty()
+  accept_newcomers(edit lab, ample_time)
+  expect changes(lab, Plan(lab, ample_time)).is_empty()
 
   lab.budget.allowance = 149
-  accept_newcomers(edit lab, 999)
-  expect changes(lab, Plan(lab, 999)).map(it => (it.name, it.shift)) == [("Swap", :downgraded)]
+  accept_newcomers(edit lab, ample_time)
+  expect changes(lab, Plan(lab, ample_time)).map(it => (it.name, it.shift))
+    == [("Swap", :downgraded)]
 }
 
 test "a first method is kept in an earlier version, unless that lacks the method or the comparison" {
   lab = water_lab(150)
-  shown = newcomers(lab, Plan(lab, 999))
+  shown = newcomers(lab, Plan(lab, ample_time))
   var earlier = copy lab, no_high = copy lab
   earlier.comparisons[0].name = "Renamed since"
   earlier.comparisons[1].accepted = some(:dropped)

@@ -92,7 +92,7 @@ test "a saved lab that doesn't hold together isn't read" {
   }
 }
 
-test "nor is one whose comparison names something that isn't there, or has an id that's yet to come" {
+test "a saved lab isn't read if a comparison names what isn't there, or has an id yet to come" {
   var lab = small_lab()
   save_comparison(edit lab, none, "Nothing", reactions_of(1), none)
   expect read_lab(json.encode(lab)) == lab
@@ -153,7 +153,7 @@ test "a new timing that's charged ends a job, and deleting it doesn't bring the 
   expect lab.running.is_empty()
 }
 
-test "no other timing ends a job, or gives its calculation a result" {
+test "an uncharged or corrected timing neither ends a job nor gives its calculation a result" {
   var lab = running_lab()
   expect save_timing(edit lab, none, run_of(:earlier)) fails :still_running
   save_timing(edit lab, none, run_of(:benchmark))

@@ -1,5 +1,5 @@
 import ./edits
-import ./helpers { add_molecule, add_running, add_timing, calculation_of, empty_lab }
+import ./helpers { add_molecule, add_running, add_timing, ample_time, calculation_of, empty_lab }
 import ./lab { MoleculeId, Outcome }
 
 // By DFT, 20 electrons take 40 hours on one core, and twice the size takes eight times as long.
@@ -12,7 +12,12 @@ fn timed_lab() -> Lab {
   lab
 }
 
-fn estimate_of(lab: Lab, molecule: Str, method: Str = "DFT", hours_left: Int = 999) -> Estimate? {
+fn estimate_of(
+  lab: Lab,
+  molecule: Str,
+  method: Str = "DFT",
+  hours_left: Int = ample_time,
+) -> Estimate? {
   estimate_all(lab, hours_left).get(calculation_of(lab, molecule, method))
 }
 
@@ -69,7 +74,7 @@ test "a job that hung changes no estimate, nor lets its method be planned" (
     cores: cores,
     outcome: :hung,
   )
-  expect estimate_all(lab, 999) == estimate_all(timed_lab(), 999)
+  expect estimate_all(lab, ample_time) == estimate_all(timed_lab(), ample_time)
 }
 
 test "a job that's run again on the same cores is planned at its own time, to the second" {
@@ -90,14 +95,14 @@ test "a failure that only equals the curve, or a completed timing, leaves no mar
 test "a failed job moves no other estimate, and doesn't let its method be planned" {
   var lab = timed_lab()
   for method in ["CC", "DFT"] { add_timing(edit lab, "H10", method, 70, outcome: :failed) }
-  var expected = estimate_all(timed_lab(), 999)
+  var expected = estimate_all(timed_lab(), ample_time)
   expected[calculation_of(lab, "H10", "DFT")] = Estimate {
     cores: 1,
     seconds: 70 * 3600,
     is_uncertain: true,
   }
 
-  expect estimate_all(lab, 999) == expected
+  expect estimate_all(lab, ample_time) == expected
 }
 
 // # Running jobs

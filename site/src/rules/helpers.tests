@@ -9,6 +9,14 @@ import ./lab {
 }
 import ./merge { Merge }
 
+// The hours until the allowance expires, where a test isn't about that. No job in one needs so
+// long.
+pub const ample_time = 999
+
+// As `steps_per_wish`, this has the search give up at once. It also gets a step for each
+// comparison, so zero wouldn't do. This cancels those, in any problem that the tests have.
+pub const no_steps = -99
+
 // A job may take 80 hours, on up to 40 cores.
 pub fn empty_lab(allowance: Int = 1000, reserve: Int = 0) -> Lab {
   last_day = time.Date.of(2099, 12, 31) else panic("that's a date")

@@ -1,7 +1,7 @@
 import json
 import ./changes
 import ./equation
-import ./helpers { add_molecule, add_timing, water_lab }
+import ./helpers { add_molecule, add_timing, ample_time, water_lab }
 import ./lab { Budget, Calculation, MethodId, MoleculeId, Outcome, Run, Submission }
 import ./merge { Merge }
 import ./timing_sheet
@@ -19,7 +19,7 @@ fn with_next_id(next_id: Int) -> Text {
   json.encode(lab).replace(`"next_id":` + "{lab.next_id}", `"next_id":` + "{next_id}")
 }
 
-test "a molecule's name is held to what its form refuses" {
+test "a molecule's name in a file is held to what its form refuses" {
   for (name, refusal) in [
     ("a + b", Refusal.name_has_signs),
     ("a->b", :name_has_signs),
@@ -32,7 +32,7 @@ test "a molecule's name is held to what its form refuses" {
   }
 }
 
-test "so are the methods, the comparisons and the reserve" {
+test "a file's methods, comparisons and reserve are held to what their forms refuse" {
   expect refusal_after(lab => lab.methods[1].name = "high")
     == some(:refused("the method “High”", :name_taken))
   expect refusal_after(lab => lab.comparisons[2].name = "Dimer")
@@ -178,7 +178,7 @@ fn apply(edit lab: Lab, step: Step) {
     :pin(row, method) =>
       edits.set_pin(edit lab, pick(lab.comparisons, row).id, pick(lab.methods, method).id)
     :reserve(reserve) => edits.set_budget(edit lab, Budget { ..lab.budget, reserve })
-    :accept => changes.accept(edit lab, 999)
+    :accept => changes.accept(edit lab, ample_time)
     :remove_molecule(row) => edits.remove_molecule(edit lab, pick(lab.molecules, row).id)
     :remove_method(row) => edits.remove_method(edit lab, pick(lab.methods, row).id)
     :remove_comparison(row) => {

@@ -1,5 +1,5 @@
 import ./edits
-import ./helpers { add_running, add_timing, method_named, water_lab }
+import ./helpers { add_running, add_timing, ample_time, method_named, water_lab }
 
 // Best comes above High and Low, and by it the dimer takes 400 hours.
 fn three_method_lab(allowance: Int) -> Lab {
@@ -19,17 +19,17 @@ fn explained(lab: Lab, plan: Plan) -> (Text, Price)? {
 test "a broken pin is explained by what it would take to keep it" {
   var lab = three_method_lab(2)
   lab.comparisons[0].pin = method_named(lab, "High")
-  expect explained(lab, Plan(lab, 999)) == some(("High", :hours(48, false)))
+  expect explained(lab, Plan(lab, ample_time)) == some(("High", :hours(48, false)))
 }
 
 test "a method that can't be run is passed over for a better one that could" {
   var lab = three_method_lab(3)
   lab.remove_timing(lab.timings[0].id)
-  expect explained(lab, Plan(lab, 999)) == some(("Best", :hours(497, false)))
+  expect explained(lab, Plan(lab, ample_time)) == some(("Best", :hours(497, false)))
 }
 
 test "hours aren't blamed for an upgrade that a search missed by giving up" {
-  plan = Plan(three_method_lab(49), 999)
+  plan = Plan(three_method_lab(49), ample_time)
   expect explained(three_method_lab(49), plan) == some(("High", :hours(1, false)))
   expect explained(three_method_lab(50), plan) is none
 }
@@ -37,12 +37,14 @@ test "hours aren't blamed for an upgrade that a search missed by giving up" {
 test "the extra hours count every running job, and are marked if one is uncertain" {
   var lab = three_method_lab(49)
   add_running(edit lab, "water", "High")
-  expect explained(lab, Plan(lab, 999)) == some(("High", :hours(1, false)))
+  expect explained(lab, Plan(lab, ample_time)) == some(("High", :hours(1, false)))
   add_running(edit lab, "trimer", "Low")
-  expect explained(lab, Plan(lab, 999)) == some(("High", :hours(4, true)))
+  expect explained(lab, Plan(lab, ample_time)) == some(("High", :hours(4, true)))
 }
 
-fn trimer_price(lab: Lab) -> Price { rungs(lab, Plan(lab, 999), lab.comparisons[1])[0].price }
+fn trimer_price(lab: Lab) -> Price {
+  rungs(lab, Plan(lab, ample_time), lab.comparisons[1])[0].price
+}
 
 test "a price counts what's left to submit, and then says that it's running until it's done" {
   var lab = water_lab(1000)

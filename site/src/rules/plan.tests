@@ -2,16 +2,17 @@ import ./chart { Chart }
 import ./edits
 import ./formula { Electrons }
 import ./helpers {
-  add_comparison, add_molecule, add_running, add_timing, empty_lab, method_named, water_lab,
+  add_comparison, add_molecule, add_running, add_timing, ample_time, empty_lab, method_named,
+  no_steps, water_lab,
 }
 import ./job_list
 import ./lab { Budget, Cores, JobHours, Outcome, Percent, Power, Run, Seconds, Strategy }
 import ./ladder
 import ./tally { Tally }
 
-fn plan_for(lab: Lab, hours_left: Int = 999) -> Plan { Plan(lab, hours_left) }
+fn plan_for(lab: Lab, hours_left: Int = ample_time) -> Plan { Plan(lab, hours_left) }
 
-fn methods_in(lab: Lab, hours_left: Int = 999) -> List<Text> {
+fn methods_in(lab: Lab, hours_left: Int = ample_time) -> List<Text> {
   plan_for(lab, hours_left: hours_left).standings.map(standing => match standing {
     :planned(id) => lab.method(id).name
     :dropped => "dropped"
@@ -101,19 +102,19 @@ test "a search that gives up doesn't drop a comparison whose jobs are in the pla
   var lab = water_lab(50)
   lab.comparisons.truncate(1)
   add_comparison(edit lab, "Twin", ["dimer", "water"], lowest: "High")
-  plan = Plan(lab, 999, steps_per_wish: -9)
+  plan = Plan(lab, ample_time, steps_per_wish: no_steps)
   expect not plan.is_exact and plan.core_hours() == 50
   expect plan.standings == [Standing.planned(method_named(lab, "High")); 2]
 }
 
 // There's room for Twin's 3 hours by Low, but by High it shares all of Dimer's jobs.
-test "such a comparison takes the method that adds the fewest hours" {
+test "a comparison that the search overlooked takes the method that adds the fewest hours" {
   var lab = water_lab(53)
   lab.comparisons.truncate(1)
   jobs = plan_for(lab).jobs
   add_comparison(edit lab, "Twin", ["dimer", "water"])
   standings: List<Standing> = [:planned(method_named(lab, "High")), :dropped]
-  found = overlooked(lab, estimate_all(lab, 999), 0, standings, jobs)
+  found = overlooked(lab, estimate_all(lab, ample_time), 0, standings, jobs)
   expect found == Place { index: 1, method: method_named(lab, "High"), added: [] }
 }
 
@@ -143,7 +144,7 @@ test "whatever the search proposes is admitted" (
     add_running(edit lab, name, if is_high { "High" } else { "Low" }) catch _ { continue }
   }
 
-  proposed = propose(lab, estimate_all(lab, 999), held_hours(hold_all(lab))).ranks
+  proposed = propose(lab, estimate_all(lab, ample_time), held_hours(hold_all(lab))).ranks
   expect methods_in(lab)
     == proposed.map(rank => rank.map(it => lab.methods[it].name) else "dropped")
 }

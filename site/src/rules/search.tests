@@ -1,4 +1,5 @@
 import random
+import ./helpers { no_steps }
 
 // Each molecule costs 100 hours by the best method, 10 by the next and 1 by the last.
 fn problem_of(needs: List<Need>, available: Int, strategy: Strategy = :evenly) -> Problem {
@@ -52,7 +53,7 @@ test "a comparison that doesn't fit is passed over for one that does" {
 test "a search that runs out of steps says so, and still places what plainly fits" {
   tight = problem_of([need([0, 1]), need([0, 1])], 21)
   expect propose(tight) == Proposal { ranks: [1, 1], is_exact: true }
-  expect propose(tight, steps_per_wish: -9) == Proposal { ranks: [2, 2], is_exact: false }
+  expect propose(tight, steps_per_wish: no_steps) == Proposal { ranks: [2, 2], is_exact: false }
 }
 
 // # A slow model, which tries every plan and keeps the one that scores best
@@ -144,7 +145,9 @@ test "the search finds the plan that trying every plan would" (seed: u32) {
 }
 
 // Unmet pins seldom compete by chance. Here most pins are at the best method, which can't be run.
-test "so it does when several pins can't be kept" (seed: u32) {
+test "the search finds the plan that trying every plan would, when several pins can't be kept" (
+  seed: u32,
+) {
   for methods in 4..=6 {
     var problem = random_problem(seed, methods)
     for edit row in problem.costs { row[0] = none }
@@ -188,14 +191,14 @@ test "a pin isn't left unmet when it fits beside the plan" {
   }
 }
 
-test "however soon it gives up, the plan fits, and no comparison could go up by itself" (
+test "however soon the search gives up, the plan fits, and no comparison could go up by itself" (
   seed: u32,
   strategy: Strategy,
 ) {
   var tangled = tangled_problem(seed, Int(seed % 40) * 1000)
   tangled.strategy = strategy
   for problem in [random_problem(seed, 4), tangled] {
-    for steps in [-99, 5] {
+    for steps in [no_steps, 5] {
       ranks = propose(problem, steps_per_wish: steps).ranks
       expect cost_of(problem, ranks) is some(cost) and cost <= max(problem.available, 0)
       for i, it in problem.needs {

@@ -310,7 +310,7 @@ test "each new molecule comes with the three oldest like it, and a count of the 
 
 fn rename(edit lab: Lab, was: Str, name: Str, formula: Str) {
   read = Formula.read(formula) else panic("that's a formula")
-  _ = edits.save_molecule(edit lab, molecule_named(lab, was), name, read, agreed: 9)
+  _ = edits.save_molecule(edit lab, molecule_named(lab, was), name, read, agreed: lab.timings.size)
 }
 
 fn correct_last(edit lab: Lab, molecule: Str, method: Str, hours: Int) {
@@ -363,7 +363,7 @@ test "a row that calls its molecule by its formula is known when that comes to m
   expect is_skipped(lab, row)
 }
 
-test "or when its molecule is respelled or merged, though the row was never pasted here" {
+test "a row that goes by a formula is known after a respelling or a merge, even if never pasted" {
   var lab = water_lab(1000)
   add_molecule(edit lab, "vesi", "OH2")
   add_timing(edit lab, "vesi", "High", 5, outcome: :failed)
@@ -496,7 +496,7 @@ fn take_step(edit lab: Lab, edit sheet: List<SheetRow>, step: Step) {
     :save_molecule(at, name, spelling) => {
       formula = Formula.read(spellings[spelling % 3]) else panic("that's a formula")
       id = lab.molecules.get(at)?.id
-      _ = edits.save_molecule(edit lab, id, molecule_names[name], formula, agreed: 999)
+      _ = edits.save_molecule(edit lab, id, molecule_names[name], formula, agreed: lab.timings.size)
     }
     :merge(at, into) =>
       merge.apply(edit lab, Merge(lab, pick(lab.molecules, at), pick(lab.molecules, into)))

@@ -5,7 +5,7 @@ import ../pages { changes_shown, choose_file, chosen, open_lab, paste, set_allow
 import ../rules/changes
 import ../rules/edits
 import ../rules/equation
-import ../rules/helpers { add_timing, hydrogen_lab, method_named, water_lab }
+import ../rules/helpers { add_timing, ample_time, hydrogen_lab, method_named, water_lab }
 import ../rules/lab { Lab }
 
 with test_tabs
@@ -121,7 +121,7 @@ test "a first method that passing time brought is listed once it's downgraded" {
   expect tab.texts(css(".comparison header .badge")) == ["Dropped", "Downgraded"]
 }
 
-test "or once it's dropped" {
+test "a first method that passing time brought is listed once it's dropped" {
   tab = open_at_noon_on_the_last_day(has_l: false)
   paste(tab, "H10,,M,8,20,Hung")
   expect changes_shown(tab) == ["Dropped Join M → nothing", "Dropped Pair M → nothing"]
@@ -130,7 +130,7 @@ test "or once it's dropped" {
 // It's the last day, and Pair is new and has no method yet.
 fn open_with_pair() -> BrowserTab {
   var lab = tight_lab(0)
-  changes.accept(edit lab, 999)
+  changes.accept(edit lab, ample_time)
   reaction = equation.read_reaction(edit lab, "2 H14 -> H28")
   edits.save_comparison(edit lab, none, "Pair", [reaction], none)
   tab = open_blank_tab()
@@ -249,7 +249,7 @@ test "undo can't erase another tab's change" {
   expect first.is_disabled("Undo") and chosen(first) == ["High"; 3]
 }
 
-test "nor one that this tab only finds as it makes its own" {
+test "undo can't erase another tab's change that this one only finds as it makes its own" {
   tab = open_lab(water_lab(104))
   tab.click("Pin Trimer at High")
   other = (tab.stored(:local, "lab") else "").replace(`"allowance":104`, `"allowance":150`)

@@ -33,7 +33,7 @@ test "a file that a form would refuse isn't opened, and the page says what's wro
   expect not tab.is_visible("Replace") and chosen(tab) == ["High", "Low", "High"]
 }
 
-test "such a lab that's in the browser already is kept, and adding to it doesn't panic" {
+test "a lab in the browser is kept though a form would refuse it, and adding to it doesn't panic" {
   var lab = water_lab(104)
   lab.molecules[1].name = "Water"
   tab = open_blank_tab()
@@ -52,7 +52,7 @@ test "such a lab that's in the browser already is kept, and adding to it doesn't
   expect tab.has_text(role(:alert), "has used up its ids")
 }
 
-test "saving such a lab to a file warns that the file won't open" {
+test "saving a lab that a form would refuse warns that the file won't open" {
   var lab = water_lab(104)
   lab.molecules[1].name = "Water"
   tab = open_lab(lab)

@@ -7,7 +7,7 @@ import ../pages {
 import ../rules/changes
 import ../rules/edits
 import ../rules/equation
-import ../rules/helpers { add_molecule, add_running, add_timing, hydrogen_lab }
+import ../rules/helpers { add_molecule, add_running, add_timing, ample_time, hydrogen_lab }
 import ../rules/lab { Lab }
 
 with test_tabs
@@ -15,7 +15,7 @@ with test_tabs
 fn big_lab() -> Lab {
   var lab = hydrogen_lab()
   add_molecule(edit lab, "big", "(H20)2")
-  changes.accept(edit lab, 999)
+  changes.accept(edit lab, ample_time)
   lab
 }
 
@@ -140,7 +140,7 @@ test "only the others with the same atoms and charge are offered" {
   }
 }
 
-test "of several choices, none is made for you" {
+test "of several molecules to merge into, none is chosen for you" {
   var lab = split_lab()
   add_molecule(edit lab, "iso", "H39H")
   tab = open_lab(lab)
@@ -181,7 +181,7 @@ test "two results by one method stop a merge, until the page's advice is followe
   expect shares(tab).spent == "117 h"
 }
 
-test "so does a running job, if the other is running or has a result" {
+test "a running job stops a merge, if the other molecule is running or has a result" {
   var lab = big_lab()
   add_running(edit lab, "big", "M")
   is_done = each(false, true)

@@ -2,7 +2,7 @@ import json
 import test_tabs { BrowserTab, css, open_tab, role }
 import ../pages { Shares, column_of, open_lab, search, shares, submit }
 import ../rules/changes
-import ../rules/helpers { add_running, add_timing, water_lab }
+import ../rules/helpers { add_running, add_timing, ample_time, water_lab }
 
 with test_tabs
 
@@ -86,7 +86,7 @@ test "in the example, the page asks before it gives water's running job to H2S" 
   expect tab.count(css("dialog")) == 0 and column_of(tab, 2).has("H₂S")
 }
 
-test "the page asks again if another tab has submitted a job meanwhile" {
+test "the page asks about a new formula again if another tab has submitted a job meanwhile" {
   var lab = water_lab(104)
   tab = open_lab(lab)
   save_formula(tab, "dimer", "H2S")
@@ -125,9 +125,9 @@ test "a new charge is asked about, but a new name isn't, nor a form that would b
   expect tab.count(css("dialog")) == 0 and column_of(tab, 1).has("pair")
 }
 
-test "the page asks again if another tab has added a timing meanwhile" {
+test "the page asks about a new formula again if another tab has added a timing meanwhile" {
   var lab = water_lab(104)
-  changes.accept(edit lab, 999)
+  changes.accept(edit lab, ample_time)
   tab = open_lab(lab)
   tab.click("Molecules")
   tab.click("Edit water")
@@ -144,7 +144,7 @@ test "the page asks again if another tab has added a timing meanwhile" {
   expect tab.count(css("dialog")) == 0 and column_of(tab, 2).has("H₂S")
 }
 
-test "agreeing doesn't undo what another tab has saved of that molecule meanwhile" {
+test "agreeing to a new formula doesn't undo what another tab has saved of that molecule" {
   (first, second) = (open_molecules(), open_tab("/"))
   save_formula(first, "dimer", "C60")
   save_formula(second, "dimer", "H4O2")

@@ -7,7 +7,7 @@ import ../pages {
 }
 import ../rules/changes
 import ../rules/edits
-import ../rules/helpers { add_comparison, add_molecule, add_running, hydrogen_lab }
+import ../rules/helpers { add_comparison, add_molecule, add_running, ample_time, hydrogen_lab }
 
 with test_tabs
 
@@ -144,9 +144,9 @@ test "one step submits the jobs that match the search, on every page of the tabl
   expect all_shares(tab) is Shares { running: "120 h", planned: "159 h", .. }
 }
 
-test "if another tab has just submitted one of the jobs, the step submits none" {
+test "marking all the jobs submits none, if another tab has just submitted one of them" {
   var lab = hydrogen_lab()
-  changes.accept(edit lab, 999)
+  changes.accept(edit lab, ample_time)
   tab = open_lab(lab)
   tab.click("Jobs")
   add_running(edit lab, "H10", "M")

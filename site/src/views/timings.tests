@@ -166,7 +166,7 @@ test "a corrected timing still stands for its row, through a reload and in a fil
   }
 }
 
-test "so does one whose molecule is renamed or merged, but a new row makes that name anew" {
+test "a timing stands for its row after a rename or a merge, but a new row makes the name anew" {
   tab = open_lab(hydrogen_lab())
   row = "iso,H40,M,2,40,Finished"
   paste(tab, row)
@@ -242,7 +242,7 @@ test "each of many conformers is listed with the three oldest like it, and a cou
   expect lines[29] == "2sa1dma conf 29 {same} 2sa1dma conf 0, 2sa1dma conf 1, and 27 others."
 }
 
-test "so a thousand conformers take under 200,000 characters" {
+test "the list of a thousand pasted conformers takes under 200,000 characters" {
   set_time_limit(2m)
   lines = list_after_pasting_conformers(1000)
   expect lines.size == 1000 and lines.sum(line => line.char_count()) < 200_000
