@@ -363,6 +363,20 @@ test "a row that calls its molecule by its formula is known when that comes to m
   expect is_skipped(lab, row)
 }
 
+test "a row that goes by a formula is known though its own paste makes an isomer" {
+  var lab = water_lab(1000)
+  (row, isomer) = ("H2O,,High,2,5,Failed\n", "vesi,H2O,High,2,6,Failed\n")
+  is_entered = each(false, true)
+  if is_entered {
+    add_timing(edit lab, "water", "High", 5, cores: 2, outcome: :failed)
+  }
+
+  // Below the isomer, a new row could mean either molecule.
+  sheet = if is_entered { isomer + row } else { row + isomer }
+  _ = add_timings(edit lab, sheet)
+  expect lab.spent() == 22 and is_skipped(lab, sheet)
+}
+
 test "a row that goes by a formula is known after a respelling or a merge, even if never pasted" {
   var lab = water_lab(1000)
   add_molecule(edit lab, "vesi", "OH2")

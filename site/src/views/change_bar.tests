@@ -236,6 +236,16 @@ test "a change can be undone and redone, by the buttons or the keys" {
   expect chosen(tab) == ["High", "Low", "High"]
 }
 
+test "undo keeps the last hundred changes" {
+  set_time_limit(2m)
+  tab = open_lab(hydrogen_lab())
+  for hours in 1001..=1101 { set_allowance(tab, hours) }
+  for _ in 0..100 { tab.click("Undo") }
+  expect tab.is_disabled("Undo") and tab.is_visible("1,001 core-hours")
+  tab.press("control+shift+z")
+  expect tab.is_visible("1,002 core-hours")
+}
+
 test "saving a form unchanged leaves nothing to undo" {
   tab = open_lab(water_lab(104))
   set_allowance(tab, 104)
@@ -257,4 +267,22 @@ test "undo can't erase another tab's change that this one only finds as it makes
   tab.click("Top first")
   tab.click("Undo")
   expect tab.is_disabled("Undo") and tab.stored(:local, "lab") == other
+}
+
+test "neither undo nor redo can erase another tab's change that this one hasn't heard of" {
+  tab = open_lab(water_lab(104))
+  for hours in [105, 106] { set_allowance(tab, hours) }
+  tab.click("Undo")
+  other = (tab.stored(:local, "lab") else "").replace(`"allowance":105`, `"allowance":150`)
+  tab.store(:local, "lab", other, is_heard: false)
+
+  // A change that's refused finds it too.
+  if each(false, true) {
+    tab.click("Methods")
+    tab.click("Delete Low")
+  } else {
+    tab.click(each("Undo", "Redo"))
+  }
+
+  expect tab.is_disabled("Undo") and tab.is_disabled("Redo") and tab.stored(:local, "lab") == other
 }

@@ -25,6 +25,19 @@ test "a comparison is added from equations, with the new molecules that they nam
   expect changes_shown(tab) == ["Downgraded Protons High → Low"]
 }
 
+test "an equation has no bare proton, and a count before a cluster counts the whole cluster" {
+  tab = open_tab("/")
+  tab.click("Add comparison")
+  for (typed, feedback) in [
+    ("ammonia + H+ -> NH4+", "“H+” is neither one of your molecules nor a formula."),
+    ("2H2O.H2SO4 -> acid dihydrate", "2 H₂O·H₂SO₄ → H₂SO₄·2H₂O doesn't balance. Adds H2O.H2SO4."),
+    ("H2SO4.2H2O -> acid dihydrate", "H₂SO₄·2H₂O → H₂SO₄·2H₂O balances."),
+  ] {
+    tab.type("Reaction 1", typed)
+    expect tab.texts(css(".equation small"))[0] == feedback
+  }
+}
+
 test "a molecule's name is offered as it's typed" {
   tab = open_lab(water_lab(1000))
   tab.click("Add comparison")

@@ -33,6 +33,14 @@ test "a file that a form would refuse isn't opened, and the page says what's wro
   expect not tab.is_visible("Replace") and chosen(tab) == ["High", "Low", "High"]
 }
 
+test "a file with a bad formula or a number out of range is refused, without saying which" {
+  tab = open_tab("/")
+  (was, now) = each((`"formula":"H2O"`, `"formula":"H2o"`), (`"power":7`, `"power":11`))
+  choose_file(tab, save_to_file(tab).replace(was, now))
+  expect tab.is_visible("That file isn't a lab that this page saved.")
+  expect not tab.is_visible("Replace")
+}
+
 test "a lab in the browser is kept though a form would refuse it, and adding to it doesn't panic" {
   var lab = water_lab(104)
   lab.molecules[1].name = "Water"

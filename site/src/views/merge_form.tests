@@ -2,7 +2,7 @@ import json
 import test_tabs { BrowserTab, css, open_tab, role }
 import ../pages {
   Shares, all_shares, changes_shown, column_of, correct_timing, merge_into_only_choice,
-  open_as_colleague, open_lab, paste, running_shown, save_to_file, shares, start_merge,
+  open_as_colleague, open_lab, paste, running_shown, save_to_file, shares, start_merge, submit,
 }
 import ../rules/changes
 import ../rules/edits
@@ -122,6 +122,19 @@ test "a failed job stays charged, and raises the chosen molecule's estimate" {
   merge_into_only_choice(tab, "big")
   tab.click("Jobs")
   expect [1, 4, 6].map(number => column_of(tab, number)[0]) == ["H40 H₄₀", "4", "144 h?"]
+  expect shares(tab)
+    == Shares { spent: "144 h", planned: "72 h", uncertain: "144 h", free: "640 h?" }
+}
+
+test "a job whose failure was pasted under the other name runs on after a merge, until taken back" {
+  tab = open_lab(big_lab())
+  submit(tab, "H40 by M")
+  paste(tab, "big,,M,2,72,TIMEOUT")
+  merge_into_only_choice(tab, "big")
+  expect all_shares(tab)
+    == Shares { spent: "144 h", running: "144 h?", planned: "72 h", free: "640 h?" }
+  tab.click("Jobs")
+  tab.click("Take back H40 by M")
   expect shares(tab)
     == Shares { spent: "144 h", planned: "72 h", uncertain: "144 h", free: "640 h?" }
 }

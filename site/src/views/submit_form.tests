@@ -39,6 +39,21 @@ test "jobs are submitted one by one or together, and stay running until they're 
   expect all_shares(tab) is Shares { spent: "0 h", running: "0 h", planned: "159 h", .. }
 }
 
+test "jobs that are submitted together get the plan's cores and the lab's time limit" {
+  tab = open_lab(hydrogen_lab())
+  tab.click("Edit allowance")
+  tab.type("Time limit for a job", "100")
+  tab.click("Save")
+  tab.click("Jobs")
+  tab.click("Mark 3 jobs as submitted")
+  expect running_shown(tab) == [
+    "H40 H₄₀, M, 2, 100 h, 87 h, Join",
+    "H30 H₃₀, M, 1, 100 h, 70 h, Join",
+    "H10 H₁₀, M, 1, 100 h, 2 h, Join",
+  ]
+  expect all_shares(tab).free == "841 h"
+}
+
 test "a job holds its hours even when its comparison is dropped" {
   tab = open_lab(hydrogen_lab())
   submit(tab, "H40 by M")

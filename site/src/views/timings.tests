@@ -137,6 +137,20 @@ test "a row from Slurm ends a running job, unless it's skipped" {
   expect all_shares(tab) is Shares { spent: "144 h", running: "144 h?", .. }
 }
 
+test "Slurm's other outcomes are refused, and a row with none leaves its job running" {
+  tab = open_lab(hydrogen_lab())
+  submit(tab, "H40 by M")
+  for outcome in ["CANCELLED", "OUT_OF_MEMORY"] {
+    paste(tab, "H40,,M,2,60,{outcome}")
+    expect tab.texts(role(:alert)) == ["Row 1: “{outcome}” isn't an outcome."]
+    tab.click("Cancel")
+  }
+
+  paste(tab, "H40,,M,2,60")
+  expect column_of(tab, 6) == ["Timing only"; 4]
+  expect all_shares(tab) == Shares { running: "120 h", planned: "72 h", free: "808 h" }
+}
+
 // Pastes rows that the lab has already, and expects nothing at all to be saved.
 fn paste_again(tab: BrowserTab, rows: Str) {
   before = tab.stored(:local, "lab")
@@ -196,6 +210,40 @@ test "a sheet can be pasted again after the merge's advice is followed, under ei
   paste_again(tab, sheet)
   paste_again(tab, sheet.replace("big", "H40"))
   expect shares(tab).spent == "162 h" and shares(tab).free == "766 h"
+}
+
+// The page wrote this in January 2027, on one line. In the hydrogen lab, `iso,(H20)2,M,2,40,Failed`
+// was pasted, and then pasted as `(H20)2`. It was changed to Hung, M was renamed Best, and iso was
+// merged into H40.
+const file_with_pasts = """
+  \{"budget":\{"allowance":1000,"reserve":0,"last_day":"2099-12-31","max_cores":8,
+  "max_job_hours":72},"strategy":"evenly","molecules":[\{"id":2,"name":"H10","formula":"H10"},
+  \{"id":4,"name":"H30","formula":"H30"},\{"id":6,"name":"H40","formula":"H40"}],
+  "methods":[\{"id":1,"name":"Best","power":3,"parallel_percent":100}],"comparisons":[\{"id":8,
+  "name":"Join","reactions":[\{"reactants":[\{"count":1,"molecule":2},\{"count":1,"molecule":4}],
+  "products":[\{"count":1,"molecule":6}]}],"accepted":\{"planned":1}}],"timings":[\{"id":3,
+  "run":\{"calculation":\{"molecule":2,"method":1},"cores":1,"seconds":3600,"outcome":"benchmark"},
+  "past":\{"methods":[\{"id":1,"name":"M"}]}},\{"id":5,"run":\{"calculation":\{"molecule":4,
+  "method":1},"cores":1,"seconds":252000,"outcome":"benchmark"},"past":\{"methods":[\{"id":1,
+  "name":"M"}]}},\{"id":7,"run":\{"calculation":\{"molecule":6,"method":1},"cores":1,
+  "seconds":180000,"outcome":"benchmark"},"past":\{"methods":[\{"id":1,"name":"M"}]}},\{"id":10,
+  "run":\{"calculation":\{"molecule":6,"method":1},"cores":2,"seconds":144000,"outcome":"hung"},
+  "past":\{"runs":[\{"calculation":\{"molecule":6,"method":1},"cores":2,"seconds":144000,
+  "outcome":"failed"}],"molecules":[\{"id":6,"name":"(H20)2","formula":"(H20)2"},\{"id":6,
+  "name":"iso","formula":"(H20)2"}],"methods":[\{"id":1,"name":"M"}]}}],"running":[],"next_id":11,
+  "is_example":false}
+  """
+
+test "a file from an earlier version keeps the runs and names by which its rows are known" {
+  text = file_with_pasts.replace("\n", "")
+  tab = open_as_colleague(text)
+  expect shares(tab).spent == "80 h" and save_to_file(tab) == text
+  for row in ["iso,,M,2,40,Failed", "(H20)2,,M,2,40,Failed", "H40,,Best,2,40,Hung"] {
+    paste_again(tab, row)
+  }
+
+  paste(tab, "H40,,M,2,41,Failed")
+  expect tab.texts(role(:alert)) == ["Row 1: There's no method called “M”."]
 }
 
 test "a paste lists the molecules that it made until that's closed, and one Undo takes it back" {
