@@ -8,6 +8,7 @@ import ./rules/changes
 import ./rules/edits
 import ./rules/example
 import ./rules/lab { Budget, Comparison, Lab }
+import ./rules/lab_file
 import ./rules/plan { Plan }
 import ./rules/tally { Tally }
 
@@ -19,7 +20,7 @@ pub var history = undo.History<Lab>.new(max_steps: 100)
 const lab_key = "lab"
 
 live store =
-  storage.slot(lab_key, @first_lab, from_text: edits.read_lab, on.outside_change: catch_up())
+  storage.slot(lab_key, @first_lab, from_text: lab_file.read_stored, on.outside_change: catch_up())
 
 // The version of the lab that the history leads up to.
 var latest = copy @store.value

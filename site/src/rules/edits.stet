@@ -1,6 +1,5 @@
 // The changes that can be made to a lab. One that's refused leaves the lab as it was. A `save`
 // function adds a record if it's given no id, and otherwise replaces that record.
-import json
 import unicode
 import ./equation
 import ./formula { Formula }
@@ -179,7 +178,7 @@ pub fn save_comparison(
     fail Refusal.empty_side
   }
 
-  if not reactions.all(it => knows_reaction(lab, it)) or not knows_method(lab, lowest) {
+  if not reactions.all(it => lab.knows_reaction(it)) or not lab.knows_method(lowest) {
     fail Refusal.gone
   }
 
@@ -195,7 +194,7 @@ pub fn save_comparison(
 
 pub fn set_pin(edit lab: Lab, id: ComparisonId, pin: MethodId?) {
   at = lab.comparisons.find_where(it => it.id == id) else fail Refusal.gone
-  if not knows_method(lab, pin) { fail Refusal.gone }
+  if not lab.knows_method(pin) { fail Refusal.gone }
   lab.comparisons[at].pin = pin
 }
 
@@ -228,7 +227,7 @@ pub fn save_timing(edit lab: Lab, id: TimingId?, run: Run) {
       and (run.outcome == :earlier or (run.outcome == :finished and id is not none))
   }
 
-  if not knows_calculation(lab, run.calculation) { fail Refusal.gone }
+  if not lab.knows_calculation(run.calculation) { fail Refusal.gone }
   if lab.would_repeat(run, id) { fail Refusal.has_result }
   if lab.would_bypass_job(run, id) { fail Refusal.still_running }
 
@@ -244,13 +243,13 @@ pub fn save_timing(edit lab: Lab, id: TimingId?, run: Run) {
 // The job is on the machine already, so it's taken whether or not it fits.
 pub fn submit(edit lab: Lab, job: Submission) {
   claim succeeds
-    == (knows_calculation(old lab, job.calculation)
+    == (old lab.knows_calculation(job.calculation)
       and not old lab.is_running(job.calculation)
       and not old lab.has_result(job.calculation))
   claim if fails { identical(lab, old lab) } else { lab.running == old lab.running + [job] }
   claim lab.timings == old lab.timings
 
-  if not knows_calculation(lab, job.calculation) { fail Refusal.gone }
+  if not lab.knows_calculation(job.calculation) { fail Refusal.gone }
   if lab.is_running(job.calculation) { fail Refusal.already_running }
   if lab.has_result(job.calculation) { fail Refusal.already_done }
   lab.add_running(job)
@@ -271,52 +270,4 @@ pub fn take_back(edit lab: Lab, job: Submission) {
 
   check_running(lab, job)
   lab.remove_running(job.calculation)
-}
-
-// Reads a saved lab. It may have been written by hand, so it's refused unless it holds together.
-// That's all that's asked of the one in the browser's storage, which may have come from a file
-// before lab_file.stet checked those, and would be lost if it were refused.
-pub fn read_lab(text: Str) -> Lab? {
-  claim if result is some(lab) {
-    lab.molecules.all_distinct(it => it.id) and lab.comparisons.all_distinct(it => it.id)
-  }
-
-  lab = try json.try_decode<Lab>(text)
-  if has_sound_ids(lab) and has_sound_links(lab) { lab } else { none }
-}
-
-fn has_sound_ids(lab: Lab) -> Bool {
-  ids = lab.molecules.map(it => Int(it.id))
-    + lab.methods.map(it => Int(it.id))
-    + lab.comparisons.map(it => Int(it.id))
-    + lab.timings.map(it => Int(it.id))
-  Set.of(ids).size == ids.size and ids.all(id => id < lab.next_id)
-}
-
-fn has_sound_links(lab: Lab) -> Bool {
-  lab.timings.all(it => knows_calculation(lab, it.run.calculation))
-    and lab.running.all(it => knows_calculation(lab, it.calculation))
-    and lab.comparisons.all(it => knows_comparison(lab, it))
-}
-
-fn knows_comparison(lab: Lab, comparison: Comparison) -> Bool {
-  if comparison.accepted is some(:planned(method)) and not knows_method(lab, method) {
-    return false
-  }
-
-  knows_method(lab, comparison.pin)
-    and knows_method(lab, comparison.lowest)
-    and comparison.reactions.all(it => knows_reaction(lab, it))
-}
-
-fn knows_reaction(lab: Lab, reaction: Reaction) -> Bool {
-  reaction.terms().all(term => lab.molecules.any(it => it.id == term.molecule))
-}
-
-fn knows_method(lab: Lab, id: MethodId?) -> Bool {
-  id is none or lab.methods.any(it => it.id == id)
-}
-
-fn knows_calculation(lab: Lab, calculation: Calculation) -> Bool {
-  lab.molecules.any(it => it.id == calculation.molecule) and knows_method(lab, calculation.method)
 }

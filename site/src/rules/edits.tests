@@ -1,10 +1,12 @@
+import json
 import time
 import ./lab { Budget, Outcome, Term }
+import ./lab_file { read_stored }
 
 fn water() -> Formula { Formula.read("H2O") else panic("that's a formula") }
 
 // Molecule 1 is water, and method 2 is MP2.
-fn small_lab() -> Lab {
+pub fn small_lab() -> Lab {
   last_day = time.Date.of(2027, 2, 28) else panic("that's a date")
   var lab = Lab(Budget { allowance: 1000, reserve: 100, last_day, max_cores: 8, max_job_hours: 10 })
   _ = save_molecule(edit lab, none, "Water", water())
@@ -12,12 +14,12 @@ fn small_lab() -> Lab {
   lab
 }
 
-fn run_of(outcome: Outcome, molecule: Int = 1, method: Int = 2) -> Run {
+pub fn run_of(outcome: Outcome, molecule: Int = 1, method: Int = 2) -> Run {
   calculation = Calculation { molecule: MoleculeId(molecule), method: MethodId(method) }
   Run { calculation, cores: 4, seconds: 3601, outcome }
 }
 
-fn reactions_of(molecule: Int) -> List<Reaction> {
+pub fn reactions_of(molecule: Int) -> List<Reaction> {
   terms: List<Term> = [Term { count: 1, molecule: MoleculeId(molecule) }]
   [Reaction { reactants: terms, products: terms }]
 }
@@ -63,52 +65,6 @@ test "what's in use can't be removed, so spent hours never vanish with it" {
   expect remove_method(edit lab, MethodId(2)) fails :in_comparison
 }
 
-// The lab's text after someone has changed it by hand.
-fn rewritten(lab: Lab, was: Str, now: Str) -> Text {
-  text = json.encode(lab)
-  expect text.contains(was)
-  text.replace(was, now)
-}
-
-test "a saved lab that doesn't hold together isn't read" {
-  var lab = small_lab()
-  save_timing(edit lab, none, run_of(:finished))
-  save_timing(edit lab, none, run_of(:failed))
-  expect read_lab(json.encode(lab)) == lab
-  var no_molecules = copy lab, no_methods = copy lab, method_twice = copy lab
-  no_molecules.molecules.clear()
-  no_methods.methods.clear()
-  method_twice.methods += lab.methods
-  for damaged in [
-    json.encode(no_molecules),
-    json.encode(no_methods),
-    json.encode(method_twice),
-    rewritten(lab, `"failed"`, `"finished"`),
-    rewritten(lab, `"failed"`, `"earlier"`),
-    rewritten(lab, `"id":4`, `"id":3`),
-    rewritten(lab, `"next_id":5`, `"next_id":4`),
-  ] {
-    expect read_lab(damaged) is none
-  }
-}
-
-test "a saved lab isn't read if a comparison names what isn't there, or has an id yet to come" {
-  var lab = small_lab()
-  save_comparison(edit lab, none, "Nothing", reactions_of(1), none)
-  expect read_lab(json.encode(lab)) == lab
-  sound = copy lab.comparisons[0]
-  for damaged in [
-    Comparison { ..sound, pin: MethodId(9) },
-    Comparison { ..sound, lowest: MethodId(9) },
-    Comparison { ..sound, accepted: some(:planned(MethodId(9))) },
-    Comparison { ..sound, reactions: reactions_of(1) + reactions_of(9) },
-    Comparison { ..sound, id: ComparisonId(lab.next_id) },
-  ] {
-    lab.comparisons[0] = damaged
-    expect read_lab(json.encode(lab)) is none
-  }
-}
-
 test "a timing can't be corrected into a second result, by its outcome or by its molecule" {
   var lab = small_lab()
   ice = Int(save_molecule(edit lab, none, "Ice", water()))
@@ -131,7 +87,7 @@ fn job_of(molecule: Int = 1, method: Int = 2) -> Submission {
   Submission { calculation, cores: 64, limit_hours: 500 }
 }
 
-fn running_lab() -> Lab {
+pub fn running_lab() -> Lab {
   var lab = small_lab()
   submit(edit lab, job_of())
   lab
@@ -170,17 +126,6 @@ test "a running job's molecule and method can't be removed until it's taken back
   expect remove_method(edit lab, MethodId(2)) fails :has_running_job
   take_back(edit lab, job_of())
   expect lab == small_lab()
-}
-
-test "a saved lab isn't read if a job is running twice, is done, or names what isn't there" {
-  var lab = running_lab()
-  save_timing(edit lab, none, run_of(:benchmark))
-  expect read_lab(json.encode(lab)) == lab
-  expect read_lab(rewritten(lab, `"benchmark"`, `"earlier"`)) is none
-  for ids in [`"molecule":1,"method":2`, `"molecule":9,"method":2`, `"molecule":1,"method":9`] {
-    with_another = `"running":[{"calculation":{` + ids + `},"cores":1,"limit_hours":1},`
-    expect read_lab(rewritten(lab, `"running":[`, with_another)) is none
-  }
 }
 
 // With so few ids, a step often names a record that exists.
@@ -229,6 +174,6 @@ test "after any edits a lab can be saved and read, and a refusal changes nothing
   for step in steps {
     before = copy lab
     apply(edit lab, step) catch _ { expect lab == before }
-    expect read_lab(json.encode(lab)) == lab
+    expect read_stored(json.encode(lab)) == lab
   }
 }

@@ -304,6 +304,19 @@ pub fn Lab.molecules_like(self, molecule: Molecule) -> List<Molecule> {
   @molecules.filter(it => it.id != molecule.id and it.formula.has_same_makeup(molecule.formula))
 }
 
+// These say whether the records that something refers to are still there.
+pub fn Lab.knows_method(self, id: MethodId?) -> Bool {
+  id is none or @methods.any(it => it.id == id)
+}
+
+pub fn Lab.knows_calculation(self, calculation: Calculation) -> Bool {
+  @molecules.any(it => it.id == calculation.molecule) and @knows_method(calculation.method)
+}
+
+pub fn Lab.knows_reaction(self, reaction: Reaction) -> Bool {
+  reaction.terms().all(term => @molecules.any(it => it.id == term.molecule))
+}
+
 pub fn Lab.molecule(self, id: MoleculeId) -> read Molecule {
   @molecules.first_where(molecule => molecule.id == id) else panic("no molecule has this id")
 }

@@ -1,7 +1,8 @@
-// A lab that's opened from a file. That may have been written by hand, so each of its records goes
-// through the same function as it would from a form.
+// Reading a saved lab, from the browser's storage or from a file. Either may have been written by
+// hand.
+import json
 import ./edits { Refusal, has_signs, is_same_name }
-import ./lab { Lab, Molecule, Reaction, max_next_id }
+import ./lab { Comparison, Lab, Molecule, Reaction, max_next_id }
 
 pub type Flaw = not_a_lab | refused(part: Text, Refusal)
 
@@ -21,6 +22,39 @@ pub fn Flaw.warning(self) -> Text {
   }
 }
 
+// A stored lab only has to hold together. It may have come from a file before those were held to
+// more, and would be lost if it were refused.
+pub fn read_stored(text: Str) -> Lab? {
+  claim if result is some(lab) {
+    lab.molecules.all_distinct(it => it.id) and lab.comparisons.all_distinct(it => it.id)
+  }
+
+  lab = try json.try_decode<Lab>(text)
+  if has_sound_ids(lab) and has_sound_links(lab) { lab } else { none }
+}
+
+fn has_sound_ids(lab: Lab) -> Bool {
+  ids = lab.molecules.map(it => Int(it.id))
+    + lab.methods.map(it => Int(it.id))
+    + lab.comparisons.map(it => Int(it.id))
+    + lab.timings.map(it => Int(it.id))
+  Set.of(ids).size == ids.size and ids.all(id => id < lab.next_id)
+}
+
+fn has_sound_links(lab: Lab) -> Bool {
+  lab.timings.all(it => lab.knows_calculation(it.run.calculation))
+    and lab.running.all(it => lab.knows_calculation(it.calculation))
+    and lab.comparisons.all(it => knows_comparison(lab, it))
+}
+
+fn knows_comparison(lab: Lab, comparison: Comparison) -> Bool {
+  if comparison.accepted is some(:planned(method)) and not lab.knows_method(method) { return false }
+  lab.knows_method(comparison.pin)
+    and lab.knows_method(comparison.lowest)
+    and comparison.reactions.all(it => lab.knows_reaction(it))
+}
+
+// Each record of a file also goes through the same function as it would from a form.
 pub fn read(text: Str) -> Lab {
   claim if succeeds {
     result.budget.reserve <= result.budget.allowance
@@ -29,7 +63,7 @@ pub fn read(text: Str) -> Lab {
       and every it in result.comparisons { is_written_out(it.reactions) }
   }
 
-  var lab = edits.read_lab(text) else fail Flaw.not_a_lab
+  var lab = read_stored(text) else fail Flaw.not_a_lab
   if lab.next_id > max_next_id { fail Flaw.not_a_lab }
 
   edits.set_budget(edit lab, copy lab.budget) catch refusal {

@@ -1,6 +1,6 @@
-import json
+import ./edits { reactions_of, run_of, running_lab, small_lab }
 import ./helpers { add_molecule, add_timing, water_lab }
-import ./lab { Outcome }
+import ./lab { ComparisonId, MethodId, Outcome }
 
 // Why a file isn't opened, once this change has been made to it by hand.
 fn refusal_after(change: fn(edit Lab)) -> Flaw? {
@@ -86,6 +86,65 @@ test "a file from an earlier version still opens, with the same hours spent" {
   lab = read(early_file)
   expect lab.timings.map(it => it.run.outcome)
     == [Outcome.benchmark, :benchmark, :failed, :finished, :earlier]
-  expect lab.spent() == 23 and edits.read_lab(early_file) == lab
+  expect lab.spent() == 23 and read_stored(early_file) == lab
   expect lab.running.is_empty()
+}
+
+// # A lab in the browser's storage
+
+// The lab's text after someone has changed it by hand.
+fn rewritten(lab: Lab, was: Str, now: Str) -> Text {
+  text = json.encode(lab)
+  expect text.contains(was)
+  text.replace(was, now)
+}
+
+test "a saved lab that doesn't hold together isn't read" {
+  var lab = small_lab()
+  edits.save_timing(edit lab, none, run_of(:finished))
+  edits.save_timing(edit lab, none, run_of(:failed))
+  expect read_stored(json.encode(lab)) == lab
+  var no_molecules = copy lab, no_methods = copy lab, method_twice = copy lab
+  no_molecules.molecules.clear()
+  no_methods.methods.clear()
+  method_twice.methods += lab.methods
+  for damaged in [
+    json.encode(no_molecules),
+    json.encode(no_methods),
+    json.encode(method_twice),
+    rewritten(lab, `"failed"`, `"finished"`),
+    rewritten(lab, `"failed"`, `"earlier"`),
+    rewritten(lab, `"id":4`, `"id":3`),
+    rewritten(lab, `"next_id":5`, `"next_id":4`),
+  ] {
+    expect read_stored(damaged) is none
+  }
+}
+
+test "a saved lab isn't read if a comparison names what isn't there, or has an id yet to come" {
+  var lab = small_lab()
+  edits.save_comparison(edit lab, none, "Nothing", reactions_of(1), none)
+  expect read_stored(json.encode(lab)) == lab
+  sound = copy lab.comparisons[0]
+  for damaged in [
+    Comparison { ..sound, pin: MethodId(9) },
+    Comparison { ..sound, lowest: MethodId(9) },
+    Comparison { ..sound, accepted: some(:planned(MethodId(9))) },
+    Comparison { ..sound, reactions: reactions_of(1) + reactions_of(9) },
+    Comparison { ..sound, id: ComparisonId(lab.next_id) },
+  ] {
+    lab.comparisons[0] = damaged
+    expect read_stored(json.encode(lab)) is none
+  }
+}
+
+test "a saved lab isn't read if a job is running twice, is done, or names what isn't there" {
+  var lab = running_lab()
+  edits.save_timing(edit lab, none, run_of(:benchmark))
+  expect read_stored(json.encode(lab)) == lab
+  expect read_stored(rewritten(lab, `"benchmark"`, `"earlier"`)) is none
+  for ids in [`"molecule":1,"method":2`, `"molecule":9,"method":2`, `"molecule":1,"method":9`] {
+    with_another = `"running":[{"calculation":{` + ids + `},"cores":1,"limit_hours":1},`
+    expect read_stored(rewritten(lab, `"running":[`, with_another)) is none
+  }
 }
