@@ -5,11 +5,11 @@ import time
 import extra/undo
 import widgets/toasts
 import ./rules/changes
-import ./rules/edits
 import ./rules/example
 import ./rules/lab { Budget, Comparison, Lab }
 import ./rules/lab_file
 import ./rules/plan { Plan }
+import ./rules/refusal { Refusal }
 import ./rules/tally { Tally }
 
 var now = Clock.now()
@@ -111,7 +111,7 @@ pub fn change<R: Owned, E>(make_change: pure fn(edit Lab) -> R fails E) -> R fai
 }
 
 // The same for a button that has no form in which to say why it was refused.
-pub fn attempt(make_change: pure fn(edit Lab) fails edits.Refusal) -> ignorable Bool {
+pub fn attempt(make_change: pure fn(edit Lab) fails Refusal) -> ignorable Bool {
   change(lab => make_change(edit lab)) catch refusal {
     toasts.show(refusal.message, kind: :warning)
     return false
@@ -120,7 +120,7 @@ pub fn attempt(make_change: pure fn(edit Lab) fails edits.Refusal) -> ignorable 
   true
 }
 
-pub fn delete(name: Str, remove: pure fn(edit Lab) fails edits.Refusal) {
+pub fn delete(name: Str, remove: pure fn(edit Lab) fails Refusal) {
   if attempt(lab => remove(edit lab)) { toasts.show("Deleted “{name}”. Undo brings it back.") }
 }
 

@@ -1,51 +1,12 @@
 // The changes that can be made to a lab. One that's refused leaves the lab as it was. A `save`
 // function adds a record if it's given no id, and otherwise replaces that record.
-import unicode
-import ./equation
 import ./formula { Formula }
 import ./lab {
   Budget, Calculation, Comparison, ComparisonId, Lab, Method, MethodId, Molecule, MoleculeId,
   Percent, Power, Reaction, Run, Submission, TimingId, max_next_id,
 }
-
-pub table Refusal   | message: Str {
-  no_name           | "Give it a name."
-  name_taken        | "That name is already in use."
-  name_has_signs    | "That would read as part of an equation. Leave out any arrow, lone + or count."
-  no_reactions      | "Write at least one reaction."
-  empty_side        | "Each reaction needs a molecule on both sides."
-  reserve_too_large | "The reserve is part of the allowance, so it can't be larger."
-  out_of_ids        | "This lab has used up its ids, so nothing more can be added to it."
-  has_result        | "That calculation already has a result. Edit its timing instead."
-  already_done      | "That calculation already has a result, so it needs no job."
-  already_running   | "That calculation is already running."
-  still_running     | "That calculation is running. End its job with a new timing, or take it back."
-  not_running       | "That job is no longer running."
-  has_running_job   | "It has a running job, so end that or take it back first."
-  in_comparison     | "A comparison uses it, so change that first."
-  has_timings       | "It has timings, so delete those first."
-  moves_timings     | "Its timings or running jobs would count for another formula."
-  not_alike         | "Choose another molecule that has the same atoms and charge."
-  jobs_clash        | "They can't be merged yet, since a calculation has just one result or running job."
-  gone              | "Something that this refers to has been deleted."
-  changed_elsewhere | "This has been changed in another tab. Cancel, and open it again."
-}
-
-pub const arrows: List<Text> = ["<=>", "<->", "->", "=>", "→", "⇌"]
-
-pub fn is_same_name(a: Str, b: Str) -> Bool { unicode.name_key(a) == unicode.name_key(b) }
-
-fn checked_name(typed: Str, others: [Text]) -> Text {
-  name = unicode.trim(typed)
-  if name.is_empty() { fail Refusal.no_name }
-  if others.any(other => is_same_name(other, name)) { fail Refusal.name_taken }
-  name
-}
-
-pub fn has_signs(name: Str) -> Bool {
-  starts_with_count = name.cut(' ').0.parse_digits(10) is not none
-  starts_with_count or " {name} ".contains(" + ") or arrows.any(arrow => name.contains(arrow))
-}
+import ./names { checked_name, has_signs }
+import ./refusal { Refusal }
 
 fn check_ids_left(lab: Lab) {
   if lab.next_id >= max_next_id { fail Refusal.out_of_ids }
@@ -132,10 +93,8 @@ pub fn remove_molecule(edit lab: Lab, id: MoleculeId) {
 pub fn remember_names(edit lab: Lab, was: Molecule, now: Molecule?) {
   if now == was { return }
   lab.remember_molecule(was)
-  if now?.formula != was.formula
-      and equation.named_by_formula(lab, was.formula.text) is some(it)
-      and it.id == was.id {
-    lab.remember_molecule(it)
+  if now?.formula != was.formula and names.molecule_by_formula(lab, was.formula.text) == was.id {
+    lab.remember_molecule(Molecule { ..was, name: was.formula.text })
   }
 }
 

@@ -3,6 +3,7 @@ import unicode
 import ./edits
 import ./formula { Atoms, Formula }
 import ./lab { Coefficient, Lab, Molecule, MoleculeId, Reaction, Term }
+import ./names { arrows, is_same_name }
 
 pub type Mistake = not_one_arrow | empty_term | bad_count | unknown(Text) | ambiguous(Text)
 
@@ -19,7 +20,7 @@ pub fn Mistake.message(self) -> Text {
 // Each molecule is a name or a formula. A formula that the lab doesn't have is added to it.
 pub fn read_reaction(edit lab: Lab, typed: Str) -> Reaction {
   var text = Text(typed)
-  for arrow in edits.arrows { text = text.replace(arrow, "→") }
+  for arrow in arrows { text = text.replace(arrow, "→") }
   sides = text.split_text("→").list()
   [left, right] = sides else fail Mistake.not_one_arrow
   Reaction { reactants: read_side(edit lab, left), products: read_side(edit lab, right) }
@@ -38,7 +39,7 @@ fn read_term(edit lab: Lab, text: Str) -> Term {
 
   // A name may begin with a digit, as 2-butene does.
   digits = text.bytes.find_where(c => not c.is_digit()) else 0
-  if digits == 0 or lab.molecules.any(it => edits.is_same_name(it.name, text)) {
+  if digits == 0 or lab.molecules.any(it => is_same_name(it.name, text)) {
     return Term { count: 1, molecule: find_or_add(edit lab, text) }
   }
 
@@ -53,24 +54,11 @@ fn find_or_add(edit lab: Lab, word: Str) -> MoleculeId {
   edits.save_molecule(edit lab, none, word, formula) catch _ { fail Mistake.ambiguous(word) }
 }
 
-// The molecule that a name or a formula stands for, wherever it's typed. Formulas are matched as
-// they're written, so that CH3OCH3 isn't taken for C2H5OH, nor Co for CO.
+// There's none for a word that the lab doesn't know.
 pub fn find_molecule(lab: Lab, word: Str) -> MoleculeId? {
-  if lab.molecules.first_where(it => it.name == word) is some(named) { return named.id }
-  formula = Formula.read(word)
-    else return lab.molecules.first_where(it => edits.is_same_name(it.name, word))?.id
-
-  matches = lab.molecules.filter(it => it.formula.text == formula.text)
-  if matches.size > 1 { fail Mistake.ambiguous(word) }
-  matches.first()?.id
-}
-
-// If a word stands for a molecule as its formula, returns that molecule with the formula for a
-// name.
-pub fn named_by_formula(lab: Lab, word: Str) -> Molecule? {
-  formula = try Formula.read(word)
-  found = lab.molecule(try (find_molecule(lab, word) catch _ { none }))
-  if found.name == word { none } else { Molecule { ..found, name: formula.text } }
+  found = names.molecules_called(lab, word)
+  if found.size > 1 { fail Mistake.ambiguous(word) }
+  found.first()
 }
 
 pub fn write_reaction(lab: Lab, reaction: Reaction) -> Text {
@@ -124,10 +112,10 @@ pub data Completion { name: Text, equation: Text }
 
 pub fn completions(lab: Lab, typed: Str) -> List<Completion> {
   var word: Str = typed
-  for sign in edits.arrows + [" + "] { word = word.split_text(sign).list().last() else word }
+  for sign in arrows + [" + "] { word = word.split_text(sign).list().last() else word }
   word = word.trim_start()
   if word.cut(' ') is (count, some(rest)) and count.parse_digits(10) is not none { word = rest }
-  if word.is_blank() or lab.molecules.any(it => edits.is_same_name(it.name, word)) { return [] }
+  if word.is_blank() or lab.molecules.any(it => is_same_name(it.name, word)) { return [] }
 
   start = typed[..typed.size - word.size]
   lab.molecules

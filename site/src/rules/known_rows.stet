@@ -1,9 +1,8 @@
 // Which of a sheet's rows the lab has already. A timing stands for its row as it is now, or as it
 // was before any correction, under any names that its molecule and its method have had meanwhile.
-import ./edits { is_same_name }
-import ./equation
 import ./formula { Formula }
 import ./lab { Calculation, Cores, Lab, MoleculeId, Outcome, Past, Seconds }
+import ./names { is_same_name }
 import ./pairing
 
 pub data Figures { cores: Cores, seconds: Seconds, outcome: Outcome }
@@ -46,8 +45,8 @@ fn candidates_by_figures(lab: Lab) -> Map<Figures, List<Candidate>> {
 }
 
 fn timings_for(lab: Lab, row: Row, candidates: [Candidate]) -> List<Size> {
-  molecule_now = equation.find_molecule(lab, row.molecule) catch _ { none }
-  method_now = lab.methods.first_where(it => is_same_name(it.name, row.method))?.id
+  molecule_now = names.molecule_called(lab, row.molecule)
+  method_now = names.method_called(lab, row.method)
   (name_as_formula, formula) = (Formula.read(row.molecule), Formula.read(row.formula))
 
   matches = candidates.filter(candidate => {

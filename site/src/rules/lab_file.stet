@@ -1,8 +1,10 @@
 // Reading a saved lab, from the browser's storage or from a file. Either may have been written by
 // hand.
 import json
-import ./edits { Refusal, has_signs, is_same_name }
+import ./edits
 import ./lab { Comparison, Lab, Molecule, Reaction, max_next_id }
+import ./names { has_signs, is_same_name }
+import ./refusal { Refusal }
 
 pub type Flaw = not_a_lab | refused(part: Text, Refusal)
 

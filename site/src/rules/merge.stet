@@ -1,8 +1,9 @@
 // Merging a molecule into another, when the group finds that the two are the same one.
-import ./edits { Refusal }
+import ./edits
 import ./lab {
   Calculation, Comparison, Lab, MethodId, Molecule, MoleculeId, Reaction, Run, Submission, Term,
 }
+import ./refusal { Refusal }
 
 // What the group is asked to agree to: the two molecules, and how much would move.
 pub data Merge { from: Molecule, into: Molecule, timings: Int, running: Int, reactions: Int }

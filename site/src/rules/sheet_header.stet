@@ -1,5 +1,5 @@
 // A sheet's columns are read by their positions, so a header has to agree with those.
-import ./edits { is_same_name }
+import ./names { is_same_name }
 
 // What each column may be headed, with its usual heading first. The last may be left out.
 const columns: List<List<Text>> = [

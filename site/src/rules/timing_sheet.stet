@@ -1,11 +1,13 @@
 // Timings that are pasted from a spreadsheet or a script, with a row for each job.
 import csv
 import unicode
-import ./edits { is_same_name }
+import ./edits
 import ./equation
 import ./formula { Formula, Makeup }
 import ./known_rows { Figures, Row }
 import ./lab { Calculation, Cores, Lab, Molecule, MoleculeId, Outcome, Run }
+import ./names { is_same_name }
+import ./refusal { Refusal }
 import ./sheet_header
 import ./wall_time
 
@@ -47,19 +49,21 @@ pub fn add_timings(edit lab: Lab, text: Str) -> Receipt {
 
   rows = job_rows(text)
   is_known = known_rows.find(lab, rows.map(it => row_of(it.cells)))
-  var changed = copy lab, new_rows = List<Pasted>(), by_formula = Map<Text, Molecule>()
+  var changed = copy lab, new_rows = List<Pasted>(), by_formula = Set<MoleculeId>()
   for i, it in rows {
     if not is_known[i] { new_rows.push(read_new(edit changed, it)) }
 
     // Another molecule may come to have this formula, or have it for a name.
-    if equation.named_by_formula(if is_known[i] { lab } else { changed }, it.cells[0])
-        is some(named) {
-      by_formula[named.name] = named
+    if names.molecule_by_formula(if is_known[i] { lab } else { changed }, it.cells[0]) is some(id) {
+      by_formula.add(id)
     }
   }
 
   add_new(edit changed, new_rows)
-  for _, named in by_formula { changed.remember_molecule(named) }
+  for id in by_formula {
+    named = copy changed.molecule(id)
+    changed.remember_molecule(Molecule { ..named, name: named.formula.text })
+  }
 
   added = changed.timings.size - lab.timings.size
   ended = lab.running.size - changed.running.size
@@ -104,7 +108,7 @@ fn read_new(edit lab: Lab, numbered: Numbered) -> Pasted {
   run = read_run(edit lab, numbered.cells) catch e {
     reason = match e {
       Unreadable(it) => it.reason
-      edits.Refusal(it) => Text(it.message)
+      Refusal(it) => Text(it.message)
       equation.Mistake(it) => it.message()
     }
 
@@ -150,7 +154,7 @@ fn read_run(edit lab: Lab, cells: [Text]) -> Run {
   claim lab.timings == old lab.timings and (old lab.molecules).is_prefix_of(lab.molecules)
 
   if not 5 <= cells.size <= 6 { fail Unreadable { reason: "It needs five or six columns." } }
-  method = lab.methods.first_where(it => is_same_name(it.name, cells[2]))?.id
+  method = names.method_called(lab, cells[2])
     else fail Unreadable { reason: "There's no method called “{cells[2]}”." }
   Figures { cores, seconds, outcome } = read_figures(cells)
   molecule = find_or_add(edit lab, cells[0], cells[1])

@@ -187,7 +187,7 @@ test "a bad row is named, and then no row is added" {
     ("water,H2O+,High,2,5", "water is H2O, and not H2O+."),
     ("water,,High,cores,5", "“cores” isn't a number of cores."),
     ("argon,,High,2,5", "The new molecule “argon” needs a formula."),
-    ("ozone,,Low,1,2,Finished", edits.Refusal.has_result.message),
+    ("ozone,,Low,1,2,Finished", Refusal.has_result.message),
   ] {
     var lab = water_lab(100)
     _ = add_timings(edit lab, "ozone,O3,Low,1,1,Finished\n{row}") catch e {

@@ -5,6 +5,7 @@ import widgets/combobox
 import ../rules/edits
 import ../rules/equation
 import ../rules/lab { Comparison, Lab, MethodId, Reaction }
+import ../rules/refusal { Refusal }
 import ../state
 import ./parts { FormDialog }
 
@@ -18,7 +19,7 @@ pub view ComparisonForm(existing: Comparison?, on.close) {
     (opened, typed_name, equations, floor) = (copy existing, copy @name, copy @lines, @lowest)
     state.change(lab => save_typed(edit lab, opened, typed_name, equations, floor)) catch e {
       @problem = match e {
-        edits.Refusal(refusal) => Text(refusal.message)
+        Refusal(refusal) => Text(refusal.message)
         equation.Mistake(mistake) => mistake.message()
       }
 

@@ -1,8 +1,8 @@
 // The form that merges a molecule into another. It says what would move before it's agreed to.
 import widgets/toasts
-import ../rules/edits { Refusal }
 import ../rules/lab { Molecule, MoleculeId }
 import ../rules/merge { Merge }
+import ../rules/refusal { Refusal }
 import ../state
 import ./parts { FormDialog }
 
