@@ -1,5 +1,6 @@
 // The changes that can be made to a lab. One that's refused leaves the lab as it was. A `save`
 // function adds a record if it's given no id, and otherwise replaces that record.
+import ./former_names
 import ./formula { Formula }
 import ./lab {
   Budget, Calculation, Comparison, ComparisonId, Lab, Method, MethodId, Molecule, MoleculeId,
@@ -66,7 +67,7 @@ pub fn save_molecule(
     }
 
     changed = Molecule { id: known, name, formula }
-    remember_names(edit lab, copy lab.molecules[at], changed)
+    former_names.keep_molecule(edit lab, copy lab.molecules[at], changed)
     lab.molecules[at] = changed
     return known
   }
@@ -82,20 +83,10 @@ pub fn remove_molecule(edit lab: Lab, id: MoleculeId) {
   if lab.comparisons.any(it => it.molecules().has(id)) { fail Refusal.in_comparison }
   if lab.timings.any(it => it.run.calculation.molecule == id) { fail Refusal.has_timings }
   if lab.molecules.first_where(it => it.id == id) is some(was) {
-    remember_names(edit lab, was, none)
+    former_names.keep_molecule(edit lab, was, none)
   }
 
   lab.molecules.retain(it => it.id != id)
-}
-
-// Call this before a molecule is changed or goes, so that its timings still stand for their rows. A
-// row may have called it by its name or by its formula.
-pub fn remember_names(edit lab: Lab, was: Molecule, now: Molecule?) {
-  if now == was { return }
-  lab.remember_molecule(was)
-  if now?.formula != was.formula and names.molecule_by_formula(lab, was.formula.text) == was.id {
-    lab.remember_molecule(Molecule { ..was, name: was.formula.text })
-  }
 }
 
 // A new method is ranked last.
@@ -103,8 +94,9 @@ pub fn save_method(edit lab: Lab, id: MethodId?, typed: Str, power: Power, paral
   name = checked_name(typed, lab.methods.filter(it => it.id != id).map(it => it.name))
   if id is some(known) {
     at = lab.methods.find_where(it => it.id == known) else fail Refusal.gone
-    if name != lab.methods[at].name { lab.remember_method(copy lab.methods[at]) }
-    lab.methods[at] = Method { id: known, name, power, parallel_percent: parallel }
+    changed = Method { id: known, name, power, parallel_percent: parallel }
+    former_names.keep_method(edit lab, copy lab.methods[at], changed)
+    lab.methods[at] = changed
   } else {
     check_ids_left(lab)
     added = MethodId(lab.new_id())
@@ -116,7 +108,10 @@ pub fn remove_method(edit lab: Lab, id: MethodId) {
   if lab.running.any(it => it.calculation.method == id) { fail Refusal.has_running_job }
   if lab.comparisons.any(it => it.pin == id or it.lowest == id) { fail Refusal.in_comparison }
   if lab.timings.any(it => it.run.calculation.method == id) { fail Refusal.has_timings }
-  if lab.methods.first_where(it => it.id == id) is some(was) { lab.remember_method(was) }
+  if lab.methods.first_where(it => it.id == id) is some(was) {
+    former_names.keep_method(edit lab, was, none)
+  }
+
   lab.methods.retain(it => it.id != id)
   for edit comparison in lab.comparisons {
     if comparison.accepted == some(:planned(id)) { comparison.accepted = none }

@@ -1,8 +1,7 @@
 // Which of a sheet's rows the lab has already. A timing stands for its row as it is now, or as it
 // was before any correction, under any names that its molecule and its method have had meanwhile.
-import ./formula { Formula }
-import ./lab { Calculation, Cores, Lab, MoleculeId, Outcome, Past, Seconds }
-import ./names { is_same_name }
+import ./former_names { RowNames }
+import ./lab { Calculation, Cores, Lab, Outcome, Seconds }
 import ./pairing
 
 pub data Figures { cores: Cores, seconds: Seconds, outcome: Outcome }
@@ -45,33 +44,8 @@ fn candidates_by_figures(lab: Lab) -> Map<Figures, List<Candidate>> {
 }
 
 fn timings_for(lab: Lab, row: Row, candidates: [Candidate]) -> List<Size> {
-  molecule_now = names.molecule_called(lab, row.molecule)
-  method_now = names.method_called(lab, row.method)
-  (name_as_formula, formula) = (Formula.read(row.molecule), Formula.read(row.formula))
-
-  matches = candidates.filter(candidate => {
-    (molecule, method) = (candidate.calculation.molecule, candidate.calculation.method)
-    past = lab.timings[candidate.at].past
-    (molecule == molecule_now
-        or past.molecules.any(
-          it => it.id == molecule and is_name(row.molecule, name_as_formula, it.name)
-        ))
-      and (method == method_now
-        or past.methods.any(it => it.id == method and is_same_name(it.name, row.method)))
-      and (row.formula.is_empty() or (formula is some(it) and has_had(lab, past, molecule, it)))
-  })
-
-  matches.map(it => it.at)
-}
-
-// As in an equation, the capitals only count in a word that's a formula, so that Co isn't CO.
-fn is_name(word: Str, as_formula: Formula?, name: Str) -> Bool {
-  if as_formula is some(it) { name == word or name == it.text } else { is_same_name(name, word) }
-}
-
-// A name may since have gone to a molecule with other atoms, whose rows are other jobs.
-fn has_had(lab: Lab, past: Past, id: MoleculeId, formula: Formula) -> Bool {
-  past.molecules.any(
-    it => it.id == id and Formula.read(it.formula) is some(was) and was.has_same_makeup(formula)
-  ) or lab.molecules.any(it => it.id == id and it.formula.has_same_makeup(formula))
+  written = RowNames(lab, row.molecule, row.formula, row.method)
+  candidates
+    .filter(it => written.could_mean(lab, it.calculation, lab.timings[it.at].past))
+    .map(it => it.at)
 }

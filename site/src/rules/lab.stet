@@ -59,8 +59,8 @@ pub data Run { calculation: Calculation, cores: Cores, seconds: Seconds, outcome
 pub data Timing { key id: TimingId, run: Run, past: Past = Past {} }
 
 // What a timing was before each correction, and what else the molecules and methods of those runs
-// have been called while it was theirs. A sheet may still have its row that way. The ids here may
-// be of records that have since been deleted.
+// have been called while it was theirs. A sheet may still have its row that way. former_names.stet
+// says which names are kept. The ids here may be of records that have since been deleted.
 pub data Past {
   runs: List<Run> = [],
   molecules: List<FormerMolecule> = [],
@@ -209,27 +209,9 @@ pub fn Lab.correct_timing(edit self, at: Size, run: Run) {
   @timings[at].run = run
 }
 
-// Has a molecule's timings remember a name and a formula that it has gone by.
-pub fn Lab.remember_molecule(edit self, molecule: Molecule) {
-  was = FormerMolecule { id: molecule.id, name: molecule.name, formula: molecule.formula.text }
-  for edit timing in @timings {
-    if timing.has_been(it => it.molecule == was.id) and not timing.past.molecules.has(was) {
-      timing.past.molecules.push(was)
-    }
-  }
-}
-
-pub fn Lab.remember_method(edit self, method: Method) {
-  was = FormerMethod { id: method.id, name: method.name }
-  for edit timing in @timings {
-    if timing.has_been(it => it.method == was.id) and not timing.past.methods.has(was) {
-      timing.past.methods.push(was)
-    }
-  }
-}
-
-fn Timing.has_been(self, is_it: fn(Calculation) -> Bool) -> Bool {
-  is_it(@run.calculation) or @past.runs.any(run => is_it(run.calculation))
+// Hands out each timing's run, and its past to change. None of the lab's claims is about a past.
+pub fn Lab.change_pasts(edit self, change: fn(Run, edit Past)) {
+  for edit timing in @timings { change(timing.run, edit timing.past) }
 }
 
 pub fn Lab.remove_timing(edit self, id: TimingId) {

@@ -1,5 +1,6 @@
 // Merging a molecule into another, when the group finds that the two are the same one.
 import ./edits
+import ./former_names
 import ./lab {
   Calculation, Comparison, Lab, MethodId, Molecule, MoleculeId, Reaction, Run, Submission, Term,
 }
@@ -108,7 +109,7 @@ pub fn apply(edit lab: Lab, agreed: Merge) {
 
   edits.check_unchanged(agreed, Merge(lab, from, into))
 
-  edits.remember_names(edit lab, from, none)
+  former_names.keep_molecule(edit lab, from, none)
   lab.move_jobs(from.id, into.id)
   for edit comparison in lab.comparisons { agreed.move_reactions(edit comparison.reactions) }
   lab.molecules.retain(it => it.id != from.id)

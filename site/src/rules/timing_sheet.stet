@@ -3,6 +3,7 @@ import csv
 import unicode
 import ./edits
 import ./equation
+import ./former_names
 import ./formula { Formula, Makeup }
 import ./known_rows { Figures, Row }
 import ./lab { Calculation, Cores, Lab, Molecule, MoleculeId, Outcome, Run }
@@ -60,10 +61,7 @@ pub fn add_timings(edit lab: Lab, text: Str) -> Receipt {
   }
 
   add_new(edit changed, new_rows)
-  for id in by_formula {
-    named = copy changed.molecule(id)
-    changed.remember_molecule(Molecule { ..named, name: named.formula.text })
-  }
+  former_names.keep_formulas(edit changed, by_formula)
 
   added = changed.timings.size - lab.timings.size
   ended = lab.running.size - changed.running.size
