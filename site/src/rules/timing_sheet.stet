@@ -18,8 +18,34 @@ data Unreadable { reason: Text }
 // A row with the number that a spreadsheet shows beside it.
 data Numbered { row: Int, cells: List<Text> }
 
-// A row that the lab lacks.
-data Pasted { row: Int, run: Run }
+// A row's cells, by their columns. The formula and the outcome may be blank.
+data Columns { molecule: Str, formula: Str, method: Str, cores: Str, time: Str, outcome: Str }
+
+fn Columns.of(cells: [Text]) -> Columns? {
+  match cells {
+    [molecule, formula, method, cores, time, outcome] => Columns {
+      molecule,
+      formula,
+      method,
+      cores,
+      time,
+      outcome,
+    }
+    [molecule, formula, method, cores, time] => Columns {
+      molecule,
+      formula,
+      method,
+      cores,
+      time,
+      outcome: "",
+    }
+    else => none
+  }
+}
+
+// What a row comes to. It has no run if it's skipped. `by_formula` is its molecule, if it calls
+// that by a formula and not by a name.
+data Pasted { row: Int, run: Run?, by_formula: MoleculeId? }
 
 // What a paste did. A row is skipped if the lab has its job already. `ended` counts running jobs.
 pub data Receipt { added: Int, skipped: Int, ended: Int, new_molecules: List<NewMolecule> }
@@ -28,8 +54,7 @@ pub data Receipt { added: Int, skipped: Int, ended: Int, new_molecules: List<New
 // may be a slip for. `more_alike` counts the rest.
 pub data NewMolecule { molecule: Molecule, alike: List<Text>, more_alike: Int }
 
-// The columns are the molecule, its formula, the method, the cores, the wall time and the outcome,
-// which may be left out. New molecules are added. Nothing is added if any row is bad.
+// New molecules are added too. Nothing is added if any row is bad.
 pub fn add_timings(edit lab: Lab, text: Str) -> Receipt {
   claim if fails { identical(lab, old lab) }
   claim lab.timings.size >= old lab.timings.size
@@ -50,18 +75,13 @@ pub fn add_timings(edit lab: Lab, text: Str) -> Receipt {
 
   rows = job_rows(text)
   is_known = known_rows.find(lab, rows.map(it => row_of(it.cells)))
-  var changed = copy lab, new_rows = List<Pasted>(), by_formula = Set<MoleculeId>()
+  var changed = copy lab, pasted = List<Pasted>()
   for i, it in rows {
-    if not is_known[i] { new_rows.push(read_new(edit changed, it)) }
-
-    // Another molecule may come to have this formula, or have it for a name.
-    if names.molecule_by_formula(if is_known[i] { lab } else { changed }, it.cells[0]) is some(id) {
-      by_formula.add(id)
-    }
+    pasted.push(if is_known[i] { read_skipped(lab, it) } else { read_new(edit changed, it) })
   }
 
-  add_new(edit changed, new_rows)
-  former_names.keep_formulas(edit changed, by_formula)
+  add_new(edit changed, pasted)
+  former_names.keep_formulas(edit changed, Set.of(pasted.filter_map(it => it.by_formula)))
 
   added = changed.timings.size - lab.timings.size
   ended = lab.running.size - changed.running.size
@@ -90,20 +110,32 @@ fn add_new(edit lab: Lab, rows: [Pasted]) {
 
   // Each row that the lab lacks is charged once.
   claim if succeeds {
-    lab.timings.map(it => it.run) == (old lab.timings).map(it => it.run) + rows.map(it => it.run)
+    lab.timings.map(it => it.run)
+      == (old lab.timings).map(it => it.run) + rows.filter_map(it => it.run)
   }
 
   for pasted in rows {
-    edits.save_timing(edit lab, none, pasted.run) catch refusal {
+    run = pasted.run else continue
+    edits.save_timing(edit lab, none, run) catch refusal {
       fail BadRow { row: pasted.row, reason: refusal.message }
     }
   }
 }
 
+// A skipped row was matched before the paste made any molecules, so it's read in that lab.
+fn read_skipped(before: Lab, numbered: Numbered) -> Pasted {
+  columns = Columns.of(numbered.cells) else panic("only a row that can be read is skipped")
+  by_formula = names.molecule_by_formula(before, columns.molecule)
+  Pasted { row: numbered.row, run: none, by_formula }
+}
+
+// A new row can name the molecules that the rows above it have made, and can make its own.
 fn read_new(edit lab: Lab, numbered: Numbered) -> Pasted {
   claim lab.timings == old lab.timings and (old lab.molecules).is_prefix_of(lab.molecules)
 
-  run = read_run(edit lab, numbered.cells) catch e {
+  columns = Columns.of(numbered.cells)
+    else fail BadRow { row: numbered.row, reason: "It needs five or six columns." }
+  run = read_run(edit lab, columns) catch e {
     reason = match e {
       Unreadable(it) => it.reason
       Refusal(it) => Text(it.message)
@@ -113,7 +145,7 @@ fn read_new(edit lab: Lab, numbered: Numbered) -> Pasted {
     fail BadRow { row: numbered.row, reason }
   }
 
-  Pasted { row: numbered.row, run }
+  Pasted { row: numbered.row, run, by_formula: names.molecule_by_formula(lab, columns.molecule) }
 }
 
 // The rows that aren't blank or a header.
@@ -148,29 +180,28 @@ fn separator_of(text: Str) -> csv.Separator {
     else csv.guess_separator(text)
 }
 
-fn read_run(edit lab: Lab, cells: [Text]) -> Run {
+fn read_run(edit lab: Lab, columns: Columns) -> Run {
   claim lab.timings == old lab.timings and (old lab.molecules).is_prefix_of(lab.molecules)
 
-  if not 5 <= cells.size <= 6 { fail Unreadable { reason: "It needs five or six columns." } }
-  method = names.method_called(lab, cells[2])
-    else fail Unreadable { reason: "There's no method called “{cells[2]}”." }
-  Figures { cores, seconds, outcome } = read_figures(cells)
-  molecule = find_or_add(edit lab, cells[0], cells[1])
+  method = names.method_called(lab, columns.method)
+    else fail Unreadable { reason: "There's no method called “{columns.method}”." }
+  Figures { cores, seconds, outcome } = read_figures(columns)
+  molecule = find_or_add(edit lab, columns.molecule, columns.formula)
   Run { calculation: Calculation { molecule, method }, cores, seconds, outcome }
 }
 
 // A row that can't be read matches no timing, so it's refused when it's read as a new one.
 fn row_of(cells: [Text]) -> Row? {
-  if not 5 <= cells.size <= 6 { return none }
-  figures = read_figures(cells) catch _ { return none }
-  Row { molecule: cells[0], formula: cells[1], method: cells[2], figures }
+  columns = try Columns.of(cells)
+  figures = read_figures(columns) catch _ { return none }
+  Row { molecule: columns.molecule, formula: columns.formula, method: columns.method, figures }
 }
 
-fn read_figures(cells: [Text]) -> Figures {
-  cores = Cores.of(cells[3].to_int() else 0)
-    else fail Unreadable { reason: "“{cells[3]}” isn't a number of cores." }
-  seconds = wall_time.read(cells[4]) else fail Unreadable { reason: wall_time.expected }
-  Figures { cores, seconds, outcome: read_outcome(cells.get(5) else "") }
+fn read_figures(columns: Columns) -> Figures {
+  cores = Cores.of(columns.cores.to_int() else 0)
+    else fail Unreadable { reason: "“{columns.cores}” isn't a number of cores." }
+  seconds = wall_time.read(columns.time) else fail Unreadable { reason: wall_time.expected }
+  Figures { cores, seconds, outcome: read_outcome(columns.outcome) }
 }
 
 fn read_outcome(cell: Str) -> Outcome {
