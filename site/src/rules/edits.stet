@@ -42,17 +42,13 @@ pub fn save_molecule(
 
   // No timing or running job comes to stand for something else unless that was agreed.
   claim every at, was in old lab.molecules {
-    now = lab.molecules[at].formula
-    (now.atoms == was.formula.atoms and now.charge == was.formula.charge)
-      or jobs_of(lab, was.id) <= agreed
+    lab.molecules[at].formula.makeup == was.formula.makeup or jobs_of(lab, was.id) <= agreed
   }
 
   // A new name, another spelling or a molecule without any jobs needs no agreement.
   claim if fails :moves_timings {
     any was in lab.molecules {
-      was.id == id
-        and (formula.atoms != was.formula.atoms or formula.charge != was.formula.charge)
-        and jobs_of(lab, was.id) > agreed
+      was.id == id and formula.makeup != was.formula.makeup and jobs_of(lab, was.id) > agreed
     }
   }
 
@@ -62,7 +58,7 @@ pub fn save_molecule(
   if id is some(known) {
     at = lab.molecules.find_where(it => it.id == known) else fail Refusal.gone
     jobs = lab.times_timed(known) + lab.times_running(known)
-    if not formula.has_same_makeup(lab.molecules[at].formula) and jobs > agreed {
+    if formula.makeup != lab.molecules[at].formula.makeup and jobs > agreed {
       fail Refusal.moves_timings
     }
 

@@ -1,7 +1,7 @@
 // Reactions as a chemist writes them, such as "sulfuric acid + 2 water -> dihydrate".
 import unicode
 import ./edits
-import ./formula { Atoms, Formula }
+import ./formula { Atoms, Formula, Makeup }
 import ./lab { Coefficient, Lab, Molecule, MoleculeId, Reaction, Term }
 import ./names { arrows, is_same_name }
 
@@ -80,18 +80,18 @@ fn write_side(lab: Lab, terms: [Term], label: fn(Molecule) -> Text) -> Text {
 
 // The energy of a reaction means nothing unless both sides have the same atoms and charge.
 pub fn is_balanced(lab: Lab, reaction: Reaction) -> Bool {
-  contents(lab, reaction.reactants) == contents(lab, reaction.products)
+  makeup_of(lab, reaction.reactants) == makeup_of(lab, reaction.products)
 }
 
-fn contents(lab: Lab, terms: [Term]) -> (Atoms, Int) {
+fn makeup_of(lab: Lab, terms: [Term]) -> Makeup {
   var atoms = Atoms(), charge = 0
   for term in terms {
-    formula = lab.molecule(term.molecule).formula
-    for symbol, count in formula.atoms { atoms.get_or_insert(symbol, 0) += count * term.count }
-    charge += formula.charge * term.count
+    makeup = lab.molecule(term.molecule).formula.makeup
+    for (symbol, count) in makeup.atoms { atoms.get_or_insert(symbol, 0) += count * term.count }
+    charge += makeup.charge * term.count
   }
 
-  (atoms, charge)
+  Makeup(atoms, charge)
 }
 
 // What an equation would mean if it were saved.

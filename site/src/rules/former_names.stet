@@ -104,6 +104,6 @@ fn RowNames.fits_method(self, id: MethodId, past: Past) -> Bool {
 fn RowNames.fits_formula(self, lab: Lab, id: MoleculeId, past: Past) -> Bool {
   formula = @formula else return not @has_formula
   past.molecules.any(
-    it => it.id == id and Formula.read(it.formula) is some(was) and was.has_same_makeup(formula)
-  ) or lab.molecules.any(it => it.id == id and it.formula.has_same_makeup(formula))
+    it => it.id == id and Formula.read(it.formula) is some(was) and was.makeup == formula.makeup
+  ) or lab.molecules.any(it => it.id == id and it.formula.makeup == formula.makeup)
 }

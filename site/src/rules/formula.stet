@@ -20,10 +20,21 @@ const small_letters = ascii_set_where(c => c is 'a'..='z')
 // How many atoms there are of each element, by its symbol.
 pub type Atoms = Map<Text, Int>
 
+// Atoms and a charge. Two spellings of one molecule have the same makeup, and so do isomers.
+pub type Makeup { pub readonly atoms: List<(Text, Int)>, pub readonly charge: Int }
+  // Each element comes once and in a fixed order, so `==` doesn't depend on the spelling.
+  claim every i in 1..@atoms.size { @atoms[i - 1].0 < @atoms[i].0 }
+
+pub fn Makeup.new(atoms: Atoms, charge: Int) -> Makeup {
+  claim result.charge == charge and result.atoms.size == atoms.size
+  claim every symbol, count in atoms { result.atoms.has((symbol, count)) }
+
+  Makeup { atoms: atoms.map((symbol, count) => (symbol, count)).sorted(), charge }
+}
+
 pub type Formula {
   pub readonly text: Text,
-  pub readonly atoms: Atoms,
-  pub readonly charge: Int,
+  pub readonly makeup: Makeup,
   pub readonly electrons: Electrons,
 }
 
@@ -40,7 +51,8 @@ pub fn Formula.read(typed: Str) -> Formula? {
 
   var protons = 0
   for symbol, count in atoms { protons += (try atomic_number(symbol)) * count }
-  Formula { text: copy text, atoms, charge, electrons: try Electrons.of(protons - charge) }
+  electrons = try Electrons.of(protons - charge)
+  Formula { text: copy text, makeup: Makeup(atoms, charge), electrons }
 }
 
 pub Formula is StandIn {
@@ -48,30 +60,19 @@ pub Formula is StandIn {
   fn from_stand_in(take text: Text) -> Formula? { Formula.read(text) }
 }
 
-// Whether they're two spellings of one molecule, or isomers.
-pub fn Formula.has_same_makeup(self, other: Formula) -> Bool {
-  @atoms == other.atoms and @charge == other.charge
-}
-
-// Its atoms in a fixed order, and its charge. It's a key by which to group the like formulas.
-pub data Makeup { atoms: List<(Text, Int)>, charge: Int }
-
-pub fn Formula.makeup(self) -> Makeup {
-  Makeup { atoms: @atoms.map((symbol, count) => (symbol, count)).sorted(), charge: @charge }
-}
-
 // The formula as a journal would print it, with its counts lowered and its charge raised.
-pub fn Formula.typeset(self) -> Text { lowered(@body()) + @raised_charge() }
+pub fn Formula.typeset(self) -> Text { lowered(@body()) + raised(@makeup.charge) }
 
 // The ways in which someone might type it in a search: plainly or typeset, and with either dot.
 pub fn Formula.spellings(self) -> List<Text> {
-  amount = if @charge.abs() > 1 { "^{@charge.abs()}" } else { "" }
-  plain_charge = amount + if @charge > 0 { "+" } else if @charge < 0 { "-" } else { "" }
+  charge = @makeup.charge
+  amount = if charge.abs() > 1 { "^{charge.abs()}" } else { "" }
+  plain_charge = amount + if charge > 0 { "+" } else if charge < 0 { "-" } else { "" }
   var found = Set.of([@text])
   for body in [Text(@body()), lowered(@body())] {
-    for charge in [plain_charge, @raised_charge()] {
-      found.add(body + charge)
-      found.add(body.replace("·", ".") + charge)
+    for ending in [plain_charge, raised(charge)] {
+      found.add(body + ending)
+      found.add(body.replace("·", ".") + ending)
     }
   }
 
@@ -94,14 +95,14 @@ fn lowered(body: Str) -> Text {
   printed
 }
 
-fn Formula.raised_charge(self) -> Text {
+fn raised(charge: Int) -> Text {
   var printed = ""
-  if @charge.abs() > 1 {
-    printed.add(with_digits("{@charge.abs()}", "⁰ ¹ ² ³ ⁴ ⁵ ⁶ ⁷ ⁸ ⁹"))
+  if charge.abs() > 1 {
+    printed.add(with_digits("{charge.abs()}", "⁰ ¹ ² ³ ⁴ ⁵ ⁶ ⁷ ⁸ ⁹"))
   }
 
-  if @charge != 0 {
-    printed.add(if @charge > 0 { "⁺" } else { "⁻" })
+  if charge != 0 {
+    printed.add(if charge > 0 { "⁺" } else { "⁻" })
   }
 
   printed

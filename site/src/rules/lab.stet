@@ -283,7 +283,7 @@ pub fn Lab.clashes(self, one: MoleculeId, other: MoleculeId) -> List<MethodId> {
 
 // The other molecules that have this one's atoms and charge.
 pub fn Lab.molecules_like(self, molecule: Molecule) -> List<Molecule> {
-  @molecules.filter(it => it.id != molecule.id and it.formula.has_same_makeup(molecule.formula))
+  @molecules.filter(it => it.id != molecule.id and it.formula.makeup == molecule.formula.makeup)
 }
 
 // These say whether the records that something refers to are still there.

@@ -164,9 +164,8 @@ fn Ledger.enter(edit self, run: Run) {
 }
 
 fn Ledger.merge(edit self, from: Molecule, into: Molecule) {
-  if from.formula.atoms != into.formula.atoms or from.formula.charge != into.formula.charge {
-    return
-  }
+  (one, other) = (from.formula.makeup, into.formula.makeup)
+  if Set.of(one.atoms) != Set.of(other.atoms) or one.charge != other.charge { return }
 
   for edit run in @runs {
     if run.calculation.molecule == from.id { run.calculation.molecule = into.id }

@@ -50,8 +50,7 @@ spec fn are_alike(lab: Lab, one: Molecule, other: Molecule) -> Bool {
   lab.molecules.has(one)
     and lab.molecules.has(other)
     and one.id != other.id
-    and one.formula.atoms == other.formula.atoms
-    and one.formula.charge == other.formula.charge
+    and one.formula.makeup == other.formula.makeup
 }
 
 pub fn apply(edit lab: Lab, agreed: Merge) {

@@ -96,9 +96,9 @@ fn describe_new(molecules: [Molecule], first_new: Size) -> List<NewMolecule> {
   claim every it in result { it.alike.size <= 3 }
 
   var groups = Map<Makeup, List<Size>>()
-  for at, it in molecules { groups.get_or_insert(it.formula.makeup(), []).push(at) }
+  for at, it in molecules { groups.get_or_insert(it.formula.makeup, []).push(at) }
   molecules[first_new..].map(molecule => {
-    group = groups.get(molecule.formula.makeup()) else panic("each molecule is in a group")
+    group = groups.get(molecule.formula.makeup) else panic("each molecule is in a group")
     oldest = group[..min(group.size, 4)].filter(at => molecules[at].id != molecule.id)
     alike = oldest[..min(oldest.size, 3)].map(at => molecules[at].name)
     NewMolecule { molecule, alike, more_alike: group.size - 1 - alike.size }
@@ -220,7 +220,7 @@ fn find_or_add(edit lab: Lab, name: Str, typed_formula: Str) -> MoleculeId {
   formula = Formula.read(typed_formula)
   if equation.find_molecule(lab, name) is some(id) {
     known = lab.molecule(id)
-    is_same = formula is some(it) and it.has_same_makeup(known.formula)
+    is_same = formula is some(it) and it.makeup == known.formula.makeup
     if is_same or typed_formula.is_empty() { return known.id }
     fail Unreadable { reason: "{known.name} is {known.formula.text}, and not {typed_formula}." }
   }
