@@ -1,7 +1,7 @@
 // What each method would cost a comparison, and why the plan didn't give it a better one.
 import ./estimate { Basis, is_firm }
 import ./lab { Calculation, Comparison, Lab, Method, MethodId, MoleculeId, Standing }
-import ./plan { Job, Plan, held_hours, missing_jobs, total_hours }
+import ./plan { Job, Plan, Planner, held_hours, total_hours }
 
 // A sum of estimates is uncertain if any of them is.
 pub type Price =
@@ -124,8 +124,9 @@ pub fn shortfall(lab: Lab, plan: Plan, index: Size) -> Shortfall? {
 
   others =
     plan.jobs.filter(job => users(lab, plan, job.calculation).any(it => it.id != comparison.id))
-  added = try missing_jobs(lab, plan.estimates, others, comparison, rung.method.id)
-  extra = held_hours(plan.holds) + total_hours(others) + total_hours(added) - lab.available()
+  planner = Planner { lab, estimates: plan.estimates, held: held_hours(plan.holds) }
+  added = try planner.missing_jobs(others, comparison, rung.method.id)
+  extra = total_hours(others) + total_hours(added) - planner.available()
 
   // If the search left out something that fits, the hours aren't to blame.
   if extra <= 0 { return none }

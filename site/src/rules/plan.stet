@@ -18,6 +18,12 @@ pub type Plan {
   pub readonly is_exact: Bool,
 }
 
+// What a plan has to work with. The running jobs hold `held` hours.
+pub data Planner { lab: read Lab, estimates: read Estimates, held: Int }
+
+// The hours for planned jobs. It's negative once the spent and held hours reach into the reserve.
+pub fn Planner.available(self) -> Int { @lab.available() - @held }
+
 // `hours_left` is the time until the allowance expires.
 pub fn Plan.new(lab: Lab, hours_left: Int, steps_per_wish: Int = search.usual_steps) -> Plan {
   claim result.standings.size == lab.comparisons.size
@@ -29,11 +35,8 @@ pub fn Plan.new(lab: Lab, hours_left: Int, steps_per_wish: Int = search.usual_st
   // submitted or done.
   claim are_new(lab, result.jobs)
 
-  // No replan drops a running job, or lists it to run again.
+  // No replan drops a running job.
   claim are_held(lab, result.holds)
-  claim every job in result.jobs {
-    every running in lab.running { running.calculation != job.calculation }
-  }
 
   // Estimated hours plus the reserve stay within the allowance. If the spent and held hours already
   // break that, nothing more is planned.
@@ -64,8 +67,8 @@ pub fn Plan.new(lab: Lab, hours_left: Int, steps_per_wish: Int = search.usual_st
 
   estimates = estimate_all(lab, hours_left)
   holds = hold_all(lab)
-  held = held_hours(holds)
-  proposal = propose(lab, estimates, held, steps_per_wish: steps_per_wish)
+  planner = Planner { lab, estimates, held: held_hours(holds) }
+  proposal = planner.propose(steps_per_wish: steps_per_wish)
   var standings = List<Standing>(), jobs = List<Job>()
   for i in 0..lab.comparisons.size {
     invariant standings.size == i
@@ -73,11 +76,10 @@ pub fn Plan.new(lab: Lab, hours_left: Int, steps_per_wish: Int = search.usual_st
     invariant are_new(lab, jobs)
     invariant are_needed(lab, standings, jobs)
     invariant are_useful(lab, standings)
-    invariant jobs.is_empty() or hours_in(jobs) <= lab.available() - held
+    invariant jobs.is_empty() or hours_in(jobs) <= planner.available()
     invariant every job in jobs { estimates.get(job.calculation) == job.estimate }
 
-    if proposal.ranks[i] is some(rank)
-        and place(lab, estimates, held, jobs, i, rank) is some(found) {
+    if proposal.ranks[i] is some(rank) and planner.place(jobs, i, rank) is some(found) {
       jobs.append(found.added)
       standings.push(:planned(found.method))
     } else {
@@ -86,13 +88,13 @@ pub fn Plan.new(lab: Lab, hours_left: Int, steps_per_wish: Int = search.usual_st
   }
 
   // No proof says that the search takes everything that fits, so anything it left out is put in.
-  while overlooked(lab, estimates, held, standings, jobs) is some(found) {
+  while planner.overlooked(standings, jobs) is some(found) {
     invariant standings.size == lab.comparisons.size
     invariant are_served(lab, standings, jobs)
     invariant are_new(lab, jobs)
     invariant are_needed(lab, standings, jobs)
     invariant are_useful(lab, standings)
-    invariant jobs.is_empty() or hours_in(jobs) <= lab.available() - held
+    invariant jobs.is_empty() or hours_in(jobs) <= planner.available()
     invariant every job in jobs { estimates.get(job.calculation) == job.estimate }
 
     jobs.append(found.added)
@@ -247,65 +249,46 @@ pub fn held_hours(holds: [Hold]) -> Int {
 data Place { index: Size, method: MethodId, added: List<Job> }
 
 // A comparison goes in whole or not at all, since half of one can't be compared with anything.
-fn place(
-  lab: Lab,
-  estimates: Estimates,
-  held: Int,
-  jobs: [Job],
-  index: Size,
-  rank: Size,
-) -> Place? {
-  claim if result is none and rank <= lab.lowest_rank(lab.comparisons[index]) {
-    not has_room(lab, estimates, held, jobs, lab.comparisons[index], lab.methods[rank].id)
+fn Planner.place(self, jobs: [Job], index: Size, rank: Size) -> Place? {
+  claim if result is none and rank <= @lab.lowest_rank(@lab.comparisons[index]) {
+    not has_room(@lab, @estimates, @held, jobs, @lab.comparisons[index], @lab.methods[rank].id)
   }
 
-  claim if result is some(found) { is_useful(lab, lab.comparisons[index], found.method) }
+  claim if result is some(found) { is_useful(@lab, @lab.comparisons[index], found.method) }
 
-  comparison = lab.comparisons[index]
-  if rank > lab.lowest_rank(comparison) { return none }
-  method = lab.methods[rank].id
-  added = try missing_jobs(lab, estimates, jobs, comparison, method)
-  if not added.is_empty() and total_hours(jobs) + total_hours(added) > lab.available() - held {
-    return none
-  }
-
+  comparison = @lab.comparisons[index]
+  if rank > @lab.lowest_rank(comparison) { return none }
+  method = @lab.methods[rank].id
+  added = try @missing_jobs(jobs, comparison, method)
+  if not added.is_empty() and total_hours(jobs) + total_hours(added) > @available() { return none }
   Place { index, method, added }
 }
 
 // The first dropped comparison that fits after all, by the method that adds the fewest hours.
-fn overlooked(
-  lab: Lab,
-  estimates: Estimates,
-  held: Int,
-  standings: [Standing],
-  jobs: [Job],
-) -> Place? {
-  proved require standings.size == lab.comparisons.size
-  claim if result is none { none_left_out(lab, estimates, held, standings, jobs) }
+fn Planner.overlooked(self, standings: [Standing], jobs: [Job]) -> Place? {
+  proved require standings.size == @lab.comparisons.size
+  claim if result is none { none_left_out(@lab, @estimates, @held, standings, jobs) }
   claim if result is some(found) {
     standings[found.index] == :dropped
-      and is_useful(lab, lab.comparisons[found.index], found.method)
-      and (found.added.is_empty()
-        or hours_in(jobs) + hours_in(found.added) <= lab.available() - held)
-      and missing_jobs(lab, estimates, jobs, lab.comparisons[found.index], found.method)
-        == found.added
+      and is_useful(@lab, @lab.comparisons[found.index], found.method)
+      and (found.added.is_empty() or hours_in(jobs) + hours_in(found.added) <= @available())
+      and @missing_jobs(jobs, @lab.comparisons[found.index], found.method) == found.added
   }
 
   for index, standing in standings {
-    invariant none_left_out(lab, estimates, held, standings[..index], jobs)
+    invariant none_left_out(@lab, @estimates, @held, standings[..index], jobs)
 
     if standing != :dropped { continue }
-    places =
-      List.filled_by(lab.methods.size, rank => place(lab, estimates, held, jobs, index, rank))
+    places = List.filled_by(@lab.methods.size, rank => @place(jobs, index, rank))
     if places.filter_map(it => it).min_by(it => total_hours(it.added)) is some(found) {
       return found
     }
 
-    prove every rank in 0..lab.methods.size { places[rank] is none }
-    prove every method in lab.methods {
-      if is_useful(lab, lab.comparisons[index], method.id) {
-        any rank in 0..=lab.lowest_rank(lab.comparisons[index]) {
-          lab.methods[rank].id == method.id
+    prove every rank in 0..@lab.methods.size { places[rank] is none }
+    prove every method in @lab.methods {
+      if is_useful(@lab, @lab.comparisons[index], method.id) {
+        any rank in 0..=@lab.lowest_rank(@lab.comparisons[index]) {
+          @lab.methods[rank].id == method.id
         }
       }
     }
@@ -316,76 +299,73 @@ fn overlooked(
 
 // The jobs that a comparison needs beyond `planned`, the running jobs and the results, or none if
 // one can't be run.
-pub fn missing_jobs(
-  lab: Lab,
-  estimates: Estimates,
+pub fn Planner.missing_jobs(
+  self,
   planned: [Job],
   comparison: Comparison,
   method: MethodId,
 ) -> List<Job>? {
-  claim if result is none { not can_supply(lab, estimates, planned, comparison, method) }
+  claim if result is none {
+    not can_supply(@lab, @estimates, planned, comparison, method)
+  }
+
   claim if result is some(jobs) {
     every molecule: MoleculeId {
       if comparison.involves(molecule) {
-        is_covered(lab, planned, Calculation { molecule, method })
+        is_covered(@lab, planned, Calculation { molecule, method })
           or jobs.any(job => job.calculation == Calculation { molecule, method })
       }
     }
   }
 
   claim if result is some(jobs) {
-    hours_in(jobs) == added_hours(lab, estimates, planned, comparison.molecules(), method)
+    hours_in(jobs) == added_hours(@lab, @estimates, planned, comparison.molecules(), method)
   }
 
-  claim if result is some(jobs) { are_new(lab, jobs) }
+  claim if result is some(jobs) { are_new(@lab, jobs) }
   claim if result is some(jobs) {
     every job in jobs {
       job.calculation.method == method
         and comparison.involves(job.calculation.molecule)
-        and not is_covered(lab, planned, job.calculation)
-        and estimates.get(job.calculation) == job.estimate
+        and not is_covered(@lab, planned, job.calculation)
+        and @estimates.get(job.calculation) == job.estimate
     }
   }
 
   molecules = comparison.molecules()
   var missing = List<Job>()
   for i, molecule in molecules {
-    invariant hours_in(missing) == added_hours(lab, estimates, planned, molecules[..i], method)
+    invariant hours_in(missing) == added_hours(@lab, @estimates, planned, molecules[..i], method)
     invariant every job in missing { molecules[..i].has(job.calculation.molecule) }
 
     calculation = Calculation { molecule, method }
-    if not lab.needs_job(calculation) or planned.any(job => job.calculation == calculation) {
+    if not @lab.needs_job(calculation) or planned.any(job => job.calculation == calculation) {
       continue
     }
 
-    missing.push(Job { calculation, estimate: try estimates.get(calculation) })
+    missing.push(Job { calculation, estimate: try @estimates.get(calculation) })
   }
 
   missing
 }
 
-fn propose(
-  lab: Lab,
-  estimates: Estimates,
-  held: Int,
-  steps_per_wish: Int = search.usual_steps,
-) -> Proposal {
-  if lab.methods.is_empty() {
-    return Proposal { ranks: lab.comparisons.map(_ => none), is_exact: true }
+fn Planner.propose(self, steps_per_wish: Int = search.usual_steps) -> Proposal {
+  if @lab.methods.is_empty() {
+    return Proposal { ranks: @lab.comparisons.map(_ => none), is_exact: true }
   }
 
-  costs = lab.molecules.map(molecule => lab.methods.map(method => {
+  costs = @lab.molecules.map(molecule => @lab.methods.map(method => {
     calculation = Calculation { molecule: molecule.id, method: method.id }
-    if lab.needs_job(calculation) { estimates.get(calculation)?.core_hours() } else { some(0) }
+    if @lab.needs_job(calculation) { @estimates.get(calculation)?.core_hours() } else { some(0) }
   }))
 
-  rows = Map.of(List.filled_by(lab.molecules.size, i => Size(i)), i => (lab.molecules[i].id, i))
-  needs = lab.comparisons.map(comparison => Need {
+  rows = Map.of(List.filled_by(@lab.molecules.size, i => Size(i)), i => (@lab.molecules[i].id, i))
+  needs = @lab.comparisons.map(comparison => Need {
     molecules: comparison.molecules().map(id => rows[id]),
-    lowest: lab.lowest_rank(comparison),
-    pin: comparison.pin.map(id => lab.rank(id)),
+    lowest: @lab.lowest_rank(comparison),
+    pin: comparison.pin.map(id => @lab.rank(id)),
   })
 
-  problem = Problem { costs, needs, available: lab.available() - held, strategy: lab.strategy }
+  problem = Problem { costs, needs, available: @available(), strategy: @lab.strategy }
   search.propose(problem, steps_per_wish: steps_per_wish)
 }

@@ -114,7 +114,8 @@ test "a comparison that the search overlooked takes the method that adds the few
   jobs = plan_for(lab).jobs
   add_comparison(edit lab, "Twin", ["dimer", "water"])
   standings: List<Standing> = [:planned(method_named(lab, "High")), :dropped]
-  found = overlooked(lab, estimate_all(lab, ample_time), 0, standings, jobs)
+  estimates = estimate_all(lab, ample_time)
+  found = Planner { lab, estimates, held: 0 }.overlooked(standings, jobs)
   expect found == Place { index: 1, method: method_named(lab, "High"), added: [] }
 }
 
@@ -144,7 +145,8 @@ test "whatever the search proposes is admitted" (
     add_running(edit lab, name, if is_high { "High" } else { "Low" }) catch _ { continue }
   }
 
-  proposed = propose(lab, estimate_all(lab, ample_time), held_hours(hold_all(lab))).ranks
+  estimates = estimate_all(lab, ample_time)
+  proposed = Planner { lab, estimates, held: held_hours(hold_all(lab)) }.propose().ranks
   expect methods_in(lab)
     == proposed.map(rank => rank.map(it => lab.methods[it].name) else "dropped")
 }
