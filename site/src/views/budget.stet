@@ -5,6 +5,7 @@ import time
 import ../rules/edits
 import ../rules/estimate
 import ../rules/lab { Budget, CoreHours, Cores, JobHours }
+import ../rules/tally { Excess }
 import ../state
 import ./parts { FormDialog, PriceTag, UncertainMark, hours_text }
 
@@ -72,29 +73,9 @@ fn expiry(last_day: time.Date, today: time.Date) -> Text {
 }
 
 view Outlook() {
-  tally = state.tally
-  short = state.lab.budget.reserve - tally.reserve
-  reserve_spent = short - tally.reserve_held
-
-  if short > 0 or tally.overdrawn > 0 {
+  if state.tally.has_excess() {
     <p class="outlook over" role="alert">
-      if tally.overspent() > 0 {
-        "The allowance is overspent by {hours_text(tally.overspent())}"
-        if tally.running > 0 { <MoreHeld more={tally.running} total={tally.overdrawn}/> }
-      } else if tally.overdrawn > 0 {
-        if reserve_spent > 0 {
-          "{hours_text(reserve_spent)} of the reserve has been spent. "
-        }
-        "The running jobs would go over the allowance by "
-        <Held hours={tally.overdrawn}/>
-      } else if reserve_spent > 0 {
-        "{hours_text(reserve_spent)} of the reserve has been spent"
-        if tally.running > 0 { <MoreHeld more={tally.running} total={short}/> }
-      } else {
-        "The running jobs would take "
-        <Held hours={short}/>
-        " of the reserve"
-      }
+      <Excesses into_reserve={state.tally.into_reserve} over={state.tally.over_allowance}/>
       ", so no more jobs are planned."
     </p>
   } else if state.hours_left == 0 {
@@ -106,16 +87,38 @@ view Outlook() {
   }
 }
 
+view Excesses(into_reserve: Excess, over: Excess) {
+  if over.spent > 0 {
+    "The allowance is overspent by {hours_text(over.spent)}"
+    <MoreHeld excess={over}/>
+  } else if over.held > 0 {
+    if into_reserve.spent > 0 {
+      "{hours_text(into_reserve.spent)} of the reserve has been spent. "
+    }
+    "The running jobs would go over the allowance by "
+    <Held hours={over.held}/>
+  } else if into_reserve.spent > 0 {
+    "{hours_text(into_reserve.spent)} of the reserve has been spent"
+    <MoreHeld excess={into_reserve}/>
+  } else {
+    "The running jobs would take "
+    <Held hours={into_reserve.held}/>
+    " of the reserve"
+  }
+}
+
 // A figure that includes the running jobs.
 view Held(hours: Int) {
   <PriceTag price={:hours(hours, state.tally.is_running_uncertain())}/>
 }
 
-view MoreHeld(more: Int, total: Int) {
-  ". The running jobs would take "
-  <Held hours={more}/>
-  " more, making "
-  <Held hours={total}/>
+view MoreHeld(excess: Excess) {
+  if excess.held > 0 {
+    ". The running jobs would take "
+    <Held hours={excess.held}/>
+    " more, making "
+    <Held hours={excess.total()}/>
+  }
 }
 
 view BudgetForm(budget: Budget, on.close) {
