@@ -6,7 +6,8 @@ import extra/undo
 import widgets/toasts
 import ./rules/changes
 import ./rules/example
-import ./rules/lab { Budget, Comparison, Lab }
+import ./rules/first_methods { FirstMethod }
+import ./rules/lab { Budget, Lab }
 import ./rules/lab_file
 import ./rules/plan { Plan }
 import ./rules/refusal { Refusal }
@@ -47,34 +48,35 @@ task keep_time {
   }
 }
 
-live newcomers = changes.newcomers(@lab, @plan)
+live first_methods_shown = first_methods.in_plan(@lab, @plan)
 
-// Passing time can give a comparison its first method too. That's saved as soon as it's shown.
-task accept_shown_newcomers {
-  run while not @newcomers.is_empty()
-  restart on @newcomers
+// A change saves the first methods that it brings. Passing time can bring one too, which is saved
+// as soon as it's shown.
+task save_first_methods_shown {
+  run while not @first_methods_shown.is_empty()
+  restart on @first_methods_shown
 
-  shown = copy @newcomers
-  @store.change(saved => changes.keep_first_methods(edit saved, shown))
+  shown = copy @first_methods_shown
+  @store.change(saved => first_methods.accept(edit saved, shown))
   catch_up()
 }
 
 // Brings the history up to date with whatever has been saved without a change in this tab. Undoing
 // past another tab's change would erase it, so the history starts again there.
 fn catch_up() {
-  shown = @lab.comparisons.filter(it => not @latest.comparisons.has(it))
-  changes.keep_first_methods(edit @latest, shown)
-  if @latest == @lab { keep_in_history(shown) } else { @history.clear() }
+  found = first_methods.accepted_since(@latest, @lab)
+  first_methods.accept(edit @latest, found)
+  if @latest == @lab { keep_in_history(found) } else { @history.clear() }
   @latest = @lab
 }
 
 // No change brought these first methods, so no Undo or Redo takes them back. The history only gives
 // out a version by stepping to it, so this goes to the oldest, on to the newest, and back.
-fn keep_in_history(shown: [Comparison]) {
+fn keep_in_history(found: [FirstMethod]) {
   var version = copy @lab, steps_ahead = 0
   while @history.undo(edit version) { steps_ahead -= 1 }
   loop {
-    changes.keep_first_methods(edit version, shown)
+    first_methods.accept(edit version, found)
     if not @history.redo(edit version) { break }
     steps_ahead += 1
   }
@@ -100,7 +102,8 @@ pub fn change<R: Owned, E>(make_change: pure fn(edit Lab) -> R fails E) -> R fai
   (before, answer) = @store.change(saved => {
     unchanged = copy saved
     returned = make_change(edit saved)
-    changes.accept_newcomers(edit saved, usable_hours_in(saved.budget, moment))
+    brought = first_methods.once_planned(saved, usable_hours_in(saved.budget, moment))
+    first_methods.accept(edit saved, brought)
     (unchanged, returned)
   })
 

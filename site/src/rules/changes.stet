@@ -65,35 +65,3 @@ pub fn change_of(lab: Lab, comparison: Comparison, after: Standing) -> Change? {
 pub fn accept(edit lab: Lab, hours_left: Int) {
   for i, standing in Plan(lab, hours_left).standings { lab.comparisons[i].accepted = standing }
 }
-
-// A comparison's first method counts as accepted, so that losing it later is reported.
-pub fn accept_newcomers(edit lab: Lab, hours_left: Int) {
-  if lab.comparisons.all(comparison => comparison.accepted is not none) { return }
-  keep_first_methods(edit lab, newcomers(lab, Plan(lab, hours_left)))
-}
-
-// The comparisons to which a plan gives their first method, each with that as accepted.
-pub fn newcomers(lab: Lab, plan: Plan) -> List<Comparison> {
-  var found = List<Comparison>()
-  for i, standing in plan.standings {
-    if lab.comparisons[i].accepted is none and standing != :dropped {
-      found.push(Comparison { ..lab.comparisons[i], accepted: standing })
-    }
-  }
-
-  found
-}
-
-// The lab may be an earlier version, which lacks the method. It may even be one that was replaced,
-// where the same id is another comparison's.
-pub fn keep_first_methods(edit lab: Lab, shown: [Comparison]) {
-  for it in shown {
-    some(:planned(method)) = it.accepted else continue
-    if not lab.methods.any(known => known.id == method) { continue }
-    for edit comparison in lab.comparisons {
-      is_same = comparison.id == it.id
-        and (comparison.name == it.name or comparison.reactions == it.reactions)
-      if is_same and comparison.accepted is none { comparison.accepted = it.accepted }
-    }
-  }
-}
