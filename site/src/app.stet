@@ -4,6 +4,7 @@ import widgets/shortcuts
 import widgets/tabs
 import widgets/toasts
 import widgets/tooltips
+import ./rules/history { Step }
 import ./state
 import ./views/budget { BudgetPanel }
 import ./views/change_bar { ChangeBar }
@@ -25,24 +26,18 @@ table Screen | label: Str {
 
 var screen = Screen.plan
 
-type Command = undo | redo
-
-const commands: List<shortcuts.Command<Command>> = [
-  shortcuts.Command { id: Command.undo, label: "Undo", keys: "mod+z" },
-  shortcuts.Command { id: Command.redo, label: "Redo", keys: "mod+shift+z" },
+const commands: List<shortcuts.Command<Step>> = [
+  shortcuts.Command { id: Step.undo, label: "Undo", keys: "mod+z" },
+  shortcuts.Command { id: Step.redo, label: "Redo", keys: "mod+shift+z" },
 ]
-
-fn run(command: Command) {
-  match command {
-    :undo => state.undo_change()
-    :redo => state.redo_change()
-  }
-}
 
 view Page() {
   var keys = shortcuts.Listener()
 
-  <div class="app" on.keydown={if @keys.press(event, commands) is some(command) { run(command) }}>
+  <div
+    class="app"
+    on.keydown={if @keys.press(event, commands) is some(step) { state.undo_or_redo(step) }}
+  >
     <div class="masthead">
       <TopBar/>
       <BudgetPanel/>

@@ -2,11 +2,11 @@
 import locale
 import storage
 import time
-import extra/undo
 import widgets/toasts
 import ./rules/changes
 import ./rules/example
-import ./rules/first_methods { FirstMethod }
+import ./rules/first_methods
+import ./rules/history { History, Step }
 import ./rules/lab { Budget, Lab }
 import ./rules/lab_file
 import ./rules/plan { Plan }
@@ -16,15 +16,12 @@ import ./rules/tally { Tally }
 var now = Clock.now()
 var first_lab = example.example(day_of(Clock.now()))
 
-pub var history = undo.History<Lab>.new(max_steps: 100)
-
 const lab_key = "lab"
 
 live store =
   storage.slot(lab_key, @first_lab, from_text: lab_file.read_stored, on.outside_change: catch_up())
 
-// The version of the lab that the history leads up to.
-var latest = copy @store.value
+pub var history = History(@store.value)
 
 pub live lab = @store.value
 pub live today = day_of(@now)
@@ -61,28 +58,7 @@ task save_first_methods_shown {
   catch_up()
 }
 
-// Brings the history up to date with whatever has been saved without a change in this tab. Undoing
-// past another tab's change would erase it, so the history starts again there.
-fn catch_up() {
-  found = first_methods.accepted_since(@latest, @lab)
-  first_methods.accept(edit @latest, found)
-  if @latest == @lab { keep_in_history(found) } else { @history.clear() }
-  @latest = @lab
-}
-
-// No change brought these first methods, so no Undo or Redo takes them back. The history only gives
-// out a version by stepping to it, so this goes to the oldest, on to the newest, and back.
-fn keep_in_history(found: [FirstMethod]) {
-  var version = copy @lab, steps_ahead = 0
-  while @history.undo(edit version) { steps_ahead -= 1 }
-  loop {
-    first_methods.accept(edit version, found)
-    if not @history.redo(edit version) { break }
-    steps_ahead += 1
-  }
-
-  for _ in 0..steps_ahead { @history.undo(edit version) }
-}
+fn catch_up() { @history.catch_up(@lab) }
 
 fn day_of(moment: Moment) -> time.Date { locale.local_date(moment) else time.date(moment) }
 
@@ -107,8 +83,7 @@ pub fn change<R: Owned, E>(make_change: pure fn(edit Lab) -> R fails E) -> R fai
     (unchanged, returned)
   })
 
-  if before != @lab { @history.record(before) }
-  @latest = @lab
+  @history.record(before, @lab)
   read_again()
   answer
 }
@@ -134,18 +109,9 @@ pub fn accept_plan() {
   change(lab => changes.accept(edit lab, hours))
 }
 
-pub fn undo_change() {
+pub fn undo_or_redo(step: Step) {
   read_again()
-  var restored = copy @lab
-  if @history.undo(edit restored) { @store.set(restored) }
-  @latest = @lab
-}
-
-pub fn redo_change() {
-  read_again()
-  var restored = copy @lab
-  if @history.redo(edit restored) { @store.set(restored) }
-  @latest = @lab
+  if @history.step(step) { @store.set(@history.latest) }
 }
 
 // Before the slot saves over text that it can't read, it copies that to "lab.unread", or if that's

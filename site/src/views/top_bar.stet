@@ -10,8 +10,8 @@ pub view TopBar() {
       class="ghost icon"
       aria-label="Undo"
       data-tip="Undo"
-      disabled={not state.history.can_undo()}
-      on.click={state.undo_change()}
+      disabled={not state.history.can(:undo)}
+      on.click={state.undo_or_redo(:undo)}
     >
       <Icon name={icons.undo_2}/>
     </button>
@@ -19,8 +19,8 @@ pub view TopBar() {
       class="ghost icon"
       aria-label="Redo"
       data-tip="Redo"
-      disabled={not state.history.can_redo()}
-      on.click={state.redo_change()}
+      disabled={not state.history.can(:redo)}
+      on.click={state.undo_or_redo(:redo)}
     >
       <Icon name={icons.redo_2}/>
     </button>
