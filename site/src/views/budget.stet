@@ -7,6 +7,7 @@ import ../rules/estimate
 import ../rules/lab { Budget, CoreHours, Cores, JobHours }
 import ../rules/tally { Excess }
 import ../state
+import ../state/clock
 import ./parts { FormDialog, PriceTag, UncertainMark, hours_text }
 
 data Share { key kind: Literal, label: Text, hours: Int, has_mark: Bool = false }
@@ -41,7 +42,7 @@ pub view BudgetPanel() {
     <header>
       <hgroup>
         <h2>"{state.lab.budget.allowance.with_commas()} " <span>"core-hours"</span></h2>
-        <p class="expiry">{expiry(state.lab.budget.last_day, state.today)}</p>
+        <p class="expiry">{expiry(state.lab.budget.last_day, clock.today)}</p>
       </hgroup>
       <button on.click={@is_editing = true}><Icon name={icons.pencil}/>"Edit allowance"</button>
     </header>

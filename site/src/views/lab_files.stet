@@ -10,6 +10,8 @@ import ../rules/example
 import ../rules/lab { Lab }
 import ../rules/lab_file
 import ../state
+import ../state/clock
+import ../state/unreadable
 
 pub view LabMenu() {
   <uploads.FileButton
@@ -25,10 +27,10 @@ pub view LabMenu() {
   <menus.Menu class="ghost icon" aria-label="More">
     view label() { <Icon name={icons.ellipsis}/> }
     <menus.MenuItem on.click={save_file()}>"Save to a file"</menus.MenuItem>
-    <menus.MenuItem on.click={offer(example.blank(state.today), "an empty one")}>
+    <menus.MenuItem on.click={offer(example.blank(clock.today), "an empty one")}>
       "Start an empty lab"
     </menus.MenuItem>
-    <menus.MenuItem on.click={offer(example.example(state.today), "the example")}>
+    <menus.MenuItem on.click={offer(example.example(clock.today), "the example")}>
       "Load the example"
     </menus.MenuItem>
   </menus.Menu>
@@ -74,11 +76,11 @@ action discard(text: Text) {
     accept: "Discard",
     is_destructive: true,
   )
-  if is_wanted { state.discard_unreadable(text) }
+  if is_wanted { unreadable.discard(text) }
 }
 
 pub view LabNotice() {
-  for text in state.unreadable_texts {
+  for text in unreadable.texts {
     <div class="alert danger unreadable" role="alert">
       <p>
         "A lab that was saved in this browser can't be read, so the example took its place. "
@@ -96,7 +98,7 @@ pub view LabNotice() {
         <b>"This is an example"</b>
         ", from an imagined group in Helsinki. Pin a dearer method, or enter a job that overran, and see what gives way."
       </p>
-      <button class="small" on.click={offer(example.blank(state.today), "an empty one")}>
+      <button class="small" on.click={offer(example.blank(clock.today), "an empty one")}>
         "Start your own"
       </button>
       <button

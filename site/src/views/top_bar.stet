@@ -1,6 +1,7 @@
 // The page's name, and the buttons that act on the whole lab.
 import icons { Icon }
 import ../state
+import ../state/saved_lab
 import ./lab_files { LabMenu }
 
 pub view TopBar() {
@@ -10,7 +11,7 @@ pub view TopBar() {
       class="ghost icon"
       aria-label="Undo"
       data-tip="Undo"
-      disabled={not state.history.can(:undo)}
+      disabled={not saved_lab.can_undo}
       on.click={state.undo_or_redo(:undo)}
     >
       <Icon name={icons.undo_2}/>
@@ -19,7 +20,7 @@ pub view TopBar() {
       class="ghost icon"
       aria-label="Redo"
       data-tip="Redo"
-      disabled={not state.history.can(:redo)}
+      disabled={not saved_lab.can_redo}
       on.click={state.undo_or_redo(:redo)}
     >
       <Icon name={icons.redo_2}/>
