@@ -2,8 +2,8 @@
 import ../rules/edits
 import ../rules/lab { Calculation, Cores, JobHours, MethodId, MoleculeId, Submission }
 import ../state
+import ./calculation_fields { CalculationFields }
 import ./parts { FormDialog }
-import ./timing_form { CalculationFields }
 
 // What the form starts with.
 pub data SubmitDraft { calculation: Calculation? = none, cores: Cores? = none }

@@ -3,6 +3,7 @@ import ../rules/edits
 import ../rules/lab { Calculation, Cores, MethodId, MoleculeId, Outcome, Run, Submission, Timing }
 import ../rules/wall_time
 import ../state
+import ./calculation_fields { CalculationFields }
 import ./parts { FormDialog, hours_text }
 
 // What the form starts with. It has a timing if it's to change that, and not to add one.
@@ -87,23 +88,6 @@ pub view TimingForm(draft: TimingDraft, on.close) {
       }
     </p>
   </FormDialog>
-}
-
-pub view CalculationFields(edit molecule: MoleculeId?, edit method: MethodId?) {
-  <label>
-    "Molecule"
-    <select aria-label="Molecule" value={edit @molecule}>
-      <option value="">"Choose…"</option>
-      for it in state.lab.molecules { <option value="{Int(it.id)}">{it.name}</option> }
-    </select>
-  </label>
-  <label>
-    "Method"
-    <select aria-label="Method" value={edit @method}>
-      <option value="">"Choose…"</option>
-      for it in state.lab.methods { <option value="{Int(it.id)}">{it.name}</option> }
-    </select>
-  </label>
 }
 
 fn run_of(
