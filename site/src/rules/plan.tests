@@ -183,7 +183,7 @@ test "a lab at the limits of what the forms take is planned, explained and chart
   }
 
   plan = Plan(lab, hours_left)
-  expect job_list.job_rows(lab, plan).all(row => not row.comparisons.is_empty())
+  expect job_list.job_rows(lab, plan).all(row => not row.job.comparisons.is_empty())
   expect (Tally(lab, plan).cushion_percent() else 0) >= 0
   for i, standing in plan.standings {
     if standing == :dropped or ladder.is_pin_broken(lab, lab.comparisons[i], standing) {

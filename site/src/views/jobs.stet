@@ -7,7 +7,8 @@ import ../rules/job_list { JobRow }
 import ../rules/lab { Submission }
 import ../rules/wall_time
 import ../state
-import ./parts { NeededFor, PriceTag, UncertainMark }
+import ./job_table { JobCell }
+import ./parts { PriceTag, UncertainMark }
 import ./running_jobs { RunningJobs }
 import ./submit_form { SubmitDraft, SubmitForm }
 import ./timing_form { TimingDraft, TimingForm }
@@ -17,22 +18,13 @@ pub view Jobs() {
   var submitting: SubmitDraft? = none
 
   live rows = job_list.job_rows(state.lab, state.plan)
-  live columns = [
-    column("molecule", "Molecule", also_shows: ["spellings"]),
-    column("electrons", "Electrons"),
-    column("method", "Method", filter: true),
-    column("cores", "Cores"),
+  live columns = job_table.columns(
     column("seconds", "Wall time", searchable: false),
-    column("core_hours", "Core-hours"),
-    column("comparisons", "Needed for", sortable: false, cell_class: "wrap"),
     data_table.actions_column("Actions", width: 180),
-  ]
-  live table = data_table.table(
-    @rows,
-    row => job_list.row_id(row.calculation),
-    @columns,
-    default_sort: "-core_hours",
+    about_molecule: [column("job.molecule.electrons", "Electrons")],
   )
+  live table =
+    data_table.table(@rows, row => row.job.id(), @columns, default_sort: job_table.costliest_first)
   live matching = @table.matching_rows()
 
   if not state.lab.running.is_empty() {
@@ -56,7 +48,7 @@ pub view Jobs() {
       <button
         disabled={@rows.is_empty()}
         on.click={Files.download(
-          File([job_list.to_csv(@rows.sorted_by(row => -row.core_hours))], "jobs.csv")
+          File([job_list.to_csv(@rows.sorted_by(row => -row.job.core_hours))], "jobs.csv")
         )}
       >
         <Icon name={icons.download}/>
@@ -71,14 +63,19 @@ pub view Jobs() {
         </button>
       }
       view cell(row, field) {
-        if field == "actions" {
-          <span class="job-buttons">
+        match field {
+          "job.molecule.electrons" => "{row.job.molecule.electrons}"
+          "seconds" => <span>
+            {wall_time.describe(row.seconds)}
+            <UncertainMark is_uncertain={row.job.is_uncertain}/>
+          </span>
+          "actions" => <span class="job-buttons">
             <button
               class="small"
-              aria-label="Mark submitted: {row.molecule} by {row.method}"
+              aria-label="Mark submitted: {row.job.title()}"
               on.click={@submitting = SubmitDraft {
-                calculation: row.calculation,
-                cores: row.cores,
+                calculation: row.job.calculation,
+                cores: row.job.cores,
               }}
             >
               <Icon name={icons.hourglass}/>
@@ -86,15 +83,17 @@ pub view Jobs() {
             </button>
             <button
               class="icon small"
-              aria-label="Enter timing for {row.molecule} by {row.method}"
+              aria-label="Enter timing for {row.job.title()}"
               data-tip="Enter timing"
-              on.click={@draft = TimingDraft { calculation: row.calculation, cores: row.cores }}
+              on.click={@draft = TimingDraft {
+                calculation: row.job.calculation,
+                cores: row.job.cores,
+              }}
             >
               <Icon name={icons.timer}/>
             </button>
           </span>
-        } else {
-          <JobCell row={row} field={field}/>
+          else => <JobCell job={row.job} field={field}/>
         }
       }
     </DataTable>
@@ -109,7 +108,12 @@ pub view Jobs() {
 // It's one change, so it's refused or undone as a whole.
 fn submit_all(rows: [JobRow]) {
   limit_hours = state.lab.budget.max_job_hours
-  jobs = rows.map(row => Submission { calculation: row.calculation, cores: row.cores, limit_hours })
+  jobs = rows.map(row => Submission {
+    calculation: row.job.calculation,
+    cores: row.job.cores,
+    limit_hours,
+  })
+
   state.attempt(lab => {
     for job in jobs { edits.submit(edit lab, job) }
   })
@@ -123,20 +127,5 @@ view Summary(rows: [JobRow]) {
     " Sharing jobs between comparisons saves "
     <PriceTag price={saved}/>
     "."
-  }
-}
-
-view JobCell(row: JobRow, field: Str) {
-  match field {
-    "molecule" => <span><b>{row.molecule}</b> " " <span class="muted">{row.formula}</span></span>
-    "electrons" => "{row.electrons}"
-    "method" => "{row.method}"
-    "cores" => "{row.cores}"
-    "seconds" => <span>
-      {wall_time.describe(row.seconds)}
-      <UncertainMark is_uncertain={row.is_uncertain}/>
-    </span>
-    "core_hours" => <b><PriceTag price={:hours(row.core_hours, row.is_uncertain)}/></b>
-    else => <NeededFor comparisons={row.comparisons}/>
   }
 }

@@ -1,5 +1,4 @@
 // The molecules, with what each would cost by every method.
-import fields
 import icons { Icon }
 import extra/data_table { DataTable, column }
 import widgets/dialog
@@ -7,29 +6,10 @@ import ../rules/edits
 import ../rules/formula { Formula }
 import ../rules/lab { Calculation, Method, Molecule, MoleculeId }
 import ../rules/ladder
+import ../rules/molecule_row { MoleculeRow }
 import ../state
 import ./merge_form { MergeForm }
 import ./parts { Editing, FormDialog, PriceTag, RowButtons }
-
-data MoleculeRow {
-  id: MoleculeId,
-  name: Text,
-  formula: Text,
-  spellings: List<Text>,
-  electrons: Int,
-}
-
-MoleculeRow is fields.Fields
-
-fn row_of(molecule: Molecule) -> MoleculeRow {
-  MoleculeRow {
-    id: molecule.id,
-    name: molecule.name,
-    formula: molecule.formula.typeset(),
-    spellings: molecule.formula.spellings(),
-    electrons: molecule.formula.electrons,
-  }
-}
 
 fn field_of(method: Method) -> Text { "method-{Int(method.id)}" }
 
@@ -37,7 +17,7 @@ pub view Molecules() {
   var editing: Editing<Molecule>? = none
   var merging: Molecule? = none
 
-  live rows = state.lab.molecules.map(row_of)
+  live rows = state.lab.molecules.map(it => MoleculeRow(it))
   live columns = [
     column("name", "Molecule"),
     column("formula", "Formula", also_shows: ["spellings"]),

@@ -45,13 +45,6 @@ pub view RowButtons(name: Str, on.open, on.delete) {
   </span>
 }
 
-pub view NeededFor(comparisons: [Text]) {
-  <span>
-    if comparisons.size > 1 { <span class="badge hue-1">"Shared"</span> " " }
-    {comparisons.join(" · ")}
-  </span>
-}
-
 pub fn hours_text(core_hours: Int) -> Text { "{core_hours.with_commas()} h" }
 
 pub const uncertain_tip = "Uncertain: it rests on a molecule larger than any timed by its method, or a failed job has raised it"
