@@ -68,13 +68,14 @@ pub fn pair(kinds: [Size], choices: [List<Size>], timings: Size) -> Pairing {
     var tried = Set<Size>()
     is_found = find_timing(kind, choices, edit stands_for, edit tried)
 
-    // If none was found, the kinds that were tried have more rows than any way could give timings.
+    // If none was found, no way could give the kinds that were tried more timings than they have.
     prove every way: List<Size?> {
       if not is_found and way.size == timings and is_allowed(way, choices) {
         given_to(way, tried) <= given_to(stands_for, tried)
       }
     }
 
+    // They have more rows than that, so no way gives every row a timing.
     prove if not is_found and is_paired.all(it => it) {
       given_to(stands_for, tried) < kinds.count(it => tried.has(it))
     }

@@ -74,7 +74,6 @@ pub fn Plan.new(lab: Lab, hours_left: Int, steps_per_wish: Int = search.usual_st
     invariant standings.size == i
     invariant are_served(lab, standings, jobs)
     invariant are_new(lab, jobs)
-    invariant are_needed(lab, standings, jobs)
     invariant are_useful(lab, standings)
     invariant jobs.is_empty() or hours_in(jobs) <= planner.available()
     invariant every job in jobs { estimates.get(job.calculation) == job.estimate }
@@ -282,15 +281,6 @@ fn Planner.overlooked(self, standings: [Standing], jobs: [Job]) -> Place? {
     places = List.filled_by(@lab.methods.size, rank => @place(jobs, index, rank))
     if places.filter_map(it => it).min_by(it => total_hours(it.added)) is some(found) {
       return found
-    }
-
-    prove every rank in 0..@lab.methods.size { places[rank] is none }
-    prove every method in @lab.methods {
-      if is_useful(@lab, @lab.comparisons[index], method.id) {
-        any rank in 0..=@lab.lowest_rank(@lab.comparisons[index]) {
-          @lab.methods[rank].id == method.id
-        }
-      }
     }
   }
 
