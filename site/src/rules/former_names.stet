@@ -7,7 +7,8 @@
 // - the method's name, when that changes or the method goes.
 import ./formula { Formula }
 import ./lab {
-  Calculation, FormerMethod, FormerMolecule, Lab, Method, MethodId, Molecule, MoleculeId, Past, Run,
+  Calculation, FormerMethod, FormerMolecule, Lab, Method, MethodId, Molecule, MoleculeId, Past,
+  Timing,
 }
 import ./names { is_same_name }
 
@@ -32,26 +33,26 @@ pub fn keep_formulas(edit lab: Lab, called: Set<MoleculeId>) {
 
 fn keep_name(edit lab: Lab, molecule: Molecule, name: Str) {
   former = FormerMolecule { id: molecule.id, name, formula: molecule.formula.text }
-  lab.change_pasts((run, past) => {
-    if has_been(run, past, it => it.molecule == former.id) and not past.molecules.has(former) {
-      past.molecules.push(former)
-    }
-  })
+  lab.change_pasts(
+    timing => has_been(timing, it => it.molecule == former.id)
+      and not timing.past.molecules.has(former),
+    past => past.molecules.push(former),
+  )
 }
 
 // Call this before a method is changed, or with none before it goes.
 pub fn keep_method(edit lab: Lab, was: Method, now: Method?) {
   if now?.name == was.name { return }
   former = FormerMethod { id: was.id, name: was.name }
-  lab.change_pasts((run, past) => {
-    if has_been(run, past, it => it.method == former.id) and not past.methods.has(former) {
-      past.methods.push(former)
-    }
-  })
+  lab.change_pasts(
+    timing => has_been(timing, it => it.method == former.id)
+      and not timing.past.methods.has(former),
+    past => past.methods.push(former),
+  )
 }
 
-fn has_been(run: Run, past: Past, is_it: fn(Calculation) -> Bool) -> Bool {
-  is_it(run.calculation) or past.runs.any(earlier => is_it(earlier.calculation))
+fn has_been(timing: Timing, is_it: fn(Calculation) -> Bool) -> Bool {
+  is_it(timing.run.calculation) or timing.past.runs.any(run => is_it(run.calculation))
 }
 
 // # Knowing a row by them

@@ -209,9 +209,11 @@ pub fn Lab.correct_timing(edit self, at: Size, run: Run) {
   @timings[at].run = run
 }
 
-// Hands out each timing's run, and its past to change. None of the lab's claims is about a past.
-pub fn Lab.change_pasts(edit self, change: fn(Run, edit Past)) {
-  for edit timing in @timings { change(timing.run, edit timing.past) }
+// Only a chosen timing's past is handed out, so the others aren't copied.
+pub fn Lab.change_pasts(edit self, is_chosen: fn(Timing) -> Bool, change: fn(edit Past)) {
+  for edit timing in @timings {
+    if is_chosen(timing) { change(edit timing.past) }
+  }
 }
 
 pub fn Lab.remove_timing(edit self, id: TimingId) {
