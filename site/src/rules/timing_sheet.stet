@@ -132,6 +132,7 @@ fn read_skipped(before: Lab, numbered: Numbered) -> Pasted {
 // A new row can name the molecules that the rows above it have made, and can make its own.
 fn read_new(edit lab: Lab, numbered: Numbered) -> Pasted {
   claim lab.timings == old lab.timings and (old lab.molecules).is_prefix_of(lab.molecules)
+  claim if succeeds { result.run is not none }
 
   columns = Columns.of(numbered.cells)
     else fail BadRow { row: numbered.row, reason: "It needs five or six columns." }
