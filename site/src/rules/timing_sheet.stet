@@ -22,25 +22,9 @@ data Numbered { row: Int, cells: List<Text> }
 data Columns { molecule: Str, formula: Str, method: Str, cores: Str, time: Str, outcome: Str }
 
 fn Columns.of(cells: [Text]) -> Columns? {
-  match cells {
-    [molecule, formula, method, cores, time, outcome] => Columns {
-      molecule,
-      formula,
-      method,
-      cores,
-      time,
-      outcome,
-    }
-    [molecule, formula, method, cores, time] => Columns {
-      molecule,
-      formula,
-      method,
-      cores,
-      time,
-      outcome: "",
-    }
-    else => none
-  }
+  if cells.size > 6 { return none }
+  [molecule, formula, method, cores, time, ..] = cells else return none
+  Columns { molecule, formula, method, cores, time, outcome: cells.get(5) else "" }
 }
 
 // What a row comes to. It has no run if it's skipped. `by_formula` is its molecule, if it calls
